@@ -1,0 +1,130 @@
+// Works out what the rules say about a purchase when only some of the evidence is in.
+//
+// Each thing that the rules measure has a position. *Evidence* is a range for each position, and
+// *values* are one way that the evidence could turn out: an exact number for each position.
+import ./ranges { Range }
+
+pub table Outcome | severity: Int {
+  approve         | 0
+  review          | 1
+  decline         | 2
+}
+
+pub data Condition { measure: Size, allowed: Range }
+
+// A rule matches when all of its conditions hold. It has at most one for each measure.
+pub data Rule { name: Text, outcome: Outcome, conditions: List<Condition> }
+
+// The mildest and the strictest outcome that are still possible.
+pub data Outlook { mildest: Outcome, strictest: Outcome }
+
+pub spec fn fits(values: [Int], evidence: [Range]) -> Bool {
+  values.size == evidence.size
+    and every i in 0..values.size { evidence[i].low <= values[i] <= evidence[i].high }
+}
+
+pub spec fn matches(rule: Rule, values: [Int]) -> Bool {
+  every condition in rule.conditions {
+    condition.measure < values.size
+      and condition.allowed.low <= values[condition.measure] <= condition.allowed.high
+  }
+}
+
+spec fn reaches(rules: [Rule], values: [Int], outcome: Outcome) -> Bool {
+  any rule in rules {
+    rule.outcome.severity >= outcome.severity and matches(rule, values)
+  }
+}
+
+// What the rules say once everything is known: the strictest rule that matches wins.
+pub spec fn full_outcome(rules: [Rule], values: [Int]) -> Outcome {
+  if any rule in rules { rule.outcome is :decline and matches(rule, values) } { return :decline }
+  if any rule in rules { rule.outcome is :review and matches(rule, values) } { return :review }
+  :approve
+}
+
+pub fn Rule.must_match(self, evidence: [Range]) -> Bool {
+  claim every values: List<Int> {
+    if result and fits(values, evidence) { matches(self, values) }
+  }
+
+  @conditions.all(condition => condition.allowed.covers(evidence[condition.measure]))
+}
+
+pub fn Rule.may_match(self, evidence: [Range]) -> Bool {
+  claim every values: List<Int> {
+    if fits(values, evidence) and matches(self, values) { result }
+  }
+
+  @conditions.all(condition => condition.allowed.overlap(evidence[condition.measure]) is not none)
+}
+
+fn narrowed(evidence: [Range], measure: Size, range: Range) -> List<Range> {
+  var narrower = copy evidence
+  narrower[measure] = range
+  narrower
+}
+
+// Finds values for which the rules are milder than `outcome`. Looking at one rule at a time isn't
+// enough, since "risk > 50" and "risk <= 50" leave no way out, though neither has to match.
+fn find_milder(rules: [Rule], evidence: [Range], outcome: Outcome) -> List<Int>? {
+  claim if result is some(values) {
+    fits(values, evidence) and not reaches(rules, values, outcome)
+  }
+
+  claim every values: List<Int> {
+    if result is none and fits(values, evidence) { reaches(rules, values, outcome) }
+  }
+
+  if rules.any(rule => rule.outcome.severity >= outcome.severity and rule.must_match(evidence)) {
+    return none
+  }
+
+  open = rules.first_where(
+    rule => rule.outcome.severity >= outcome.severity and rule.may_match(evidence)
+  ) else return evidence.map(range => range.low)
+  Condition { measure, allowed } = open.conditions.first_where(
+    condition => not condition.allowed.covers(evidence[condition.measure])
+  ) else panic("a rule that needn't match has a condition that needn't hold")
+
+  known = evidence[measure]
+  find_milder_in(rules, evidence, outcome, measure, known.below(allowed))
+    else find_milder_in(rules, evidence, outcome, measure, known.above(allowed))
+    else find_milder_in(rules, evidence, outcome, measure, known.overlap(allowed))
+}
+
+// The same search, with one measure kept to a part of its range.
+fn find_milder_in(
+  rules: [Rule],
+  evidence: [Range],
+  outcome: Outcome,
+  measure: Size,
+  part: Range?,
+) -> List<Int>? {
+  find_milder(rules, narrowed(evidence, measure, try part), outcome)
+}
+
+pub fn outlook(rules: [Rule], evidence: [Range]) -> Outlook {
+  // However the missing evidence turns out, the full outcome is within the outlook.
+  claim every values: List<Int> {
+    if fits(values, evidence) {
+      result.mildest.severity <= full_outcome(rules, values).severity <= result.strictest.severity
+    }
+  }
+
+  Outlook {
+    mildest: mildest_outcome(rules, evidence),
+    strictest: strictest_outcome(rules, evidence),
+  }
+}
+
+fn mildest_outcome(rules: [Rule], evidence: [Range]) -> Outcome {
+  if find_milder(rules, evidence, :review) is not none { return :approve }
+  if find_milder(rules, evidence, :decline) is not none { :review } else { :decline }
+}
+
+fn strictest_outcome(rules: [Rule], evidence: [Range]) -> Outcome {
+  if rules.any(rule => rule.outcome is :decline and rule.may_match(evidence)) { return :decline }
+  if rules.any(rule => rule.outcome is :review and rule.may_match(evidence)) { return :review }
+  :approve
+}
