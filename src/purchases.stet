@@ -1,0 +1,34 @@
+// A purchase, as it arrives in a line of JSON.
+import json { Json }
+import ./money { Amount }
+
+pub type Name = Text where not it.is_blank(), "can't be blank"
+
+pub data Purchase {
+  id: Name,
+  card: Name,
+  at: Moment,
+  amount: Amount,
+  town: Name,
+  merchant: Name,
+  device: Name,  // the terminal, phone or computer that it was made on
+}
+
+pub Purchase is Json
+
+const sample = `{"id":"p1","card":"ann","at":"2027-01-09T10:00:00Z","amount":12.5,`
+  + `"town":"Ashby","merchant":"cafe","device":"till"}`
+
+expect json.decode<Purchase>(sample).amount == 12.50
+
+test "a purchase with a bad field is refused" {
+  (good, bad) = each(
+    ("12.5", "-1"),
+    ("12.5", "12.505"),
+    ("12.5", "10000000000"),
+    (`"ann"`, `" "`),
+    (`"card":"ann",`, ""),
+    ("10:00:00Z", "10:00"),
+  )
+  expect json.decode<Purchase>(sample.replace(good, bad)) fails json.Error { .. }
+}

@@ -1,0 +1,17 @@
+// Helpers for the other tests.
+import ./money { Amount }
+import ./purchases { Purchase }
+
+pub const noon = Moment.from_seconds(1_799_496_000)  // 2027-01-09T12:00:00Z
+
+pub fn purchase(
+  id: Str,
+  amount: Amount,
+  after: Duration = 0s,
+  town: Str = "Ashby",
+  card: Str = "ann",
+  merchant: Str = "cafe",
+  device: Str = "till",
+) -> Purchase {
+  Purchase { id, card, at: noon + after, amount, town, merchant, device }
+}
