@@ -128,3 +128,65 @@ fn strictest_outcome(rules: [Rule], evidence: [Range]) -> Outcome {
   if rules.any(rule => rule.outcome is :review and rule.may_match(evidence)) { return :review }
   :approve
 }
+
+// Two ways that the evidence could turn out, which shows that one measure can change the outcome.
+data Contrast { milder: List<Int>, stricter: List<Int> }
+
+spec fn shows_effect(rules: [Rule], evidence: [Range], measure: Size, a: [Int], b: [Int]) -> Bool {
+  fits(a, evidence)
+    and fits(b, evidence)
+    and (every i in 0..evidence.size { i == measure or a[i] == b[i] })
+    and full_outcome(rules, a).severity < full_outcome(rules, b).severity
+}
+
+// Whether learning this measure could change the outcome.
+pub fn matters(rules: [Rule], evidence: [Range], measure: Size) -> Bool {
+  // If so, there are two ways for the evidence to turn out that differ only in this measure, and
+  // have different outcomes.
+  claim if result {
+    any a: List<Int> {
+      any b: List<Int> { shows_effect(rules, evidence, measure, a, b) }
+    }
+  }
+
+  for rule in rules {
+    if find_contrast(rules, evidence, measure, rule) is not none { return true }
+  }
+
+  false
+}
+
+// Looks for values where this measure alone keeps `rule` from matching, and no other rule that's as
+// strict makes up for it.
+fn find_contrast(rules: [Rule], evidence: [Range], measure: Size, rule: Rule) -> Contrast? {
+  claim if result is some(contrast) and rules.has(rule) {
+    shows_effect(rules, evidence, measure, contrast.milder, contrast.stricter)
+  }
+
+  if rule.outcome is :approve or not rule.conditions.any(c => c.measure == measure) { return none }
+  matching = try rule.narrow(evidence)
+  known = evidence[measure]
+  allowed = matching[measure]
+  milder = try (find_milder_in(rules, matching, rule.outcome, measure, known.below(allowed))
+    else find_milder_in(rules, matching, rule.outcome, measure, known.above(allowed)))
+
+  var stricter = milder
+  stricter[measure] = allowed.low
+  Contrast { milder, stricter }
+}
+
+// Returns the part of the evidence in which the rule matches, if there is one.
+fn Rule.narrow(self, evidence: [Range]) -> List<Range>? {
+  claim every values: List<Int> {
+    if result is some(matching) and fits(values, matching) {
+      fits(values, evidence) and matches(self, values)
+    }
+  }
+
+  var matching = copy evidence
+  for Condition { measure, allowed } in @conditions {
+    matching[measure] = try matching[measure].overlap(allowed)
+  }
+
+  matching
+}

@@ -60,3 +60,28 @@ test "two rules that leave no way out settle the outcome together" {
   expect outlook([low], unknown) == Outlook { mildest: :approve, strictest: :decline }
   expect outlook([low, high], unknown) == Outlook { mildest: :decline, strictest: :decline }
 }
+
+test "a measure matters exactly when it alone could change the outcome" (
+  small: List<SmallRule>,
+  spans: [Span; 3],
+) {
+  rules = small.map(rule => rule.rule())
+  evidence = spans.map(span => span.range())
+  for measure in 0..3 {
+    has_effect = all_values(evidence).any(values => {
+      var other = values
+      other[measure] = evidence[measure].low
+      plain_severity(rules, values) != plain_severity(rules, other)
+    })
+
+    expect matters(rules, evidence, measure) == has_effect
+  }
+}
+
+test "a measure doesn't matter if a wider rule makes its rule needless" {
+  high = Span { a: 2, b: 3 }
+  narrow = SmallRule { is_decline: true, spans: [high, high, none] }.rule()
+  wide = SmallRule { is_decline: true, spans: [high, none, none] }.rule()
+  expect matters([narrow], unknown, 1)
+  expect matters([narrow, wide], unknown, 0) and not matters([narrow, wide], unknown, 1)
+}
