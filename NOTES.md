@@ -18,3 +18,8 @@
    once time is up, and never lets through what a rule is known to decline.
 5. No fact is requested unless it could change the answer.
 6. The review list is short, and nothing that's left off it outranks what's on it.
+
+## Other rules
+- A rule that can never match, such as one with `merchant.risk > 100`, is refused as a mistake.
+- Towns are compared without regard to case or outer spaces. Ids, cards, merchants and devices are
+  compared exactly.

@@ -2,6 +2,7 @@
 //
 // Each thing that the rules measure has a position. *Evidence* is a range for each position, and
 // *values* are one way that the evidence could turn out: an exact number for each position.
+import json { Json }
 import ./ranges { Range }
 
 pub table Outcome | severity: Int {
@@ -9,6 +10,8 @@ pub table Outcome | severity: Int {
   review          | 1
   decline         | 2
 }
+
+pub Outcome is Json
 
 pub data Condition { measure: Size, allowed: Range }
 
