@@ -1,0 +1,75 @@
+import ./samples { purchase }
+
+const rules = """
+  deadline 100ms
+  fallback approve
+  decline "Limit" if spend 1h > 500
+  decline "Bad merchant" if amount > 100 and merchant.risk >= 90
+  review "New device" if amount > 100 and device.age < 2
+  """
+
+const cafe_risk = Lookup { fact: :merchant_risk, subject: "cafe" }
+const till_age = Lookup { fact: :device_age, subject: "till" }
+
+// Does all the work that's due, and describes the answers.
+fn Screener.settled(edit self, now: MonotonicTime) -> List<Text> {
+  while @has_work(now) { @step(now) }
+  @take_answers().map(a => "{a.purchase.id} {a.decision.outcome.name} {a.decision.basis.name}")
+}
+
+fn Screener.start_lookups(edit self) -> List<Lookup> {
+  var started = List<Lookup>()
+  while @start_lookup() is some(lookup) { started.push(lookup) }
+  started
+}
+
+test "a purchase that no fact could change is decided with no lookup" {
+  var screener = Screener.new(policy.parse(rules)), now = Clock.monotonic()
+  screener.receive(purchase("small", 20), now)
+  screener.receive(purchase("huge", 900), now)
+  expect screener.settled(now) == ["small approve early", "huge decline early"]
+  expect screener.start_lookups().is_empty()
+}
+
+test "one fact can make another needless" {
+  var screener = Screener.new(policy.parse(rules)), now = Clock.monotonic()
+  screener.receive(purchase("a", 300), now)
+  expect screener.start_lookups() == [cafe_risk, till_age]
+
+  screener.finish_lookup(cafe_risk, 95)
+  expect screener.settled(now) == ["a decline early"]
+  expect not screener.is_wanted(till_age)
+}
+
+test "a purchase near a limit waits to see whether an earlier one goes through" {
+  var screener = Screener.new(policy.parse(rules)), now = Clock.monotonic()
+  screener.receive(purchase("a", 450), now)
+  screener.receive(purchase("over", 60), now)
+  screener.receive(purchase("other card", 60, card: "bob"), now)
+  expect screener.settled(now) == ["other card approve early"]
+
+  (risk, answers) = each(
+    (5, "a approve complete, over decline early"),
+    (95, "a decline complete, over approve early"),
+  )
+  _ = screener.start_lookups()
+  screener.finish_lookup(cafe_risk, risk)
+  screener.finish_lookup(till_age, 400)
+  expect screener.settled(now).join(", ") == answers
+}
+
+test "a purchase that fits either way doesn't wait" {
+  var screener = Screener.new(policy.parse(rules)), now = Clock.monotonic()
+  screener.receive(purchase("a", 450), now)
+  screener.receive(purchase("fits", 50), now)
+  expect screener.settled(now) == ["fits approve early"]
+}
+
+test "the fallback comes just before the deadline, and lets nothing under a limit" {
+  var screener = Screener.new(policy.parse(rules)), now = Clock.monotonic()
+  for id in ["a", "b", "c"] { screener.receive(purchase(id, 200), now) }
+  expect screener.settled(now + 89ms).is_empty()
+  expect screener.settled(now + 90ms)
+    == ["a approve fallback", "b approve fallback", "c decline early"]
+  expect screener.next_cutoff() is none
+}
