@@ -10,9 +10,13 @@ import ./measures { Measure }
 import ./policy { Policy }
 import ./purchases { Purchase }
 import ./ranges { Range }
+import ./register { Register }
 import ./requests { Lookup, Requests }
 
-pub data Answer { purchase: Purchase, decision: Decision, arrived: MonotonicTime }
+pub data Answer { purchase: Purchase, decision: Decision, arrived: MonotonicTime, is_resend: Bool }
+
+// A purchase came with the id of a different one.
+pub data IdInUse {}
 
 // A purchase that's in progress. Its evidence has a range for each of the policy's measures.
 data Case {
@@ -27,6 +31,7 @@ data Card { history: History = History.new(), in_progress: List<Int> = [] }
 
 pub type Screener {
   policy: Policy,
+  register: Register = Register.new(),
   next_number: Int = 0,
   cases: SortedMap<Int, Case> = SortedMap.new(),
   cards: Map<Text, Card> = Map(),
@@ -39,6 +44,20 @@ pub fn Screener.new(take policy: Policy) -> Screener { Screener { policy } }
 
 // Takes in a purchase. Each has to have arrived no earlier than the last.
 pub fn Screener.receive(edit self, take purchase: Purchase, arrived: MonotonicTime) {
+  // A resent purchase doesn't count again, or start anything.
+  claim if (old @register).records.has((old purchase).id) {
+    identical(@cards, old @cards) and identical(@requests, old @requests)
+  }
+
+  match @register.admit(purchase) {
+    :first => @open_case(purchase, arrived)
+    :in_progress => {}
+    :decided(decision) => @answers.push(Answer { purchase, decision, arrived, is_resend: true })
+    :conflict => fail IdInUse {}
+  }
+}
+
+fn Screener.open_case(edit self, take purchase: Purchase, arrived: MonotonicTime) {
   number = @next_number
   @next_number += 1
 
@@ -143,7 +162,11 @@ fn Screener.settle(edit self, number: Int, take decision: Decision) {
 
   @requests.set_needs(number, [])
   @mark_next_stale(purchase.card, number)
-  @answers.push(Answer { purchase, decision, arrived })
+
+  resends = @register.record(purchase.id, decision)
+  for sent in 0..=resends {
+    @answers.push(Answer { purchase, decision, arrived, is_resend: sent > 0 })
+  }
 }
 
 // A decision changes the totals of all the card's later purchases. Only the next is marked here,

@@ -73,3 +73,22 @@ test "the fallback comes just before the deadline, and lets nothing under a limi
     == ["a approve fallback", "b approve fallback", "c decline early"]
   expect screener.next_cutoff() is none
 }
+
+test "a resend gets the same answer and counts once, during and after the original" {
+  var screener = Screener.new(policy.parse(rules)), now = Clock.monotonic()
+  screener.receive(purchase("a", 450), now)
+  screener.receive(purchase("a", 450), now)
+  expect screener.settled(now + 1s) == ["a approve fallback", "a approve fallback"]
+
+  screener.receive(purchase("a", 450), now + 1s)
+  screener.receive(purchase("fits", 50), now + 1s)
+  expect screener.settled(now + 1s) == ["a approve fallback", "fits approve early"]
+}
+
+test "a different purchase with a used id is refused, and doesn't count" {
+  var screener = Screener.new(policy.parse(rules)), now = Clock.monotonic()
+  screener.receive(purchase("a", 20), now)
+  expect screener.receive(purchase("a", 480), now) fails IdInUse {}
+  screener.receive(purchase("b", 20), now)
+  expect screener.settled(now) == ["a approve early", "b approve early"]
+}

@@ -1,0 +1,59 @@
+// Every purchase that has been seen, by its id, so that one that's resent can be recognized.
+import ./decisions { Decision }
+import ./purchases { Purchase }
+
+pub data Record {
+  purchase: Purchase,
+  decision: Decision? = none,
+  resends_waiting: Int = 0,  // those that came before the decision
+}
+
+pub type Register { pub readonly records: Map<Text, Record> = Map() }
+  // Nothing is forgotten, and a decision never changes.
+  claim every method {
+    every id, earlier in old @records {
+      @records.get(id) is some(later)
+        and later.purchase == earlier.purchase
+        and (earlier.decision is none or later.decision == earlier.decision)
+    }
+  }
+
+pub type Arrival =
+  | first
+  | in_progress        // It's a resend, which will be answered along with the original.
+  | decided(Decision)  // It's a resend, and this was the answer.
+  | conflict           // A different purchase has had this id.
+
+pub fn Register.new() -> Register { Register {} }
+
+pub fn Register.admit(edit self, purchase: Purchase) -> Arrival {
+  claim @records.has(purchase.id)
+  claim (result is :first) == not (old @records).has(purchase.id)
+  claim if (old @records).get(purchase.id) is some(record) {
+    (result is :conflict) == (record.purchase != purchase)
+      and if record.purchase == purchase and record.decision is some(given) {
+        result == :decided(given)
+      }
+  }
+
+  edit record = @records.get(purchase.id) else {
+    @records[purchase.id] = Record { purchase }
+    return :first
+  }
+
+  if record.purchase != purchase { return :conflict }
+  if record.decision is some(decision) { return :decided(decision) }
+  record.resends_waiting += 1
+  :in_progress
+}
+
+// Records a purchase's decision, and returns how many resends were waiting for it.
+pub fn Register.record(edit self, id: Str, take decision: Decision) -> Int {
+  require @records.get(id) is some(record) and record.decision is none
+
+  claim @records[id].decision == old decision
+
+  edit record = @records[id]
+  record.decision = decision
+  replace(edit record.resends_waiting, 0)
+}
