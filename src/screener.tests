@@ -1,3 +1,6 @@
+import random
+import ./judge { Outcome }
+import ./model
 import ./samples { purchase }
 
 const rules = """
@@ -91,4 +94,91 @@ test "a different purchase with a used id is refused, and doesn't count" {
   expect screener.receive(purchase("a", 480), now) fails IdInUse {}
   screener.receive(purchase("b", 20), now)
   expect screener.settled(now) == ["a approve early", "b approve early"]
+}
+
+// Drives a screener through random events, and keeps what's needed to check it.
+type Trial {
+  screener: Screener,
+  rng: random.Rng,
+  now: MonotonicTime,
+  sent: List<Purchase> = [],
+  running: List<Lookup> = [],
+  unanswered: Int = 0,
+  decided: Map<Text, Decision> = Map(),
+}
+
+fn Trial.act(edit self) {
+  match @rng.below(10) {
+    0 | 1 => {
+      next = model.draw_purchase(edit @rng, "p{@sent.size}")
+      @sent.push(next)
+      @send(next)
+    }
+    2 => if @rng.choice(@sent) is some(again) { @send(again) }
+    3 | 4 => if @screener.start_lookup() is some(lookup) { @start(lookup) }
+    5 | 6 => if not @running.is_empty() {
+      lookup = @running.remove(@rng.below(@running.size))
+      value: Int? = if @rng.chance(0.8) { model.true_fact(lookup.subject) } else { none }
+      @screener.finish_lookup(lookup, value)
+    }
+    7 => @now += 1ms * @rng.below(20)
+    else => @screener.step(@now)
+  }
+
+  @collect()
+}
+
+fn Trial.send(edit self, next: Purchase) {
+  @screener.receive(next, @now)
+  @unanswered += 1
+}
+
+fn Trial.start(edit self, lookup: Lookup) {
+  expect not @running.has(lookup)
+  @running.push(lookup)
+
+  // In the model's rules, a merchant's risk can't matter for $50 or less.
+  waiting = @sent.filter(other => not @decided.has(other.id))
+  expect waiting.any(other => match lookup.fact.subject {
+    :merchant => other.merchant == lookup.subject and other.amount > 50
+    :device => other.device == lookup.subject
+  })
+}
+
+fn Trial.collect(edit self) {
+  for Answer { purchase: answered, decision, arrived, is_resend } in @screener.take_answers() {
+    @unanswered -= 1
+    expect is_resend == @decided.has(answered.id)
+    expect @decided.get_or_insert(answered.id, decision) == decision
+    if decision.basis is :fallback and not is_resend { expect @now - arrived >= 90ms }
+  }
+}
+
+test "whatever the order of events, the answers are the model's" (seed: u32, fallback: Outcome) {
+  screener = Screener.new(policy.parse(model.model_rules(fallback)))
+  var trial = Trial { screener, rng: random.new(seed), now: Clock.monotonic() }
+  for _ in 0..200 { trial.act() }
+
+  trial.now += 90ms
+  while trial.screener.has_work(trial.now) { trial.screener.step(trial.now) }
+  trial.collect()
+  expect trial.unanswered == 0
+  model.check_decisions(trial.sent, trial.decided, fallback)
+}
+
+test "with every lookup answered, nothing waits for the deadline" (seed: u32) {
+  var screener = Screener.new(policy.parse(model.model_rules(:approve)))
+  var rng = random.new(seed), now = Clock.monotonic()
+  for number in 0..30 {
+    screener.receive(model.draw_purchase(edit rng, "p{number}"), now)
+  }
+
+  var running = screener.start_lookups()
+  rng.shuffle(edit running)
+  for lookup in running {
+    screener.finish_lookup(lookup, model.true_fact(lookup.subject))
+    while screener.has_work(now) { screener.step(now) }
+  }
+
+  expect screener.take_answers().size == 30
 }
