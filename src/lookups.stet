@@ -18,6 +18,10 @@ Row is csv.Csv
 
 pub data BadRow { line: Int, message: Text }
 
+pub BadRow is Shown {
+  fn text(self) -> Text { "line {@line}: {@message}" }
+}
+
 // A row with this subject is for every merchant or device that has no row of its own.
 const anyone = "*"
 

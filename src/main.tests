@@ -1,10 +1,18 @@
 // These tests run the real main on a simulated machine.
 import server/scenarios { CommandResult, run_command, write_file }
+import ./samples { lines, purchase }
 
 const example_rules: [u8] = embed "../examples/rules.txt"
+const example_facts: [u8] = embed "../examples/facts.csv"
+const run_example = "run rules --facts facts"
 
 fn with_tool(scene: fn()) {
-  scenarios.run(main, autostart: false, files: [("rules", example_rules)], scene)
+  scenarios.run(
+    main,
+    autostart: false,
+    files: [("rules", example_rules), ("facts", example_facts)],
+    scene,
+  )
 }
 
 test "check accepts the example, and says where a mistake is" with scenarios {
@@ -20,5 +28,50 @@ test "check accepts the example, and says where a mistake is" with scenarios {
 
     expect run_command("check gone")
       == CommandResult { exit_code: 2, stderr: "screen: gone: no such file or folder\n" }
+  })
+}
+
+test "each purchase is answered as soon as it can be" with scenarios {
+  with_tool(() => {
+    input = lines([
+      purchase("slow", 80, card: "a", merchant: "offshore-games"),
+      purchase("bad", 150, card: "b", merchant: "coin-swap"),
+      purchase("coffee", 4.50, card: "c"),
+    ])
+    result = run_command(run_example, input: input)
+    expect result.exit_code == 0
+    expect result.stdout.lines() == [
+      `{"id":"coffee","decision":"approve","basis":"early","reasons":["no rule matches"]}`,
+      `{"id":"bad","decision":"decline","basis":"early","reasons":[`
+        + `"Bad merchant: amount is 150.00, merchant.risk is 95",`
+        + `"Risky merchant: amount is 150.00, merchant.risk is 95"]}`,
+      `{"id":"slow","decision":"review","basis":"fallback","reasons":[`
+        + `"time ran out waiting for merchant.risk, to check Risky merchant"]}`,
+    ]
+    expect result.stderr.starts_with(
+      "screen: 1 approved, 1 for review, 1 declined (1 by fallback); 0 resent, 0 refused; slowest answer 18"
+    )
+  })
+}
+
+test "a bad line is refused, and the rest are screened" with scenarios {
+  with_tool(() => {
+    input = "nonsense\n\n" + lines([purchase("a", 5), purchase("a", 6)]) + `{"id":"b"}`
+    result = run_command(run_example, input: input)
+    expect result.exit_code == 1
+    expect result.stdout.lines().sorted() == [
+      `{"id":"a","decision":"approve","basis":"early","reasons":["no rule matches"]}`,
+      `{"line":1,"error":"must be JSON, but has a syntax error at byte 0"}`,
+      `{"line":4,"id":"a","error":"a different purchase has this id"}`,
+      `{"line":5,"id":"b","error":"\"card\": is needed"}`,
+    ]
+  })
+}
+
+test "a bad facts file stops the run from starting" with scenarios {
+  with_tool(() => {
+    write_file("facts", "fact,subject,value,delay_ms\nrisk,cafe,1,1\n")
+    expect run_command(run_example)
+      == CommandResult { exit_code: 2, stderr: "screen: facts: line 2: there's no such fact\n" }
   })
 }

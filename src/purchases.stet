@@ -16,6 +16,13 @@ pub data Purchase {
 
 pub Purchase is Json
 
+data Identified { id: Text }
+
+Identified is Json
+
+// Returns the id in a line that isn't a valid purchase, so that its sender can still be told.
+pub fn find_id(line: [u8]) -> Text? { json.try_decode<Identified>(try line.utf8())?.id }
+
 const sample = `{"id":"p1","card":"ann","at":"2027-01-09T10:00:00Z","amount":12.5,`
   + `"town":"Ashby","merchant":"cafe","device":"till"}`
 

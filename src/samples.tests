@@ -1,4 +1,5 @@
 // Helpers for the other tests.
+import json
 import ./money { Amount }
 import ./purchases { Purchase }
 
@@ -14,4 +15,9 @@ pub fn purchase(
   device: Str = "till",
 ) -> Purchase {
   Purchase { id, card, at: noon + after, amount, town, merchant, device }
+}
+
+// Returns the purchases as a worker reads them.
+pub fn lines(sent: [Purchase]) -> Text {
+  sent.map(each_one => "{json.encode(each_one)}\n").join("")
 }

@@ -74,6 +74,8 @@ fn first_evidence(measure: Measure, purchase: Purchase) -> Range {
   if measure is :amount { Range.exactly(purchase.amount.units) } else { measure.domain() }
 }
 
+pub fn Screener.has_asker(self) -> Bool { @requests.next_asker() is not none }
+
 // Returns a lookup to start, if one is needed. Its end has to be reported to `finish_lookup`.
 pub fn Screener.start_lookup(edit self) -> Lookup? {
   while @requests.next_asker() is some(number) {
@@ -109,7 +111,7 @@ pub fn Screener.has_work(self, now: MonotonicTime) -> Bool {
   @is_overdue(now) or not @stale.is_empty()
 }
 
-fn Screener.is_overdue(self, now: MonotonicTime) -> Bool {
+pub fn Screener.is_overdue(self, now: MonotonicTime) -> Bool {
   @next_cutoff() is some(cutoff) and cutoff <= now
 }
 

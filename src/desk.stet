@@ -1,0 +1,88 @@
+// The state that the worker's tasks share. No method waits, so each is atomic, and one that changes
+// something wakes the tasks that are waiting for a change.
+import json { Json }
+import tasks
+import ./policy { Policy }
+import ./purchases { Purchase }
+import ./requests { Lookup }
+import ./screener { Answer, Screener }
+
+pub const changed = tasks.Notify.new()
+
+// A line of input that wasn't screened.
+pub data Refusal { line: Int, id: Text?, error: Text }
+
+pub Refusal is Json
+
+pub data Replies { answers: List<Answer>, refusals: List<Refusal> }
+
+pub shared port Desk = State {
+  receive,
+  refuse,
+  close_input,
+  start_lookup,
+  is_wanted,
+  finish_lookup,
+  next_cutoff,
+  is_overdue,
+  has_work,
+  step,
+  take_replies,
+}
+
+pub type State { screener: Screener, refusals: List<Refusal> = [], is_input_closed: Bool = false }
+
+pub fn State.new(take policy: Policy) -> State { State { screener: Screener.new(policy) } }
+
+pub fn State.receive(edit self, line: Int, purchase: Purchase, arrived: MonotonicTime) {
+  @screener.receive(purchase, arrived) catch screener.IdInUse(_) {
+    @refuse(Refusal { line, id: purchase.id, error: "a different purchase has this id" })
+  }
+
+  changed.wake_all()
+}
+
+pub fn State.refuse(edit self, take refusal: Refusal) {
+  @refusals.push(refusal)
+  changed.wake_all()
+}
+
+pub fn State.close_input(edit self) {
+  @is_input_closed = true
+  changed.wake_all()
+}
+
+pub fn State.start_lookup(edit self) -> Lookup? {
+  // With nobody asking, nothing changes, and a wake would only bring the caller back here.
+  if not @screener.has_asker() { return none }
+  changed.wake_all()
+  @screener.start_lookup()
+}
+
+pub fn State.is_wanted(self, lookup: Lookup) -> Bool { @screener.is_wanted(lookup) }
+
+pub fn State.finish_lookup(edit self, lookup: Lookup, value: Int?) {
+  @screener.finish_lookup(lookup, value)
+  changed.wake_all()
+}
+
+pub fn State.next_cutoff(self) -> MonotonicTime? { @screener.next_cutoff() }
+
+pub fn State.is_overdue(self, now: MonotonicTime) -> Bool { @screener.is_overdue(now) }
+
+pub fn State.has_work(self, now: MonotonicTime) -> Bool { @screener.has_work(now) }
+
+pub fn State.step(edit self, now: MonotonicTime) {
+  @screener.step(now)
+  changed.wake_all()
+}
+
+// Returns what's ready to send, or `:done` if there will never be any more.
+pub fn State.take_replies(edit self) -> tasks.Next<Replies> {
+  answers = @screener.take_answers()
+  if not answers.is_empty() or not @refusals.is_empty() {
+    return :ok(Replies { answers, refusals: replace(edit @refusals, []) })
+  }
+
+  if @is_input_closed and @next_cutoff() is none { :done } else { :not_yet }
+}

@@ -1,0 +1,140 @@
+// Screens the purchases on standard input. Reading, deciding, looking up and replying all go on at
+// once, in tasks that meet at the desk.
+import format
+import io
+import json { Json }
+import tasks
+import ./decisions { Decision }
+import ./desk { Desk, Refusal, Replies, changed }
+import ./lookups { Lookups }
+import ./policy { Policy }
+import ./purchases { Purchase }
+import ./requests { Lookup }
+import ./summary { Summary }
+
+pub data InputLost { cause: io.Error }
+pub data OutputLost { cause: io.Error }
+
+data AnswerLine { id: Text, decision: format.Flat<Decision> }
+
+AnswerLine is Json
+
+// Runs until the input ends or this task is canceled, and then until all that was read is answered.
+pub fn run(policy: Policy, max_lookups: Int) -> Summary {
+  with Desk = desk.State.new(policy) {
+    (_, summary) = tasks.all(
+      read_purchases,
+      () => tasks.uncanceled(forever, () => serve(policy.deadline, max_lookups)),
+    )
+    summary
+  }
+}
+
+fn serve(deadline: Duration, max_lookups: Int) -> Summary {
+  tasks.cancel_when(send_replies, () => {
+    _ = tasks.all(make_decisions, () => run_lookups(deadline, max_lookups))
+  })
+}
+
+fn read_purchases() {
+  read_lines() catch e {
+    Desk.close_input()
+    if e.reason is :canceled { return }
+    fail InputLost { cause: e }
+  }
+
+  Desk.close_input()
+}
+
+fn read_lines() {
+  var input = io.stdin(), line_number = 0, arrived = Clock.monotonic()
+  loop {
+    // A line's deadline runs from when it was read, and not from when its turn came.
+    was_already_read = input.buffered().has('\n')
+    line = input.read_line() else return
+    if not was_already_read { arrived = Clock.monotonic() }
+
+    line_number += 1
+    if not line.trim().is_empty() { hand_in(line, line_number, arrived) }
+
+    // Purchases whose time is up go before new ones.
+    _ = tasks.yield_now()
+    _ = changed.wait_until(forever, () => not Desk.is_overdue(Clock.monotonic()))
+  }
+}
+
+fn hand_in(line: [u8], line_number: Int, arrived: MonotonicTime) {
+  purchase = json.decode<Purchase>(line) catch e {
+    return Desk.refuse(Refusal { line: line_number, id: purchases.find_id(line), error: "{e}" })
+  }
+
+  Desk.receive(line_number, purchase, arrived)
+}
+
+fn make_decisions() {
+  while tasks.yield_now() {
+    now = Clock.monotonic()
+    if Desk.has_work(now) {
+      Desk.step(now)
+      continue
+    }
+
+    cutoff = Desk.next_cutoff()
+    time_left = if cutoff is some(time) { time - now } else { forever }
+    _ = changed.wait_until(time_left, () => Desk.has_work(now) or Desk.next_cutoff() != cutoff)
+  }
+}
+
+fn run_lookups(deadline: Duration, max_lookups: Int) {
+  tasks.workers(
+    max_tasks: max_lookups,
+    () => changed.wait_for_item(() => Desk.start_lookup()),
+    lookup => Desk.finish_lookup(lookup, ask_while_wanted(lookup, deadline)),
+  )
+}
+
+fn ask_while_wanted(lookup: Lookup, deadline: Duration) -> Int? {
+  // Without a limit, a stuck lookup would last for as long as new purchases kept joining it.
+  tasks.limit_waits(
+    deadline,
+    () => tasks.cancel_when(
+      () => ask(lookup, pause_after_failure: deadline / 4),
+      () => {
+        _ = changed.wait_until(forever, () => not Desk.is_wanted(lookup))
+      },
+    ),
+  )
+}
+
+fn ask(lookup: Lookup, pause_after_failure: Duration) -> Int? {
+  if Lookups.ask(lookup) is :found(value) { return value }
+  _ = tasks.sleep(pause_after_failure)
+  none
+}
+
+fn send_replies() -> Summary {
+  var summary = Summary {}
+  loop {
+    var next: tasks.Next<Replies> = :not_yet
+    _ = changed.wait_until(forever, () => {
+      next = Desk.take_replies()
+      next is not :not_yet
+    })
+
+    :ok(replies) = next else return summary
+
+    io.write_stdout(reply_lines(replies)) catch e { fail OutputLost { cause: e } }
+    summary.add(replies, Clock.monotonic())
+  }
+}
+
+fn reply_lines(replies: Replies) -> Text {
+  var lines = ""
+  for refusal in replies.refusals { lines.add("{json.encode(refusal)}\n") }
+  for answer in replies.answers {
+    line = AnswerLine { id: answer.purchase.id, decision: format.Flat(answer.decision) }
+    lines.add("{json.encode(line)}\n")
+  }
+
+  lines
+}
