@@ -1,5 +1,5 @@
 // These tests run the real main on a simulated machine.
-import server/scenarios { CommandResult, run_command, write_file }
+import server/scenarios { CommandResult, run_command, start_command, wait, write_file }
 import ./samples { lines, purchase }
 
 const example_rules: [u8] = embed "../examples/rules.txt"
@@ -73,5 +73,28 @@ test "a bad facts file stops the run from starting" with scenarios {
     write_file("facts", "fact,subject,value,delay_ms\nrisk,cafe,1,1\n")
     expect run_command(run_example)
       == CommandResult { exit_code: 2, stderr: "screen: facts: line 2: there's no such fact\n" }
+  })
+}
+
+test "at a signal, the purchases in progress are still answered" with scenarios {
+  with_tool(() => {
+    process = start_command(run_example)
+    process.type_text(lines([purchase("slow", 80, merchant: "offshore-games")]))
+    wait(100ms)
+    expect process.stdout() == ""
+
+    process.signal(:term)
+    expect process.wait_for_exit(1s) == 143
+    expect process.stdout().starts_with(`{"id":"slow","decision":"review","basis":"fallback"`)
+  })
+}
+
+test "the run stops if nobody is reading its answers" with scenarios {
+  with_tool(() => {
+    process = start_command(run_example)
+    process.close_output()
+    process.type_text(lines([purchase("a", 5)]))
+    expect process.wait_for_exit(1s) == 3
+    expect process.stderr().starts_with("screen: can't send the answers")
   })
 }

@@ -1,0 +1,128 @@
+// These tests run the worker's tasks together, against fake streams and a fake lookup service.
+import random
+import sim
+import system { FakeStdin, FakeStdout }
+import ./judge { Outcome }
+import ./model
+import ./samples { lines, purchase }
+
+type Behavior = answers_after(Duration) | hangs | breaks
+
+// The first calls behave as `script` says, and the rest as `usual`.
+shared type FakeLookups {
+  usual: Behavior = :answers_after(20ms),
+  script: Deque<Behavior> = Deque(),
+}
+
+FakeLookups is Lookups {
+  fn ask(edit self, lookup: Lookup) -> Lookups.ask {
+    match @script.pop_front() else @usual {
+      :answers_after(time) => Sim.delay(time.ms())
+      :hangs => Sim.delay(3_600_000)
+      :breaks => return :failed
+    }
+
+    :found(model.true_fact(lookup.subject))
+  }
+}
+
+with Lookups = FakeLookups {}, Stdin = FakeStdin.new([]), Stdout = FakeStdout.new()
+
+// A purchase that needs just the risk of its merchant, whose name is also that risk.
+fn needs_risk(id: Str, risk: Int) -> Purchase {
+  purchase(id, 200, card: id, merchant: "{risk}", device: "2")
+}
+
+fn screen(fallback: Outcome = :review, max_lookups: Int = 8) -> Summary {
+  run(policy.parse(model.model_rules(fallback)), max_lookups)
+}
+
+fn answers() -> List<AnswerLine> {
+  Stdout.out.utf8_lossy().lines().map(line => json.decode<AnswerLine>(line))
+}
+
+fn outcomes() -> List<Text> {
+  answers().map(a => "{a.id} {a.decision.value.outcome.name} {a.decision.value.basis.name}")
+}
+
+test "a burst on one card is approved only up to its limit" {
+  Lookups.usual = each(:answers_after(20ms), :hangs, :breaks)
+  burst = List.filled_by(40, i => purchase("p{i}", 120, merchant: "{i}", device: "2"))
+  Stdin.after(0s, lines(burst))
+  summary = screen(fallback: :approve, max_lookups: 40)
+  expect summary.approved + summary.for_review == 4 and summary.declined == 36
+}
+
+test "a purchase is answered in time, whatever its lookup does" {
+  sim.set_max_delay(0ms)
+  Lookups.usual = each(:answers_after(91ms), :hangs, :breaks)
+  Stdin.after(0s, lines([needs_risk("a", 0)]))
+  Stdin.after(30ms, lines([needs_risk("b", 1)]))
+  expect screen().slowest == 90ms
+  expect outcomes() == ["a review fallback", "b review fallback"]
+}
+
+test "a burst at one merchant shares one lookup, and small purchases need none" {
+  sim.set_max_delay(0ms)
+  Stdin.after(0s, lines(List.filled_by(50, i => needs_risk("p{i}", 90))))
+  Stdin.after(1s, lines([purchase("small", 5, merchant: "0")]))
+  expect screen() == Summary { approved: 1, declined: 50, slowest: 20ms }
+  expect Lookups.ask.calls.size == 1
+}
+
+test "a lookup that fails is tried again" {
+  sim.set_max_delay(0ms)
+  Lookups.script = Deque.of([:breaks])
+  Stdin.after(0s, lines([needs_risk("a", 0)]))
+  expect screen() == Summary { approved: 1, slowest: 45ms }
+}
+
+test "a stuck lookup is given up, though new purchases keep joining it" {
+  sim.set_max_delay(0ms)
+  Lookups.script = Deque.of([:hangs])
+  Stdin.after(0s, lines([needs_risk("a", 0)]))
+  Stdin.after(80ms, lines([needs_risk("b", 0)]))
+  _ = screen()
+  expect outcomes() == ["a review fallback", "b approve early"]
+}
+
+test "a lookup that nobody needs any more makes room for another" {
+  sim.set_max_delay(0ms)
+  Lookups.script = Deque.of([:hangs])
+  Stdin.after(0s, lines([needs_risk("a", 0)]))
+  Stdin.after(25ms, lines([needs_risk("b", 1)]))
+  _ = screen(max_lookups: 1)
+  expect outcomes() == ["a review fallback", "b approve early"]
+}
+
+test "with too many lookups to run, some finish and the rest fall back in time" {
+  sim.set_max_delay(0ms)
+  Stdin.after(0s, lines(List.filled_by(60, i => needs_risk("p{i}", i))))
+  expect screen(max_lookups: 2)
+    == Summary { approved: 8, for_review: 52, fallbacks: 52, slowest: 90ms }
+}
+
+test "whatever is lost or late, each copy gets the model's answer" {
+  fallback = each(Outcome.approve, Outcome.decline)
+  var rng = random.new(7)
+  sent = List.filled_by(12, i => model.draw_purchase(edit rng, "p{i}"))
+  Stdin.after(0s, lines(sent[..8] + sent[..4]))
+  Stdin.after(50ms, lines(sent[4..] + sent[8..]))
+  is_cut_off = simulate(() => {
+    _ = screen(fallback, max_lookups: 3) catch _ { return true }
+    false
+  })
+
+  var decided = Map<Text, Decision>()
+  for AnswerLine { id, decision } in answers() {
+    expect decided.get_or_insert(id, decision.value) == decision.value
+  }
+
+  // If a standard stream broke, the worker has said so, and what it did send still has to be right.
+  if not is_cut_off {
+    expect answers().map(answer => answer.id).sorted() == (sent + sent).map(p => p.id).sorted()
+  }
+
+  answered = sent.find_where(p => not decided.has(p.id)) else sent.size
+  model.check_decisions(sent[..answered], decided, fallback)
+}
