@@ -10,9 +10,17 @@ pub type Basis =
   | early     // Some was missing, but it couldn't have changed the outcome.
   | fallback  // Time ran out.
 
-pub data Decision { outcome: Outcome, basis: Basis, reasons: List<Text> }
+pub data Decision {
+  outcome: Outcome,
+  basis: Basis,
+  reasons: List<Text>,
+  score: Int = 0,  // the total for the rules that are known to match, which only the analyst sees
+}
 
-pub Decision is Json { outcome as "decision" }
+pub Decision is Json {
+  outcome as "decision"
+  skip score
+}
 
 // Returns none if it's worth waiting for more evidence.
 pub fn decide(policy: Policy, evidence: [Range], is_time_up: Bool) -> Decision? {
@@ -45,6 +53,7 @@ pub fn decide(policy: Policy, evidence: [Range], is_time_up: Bool) -> Decision? 
     outcome: nearest_possible(policy.fallback, outlook),
     basis: if not is_settled { :fallback } else if is_complete { :complete } else { :early },
     reasons: explain(policy, evidence, outlook),
+    score: policy.rules.sum(rule => if rule.must_match(evidence) { rule.score } else { 0 }),
   }
 }
 

@@ -63,3 +63,15 @@ test "the fallback stays within what the missing facts could have shown" {
     ],
   }
 }
+
+test "the score adds up the rules that are known to match" {
+  rules = sample_policy(
+    "review",
+    """
+      review "A" score 1 if spend 1h > 1
+      review "B" score 10 if spend 1h > 2
+      review "Open" score 100 if merchant.risk > 5
+      """,
+  )
+  expect decide(rules, [dollars(10), any_risk], false)?.score == 11
+}

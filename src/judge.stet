@@ -15,8 +15,11 @@ pub Outcome is Json
 
 pub data Condition { measure: Size, allowed: Range }
 
+// How far a match moves a purchase up the review list. It has no effect on the outcome.
+pub type Score = Int where 0 <= it <= 100
+
 // A rule matches when all of its conditions hold. It has at most one for each measure.
-pub data Rule { name: Text, outcome: Outcome, conditions: List<Condition> }
+pub data Rule { name: Text, outcome: Outcome, conditions: List<Condition>, score: Score = 0 }
 
 // The mildest and the strictest outcome that are still possible.
 pub data Outlook { mildest: Outcome, strictest: Outcome }

@@ -1,6 +1,6 @@
 // Reads the analyst's rule file. README.md describes its language.
 import scan { Scanner }
-import ./judge { Condition, Outcome, Rule }
+import ./judge { Condition, Outcome, Rule, Score }
 import ./measures { Fact, Measure, TimeUnit, Total }
 import ./money { Money }
 import ./ranges { Range }
@@ -73,12 +73,13 @@ fn read_duration(word: Str) -> Duration? {
 
 fn Parser.add_rule(edit self, outcome: Outcome) {
   name = @rule_name()
+  score: Score = if @input.eat_keyword("score", word_bytes) { @score() } else { 0 }
   if not @input.eat_keyword("if", word_bytes) { fail @input.error("expected 'if'") }
 
   var conditions = List<Condition>()
   @add_condition(edit conditions)
   while @input.eat_keyword("and", word_bytes) { @add_condition(edit conditions) }
-  @rules.push(Rule { name, outcome, conditions })
+  @rules.push(Rule { name, outcome, conditions, score })
 }
 
 fn Parser.rule_name(edit self) -> Text {
@@ -94,6 +95,15 @@ fn Parser.rule_name(edit self) -> Text {
   }
 
   name
+}
+
+fn Parser.score(edit self) -> Score {
+  start = @token_start()
+  if @input.eat_word(word_bytes).to_int() is some(number) and Score.of(number) is some(score) {
+    return score
+  }
+
+  fail @input.error_at(start, "expected a score from 0 to 100")
 }
 
 // Two comparisons of one measure become one condition, as the judge expects.

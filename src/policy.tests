@@ -15,7 +15,7 @@ fn allowed_by(conditions: Str) -> Range {
 test "a rule file is read, and its rules share their measures" {
   policy = parse("""
     deadline 2s  # a comment
-    decline "Spree" if spend 1h > 500.50
+    decline "Spree" score 80 if spend 1h > 500.50
       and towns 1h >= 3
     review "Risky" if merchant.risk>80 and spend 60m <= 20
     fallback approve
@@ -24,6 +24,7 @@ test "a rule file is read, and its rules share their measures" {
   expect policy.measures == [:total(:spend, 1h), :total(:towns, 1h), :fact(:merchant_risk)]
   expect policy.rules.map(rule => "{rule.outcome.name} {rule.name}")
     == ["decline Spree", "review Risky"]
+  expect policy.rules.map(rule => rule.score) == [80, 0]
   expect policy.rules[0].conditions[0].allowed.low == 50051
   expect policy.rules[1].conditions == [
     Condition { measure: 2, allowed: Range { low: 81, high: 100 } },
@@ -45,6 +46,7 @@ test "a mistake is reported where it is" {
   expect mistake("approve") == "3:1 expected deadline, fallback, review or decline"
   expect mistake("review r") == "3:8 expected the rule's name, in double quotes"
   expect mistake(`review "r`) == "3:8 expected the rule's name, in double quotes"
+  expect mistake(`review "r" score 101`) == "3:18 expected a score from 0 to 100"
   expect mistake(`review "r" amount`) == "3:12 expected 'if'"
   expect mistake(`review "r" if amount != 1`) == "3:22 expected <, <=, =, >= or >"
   expect mistake(`review "r" if amount > 1.005`) == "3:24 expected an amount, such as 49.99"
