@@ -5,7 +5,9 @@ import tasks
 import ./policy { Policy }
 import ./purchases { Purchase }
 import ./requests { Lookup }
+import ./review { Shortlist }
 import ./screener { Answer, Screener }
+import ./summary { Summary }
 
 pub const changed = tasks.Notify.new()
 
@@ -28,11 +30,22 @@ pub shared port Desk = State {
   has_work,
   step,
   take_replies,
+  note_sent,
+  summary,
+  review_page,
 }
 
-pub type State { screener: Screener, refusals: List<Refusal> = [], is_input_closed: Bool = false }
+pub type State {
+  screener: Screener,
+  refusals: List<Refusal> = [],
+  is_input_closed: Bool = false,
+  totals: Summary = Summary {},
+  shortlist: Shortlist,
+}
 
-pub fn State.new(take policy: Policy) -> State { State { screener: Screener.new(policy) } }
+pub fn State.new(take policy: Policy, review_size: review.Capacity) -> State {
+  State { screener: Screener.new(policy), shortlist: Shortlist.new(review_size) }
+}
 
 pub fn State.receive(edit self, line: Int, purchase: Purchase, arrived: MonotonicTime) {
   @screener.receive(purchase, arrived) catch screener.IdInUse(_) {
@@ -86,3 +99,17 @@ pub fn State.take_replies(edit self) -> tasks.Next<Replies> {
 
   if @is_input_closed and @next_cutoff() is none { :done } else { :not_yet }
 }
+
+pub fn State.note_sent(edit self, replies: Replies, now: MonotonicTime) {
+  @totals.refusals += replies.refusals.size
+  for answer in replies.answers {
+    @totals.add(answer, now)
+    if not answer.is_resend and review.deserves_review(answer.decision) {
+      @shortlist.offer(review.Item { purchase: answer.purchase, decision: answer.decision })
+    }
+  }
+}
+
+pub fn State.summary(self) -> Summary { @totals }
+
+pub fn State.review_page(self) -> Text { @shortlist.page() }

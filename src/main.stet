@@ -3,9 +3,12 @@ import cli
 import io
 import sockets
 import system
+import ./desk { Desk }
 import ./lookups { Directory, Lookups }
 import ./measures
 import ./policy { Policy }
+import ./review
+import ./review_file
 import ./worker
 
 // Screens card purchases against an analyst's rules.
@@ -16,12 +19,14 @@ type Command =
 type Positive = Int where it >= 1
 
 data RunOptions {
-  facts: cli.File,          // what the lookups find, and how long they take
-  lookups: Positive = 256,  // run at most N lookups at once
+  facts: cli.File,            // what the lookups find, and how long they take
+  review: cli.File?,          // keep the review list here, and don't print it at the end
+  top: review.Capacity = 10,  // list at most N cards for review
+  lookups: Positive = 256,    // run at most N lookups at once
 }
 
 Command is cli.Cli
-RunOptions is cli.Cli { facts as "--facts FILE" }
+RunOptions is cli.Cli { facts as "--facts FILE", review as "--review FILE" }
 
 // The command couldn't start, because of a file that it was given.
 data BadSetup { message: Text }
@@ -42,27 +47,54 @@ fn read_directory(file: cli.File) -> Directory {
   Directory.parse(text) catch e { fail BadSetup { message: "{file}: {e}" } }
 }
 
-fn run(rules: cli.File, options: RunOptions) -> u8 {
-  policy_in_force = read_policy(rules)
-  with Lookups = read_directory(options.facts) {
+fn run(rules_file: cli.File, options: RunOptions) -> u8 {
+  rules = read_policy(rules_file)
+  review_path = options.review?.path()
+  with Lookups = read_directory(options.facts), Desk = desk.State.new(rules, options.top) {
+    if review_path is some(path) { start_review_file(path, [rules_file, options.facts]) }
+
     // A signal ends the input, and the purchases in progress are still answered.
-    grace = policy_in_force.deadline + 5s
-    (exit_code, received) =
-      sockets.until_signal([:int, :term, :hup], grace, () => screen(policy_in_force, options))
+    (is_whole, received) = sockets.until_signal(
+      [:int, :term, :hup],
+      rules.deadline + 5s,
+      () => screen(rules.deadline, options.lookups, review_path),
+    )
+    is_saved = review_file.hand_over(review_path)
+    summary = Desk.summary()
+    Log.line("screen: {system.unquoted_line(summary.line())}")
+
     if received is some(signal) { Signals.exit_with_signal(signal) }
-    exit_code
+    if not is_whole or not is_saved { 3 } else if summary.refusals > 0 { 1 } else { 0 }
   }
 }
 
-fn screen(rules: Policy, options: RunOptions) -> u8 {
-  summary = worker.run(rules, options.lookups) catch e {
-    return match e {
-      worker.InputLost(lost) => report(3, "can't read the purchases: {lost.cause.unquoted()}")
-      worker.OutputLost(lost) => report(3, "can't send the answers: {lost.cause.unquoted()}")
+// Saves the empty list, so that a bad path is found before any purchase is screened.
+fn start_review_file(path: Path, inputs: [cli.File]) {
+  {
+    if inputs.any(input => io.is_same_file(input.path(), path)) {
+      fail BadSetup { message: "--review names one of the inputs" }
     }
+
+    io.save(path, Desk.review_page())
+  } catch io.Error(e) {
+    fail BadSetup { message: "{e.unquoted()}" }
+  }
+}
+
+// Returns false if the input or the output broke.
+fn screen(deadline: Duration, max_lookups: Int, review_path: Path?) -> Bool {
+  worker.run(deadline, max_lookups, alongside: () => {
+    if review_path is some(path) { review_file.keep_current(path) }
+  }) catch e {
+    match e {
+      worker.InputLost(lost) => Log.line("screen: can't read the purchases: {lost.cause}")
+      worker.OutputLost(lost) => Log.line("screen: can't send the answers: {lost.cause}")
+    }
+
+    return false
   }
 
-  report(if summary.refusals > 0 { 1 } else { 0 }, summary.line())
+  true
 }
 
 fn check(file: cli.File) -> u8 {

@@ -1,5 +1,7 @@
 // These tests run the real main on a simulated machine.
-import server/scenarios { CommandResult, run_command, start_command, wait, write_file }
+import server/scenarios {
+  CommandResult, read_file, remove_file, run_command, start_command, wait, write_file,
+}
 import ./samples { lines, purchase }
 
 const example_rules: [u8] = embed "../examples/rules.txt"
@@ -48,7 +50,7 @@ test "each purchase is answered as soon as it can be" with scenarios {
       `{"id":"slow","decision":"review","basis":"fallback","reasons":[`
         + `"time ran out waiting for merchant.risk, to check Risky merchant"]}`,
     ]
-    expect result.stderr.starts_with(
+    expect result.stderr.contains(
       "screen: 1 approved, 1 for review, 1 declined (1 by fallback); 0 resent, 0 refused; slowest answer 18"
     )
   })
@@ -96,5 +98,58 @@ test "the run stops if nobody is reading its answers" with scenarios {
     process.type_text(lines([purchase("a", 5)]))
     expect process.wait_for_exit(1s) == 3
     expect process.stderr().starts_with("screen: can't send the answers")
+  })
+}
+
+test "the review list is printed at the end, ranked and cut to size" with scenarios {
+  with_tool(() => {
+    input = lines([
+      purchase("risky", 60, card: "a", merchant: "gift-card-hut"),
+      purchase("fine", 1000, card: "b"),
+      purchase("new", 300, card: "c", merchant: "pop-up-gadgets", device: "new-laptop"),
+      purchase("large", 1600, card: "d"),
+    ])
+    printed = run_command("{run_example} --top 2", input: input).stderr.lines()
+    expect printed.filter(line => line.contains(". Card"))
+      == ["1. Card c, score 60: review", "2. Card d, score 40: decline"]
+  })
+}
+
+test "the review file is kept current while the run goes on, and at its end" with scenarios {
+  with_tool(() => {
+    process = start_command("{run_example} --review list")
+    process.type_text(lines([purchase("first", 1600)]))
+    wait(2s)
+    expect read_file("list") is some(page) and page.contains("purchase first")
+
+    process.type_text(lines([purchase("last", 80, card: "bob", merchant: "offshore-games")]))
+    wait(50ms)
+    process.signal(:int)
+    expect process.wait_for_exit(1s) == 130
+    expect read_file("list") is some(last_page) and last_page.contains("purchase last")
+  })
+}
+
+test "a review file that can't be saved stops no answer, and the list is printed" with scenarios {
+  with_tool(() => {
+    process = start_command("{run_example} --review list")
+    wait(1s)
+    remove_file("list")
+    write_file("list/in the way", "")
+    process.type_text(lines([purchase("first", 1600)]))
+    wait(5s)
+    process.type_text(lines([purchase("second", 5)]))
+    process.close_input()
+
+    expect process.wait_for_exit(1s) == 3
+    expect process.stdout().lines().size == 2
+    expect process.stderr().contains("purchase first")
+  })
+}
+
+test "the review file can't replace an input" with scenarios {
+  with_tool(() => {
+    expect run_command("{run_example} --review ./rules")
+      == CommandResult { exit_code: 2, stderr: "screen: --review names one of the inputs\n" }
   })
 }

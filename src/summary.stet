@@ -1,5 +1,5 @@
 // What a run did, for the person who ran it.
-import ./desk { Replies }
+import ./screener { Answer }
 
 pub data Summary {
   approved: Int = 0,
@@ -11,21 +11,18 @@ pub data Summary {
   slowest: Duration = 0s,
 }
 
-pub fn Summary.add(edit self, replies: Replies, sent_at: MonotonicTime) {
-  @refusals += replies.refusals.size
-  for answer in replies.answers {
-    @slowest = max(@slowest, sent_at - answer.arrived)
-    if answer.is_resend {
-      @resends += 1
-      continue
-    }
+pub fn Summary.add(edit self, answer: Answer, sent_at: MonotonicTime) {
+  @slowest = max(@slowest, sent_at - answer.arrived)
+  if answer.is_resend {
+    @resends += 1
+    return
+  }
 
-    if answer.decision.basis is :fallback { @fallbacks += 1 }
-    match answer.decision.outcome {
-      :approve => @approved += 1
-      :review => @for_review += 1
-      :decline => @declined += 1
-    }
+  if answer.decision.basis is :fallback { @fallbacks += 1 }
+  match answer.decision.outcome {
+    :approve => @approved += 1
+    :review => @for_review += 1
+    :decline => @declined += 1
   }
 }
 

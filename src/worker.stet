@@ -7,10 +7,8 @@ import tasks
 import ./decisions { Decision }
 import ./desk { Desk, Refusal, Replies, changed }
 import ./lookups { Lookups }
-import ./policy { Policy }
 import ./purchases { Purchase }
 import ./requests { Lookup }
-import ./summary { Summary }
 
 pub data InputLost { cause: io.Error }
 pub data OutputLost { cause: io.Error }
@@ -20,20 +18,13 @@ data AnswerLine { id: Text, decision: format.Flat<Decision> }
 AnswerLine is Json
 
 // Runs until the input ends or this task is canceled, and then until all that was read is answered.
-pub fn run(policy: Policy, max_lookups: Int) -> Summary {
-  with Desk = desk.State.new(policy) {
-    (_, summary) = tasks.all(
-      read_purchases,
-      () => tasks.uncanceled(forever, () => serve(policy.deadline, max_lookups)),
-    )
-    summary
-  }
-}
-
-fn serve(deadline: Duration, max_lookups: Int) -> Summary {
-  tasks.cancel_when(send_replies, () => {
-    _ = tasks.all(make_decisions, () => run_lookups(deadline, max_lookups))
-  })
+// `alongside` runs for the same time, and is then canceled.
+pub fn run(deadline: Duration, max_lookups: Int, alongside: concurrent fn()) {
+  _ = tasks.all(read_purchases, () => tasks.uncanceled(forever, () => {
+    tasks.cancel_when(send_replies, () => {
+      _ = tasks.all(make_decisions, () => run_lookups(deadline, max_lookups), alongside)
+    })
+  }))
 }
 
 fn read_purchases() {
@@ -112,8 +103,7 @@ fn ask(lookup: Lookup, pause_after_failure: Duration) -> Int? {
   none
 }
 
-fn send_replies() -> Summary {
-  var summary = Summary {}
+fn send_replies() {
   loop {
     var next: tasks.Next<Replies> = :not_yet
     _ = changed.wait_until(forever, () => {
@@ -121,10 +111,10 @@ fn send_replies() -> Summary {
       next is not :not_yet
     })
 
-    :ok(replies) = next else return summary
+    :ok(replies) = next else return
 
     io.write_stdout(reply_lines(replies)) catch e { fail OutputLost { cause: e } }
-    summary.add(replies, Clock.monotonic())
+    Desk.note_sent(replies, Clock.monotonic())
   }
 }
 

@@ -4,7 +4,9 @@ import sim
 import system { FakeStdin, FakeStdout }
 import ./judge { Outcome }
 import ./model
+import ./policy
 import ./samples { lines, purchase }
+import ./summary { Summary }
 
 type Behavior = answers_after(Duration) | hangs | breaks
 
@@ -34,7 +36,11 @@ fn needs_risk(id: Str, risk: Int) -> Purchase {
 }
 
 fn screen(fallback: Outcome = :review, max_lookups: Int = 8) -> Summary {
-  run(policy.parse(model.model_rules(fallback)), max_lookups)
+  rules = policy.parse(model.model_rules(fallback))
+  with Desk = desk.State.new(rules, review_size: 1) {
+    run(rules.deadline, max_lookups, alongside: () => {})
+    Desk.summary()
+  }
 }
 
 fn answers() -> List<AnswerLine> {
