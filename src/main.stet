@@ -1,10 +1,13 @@
 // The command line. README.md shows how to use it.
 import cli
 import io
+import json
 import sockets
 import system
+import tasks
 import ./desk { Desk }
 import ./lookups { Directory, Lookups }
+import ./made_up
 import ./measures
 import ./policy { Policy }
 import ./review
@@ -15,6 +18,7 @@ import ./worker
 type Command =
   | run(rules: cli.File, RunOptions)  // screen the purchases on standard input
   | check(rules: cli.File)            // look for mistakes in a rule file
+  | make_up(MakeUpOptions)            // print made-up purchases, in bursts
 
 type Positive = Int where it >= 1
 
@@ -25,7 +29,17 @@ data RunOptions {
   lookups: Positive = 256,    // run at most N lookups at once
 }
 
+type Pause = Duration where it >= 0s, "can't be negative"
+
+data MakeUpOptions {
+  count: Positive = 1000,  // print N purchases
+  burst: Positive = 50,    // print N at once
+  pause: Pause = 100ms,    // wait this long between bursts
+  seed: Int = 1,           // the same seed gives the same purchases
+}
+
 Command is cli.Cli
+MakeUpOptions is cli.Cli
 RunOptions is cli.Cli { facts as "--facts FILE", review as "--review FILE" }
 
 // The command couldn't start, because of a file that it was given.
@@ -106,6 +120,17 @@ fn check(file: cli.File) -> u8 {
   0
 }
 
+fn make_up(options: MakeUpOptions) -> u8 {
+  var stream = made_up.Stream.new(options.seed)
+  for index in 0..options.count {
+    // Printed lines are held until a wait, so each burst leaves together.
+    if index > 0 and index % options.burst == 0 { _ = tasks.sleep(options.pause) }
+    Console.print(json.encode(stream.next_purchase()))
+  }
+
+  0
+}
+
 fn report(exit_code: u8, message: Str) -> u8 {
   io.report(exit_code, "screen: {system.unquoted_line(message)}")
 }
@@ -114,6 +139,7 @@ fn main() -> u8 {
   command = cli.read<Command>("screen") catch e { return cli.report(e) }
   match command {
     :run(rules, options) => run(rules, options) catch e { report(2, e.message) }
+    :make_up(options) => make_up(options)
     :check(rules) => check(rules) catch e { report(2, e.message) }
   }
 }

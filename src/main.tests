@@ -153,3 +153,26 @@ test "the review file can't replace an input" with scenarios {
       == CommandResult { exit_code: 2, stderr: "screen: --review names one of the inputs\n" }
   })
 }
+
+test "made-up purchases come in bursts, and repeat for a seed" with scenarios {
+  with_tool(() => {
+    process = start_command("make-up --count 25 --burst 10 --pause 10s")
+    wait(15s)
+    expect process.stdout().lines().size == 20
+    expect process.wait_for_exit(10s) == 0
+    expect process.stdout() == run_command("make-up --count 25").stdout
+    expect process.stdout() != run_command("make-up --count 25 --seed 2").stdout
+  })
+}
+
+test "the made-up purchases set off each kind of example rule" with scenarios {
+  with_tool(() => {
+    result = run_command(run_example, input: run_command("make-up").stdout)
+    expect result.exit_code == 0 and result.stdout.lines().size == 1000
+    for reason in [
+      "Hourly limit:", "Spree:", "Card testing:", "Bad merchant:", "All new:", "time ran out",
+    ] {
+      expect result.stdout.contains(reason)
+    }
+  })
+}
