@@ -1,4 +1,5 @@
 import ./samples { noon, purchase }
+import ./money { Amount }
 
 // Returns the hour's total for the last of these purchases, while they're all in progress.
 fn last_total(total: Total, purchases: [Purchase]) -> Range {
@@ -18,9 +19,9 @@ test "a purchase in progress widens a total until it's settled" {
   expect history.total(:spend, window) == Range { low: 30000, high: 32100 }
   expect history.total(:purchases, window) == Range { low: 1, high: 3 }
 
-  history.settle(1, noon, went_through: true)
+  history.settle(1, went_through: true)
   expect history.total(:spend, window) == Range { low: 32000, high: 32100 }
-  history.settle(0, noon, went_through: false)
+  history.settle(0, went_through: false)
   expect history.total(:spend, window) == Range.exactly(32000)
 }
 
@@ -28,7 +29,7 @@ test "a purchase doesn't count those that arrived after it" {
   var history = History.new()
   history.add(0, purchase("a", 1))
   history.add(1, purchase("b", 20, after: -1m))
-  history.settle(1, noon - 1m, went_through: true)
+  history.settle(1, went_through: true)
   expect history.total(:spend, Window { number: 0, at: noon, length: 1h }) == Range.exactly(100)
 }
 

@@ -4,8 +4,9 @@
 // A purchase's totals count only what arrived before it. So the answers are those that screening
 // one purchase at a time would give, and no two purchases can wait for each other.
 import sorted { SortedMap }
+import ./archive { Window }
 import ./decisions { Decision }
-import ./history { History, Window }
+import ./history { History }
 import ./measures { Measure }
 import ./policy { Policy }
 import ./purchases { Purchase }
@@ -159,7 +160,7 @@ fn needed_lookups(policy: Policy, case: Case) -> List<Lookup> {
 fn Screener.settle(edit self, number: Int, take decision: Decision) {
   Case { purchase, arrived, .. } = @cases.remove(number) else panic("the purchase is in progress")
   edit card = @cards[purchase.card]
-  card.history.settle(number, purchase.at, went_through: decision.outcome is not :decline)
+  card.history.settle(number, went_through: decision.outcome is not :decline)
   card.in_progress.remove(card.in_progress.partition_point(other => other < number))
 
   @requests.set_needs(number, [])

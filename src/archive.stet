@@ -1,0 +1,104 @@
+// The purchases that have gone through on one card, kept so that the totals for a window take a few
+// binary searches, however many purchases are in it.
+import ./money { Amount }
+
+pub data Entry {
+  number: Int,  // Purchases are numbered in the order that they arrive.
+  at: Moment,
+  amount: Amount,
+  town: Text,
+  is_in_progress: Bool,
+}
+
+// The purchase whose totals are wanted, and how far around it they reach.
+pub data Window { number: Int, at: Moment, length: Duration } where length > 0s
+
+// A window reaches forward in time too. Otherwise two purchases that arrived out of order would
+// each miss the other.
+pub fn Window.has(self, time: Moment) -> Bool { @at - time < @length and time - @at < @length }
+
+pub type Archive {
+  pub readonly entries: List<Entry> = [],
+  spent_before: List<Int> = [0],  // the cents before each position in `entries`, and at its end
+  visits: Map<Text, List<Moment>> = Map(),  // each town's times, in order
+}
+  claim every i in 0..@entries.size {
+    every j in 0..i { @entries[j].at <= @entries[i].at }
+  }
+  claim @spent_before.size == @entries.size + 1
+  claim every i in 0..=@entries.size {
+    @spent_before[i] == @entries[..i].sum(entry => entry.amount.units)
+  }
+
+pub fn Archive.new() -> Archive { Archive {} }
+
+pub fn Archive.add(edit self, entry: Entry) {
+  claim is_permutation(@entries, old @entries + [entry])
+
+  place = @entries.partition_point(other => other.at <= entry.at)
+  @entries.insert(place, entry)
+  @spent_before.insert(place + 1, @spent_before[place])
+  for i in place + 1..@spent_before.size { @spent_before[i] += entry.amount.units }
+
+  edit times = @visits.get_or_insert(entry.town, [])
+  times.insert(times.partition_point(time => time <= entry.at), entry.at)
+}
+
+// Returns the positions where the window starts and ends.
+fn Archive.span(self, window: Window) -> (Size, Size) {
+  claim result.0 <= result.1 <= @entries.size
+  claim every i in 0..@entries.size { window.has(@entries[i].at) == (result.0 <= i < result.1) }
+
+  (
+    @entries.partition_point(entry => window.at - entry.at >= window.length),
+    @entries.partition_point(entry => entry.at - window.at < window.length),
+  )
+}
+
+pub fn Archive.spend(self, window: Window) -> Int {
+  claim result == @entries.sum(entry => if window.has(entry.at) { entry.amount.units } else { 0 })
+
+  (start, end) = @span(window)
+  @spent_before[end] - @spent_before[start]
+}
+
+pub fn Archive.purchases(self, window: Window) -> Int {
+  claim result == @entries.count(entry => window.has(entry.at))
+
+  (start, end) = @span(window)
+  end - start
+}
+
+pub fn Archive.towns(self, window: Window) -> Set<Text> {
+  var towns = Set<Text>()
+  for town, times in @visits {
+    first = times.get(times.partition_point(time => window.at - time >= window.length))
+    if first is some(time) and window.has(time) { towns.add(town) }
+  }
+
+  towns
+}
+
+test "the totals are those of a plain list" (spent: List<(u8, u8, Bool)>, minute: u8, length: u8) {
+  var archive = Archive.new()
+  entries = spent.map(((at, cents, is_home)) => Entry {
+    number: 0,
+    at: Moment.epoch() + 1m * Int(at),
+    amount: Amount.units(cents),
+    town: if is_home { "home" } else { "town {cents % 4}" },
+    is_in_progress: false,
+  })
+
+  for entry in entries { archive.add(entry) }
+
+  window = Window {
+    number: 1,
+    at: Moment.epoch() + 1m * Int(minute),
+    length: 1m * (Int(length) + 1),
+  }
+
+  near = entries.filter(entry => window.at - window.length < entry.at < window.at + window.length)
+  expect archive.spend(window) == near.sum(entry => entry.amount.units)
+  expect archive.purchases(window) == near.size
+  expect archive.towns(window) == Set.of(near.map(entry => entry.town))
+}
