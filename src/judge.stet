@@ -73,6 +73,7 @@ fn narrowed(evidence: [Range], measure: Size, range: Range) -> List<Range> {
 
 // Finds values for which the rules are milder than `outcome`. Looking at one rule at a time isn't
 // enough, since "risk > 50" and "risk <= 50" leave no way out, though neither has to match.
+// allow(deep-input): each call settles one condition, so the rule file limits the depth.
 fn find_milder(rules: [Rule], evidence: [Range], outcome: Outcome) -> List<Int>? {
   claim if result is some(values) {
     fits(values, evidence) and not reaches(rules, values, outcome)

@@ -51,7 +51,7 @@ test "each purchase is answered as soon as it can be" with scenarios {
         + `"time ran out waiting for merchant.risk, to check Risky merchant"]}`,
     ]
     expect result.stderr.contains(
-      "screen: 1 approved, 1 for review, 1 declined (1 by fallback); 0 resent, 0 refused; slowest answer 18"
+      "screen: 1 approved, 1 for review, 1 declined; 1 by fallback, 0 resent, 0 refused; slowest answer 18"
     )
   })
 }

@@ -14,6 +14,9 @@ import ./ranges { Range }
 import ./register { Register }
 import ./requests { Lookup, Requests }
 
+// A generous guess at how long it takes to decide one purchase and send its answer.
+const time_to_answer = 20us
+
 pub data Answer { purchase: Purchase, decision: Decision, arrived: MonotonicTime, is_resend: Bool }
 
 // A purchase came with the id of a different one.
@@ -102,10 +105,11 @@ pub fn Screener.finish_lookup(edit self, lookup: Lookup, value: Int?) {
 }
 
 // Returns when the oldest purchase has to be decided, or none if nothing is in progress. The last
-// tenth of the deadline is kept for sending the answer.
+// tenth of the deadline is kept for sending answers, or more if that's too short for the backlog.
 pub fn Screener.next_cutoff(self) -> MonotonicTime? {
   oldest = try @cases.first()
-  oldest.value.arrived + (@policy.deadline - @policy.deadline / 10)
+  reserve = max(@policy.deadline / 10, time_to_answer * @cases.size)
+  oldest.value.arrived + (@policy.deadline - reserve)
 }
 
 pub fn Screener.has_work(self, now: MonotonicTime) -> Bool {

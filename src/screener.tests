@@ -182,3 +182,14 @@ test "with every lookup answered, nothing waits for the deadline" (seed: u32) {
 
   expect screener.take_answers().size == 30
 }
+
+test "a large backlog starts to fall back sooner, so that all of it is answered in time" {
+  var screener = Screener.new(policy.parse(rules)), now = Clock.monotonic()
+  for i in 0..1000 {
+    screener.receive(purchase("p{i}", 200, card: "card {i}"), now)
+  }
+
+  expect screener.settled(now + 79ms).is_empty()
+  expect screener.settled(now + 85ms).size == 251
+  expect screener.settled(now + 90ms).size == 749
+}

@@ -27,6 +27,6 @@ pub fn Summary.add(edit self, answer: Answer, sent_at: MonotonicTime) {
 }
 
 pub fn Summary.line(self) -> Text {
-  "{@approved} approved, {@for_review} for review, {@declined} declined ({@fallbacks} by fallback); "
+  "{@approved} approved, {@for_review} for review, {@declined} declined; {@fallbacks} by fallback, "
     + "{@resends} resent, {@refusals} refused; slowest answer {@slowest.ms()}ms"
 }

@@ -47,10 +47,18 @@ fn read_lines() {
 
     line_number += 1
     if not line.trim().is_empty() { hand_in(line, line_number, arrived) }
+    catch_up()
+  }
+}
 
-    // Purchases whose time is up go before new ones.
+// Gives the other tasks a turn, and decides the purchases whose time is up before any new one is
+// taken in. It goes on after a cancel, since the lines that were read still have to be answered.
+fn catch_up() {
+  loop {
     _ = tasks.yield_now()
-    _ = changed.wait_until(forever, () => not Desk.is_overdue(Clock.monotonic()))
+    now = Clock.monotonic()
+    if not Desk.is_overdue(now) { return }
+    Desk.step(now)
   }
 }
 
