@@ -1,4 +1,5 @@
 // Every purchase that has been seen, by its id, so that one that's resent can be recognized.
+import sorted { SortedMap }
 import ./decisions { Decision }
 import ./purchases { Purchase }
 
@@ -8,13 +9,17 @@ pub data Record {
   resends_waiting: Int = 0,  // those that came before the decision
 }
 
-pub type Register { pub readonly records: Map<Text, Record> = Map() }
+// A hash map would stop everything each time that it grew, for long enough to miss a deadline.
+pub type Register { pub readonly records: SortedMap<Text, Record> = SortedMap.new() }
+  claim @records.is_valid()
   // Nothing is forgotten, and a decision never changes.
   claim every method {
-    every id, earlier in old @records {
-      @records.get(id) is some(later)
-        and later.purchase == earlier.purchase
-        and (earlier.decision is none or later.decision == earlier.decision)
+    every id: Text {
+      if (old @records).get(id) is some(earlier) {
+        @records.get(id) is some(later)
+          and later.purchase == earlier.purchase
+          and (earlier.decision is none or later.decision == earlier.decision)
+      }
     }
   }
 
@@ -37,7 +42,7 @@ pub fn Register.admit(edit self, purchase: Purchase) -> Arrival {
   }
 
   edit record = @records.get(purchase.id) else {
-    @records[purchase.id] = Record { purchase }
+    _ = @records.put(purchase.id, Record { purchase })
     return :first
   }
 
@@ -51,9 +56,9 @@ pub fn Register.admit(edit self, purchase: Purchase) -> Arrival {
 pub fn Register.record(edit self, id: Str, take decision: Decision) -> Int {
   require @records.get(id) is some(record) and record.decision is none
 
-  claim @records[id].decision == old decision
+  claim @records.get(id) is some(record) and record.decision == old decision
 
-  edit record = @records[id]
+  edit record = @records.get(id) else panic("it's required above")
   record.decision = decision
   replace(edit record.resends_waiting, 0)
 }
