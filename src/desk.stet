@@ -22,6 +22,7 @@ pub shared port Desk = State {
   receive,
   refuse,
   close_input,
+  has_asker,
   start_lookup,
   is_wanted,
   finish_lookup,
@@ -65,9 +66,9 @@ pub fn State.close_input(edit self) {
   changed.wake_all()
 }
 
+pub fn State.has_asker(self) -> Bool { @screener.has_asker() }
+
 pub fn State.start_lookup(edit self) -> Lookup? {
-  // With nobody asking, nothing changes, and a wake would only bring the caller back here.
-  if not @screener.has_asker() { return none }
   changed.wake_all()
   @screener.start_lookup()
 }

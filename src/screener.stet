@@ -80,14 +80,12 @@ fn first_evidence(measure: Measure, purchase: Purchase) -> Range {
 
 pub fn Screener.has_asker(self) -> Bool { @requests.next_asker() is not none }
 
-// Returns a lookup to start, if one is needed. Its end has to be reported to `finish_lookup`.
+// Turns to the next purchase that has asked for a lookup, and returns one to start if it still
+// needs it. The lookup's end has to be reported to `finish_lookup`.
 pub fn Screener.start_lookup(edit self) -> Lookup? {
-  while @requests.next_asker() is some(number) {
-    @consider(number)  // What's been learned since it asked may have made the lookup needless.
-    if @requests.start_for(number) is some(lookup) { return lookup }
-  }
-
-  none
+  number = try @requests.next_asker()
+  @consider(number)  // What's been learned since it asked may have made the lookup needless.
+  @requests.start_for(number)
 }
 
 pub fn Screener.is_wanted(self, lookup: Lookup) -> Bool { @requests.is_wanted(lookup) }

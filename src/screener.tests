@@ -22,7 +22,10 @@ fn Screener.settled(edit self, now: MonotonicTime) -> List<Text> {
 
 fn Screener.start_lookups(edit self) -> List<Lookup> {
   var started = List<Lookup>()
-  while @start_lookup() is some(lookup) { started.push(lookup) }
+  while @has_asker() {
+    if @start_lookup() is some(lookup) { started.push(lookup) }
+  }
+
   started
 }
 
@@ -192,4 +195,18 @@ test "a large backlog starts to fall back sooner, so that all of it is answered 
   expect screener.settled(now + 79ms).is_empty()
   expect screener.settled(now + 85ms).size == 251
   expect screener.settled(now + 90ms).size == 749
+}
+
+test "a lookup that became needless while it waited for its turn isn't started" {
+  var screener = Screener.new(policy.parse(rules)), now = Clock.monotonic()
+  screener.receive(purchase("a", 300), now)
+  expect screener.start_lookups() == [cafe_risk, till_age]
+
+  // This one's own facts only matter if the first is declined.
+  screener.receive(purchase("b", 300, merchant: "pub", device: "phone"), now)
+  screener.finish_lookup(cafe_risk, 5)
+  screener.finish_lookup(till_age, 400)
+  screener.step(now)
+  expect screener.start_lookups().is_empty()
+  expect screener.settled(now) == ["a approve complete", "b decline early"]
 }

@@ -87,9 +87,17 @@ fn make_decisions() {
 fn run_lookups(deadline: Duration, max_lookups: Int) {
   tasks.workers(
     max_tasks: max_lookups,
-    () => changed.wait_for_item(() => Desk.start_lookup()),
+    next_lookup,
     lookup => Desk.finish_lookup(lookup, ask_while_wanted(lookup, deadline)),
   )
+}
+
+fn next_lookup() -> tasks.Next<Lookup> {
+  while tasks.yield_now() and changed.wait_until(forever, () => Desk.has_asker()) {
+    if Desk.start_lookup() is some(lookup) { return :ok(lookup) }
+  }
+
+  :done
 }
 
 fn ask_while_wanted(lookup: Lookup, deadline: Duration) -> Int? {
