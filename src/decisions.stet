@@ -44,6 +44,14 @@ pub fn decide(policy: Policy, evidence: [Range], is_time_up: Bool) -> Decision? 
     }
   }
 
+  // Nor is it milder than every way that the evidence could turn out.
+  claim if result is some(decision) {
+    any values: List<Int> {
+      judge.fits(values, evidence)
+        and judge.full_outcome(policy.rules, values).severity <= decision.outcome.severity
+    }
+  }
+
   outlook = judge.outlook(policy.rules, evidence)
   is_settled = outlook.mildest == outlook.strictest
   if not is_settled and not is_time_up { return none }

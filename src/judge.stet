@@ -119,6 +119,14 @@ pub fn outlook(rules: [Rule], evidence: [Range]) -> Outlook {
     }
   }
 
+  // And the mildest outcome can really happen.
+  claim any values: List<Int> {
+    fits(values, evidence) and full_outcome(rules, values) == result.mildest
+  }
+
+  // If the rules can only decline, any values will do as the example.
+  prove fits(evidence.map(range => range.low), evidence)
+
   Outlook {
     mildest: mildest_outcome(rules, evidence),
     strictest: strictest_outcome(rules, evidence),
