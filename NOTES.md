@@ -3,7 +3,9 @@
 ## Open questions about the spec
 - **Must a restart remember anything?** The spec speaks of no storage, so totals, answers and the
   review list last for one run, and none is forgotten during it. A purchase that's resent to a new
-  run is screened afresh.
+  run is screened afresh, and a new run starts its review file empty.
+- **How does the analyst clear an entry from the review list?** The spec doesn't say, so it only
+  leaves when it's outranked.
 - **Whose clock do the windows follow?** The purchase's own `at`, which is trusted, so that a
   made-up day can be screened in seconds. Only the deadline follows the worker's clock.
 - **Does a declined purchase count toward a limit?** No, since no money was spent. One that's sent
@@ -23,3 +25,17 @@
 - A rule that can never match, such as one with `merchant.risk > 100`, is refused as a mistake.
 - Towns are compared without regard to case or outer spaces. Ids, cards, merchants and devices are
   compared exactly.
+- A window counts earlier arrivals that are less than its length away on *either* side, so that
+  purchases that arrive out of order can't miss each other. One that arrives very late may therefore
+  be judged on more than one window's worth.
+- Time is up when a tenth of the deadline is left, which is kept for answering. It's up sooner if
+  that's too little for the backlog, at 20 microseconds for each purchase in progress.
+- The fallback is moved to the nearest outcome that's within the range still possible. With
+  `fallback decline`, a purchase that only a review rule could match is sent to review.
+- A lookup that fails is tried again after a quarter of the deadline, and one that's stuck is started
+  again after a whole deadline, for as long as a purchase needs it.
+- Purchases that need the same fact at the same time share a lookup, but facts aren't cached.
+- When more lookups are needed than `--lookups` allows, the newest purchase's go first.
+- An amount is from 0 to 9,999,999,999.99, the most that a card network carries. There are no refunds,
+  and only one currency.
+- Blank lines and unknown fields in the input are ignored.
