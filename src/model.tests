@@ -1,27 +1,117 @@
 // A slow and obvious screener, written from the spec, to check the real one's answers against. It
-// knows every fact, and takes the purchases one at a time.
+// has its own form of the rules, and finds what's possible by trying every case.
 import random { Rng }
 import ./decisions { Decision }
 import ./judge { Outcome }
+import ./measures { Fact }
 import ./money { Amount, Money }
 import ./purchases { Purchase }
+import ./requests { Lookup }
 import ./samples { purchase }
 
-// `outcome_for` says the same in code.
-pub fn model_rules(fallback: Outcome) -> Text {
-  """
-    deadline 100ms
-    fallback {fallback.name}
-    decline "Limit" if spend 1h > 500
-    decline "Spree" if spend 1h > 300 and towns 30m >= 3
-    decline "Bad merchant" if amount > 100 and merchant.risk >= 90
-    review "Busy new device" if purchases 10m >= 3 and device.age < 2
-    review "Risky" if amount > 50 and merchant.risk >= 70
-    """
+// A window is in minutes.
+type Quantity = amount | spend(Int) | purchases(Int) | towns(Int) | fact(Fact)
+
+table Sign | text: Str {
+  below    | "<"
+  at_most  | "<="
+  equal    | "="
+  at_least | ">="
+  above    | ">"
 }
 
-// A merchant's name is its risk, and a device's name is its age.
-pub fn true_fact(subject: Str) -> Int { subject.to_int() else panic("the name is a number") }
+// Money is in cents.
+type Check = (Quantity, Sign, Int)
+type PlainRule = (Outcome, List<Check>)
+
+pub type Rulebook { fallback: Outcome, rules: List<PlainRule> }
+
+pub fn usual_rules(fallback: Outcome) -> Rulebook {
+  rules: List<PlainRule> = [
+    (:decline, [(:spend(60), :above, 500_00)]),
+    (:decline, [(:spend(60), :above, 300_00), (:towns(30), :at_least, 3)]),
+    (:decline, [(:amount, :above, 100_00), (:fact(:merchant_risk), :at_least, 90)]),
+    (:review, [(:purchases(10), :at_least, 3), (:fact(:device_age), :below, 2)]),
+    (:review, [(:amount, :above, 50_00), (:fact(:merchant_risk), :at_least, 70)]),
+  ]
+  Rulebook { fallback, rules }
+}
+
+// Draws rules about a few quantities, so that they often overlap.
+pub fn draw_rules(edit rng: Rng, fallback: Outcome) -> Rulebook {
+  own: List<Quantity> = [
+    :amount,
+    :spend(20),
+    :spend(60),
+    :purchases(10),
+    :purchases(60),
+    :towns(30),
+    :towns(60),
+  ]
+  quantities = rng.sample(own, 2) + rng.sample(Fact.all, 2).map(fact => Quantity.fact(fact))
+
+  var rules = List<PlainRule>()
+  for _ in 0..rng.between(1, 5) {
+    var checks = List<Check>()
+    for quantity in rng.sample(quantities, rng.between(1, 3)) {
+      numbers = quantity.edges()
+      checks.push((quantity, Sign.all[rng.below(Sign.all.size)], numbers[rng.below(numbers.size)]))
+    }
+
+    rules.push((if rng.chance(0.5) { :decline } else { :review }, checks))
+  }
+
+  Rulebook { fallback, rules }
+}
+
+// The numbers that the drawn purchases can land on.
+fn Quantity.edges(self) -> List<Int> {
+  match self {
+    :amount => [20_00, 50_00, 100_00, 200_00]
+    :spend(_) => [100_00, 200_00, 300_00, 500_00]
+    :purchases(_) | :towns(_) => [2, 3]
+    :fact(:merchant_risk) => [69, 70, 90]
+    :fact(_) => [1, 2, 3]
+  }
+}
+
+pub fn Rulebook.text(self) -> Text {
+  var text = "deadline 100ms\nfallback {@fallback.name}\n"
+  for index, (outcome, checks) in @rules {
+    text.add("{outcome.name} \"Rule {index}\" if {checks.map(check_text).join(" and ")}\n")
+  }
+
+  text
+}
+
+fn check_text(check: Check) -> Text {
+  (quantity, sign, number) = check
+  match quantity {
+    :amount => "amount {sign.text} {Money.units(number)}"
+    :spend(minutes) => "spend {minutes}m {sign.text} {Money.units(number)}"
+    :purchases(minutes) => "purchases {minutes}m {sign.text} {number}"
+    :towns(minutes) => "towns {minutes}m {sign.text} {number}"
+    :fact(fact) => "{fact.label} {sign.text} {number}"
+  }
+}
+
+// A merchant's name is its risk, and a device's name is its age. Their other facts differ from
+// those, so that one can't stand in for another.
+pub fn true_fact(lookup: Lookup) -> Int {
+  name = lookup.subject.to_int() else panic("the name is a number")
+  match lookup.fact {
+    :merchant_risk | :device_age => name
+    :merchant_age => name % 4
+    :device_cards => name + 1
+  }
+}
+
+pub fn lookup_for(this: Purchase, fact: Fact) -> Lookup {
+  Lookup {
+    fact,
+    subject: if fact.label.starts_with("merchant") { this.merchant } else { this.device },
+  }
+}
 
 // Draws from few values, so that purchases often meet each other and the edges of the rules.
 pub fn draw_purchase(edit rng: Rng, id: Str) -> Purchase {
@@ -37,45 +127,140 @@ pub fn draw_purchase(edit rng: Rng, id: Str) -> Purchase {
   )
 }
 
-// `spent` is what went through on the card, with this purchase at its end.
-fn outcome_for(spent: [Purchase], risk: Int, age: Int) -> Outcome {
-  this = spent[spent.size - 1]
-  spend = near(spent, this.at, 1h).sum(other => Money(other.amount))
-  towns = Set.of(near(spent, this.at, 30m).map(other => other.town)).size
-  if spend > 500 or (spend > 300 and towns >= 3) or (this.amount > 100 and risk >= 90) {
-    return :decline
+// What's known about a purchase at some moment.
+pub data View {
+  this: Purchase,
+  through: List<Purchase>,         // the earlier purchases that have gone through, on any card
+  undecided: List<Purchase> = [],  // the earlier ones that still may
+  known: List<Fact>,
+}
+
+// Returns the least and the most that a quantity can be.
+fn View.bounds(self, quantity: Quantity) -> (Int, Int) {
+  if quantity is :fact(fact) and not @known.has(fact) {
+    return (0, if fact is :merchant_risk { 100 } else { 1_000_000 })
   }
 
-  is_busy = near(spent, this.at, 10m).size >= 3
-  if (is_busy and age < 2) or (this.amount > 50 and risk >= 70) { :review } else { :approve }
+  (value_of(quantity, @this, @through), value_of(quantity, @this, @through + @undecided))
 }
 
-fn near(spent: [Purchase], at: Moment, length: Duration) -> List<Purchase> {
-  spent.filter(other => at - length < other.at < at + length)
+fn value_of(quantity: Quantity, this: Purchase, earlier: [Purchase]) -> Int {
+  match quantity {
+    :amount => this.amount.units
+    :spend(minutes) => near(this, earlier, 1m * minutes).sum(other => other.amount.units)
+    :purchases(minutes) => near(this, earlier, 1m * minutes).size
+    :towns(minutes) => Set.of(near(this, earlier, 1m * minutes).map(other => other.town)).size
+    :fact(fact) => true_fact(lookup_for(this, fact))
+  }
 }
 
-// `sent` has each purchase once, in the order that they first arrived.
-pub fn check_decisions(sent: [Purchase], decided: Map<Text, Decision>, fallback: Outcome) {
+fn near(this: Purchase, earlier: [Purchase], length: Duration) -> List<Purchase> {
+  earlier.filter(
+    other => other.card == this.card and this.at - length < other.at < this.at + length
+  ) + [this]
+}
+
+// One way that things could turn out.
+type World = Map<Quantity, Int>
+
+// A comparison can only change at its number or just above it, so other values add nothing.
+fn Rulebook.worlds(self, view: View) -> List<World> {
+  checks = @rules.flat_map(rule => rule.1)
+  var worlds: List<World> = [Map()]
+  for quantity in Set.of(checks.map(check => check.0)) {
+    (low, high) = view.bounds(quantity)
+    edges = checks.filter(check => check.0 == quantity).flat_map(check => [check.2, check.2 + 1])
+    var wider = List<World>()
+    for value in Set.of(edges.filter(edge => low < edge <= high) + [low]) {
+      for world in worlds { wider.push(changed(world, quantity, value)) }
+    }
+
+    worlds = wider
+  }
+
+  worlds
+}
+
+fn changed(take world: World, quantity: Quantity, value: Int) -> World {
+  world[quantity] = value
+  world
+}
+
+fn Rulebook.outcome(self, world: World) -> Outcome {
+  matched = @rules.filter_map(((outcome, checks)) => {
+    if checks.all(check => holds(check, world)) { outcome } else { none }
+  })
+
+  if matched.has(:decline) { :decline } else if matched.has(:review) { :review } else { :approve }
+}
+
+fn holds(check: Check, world: World) -> Bool {
+  (quantity, sign, number) = check
+  value = world[quantity]
+  match sign {
+    :below => value < number
+    :at_most => value <= number
+    :equal => value == number
+    :at_least => value >= number
+    :above => value > number
+  }
+}
+
+// Returns the outcomes that are still possible, mildest first.
+pub fn Rulebook.possible(self, view: View) -> List<Outcome> {
+  outcomes = @worlds(view).map(world => @outcome(world))
+  [Outcome.approve, :review, :decline].filter(outcome => outcomes.has(outcome))
+}
+
+// Whether this fact alone changes the outcome, for some way that the rest could turn out.
+pub fn Rulebook.matters(self, view: View, fact: Fact) -> Bool {
+  (low, _) = view.bounds(:fact(fact))
+  @worlds(view).any(world => @outcome(world) != @outcome(changed(world, :fact(fact), low)))
+}
+
+// Returns what the fallback has to be, or none if the outcome is certain without one.
+pub fn Rulebook.fallback_for(self, view: View) -> Outcome? {
+  match @possible(view) {
+    [:approve, :review] if @fallback is :decline => :review
+    [:review, :decline] if @fallback is :approve => :review
+    [_] => none
+    else => @fallback
+  }
+}
+
+// Takes the purchases one at a time. `sent` has each once, in the order that they first arrived.
+pub fn Rulebook.check_decisions(self, sent: [Purchase], decided: Map<Text, Decision>) {
   var through = List<Purchase>()
   for this in sent {
-    spent = through.filter(other => other.card == this.card) + [this]
     Decision { outcome, basis, .. } = decided[this.id]
     if basis is :fallback {
-      // It's the stated fallback, or else something that the facts could have led to.
-      possible = [0, 70, 90].flat_map(risk => [1, 2].map(age => outcome_for(spent, risk, age)))
-      expect possible.any(other => other != possible[0])
-      expect outcome == fallback or possible.has(outcome)
+      // Any of the lookups may have come in time.
+      expect fact_subsets().any(known => @fallback_for(View { this, through, known }) == outcome)
     } else {
-      expect outcome == outcome_for(spent, true_fact(this.merchant), true_fact(this.device))
+      expect @possible(View { this, through, known: Fact.all }) == [outcome]
     }
 
     if outcome is not :decline { through.push(this) }
   }
 
-  // However that was worked out, no hour on any card is over the limit.
-  for first in through {
-    hour =
-      through.filter(other => other.card == first.card and first.at <= other.at < first.at + 1h)
-    expect hour.sum(other => Money(other.amount)) <= 500
+  @check_limits(through)
+}
+
+fn fact_subsets() -> List<List<Fact>> {
+  var subsets: List<List<Fact>> = [[]]
+  for fact in Fact.all { subsets = subsets + subsets.map(subset => subset + [fact]) }
+  subsets
+}
+
+// However the decisions were worked out, no stretch of time on any card is over a limit.
+fn Rulebook.check_limits(self, through: [Purchase]) {
+  for rule in @rules {
+    (:decline, [check]) = rule else continue
+    (quantity, :above | :at_least, _) = check else continue
+    if quantity is :amount | :fact(_) { continue }
+    for index, first in through {
+      others = (through[..index] + through[index + 1..]).filter(other => other.at >= first.at)
+      expect not holds(check, changed(Map(), quantity, value_of(quantity, first, others)))
+    }
   }
 }

@@ -1,5 +1,6 @@
 import random
 import ./judge { Outcome }
+import ./measures { Fact }
 import ./model
 import ./samples { purchase }
 
@@ -101,6 +102,7 @@ test "a different purchase with a used id is refused, and doesn't count" {
 
 // Drives a screener through random events, and keeps what's needed to check it.
 type Trial {
+  book: model.Rulebook,
   screener: Screener,
   rng: random.Rng,
   now: MonotonicTime,
@@ -108,10 +110,27 @@ type Trial {
   running: List<Lookup> = [],
   unanswered: Int = 0,
   decided: Map<Text, Decision> = Map(),
+  learned: Set<(Text, Fact)> = Set(),  // the facts that came in while each purchase was waiting
+}
+
+fn Trial.waiting(self) -> List<Purchase> { @sent.filter(other => not @decided.has(other.id)) }
+
+fn Trial.view(self, this: Purchase) -> model.View {
+  earlier = @sent[..@sent.find(this) else panic("it was sent")]
+  model.View {
+    this,
+    through: earlier.filter(other => @decided.get(other.id)?.outcome is some(:approve | :review)),
+    undecided: earlier.filter(other => not @decided.has(other.id)),
+    known: Fact.all.filter(fact => @learned.has((this.id, fact))),
+  }
+}
+
+fn Trial.needs(self, this: Purchase, lookup: Lookup) -> Bool {
+  model.lookup_for(this, lookup.fact) == lookup and @book.matters(@view(this), lookup.fact)
 }
 
 fn Trial.act(edit self) {
-  match @rng.below(10) {
+  match @rng.below(11) {
     0 | 1 => {
       next = model.draw_purchase(edit @rng, "p{@sent.size}")
       @sent.push(next)
@@ -119,13 +138,10 @@ fn Trial.act(edit self) {
     }
     2 => if @rng.choice(@sent) is some(again) { @send(again) }
     3 | 4 => if @screener.start_lookup() is some(lookup) { @start(lookup) }
-    5 | 6 => if not @running.is_empty() {
-      lookup = @running.remove(@rng.below(@running.size))
-      value: Int? = if @rng.chance(0.8) { model.true_fact(lookup.subject) } else { none }
-      @screener.finish_lookup(lookup, value)
-    }
+    5 | 6 => if not @running.is_empty() { @finish(@running.remove(@rng.below(@running.size))) }
     7 => @now += 1ms * @rng.below(20)
-    else => @screener.step(@now)
+    8 | 9 => @screener.step(@now)
+    else => if @rng.chance(0.3) { @check_at_rest() }
   }
 
   @collect()
@@ -138,39 +154,88 @@ fn Trial.send(edit self, next: Purchase) {
 
 fn Trial.start(edit self, lookup: Lookup) {
   expect not @running.has(lookup)
+  expect @waiting().any(this => @needs(this, lookup))
   @running.push(lookup)
+}
 
-  // In the model's rules, a merchant's risk can't matter for $50 or less.
-  waiting = @sent.filter(other => not @decided.has(other.id))
-  expect waiting.any(other => match lookup.fact.subject {
-    :merchant => other.merchant == lookup.subject and other.amount > 50
-    :device => other.device == lookup.subject
-  })
+fn Trial.finish(edit self, lookup: Lookup) {
+  if @rng.chance(0.2) { return @screener.finish_lookup(lookup, none) }
+
+  @screener.finish_lookup(lookup, model.true_fact(lookup))
+  for this in @waiting() {
+    if model.lookup_for(this, lookup.fact) == lookup { @learned.add((this.id, lookup.fact)) }
+  }
 }
 
 fn Trial.collect(edit self) {
   for Answer { purchase: answered, decision, arrived, is_resend } in @screener.take_answers() {
     @unanswered -= 1
     expect is_resend == @decided.has(answered.id)
+    if not is_resend {
+      @check_decision(@view(answered), decision, waited: @now - arrived)
+    }
+
     expect @decided.get_or_insert(answered.id, decision) == decision
-    if decision.basis is :fallback and not is_resend { expect @now - arrived >= 90ms }
   }
 }
 
-test "whatever the order of events, the answers are the model's" (seed: u32, fallback: Outcome) {
-  screener = Screener.new(policy.parse(model.model_rules(fallback)))
-  var trial = Trial { screener, rng: random.new(seed), now: Clock.monotonic() }
-  for _ in 0..200 { trial.act() }
+fn Trial.check_decision(self, view: model.View, decision: Decision, waited: Duration) {
+  if decision.basis is :fallback {
+    expect waited >= 90ms and view.undecided.is_empty()
+    expect @book.fallback_for(view) == decision.outcome
+  } else {
+    expect @book.possible(view) == [decision.outcome]
+  }
+}
+
+// Once the screener has nothing to do, no purchase is waiting in vain, and the lookups that are
+// wanted are just those that could change an answer.
+fn Trial.check_at_rest(edit self) {
+  while @screener.has_work(@now) or @screener.has_asker() {
+    if @screener.has_work(@now) {
+      @screener.step(@now)
+    } else if @screener.start_lookup() is some(lookup) {
+      @start(lookup)
+    }
+
+    @collect()
+  }
+
+  var needed = Set<Lookup>()
+  for this in @waiting() {
+    view = @view(this)
+    expect @book.possible(view).size > 1
+    for fact in Fact.all {
+      if @book.matters(view, fact) { needed.add(model.lookup_for(this, fact)) }
+    }
+  }
+
+  expect Set.of(@running.filter(lookup => @screener.is_wanted(lookup))) == needed
+}
+
+fn run_trial(book: model.Rulebook, rng: random.Rng) {
+  screener = Screener.new(policy.parse(book.text()))
+  var trial = Trial { book, screener, rng, now: Clock.monotonic() }
+  for _ in 0..220 { trial.act() }
 
   trial.now += 90ms
-  while trial.screener.has_work(trial.now) { trial.screener.step(trial.now) }
-  trial.collect()
+  trial.check_at_rest()
   expect trial.unanswered == 0
-  model.check_decisions(trial.sent, trial.decided, fallback)
+  book.check_decisions(trial.sent, trial.decided)
+}
+
+test "whatever the order of events, the answers are the model's" (seed: u32, fallback: Outcome) {
+  run_trial(model.usual_rules(fallback), random.new(seed))
+}
+
+test "whatever the rules, the answers are the model's" (seed: u32, fallback: Outcome) {
+  var rng = random.new(seed)
+  book = model.draw_rules(edit rng, fallback)
+  run_trial(book, rng)
 }
 
 test "with every lookup answered, nothing waits for the deadline" (seed: u32) {
-  var screener = Screener.new(policy.parse(model.model_rules(:approve)))
+  var screener = Screener.new(policy.parse(model.usual_rules(:approve).text()))
   var rng = random.new(seed), now = Clock.monotonic()
   for number in 0..30 {
     screener.receive(model.draw_purchase(edit rng, "p{number}"), now)
@@ -179,7 +244,7 @@ test "with every lookup answered, nothing waits for the deadline" (seed: u32) {
   var running = screener.start_lookups()
   rng.shuffle(edit running)
   for lookup in running {
-    screener.finish_lookup(lookup, model.true_fact(lookup.subject))
+    screener.finish_lookup(lookup, model.true_fact(lookup))
     while screener.has_work(now) { screener.step(now) }
   }
 

@@ -24,7 +24,7 @@ FakeLookups is Lookups {
       :breaks => return :failed
     }
 
-    :found(model.true_fact(lookup.subject))
+    :found(model.true_fact(lookup))
   }
 }
 
@@ -36,7 +36,7 @@ fn needs_risk(id: Str, risk: Int) -> Purchase {
 }
 
 fn screen(fallback: Outcome = :review, max_lookups: Int = 8) -> Summary {
-  rules = policy.parse(model.model_rules(fallback))
+  rules = policy.parse(model.usual_rules(fallback).text())
   with Desk = desk.State.new(rules, review_size: 1) {
     run(rules.deadline, max_lookups, alongside: () => {})
     Desk.summary()
@@ -130,5 +130,5 @@ test "whatever is lost or late, each copy gets the model's answer" {
   }
 
   answered = sent.find_where(p => not decided.has(p.id)) else sent.size
-  model.check_decisions(sent[..answered], decided, fallback)
+  model.usual_rules(fallback).check_decisions(sent[..answered], decided)
 }
