@@ -164,6 +164,7 @@ pub fn matters(rules: [Rule], evidence: [Range], measure: Size) -> Bool {
     }
   }
 
+  if evidence[measure].is_exact() { return false }
   for rule in rules {
     if find_contrast(rules, evidence, measure, rule) is not none { return true }
   }
@@ -178,9 +179,11 @@ fn find_contrast(rules: [Rule], evidence: [Range], measure: Size, rule: Rule) ->
     shows_effect(rules, evidence, measure, contrast.milder, contrast.stricter)
   }
 
-  if rule.outcome is :approve or not rule.conditions.any(c => c.measure == measure) { return none }
-  matching = try rule.narrow(evidence)
   known = evidence[measure]
+  could_fail = rule.conditions.any(c => c.measure == measure and not c.allowed.covers(known))
+  if rule.outcome is :approve or not could_fail or not rule.may_match(evidence) { return none }
+
+  matching = try rule.narrow(evidence)
   allowed = matching[measure]
   milder = try (find_milder_in(rules, matching, rule.outcome, measure, known.below(allowed))
     else find_milder_in(rules, matching, rule.outcome, measure, known.above(allowed)))
