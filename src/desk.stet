@@ -49,10 +49,12 @@ pub fn State.new(take policy: Policy, review_size: review.Capacity) -> State {
 }
 
 pub fn State.receive(edit self, line: Int, purchase: Purchase, arrived: MonotonicTime) {
+  start = Clock.monotonic()
   @screener.receive(purchase, arrived) catch screener.IdInUse(_) {
     @refuse(Refusal { line, id: purchase.id, error: "a different purchase has this id" })
   }
 
+  @screener.note_effort(Clock.monotonic() - start)
   changed.wake_all()
 }
 
@@ -69,8 +71,11 @@ pub fn State.close_input(edit self) {
 pub fn State.has_asker(self) -> Bool { @screener.has_asker() }
 
 pub fn State.start_lookup(edit self) -> Lookup? {
+  start = Clock.monotonic()
+  lookup = @screener.start_lookup()
+  @screener.note_effort(Clock.monotonic() - start)
   changed.wake_all()
-  @screener.start_lookup()
+  lookup
 }
 
 pub fn State.is_wanted(self, lookup: Lookup) -> Bool { @screener.is_wanted(lookup) }
@@ -88,6 +93,7 @@ pub fn State.has_work(self, now: MonotonicTime) -> Bool { @screener.has_work(now
 
 pub fn State.step(edit self, now: MonotonicTime) {
   @screener.step(now)
+  @screener.note_effort(Clock.monotonic() - now)
   changed.wake_all()
 }
 

@@ -5,6 +5,7 @@
 // one purchase at a time would give, and no two purchases can wait for each other.
 import sorted { SortedMap }
 import ./archive { Window }
+import ./backlog { Backlog }
 import ./decisions { Decision }
 import ./history { History }
 import ./measures { Measure }
@@ -13,9 +14,6 @@ import ./purchases { Purchase }
 import ./ranges { Range }
 import ./register { Register }
 import ./requests { Lookup, Requests }
-
-// A generous guess at how long it takes to decide one purchase and send its answer.
-const time_to_answer = 20us
 
 pub data Answer { purchase: Purchase, decision: Decision, arrived: MonotonicTime, is_resend: Bool }
 
@@ -42,6 +40,8 @@ pub type Screener {
   stale: Deque<Int> = Deque(),  // the cases whose evidence may have changed
   requests: Requests = Requests.new(),
   answers: List<Answer> = [],
+  backlog: Backlog = Backlog.new(),
+  left_open: Int? = none,  // the case that was just looked at, unless that decided it
 }
 
 pub fn Screener.new(take policy: Policy) -> Screener { Screener { policy } }
@@ -55,7 +55,7 @@ pub fn Screener.receive(edit self, take purchase: Purchase, arrived: MonotonicTi
 
   match @register.admit(purchase) {
     :first => @open_case(purchase, arrived)
-    :in_progress => {}
+    :in_progress => @backlog.owe_answer()
     :decided(decision) => @answers.push(Answer { purchase, decision, arrived, is_resend: true })
     :conflict => fail IdInUse {}
   }
@@ -71,6 +71,7 @@ fn Screener.open_case(edit self, take purchase: Purchase, arrived: MonotonicTime
 
   evidence = @policy.measures.map(measure => first_evidence(measure, purchase))
   _ = @cases.put(number, Case { purchase, arrived, evidence })
+  @backlog.owe_answer()
   @consider(number)
 }
 
@@ -102,11 +103,17 @@ pub fn Screener.finish_lookup(edit self, lookup: Lookup, value: Int?) {
   }
 }
 
+// Notes how long the last call of `receive`, `start_lookup` or `step` took. That depends on the
+// rules, the card and the machine, and shows how much time to keep for the purchase's last look.
+pub fn Screener.note_effort(edit self, took: Duration) {
+  if @left_open.take() is some(number) { @backlog.note_effort(number, took) }
+}
+
 // Returns when the oldest purchase has to be decided, or none if nothing is in progress. The last
 // tenth of the deadline is kept for sending answers, or more if that's too short for the backlog.
 pub fn Screener.next_cutoff(self) -> MonotonicTime? {
   oldest = try @cases.first()
-  reserve = max(@policy.deadline / 10, time_to_answer * @cases.size)
+  reserve = max(@policy.deadline / 10, @backlog.time_needed())
   oldest.value.arrived + (@policy.deadline - reserve)
 }
 
@@ -146,7 +153,10 @@ fn Screener.consider(edit self, number: Int, is_time_up: Bool = false) {
 
   match decisions.decide(@policy, case.evidence, is_time_up) {
     some(decision) => @settle(number, decision)
-    none => @requests.set_needs(number, needed_lookups(@policy, case))
+    none => {
+      @requests.set_needs(number, needed_lookups(@policy, case))
+      @left_open = number
+    }
   }
 }
 
@@ -169,6 +179,8 @@ fn Screener.settle(edit self, number: Int, take decision: Decision) {
   @mark_next_stale(purchase.card, number)
 
   resends = @register.record(purchase.id, decision)
+  @backlog.clear(number, resends)
+  @left_open = none
   for sent in 0..=resends {
     @answers.push(Answer { purchase, decision, arrived, is_resend: sent > 0 })
   }

@@ -2,6 +2,7 @@ import random
 import ./judge { Outcome }
 import ./measures { Fact }
 import ./model
+import ./money { Amount }
 import ./samples { purchase }
 
 const rules = """
@@ -220,7 +221,7 @@ fn run_trial(book: model.Rulebook, rng: random.Rng) {
 
   trial.now += 90ms
   trial.check_at_rest()
-  expect trial.unanswered == 0
+  expect trial.unanswered == 0 and trial.screener.backlog.time_needed() == 0s
   book.check_decisions(trial.sent, trial.decided)
 }
 
@@ -260,6 +261,33 @@ test "a large backlog starts to fall back sooner, so that all of it is answered 
   expect screener.settled(now + 79ms).is_empty()
   expect screener.settled(now + 85ms).size == 251
   expect screener.settled(now + 90ms).size == 749
+}
+
+test "resends that are waiting count toward the backlog, until they're answered" {
+  var screener = Screener.new(policy.parse(rules)), now = Clock.monotonic()
+  for _ in 0..1000 { screener.receive(purchase("a", 200), now) }
+  expect screener.settled(now + 79ms).is_empty()
+  expect screener.settled(now + 80ms).size == 1000
+
+  screener.receive(purchase("b", 200), now + 1s)
+  expect screener.next_cutoff() == now + 1090ms
+}
+
+test "more time is kept for purchases that were slow to judge" {
+  var screener = Screener.new(policy.parse(rules)), now = Clock.monotonic()
+  for (id, amount) in [("a", Amount(200)), ("b", 200), ("decided at once", 20)] {
+    screener.receive(purchase(id, amount, card: id), now)
+    screener.note_effort(5ms)
+  }
+
+  // A quicker look doesn't make up for a slow one.
+  _ = screener.start_lookup()
+  screener.note_effort(1ms)
+
+  expect screener.settled(now + 59ms) == ["decided at once approve early"]
+  expect screener.settled(now + 79ms) == ["a approve fallback"]
+  expect screener.settled(now + 80ms) == ["b approve fallback"]
+  expect screener.backlog.time_needed() == 0s
 }
 
 test "a lookup that became needless while it waited for its turn isn't started" {
