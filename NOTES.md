@@ -31,6 +31,8 @@
 - Time is up when a tenth of the deadline is left, which is kept for answering. It's up sooner if
   that's too little for the backlog: 20 microseconds for each answer that's owed, resends included,
   and four times the longest that each purchase has taken to judge so far.
+- Input is read no faster than it can be answered in time, so in an overload the rest waits with its
+  sender.
 - The fallback is moved to the nearest outcome that's within the range still possible. With
   `fallback decline`, a purchase that only a review rule could match is sent to review.
 - A lookup that fails is tried again after a quarter of the deadline, and one that's stuck is started

@@ -71,7 +71,7 @@ fn run(rules_file: cli.File, options: RunOptions) -> u8 {
     (is_whole, received) = sockets.until_signal(
       [:int, :term, :hup],
       rules.deadline + 5s,
-      () => screen(rules.deadline, options.lookups, review_path),
+      () => screen(rules, options.lookups, review_path),
     )
     is_saved = review_file.hand_over(review_path)
     summary = Desk.summary()
@@ -96,8 +96,8 @@ fn start_review_file(path: Path, inputs: [cli.File]) {
 }
 
 // Returns false if the input or the output broke.
-fn screen(deadline: Duration, max_lookups: Int, review_path: Path?) -> Bool {
-  worker.run(deadline, max_lookups, alongside: () => {
+fn screen(rules: Policy, max_lookups: Int, review_path: Path?) -> Bool {
+  worker.run(rules, max_lookups, alongside: () => {
     if review_path is some(path) { review_file.keep_current(path) }
   }) catch e {
     match e {

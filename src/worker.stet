@@ -3,10 +3,14 @@
 import format
 import io
 import json { Json }
+import streams { LineReader }
+import system
 import tasks
 import ./decisions { Decision }
 import ./desk { Desk, Refusal, Replies, changed }
+import ./intake { Intake }
 import ./lookups { Lookups }
+import ./policy { Policy }
 import ./purchases { Purchase }
 import ./requests { Lookup }
 
@@ -19,16 +23,19 @@ AnswerLine is Json
 
 // Runs until the input ends or this task is canceled, and then until all that was read is answered.
 // `alongside` runs for the same time, and is then canceled.
-pub fn run(deadline: Duration, max_lookups: Int, alongside: concurrent fn()) {
-  _ = tasks.all(read_purchases, () => tasks.uncanceled(forever, () => {
-    tasks.cancel_when(send_replies, () => {
-      _ = tasks.all(make_decisions, () => run_lookups(deadline, max_lookups), alongside)
-    })
-  }))
+pub fn run(policy: Policy, max_lookups: Int, alongside: concurrent fn()) {
+  _ = tasks.all(
+    () => read_purchases(policy),
+    () => tasks.uncanceled(forever, () => {
+      tasks.cancel_when(send_replies, () => {
+        _ = tasks.all(make_decisions, () => run_lookups(policy.deadline, max_lookups), alongside)
+      })
+    }),
+  )
 }
 
-fn read_purchases() {
-  read_lines() catch e {
+fn read_purchases(policy: Policy) {
+  read_lines(policy) catch e {
     Desk.close_input()
     if e.reason is :canceled { return }
     fail InputLost { cause: e }
@@ -37,19 +44,39 @@ fn read_purchases() {
   Desk.close_input()
 }
 
-fn read_lines() {
-  var input = io.stdin(), line_number = 0, arrived = Clock.monotonic()
-  loop {
-    // A line's deadline runs from when it was read, and not from when its turn came.
-    was_already_read = input.buffered().has('\n')
-    line = input.read_line() else return
-    if not was_already_read { arrived = Clock.monotonic() }
+fn read_lines(policy: Policy) {
+  var intake = Intake.new(policy), lines = LineReader.new(system.no_limit)
 
-    line_number += 1
-    if not line.trim().is_empty() { hand_in(line, line_number, arrived) }
+  // A line's deadline runs from when it was read, and not from when its turn came.
+  var arrived = Clock.monotonic(), bytes_read = 0, has_handed_in = false
+  loop {
+    has_line = lines.next(() => {
+      if replace(edit has_handed_in, false) {
+        intake.note_pace(bytes_read, took: Clock.monotonic() - arrived)
+      }
+
+      piece = intake.read()
+      arrived = Clock.monotonic()
+      bytes_read = piece?.size else 0
+      piece
+    }) catch streams.LineTooLong(_) {
+      panic("a line has no limit")
+    }
+
+    if not has_line { return }
+
+    line = if lines.number == 1 { without_mark(lines.line()) } else { lines.line() }
+    if not line.trim().is_empty() {
+      hand_in(line, lines.number, arrived)
+      has_handed_in = true
+    }
+
     catch_up()
   }
 }
+
+// Some editors start a file with a byte-order mark.
+fn without_mark(line: [u8]) -> [u8] { line.strip_prefix("\u{feff}") else line }
 
 // Gives the other tasks a turn, and decides the purchases whose time is up before any new one is
 // taken in. It goes on after a cancel, since the lines that were read still have to be answered.

@@ -4,7 +4,6 @@ import sim
 import system { FakeStdin, FakeStdout }
 import ./judge { Outcome }
 import ./model
-import ./policy
 import ./samples { lines, purchase }
 import ./summary { Summary }
 
@@ -38,7 +37,7 @@ fn needs_risk(id: Str, risk: Int) -> Purchase {
 fn screen(fallback: Outcome = :review, max_lookups: Int = 8) -> Summary {
   rules = policy.parse(model.usual_rules(fallback).text())
   with Desk = desk.State.new(rules, review_size: 1) {
-    run(rules.deadline, max_lookups, alongside: () => {})
+    run(rules, max_lookups, alongside: () => {})
     Desk.summary()
   }
 }
@@ -131,4 +130,13 @@ test "whatever is lost or late, each copy gets the model's answer" {
 
   answered = sent.find_where(p => not decided.has(p.id)) else sent.size
   model.usual_rules(fallback).check_decisions(sent[..answered], decided)
+}
+
+test "a byte-order mark, CR LF and an unfinished last line are all read" {
+  Stdin.after(
+    0s,
+    "\u{feff}" + lines([purchase("a", 5), purchase("b", 5)]).replace("\n", "\r\n").trim(),
+  )
+  expect screen().refusals == 0
+  expect outcomes() == ["a approve early", "b approve early"]
 }

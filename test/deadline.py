@@ -1,0 +1,83 @@
+#!/usr/bin/env python3
+"""Checks the deadline on a real clock, with loads that are slow to judge or to answer.
+
+The deadlines are long, and the loads heavy to match, so that a busy test machine can meet them too.
+On a quiet machine, run it with --tight to try deadlines of 200 ms and 20 ms.
+"""
+import json
+import os
+import pathlib
+import random
+import re
+import subprocess
+import sys
+
+PROGRAM = os.environ["PROGRAM"]
+
+# The merchant's lookups are stuck.
+FACTS = """fact,subject,value,delay_ms
+merchant.risk,*,10,3600000
+merchant.age,*,2000,3600000
+device.age,*,2000,5
+device.cards,*,1,5
+"""
+RISKY = 'decline "Risky" if merchant.risk > 50\n'
+
+
+def draw_rules(count):
+    """Each rule has two to five conditions, and one of them is about the merchant's risk."""
+    rng = random.Random(count)
+    rules = ""
+    for index in range(count):
+        others = [f"amount >= {rng.randrange(1, 1000)}", f"merchant.age < {rng.randrange(1, 1000)}",
+                  f"device.age < {rng.randrange(1, 1000)}", f"device.cards >= {rng.randrange(2, 50)}"]
+        conditions = rng.sample(others, rng.randint(1, 4))
+        conditions.append(f"merchant.risk >= {rng.randrange(1, 99)}")
+        rules += f'{rng.choice(["review", "decline"])} "{index}" if {" and ".join(conditions)}\n'
+    return rules
+
+
+def purchase(id, card="ann", amount=10, town="Ashby"):
+    return json.dumps(dict(id=f"p{id}", card=card, at="2027-01-09T12:00:00Z", amount=amount,
+                           town=town, merchant="cafe", device="till")) + "\n"
+
+
+def on_different_cards(count):
+    return [purchase(i, card=f"card {i}", amount=1 + i % 300) for i in range(count)]
+
+
+def check(name, deadline_ms, rules, lines):
+    pathlib.Path("rules.txt").write_text(f"deadline {deadline_ms}ms\nfallback review\n{rules}")
+    pathlib.Path("facts.csv").write_text(FACTS)
+    pathlib.Path("input").write_text("".join(lines))
+    with open("input") as sent, open("answers", "w") as answers:
+        run = [PROGRAM, "run", "rules.txt", "--facts", "facts.csv", "--review", "review.txt"]
+        summary = subprocess.run(run, stdin=sent, stdout=answers, stderr=subprocess.PIPE, text=True,
+                                 check=True).stderr
+
+    print(f"{name}, deadline {deadline_ms}ms: {summary}", end="")
+    with open("answers") as answers:
+        assert sum('"basis":"fallback"' in line for line in answers) == len(lines), name
+    assert int(re.search(r"slowest answer (\d+)ms", summary)[1]) < deadline_ms, name
+
+
+def check_resends(deadline_ms, count):
+    check("resends", deadline_ms, RISKY, [purchase(0)] * count)
+
+
+def check_towns(deadline_ms, count):
+    rules = RISKY + 'decline "Everywhere" if towns 1h > 1000000\n'
+    check("towns", deadline_ms, rules, [purchase(i, town=f"town {i}") for i in range(count)])
+
+
+if sys.argv[1:] == ["--tight"]:
+    check("600 rules", 200, draw_rules(600), on_different_cards(2000))
+    check("100 rules", 20, draw_rules(100), on_different_cards(2000))
+    check("3,000 rules", 200, draw_rules(3000), on_different_cards(2000))
+    check_resends(200, 300_000)
+    check_towns(200, 6000)
+else:
+    check("600 rules", 2000, draw_rules(600), on_different_cards(10_000))
+    check("12,000 rules", 2000, draw_rules(12_000), on_different_cards(1000))
+    check_resends(1000, 1_500_000)
+    check_towns(2000, 12_000)
