@@ -22,6 +22,16 @@ pub Decision is Json {
   skip score
 }
 
+pub spec fn is_in_doubt(rules: [Rule], evidence: [Range]) -> Bool {
+  any one: Outcome {
+    any other: Outcome {
+      one != other
+        and judge.is_possible(rules, evidence, one)
+        and judge.is_possible(rules, evidence, other)
+    }
+  }
+}
+
 // Returns none if it's worth waiting for more evidence.
 pub fn decide(policy: Policy, evidence: [Range], is_time_up: Bool) -> Decision? {
   // Unless it's the fallback, no missing evidence could change it.
@@ -44,12 +54,36 @@ pub fn decide(policy: Policy, evidence: [Range], is_time_up: Bool) -> Decision? 
     }
   }
 
-  // Nor is it milder than every way that the evidence could turn out.
+  // Nor is it milder than every way that the evidence could turn out, or stricter than every way.
   claim if result is some(decision) {
-    any values: List<Int> {
-      judge.fits(values, evidence)
-        and judge.full_outcome(policy.rules, values).severity <= decision.outcome.severity
+    (any outcome: Outcome {
+      judge.is_possible(policy.rules, evidence, outcome)
+        and outcome.severity <= decision.outcome.severity
+    })
+      and any outcome: Outcome {
+        judge.is_possible(policy.rules, evidence, outcome)
+          and outcome.severity >= decision.outcome.severity
+      }
+  }
+
+  // It's the stated fallback, unless it had to be moved to stay within those bounds.
+  claim every values: List<Int> {
+    if result is some(decision) and judge.fits(values, evidence) {
+      given = decision.outcome.severity
+      full = judge.full_outcome(policy.rules, values).severity
+      (if given > policy.fallback.severity { full >= given })
+        and (if given < policy.fallback.severity { full <= given })
     }
+  }
+
+  // It only waits, or falls back, if the outcome is really in doubt.
+  claim if result is none or result?.basis is some(:fallback) {
+    is_in_doubt(policy.rules, evidence)
+  }
+
+  // A decision is only called complete if nothing was missing.
+  claim if result?.basis is some(:complete) {
+    every range in evidence { range.low == range.high }
   }
 
   outlook = judge.outlook(policy.rules, evidence)

@@ -20,6 +20,9 @@ pub type Score = Int where 0 <= it <= 100
 
 // A rule matches when all of its conditions hold. It has at most one for each measure.
 pub data Rule { name: Text, outcome: Outcome, conditions: List<Condition>, score: Score = 0 }
+  where every i in 0..conditions.size {
+    every j in 0..i { conditions[i].measure != conditions[j].measure }
+  }
 
 // The mildest and the strictest outcome that are still possible.
 pub data Outlook { mildest: Outcome, strictest: Outcome }
@@ -49,6 +52,13 @@ pub spec fn full_outcome(rules: [Rule], values: [Int]) -> Outcome {
   :approve
 }
 
+// Whether the evidence could turn out so that the rules give this outcome.
+pub spec fn is_possible(rules: [Rule], evidence: [Range], outcome: Outcome) -> Bool {
+  any values: List<Int> {
+    fits(values, evidence) and full_outcome(rules, values) == outcome
+  }
+}
+
 pub fn Rule.must_match(self, evidence: [Range]) -> Bool {
   claim every values: List<Int> {
     if result and fits(values, evidence) { matches(self, values) }
@@ -60,6 +70,24 @@ pub fn Rule.must_match(self, evidence: [Range]) -> Bool {
 pub fn Rule.may_match(self, evidence: [Range]) -> Bool {
   claim every values: List<Int> {
     if fits(values, evidence) and matches(self, values) { result }
+  }
+
+  claim if result {
+    any values: List<Int> { fits(values, evidence) and matches(self, values) }
+  }
+
+  spec example = range_list(0, evidence.size).map(
+    position => max(
+      evidence[position].low,
+      @conditions.first_where(condition => condition.measure == position)?.allowed.low
+        else evidence[position].low,
+    )
+  )
+  prove if every condition in @conditions {
+    condition.measure < evidence.size
+      and condition.allowed.overlap(evidence[condition.measure]) is not none
+  } {
+    fits(example, evidence) and matches(self, example)
   }
 
   @conditions.all(condition => condition.allowed.overlap(evidence[condition.measure]) is not none)
@@ -119,10 +147,9 @@ pub fn outlook(rules: [Rule], evidence: [Range]) -> Outlook {
     }
   }
 
-  // And the mildest outcome can really happen.
-  claim any values: List<Int> {
-    fits(values, evidence) and full_outcome(rules, values) == result.mildest
-  }
+  // And both of its ends can really happen.
+  claim is_possible(rules, evidence, result.mildest)
+  claim is_possible(rules, evidence, result.strictest)
 
   // If the rules can only decline, any values will do as the example.
   prove fits(evidence.map(range => range.low), evidence)
