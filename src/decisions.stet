@@ -132,8 +132,12 @@ fn explain(policy: Policy, evidence: [Range], outlook: Outlook) -> List<Text> {
 pub fn missing_measures(policy: Policy, evidence: [Range]) -> List<Measure> {
   claim every measure in result {
     any position in 0..policy.measures.size {
-      policy.measures[position] == measure and judge.matters(policy.rules, evidence, position)
+      policy.measures[position] == measure and judge.has_effect(policy.rules, evidence, position)
     }
+  }
+
+  claim every position, measure in policy.measures {
+    if judge.has_effect(policy.rules, evidence, position) { result.has(measure) }
   }
 
   var missing = List<Measure>()

@@ -181,15 +181,18 @@ spec fn shows_effect(rules: [Rule], evidence: [Range], measure: Size, a: [Int], 
     and full_outcome(rules, a).severity < full_outcome(rules, b).severity
 }
 
+// There are two ways for the evidence to turn out that differ only in this measure, and have
+// different outcomes.
+pub spec fn has_effect(rules: [Rule], evidence: [Range], measure: Size) -> Bool {
+  any a: List<Int> {
+    any b: List<Int> { shows_effect(rules, evidence, measure, a, b) }
+  }
+}
+
 // Whether learning this measure could change the outcome.
 pub fn matters(rules: [Rule], evidence: [Range], measure: Size) -> Bool {
-  // If so, there are two ways for the evidence to turn out that differ only in this measure, and
-  // have different outcomes.
-  claim if result {
-    any a: List<Int> {
-      any b: List<Int> { shows_effect(rules, evidence, measure, a, b) }
-    }
-  }
+  claim if result { has_effect(rules, evidence, measure) }
+  claim if not result { not has_effect(rules, evidence, measure) }
 
   if evidence[measure].is_exact() { return false }
   for rule in rules {
@@ -204,6 +207,17 @@ pub fn matters(rules: [Rule], evidence: [Range], measure: Size) -> Bool {
 fn find_contrast(rules: [Rule], evidence: [Range], measure: Size, rule: Rule) -> Contrast? {
   claim if result is some(contrast) and rules.has(rule) {
     shows_effect(rules, evidence, measure, contrast.milder, contrast.stricter)
+  }
+
+  claim every a: List<Int> {
+    every b: List<Int> {
+      if shows_effect(rules, evidence, measure, a, b)
+          and rules.has(rule)
+          and matches(rule, b)
+          and rule.outcome == full_outcome(rules, b) {
+        result is not none
+      }
+    }
   }
 
   known = evidence[measure]
@@ -225,6 +239,12 @@ fn Rule.narrow(self, evidence: [Range]) -> List<Range>? {
   claim every values: List<Int> {
     if result is some(matching) and fits(values, matching) {
       fits(values, evidence) and matches(self, values)
+    }
+  }
+
+  claim every values: List<Int> {
+    if fits(values, evidence) and matches(self, values) {
+      result is some(matching) and fits(values, matching)
     }
   }
 

@@ -68,13 +68,13 @@ test "a measure matters exactly when it alone could change the outcome" (
   rules = small.map(rule => rule.rule())
   evidence = spans.map(span => span.range())
   for measure in 0..3 {
-    has_effect = all_values(evidence).any(values => {
+    changes_outcome = all_values(evidence).any(values => {
       var other = values
       other[measure] = evidence[measure].low
       plain_severity(rules, values) != plain_severity(rules, other)
     })
 
-    expect matters(rules, evidence, measure) == has_effect
+    expect matters(rules, evidence, measure) == changes_outcome
   }
 }
 
