@@ -29,6 +29,19 @@ pub type Archive {
   claim every i in 0..=@entries.size {
     @spent_before[i] == @entries[..i].sum(entry => entry.amount.units)
   }
+  claim every _, times in @visits {
+    every i in 0..times.size {
+      every j in 0..i { times[j] <= times[i] }
+    }
+  }
+  claim every entry in @entries {
+    @visits.get(entry.town) is some(times) and times.has(entry.at)
+  }
+  claim every town, times in @visits {
+    every time in times {
+      any entry in @entries { entry.town == town and entry.at == time }
+    }
+  }
 
 pub fn Archive.new() -> Archive { Archive {} }
 
@@ -70,6 +83,10 @@ pub fn Archive.purchases(self, window: Window) -> Int {
 }
 
 pub fn Archive.towns(self, window: Window) -> Set<Text> {
+  claim every town: Text {
+    result.has(town) == any entry in @entries { entry.town == town and window.has(entry.at) }
+  }
+
   var towns = Set<Text>()
   for town, times in @visits {
     first = times.get(times.partition_point(time => window.at - time >= window.length))

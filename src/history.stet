@@ -7,6 +7,7 @@ import ./archive { Archive, Entry, Window }
 import ./measures { Total }
 import ./purchases { Purchase }
 import ./ranges { Range }
+import ./totals { total_of }
 
 // A purchase moves to the archive once it and all that arrived before it are settled. From then on
 // it counts for every purchase that can still ask, so only the few recent ones are added up one by
@@ -38,6 +39,14 @@ pub spec fn must_count(entry: Entry, window: Window) -> Bool {
 
 spec fn is_in_stretch(entry: Entry, from: Moment, window: Window) -> Bool {
   entry.number <= window.number and from <= entry.at and entry.at - from < window.length
+}
+
+pub spec fn History.least(self, total: Total, window: Window) -> Int {
+  total_of(total, @entries(), entry => must_count(entry, window))
+}
+
+pub spec fn History.most(self, total: Total, window: Window) -> Int {
+  total_of(total, @entries(), entry => may_count(entry, window))
 }
 
 pub fn History.new() -> History { History {} }
@@ -89,31 +98,28 @@ fn History.archive_oldest(edit self) {
 pub fn History.total(self, total: Total, window: Window) -> Range {
   require @recent.first() is some(oldest) and oldest.number <= window.number
 
-  claim if total is :spend {
-    result.low
-        == @entries().sum(entry => if must_count(entry, window) { entry.amount.units } else { 0 })
-      and result.high
-        == @entries().sum(entry => if may_count(entry, window) { entry.amount.units } else { 0 })
-  }
-
-  claim if total is :purchases {
-    result.low == @entries().count(entry => must_count(entry, window))
-      and result.high == @entries().count(entry => may_count(entry, window))
-  }
+  claim result.low == @least(total, window) and result.high == @most(total, window)
 
   // Nothing slips under a limit: take any stretch of time that has this purchase in it, and all
   // that has arrived for that stretch, whether it's in progress or not.
   claim every from: Moment {
-    if total is :spend and from <= window.at and window.at - from < window.length {
-      result.high >= @entries()
-        .sum(entry => if is_in_stretch(entry, from, window) { entry.amount.units } else { 0 })
+    if from <= window.at and window.at - from < window.length {
+      result.high >= total_of(total, @entries(), entry => is_in_stretch(entry, from, window))
     }
   }
 
-  claim every from: Moment {
-    if total is :purchases and from <= window.at and window.at - from < window.length {
-      result.high >= @entries().count(entry => is_in_stretch(entry, from, window))
+  prove every from: Moment {
+    if from <= window.at and window.at - from < window.length {
+      @most(total, window)
+        >= total_of(total, @entries(), entry => is_in_stretch(entry, from, window))
     }
+  } by {
+    totals.counting_more(
+      total,
+      @entries(),
+      entry => is_in_stretch(entry, from, window),
+      entry => may_count(entry, window),
+    )
   }
 
   match total {
@@ -152,17 +158,43 @@ fn History.purchases(self, window: Window) -> Range {
 }
 
 fn History.towns(self, window: Window) -> Range {
+  require @recent.first() is some(oldest) and oldest.number <= window.number
+
+  claim result.low == @least(:towns, window)
+  claim result.high == @most(:towns, window)
+
   recent = @recent_up_to(window.number)
   var towns = @archive.towns(window)
   for entry in recent {
     if is_sure(entry, window) { towns.add(entry.town) }
   }
 
+  proof totals.set_counts_towns(towns, @entries(), entry => must_count(entry, window))
   low = towns.size
-  for entry in recent {
+  spec sure = towns
+  for done, entry in recent {
+    invariant every town: Text {
+      towns.has(town)
+        == (sure.has(town)
+          or any other in recent[..done] { window.has(other.at) and other.town == town })
+    }
+
     if window.has(entry.at) { towns.add(entry.town) }
   }
 
+  prove every entry in @recent {
+    if entry.number <= window.number { recent.has(entry) }
+  }
+
+  prove every entry in @entries() {
+    if may_count(entry, window) { towns.has(entry.town) }
+  }
+
+  prove every town in towns {
+    any entry in @entries() { may_count(entry, window) and entry.town == town }
+  }
+
+  proof totals.set_counts_towns(towns, @entries(), entry => may_count(entry, window))
   Range { low, high: towns.size }
 }
 
