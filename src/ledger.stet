@@ -1,0 +1,99 @@
+// What's known about every purchase: its place in its card's history, its evidence and its
+// decision. When to look at a purchase, and what to look up for it, is left to the screener.
+//
+// A purchase's totals count only what arrived before it. So the answers are those that screening
+// one purchase at a time would give, and no two purchases can wait for each other.
+import sorted { SortedMap }
+import ./archive { Window }
+import ./decisions { Decision }
+import ./history { History }
+import ./measures { Measure }
+import ./policy { Policy }
+import ./purchases { Purchase }
+import ./ranges { Range }
+import ./register { Arrival, Register }
+import ./requests { Lookup }
+
+// A purchase that's in progress. Its evidence has a range for each of the policy's measures.
+pub data Case { purchase: Purchase, arrived: MonotonicTime, evidence: List<Range> }
+
+// A case that was just decided, and how many resends were waiting for that.
+pub data Settled { case: Case, decision: Decision, resends: Int }
+
+// `in_progress` has the numbers of the card's cases, in order.
+data Card { history: History = History.new(), in_progress: List<Int> = [] }
+
+pub type Ledger {
+  pub readonly policy: Policy,
+  pub readonly register: Register = Register.new(),
+  pub readonly next_number: Int = 0,
+  pub readonly cases: SortedMap<Int, Case> = SortedMap.new(),
+  cards: Map<Text, Card> = Map(),
+}
+
+pub spec fn Ledger.has_same_cards(self, other: Ledger) -> Bool { identical(@cards, other.cards) }
+
+pub fn Ledger.new(take policy: Policy) -> Ledger { Ledger { policy } }
+
+// Takes in a purchase. If it's the first with its id, it gets the next number.
+pub fn Ledger.admit(edit self, purchase: Purchase, arrived: MonotonicTime) -> Arrival {
+  arrival = @register.admit(purchase)
+  if arrival is not :first { return arrival }
+
+  number = @next_number
+  @next_number += 1
+
+  edit card = @cards.get_or_insert(purchase.card, Card {})
+  card.history.add(number, purchase)
+  card.in_progress.push(number)
+
+  evidence = @policy.measures.map(measure => first_evidence(measure, purchase))
+  _ = @cases.put(number, Case { purchase, arrived, evidence })
+  :first
+}
+
+fn first_evidence(measure: Measure, purchase: Purchase) -> Range {
+  if measure is :amount { Range.exactly(purchase.amount.units) } else { measure.domain() }
+}
+
+// Adds what a lookup found to a purchase's evidence.
+pub fn Ledger.learn(edit self, number: Int, lookup: Lookup, value: Int) {
+  position = @policy.measures.find(:fact(lookup.fact)) else panic("a rule asked for the fact")
+  edit case = @cases.get(number) else panic("the purchase is in progress")
+  case.evidence[position] = Range.exactly(value)
+}
+
+// Recounts a purchase's totals, and then decides it if it can.
+pub fn Ledger.consider(edit self, number: Int, is_time_up: Bool) -> Settled? {
+  @recount(number)
+  @settle(number, try decisions.decide(@policy, @case(number).evidence, is_time_up))
+}
+
+pub fn Ledger.case(self, number: Int) -> read Case {
+  @cases.get(number) else panic("the purchase is in progress")
+}
+
+fn Ledger.recount(edit self, number: Int) {
+  edit case = @cases.get(number) else panic("the purchase is in progress")
+  history = @cards[case.purchase.card].history
+  for position, measure in @policy.measures {
+    :total(total, length) = measure else continue
+    case.evidence[position] = history.total(total, Window { number, at: case.purchase.at, length })
+  }
+}
+
+fn Ledger.settle(edit self, number: Int, take decision: Decision) -> Settled {
+  case = @cases.remove(number) else panic("the purchase is in progress")
+  edit card = @cards[case.purchase.card]
+  card.history.settle(number, went_through: decision.outcome is not :decline)
+  card.in_progress.remove(card.in_progress.partition_point(other => other < number))
+
+  resends = @register.record(case.purchase.id, decision)
+  Settled { case, decision, resends }
+}
+
+// Returns the card's first purchase after this one that's still in progress.
+pub fn Ledger.next_on_card(self, card: Str, number: Int) -> Int? {
+  line = @cards[card].in_progress
+  line.get(line.partition_point(other => other <= number))
+}
