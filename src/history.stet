@@ -18,6 +18,8 @@ pub type History {
   newest: Int = -1,  // the number of the last purchase that was added
 }
   claim every entry in @entries() { entry.number <= @newest }
+  // No purchase is entered twice.
+  claim @entries().all_distinct(entry => entry.number)
   claim every i in 0..@recent.size {
     every j in 0..i { @recent[j].number < @recent[i].number }
   }
@@ -26,6 +28,13 @@ pub type History {
   }
 
 pub spec fn History.entries(self) -> [Entry] { @archive.entries + @recent }
+
+pub spec fn is_entry_for(entry: Entry, purchase: Purchase) -> Bool {
+  entry.at == purchase.at
+    and entry.amount == purchase.amount
+    and unicode.name_key(purchase.town) returns _
+    and entry.town == unicode.name_key(purchase.town)
+}
 
 pub spec fn may_count(entry: Entry, window: Window) -> Bool {
   entry.number <= window.number
@@ -55,11 +64,11 @@ pub fn History.add(edit self, number: Int, purchase: Purchase) {
   require number > @newest
 
   // The purchase counts from now on, and no other is lost.
-  claim @entries().size == (old self).entries().size + 1
-  claim every entry in (old self).entries() { @entries().has(entry) }
-  claim any entry in @entries() {
-    entry.number == number and entry.at == purchase.at and entry.amount == purchase.amount
-  }
+  claim @entries().last() is some(entry)
+    and @entries() == (old self).entries() + [entry]
+    and entry.number == number
+    and entry.is_in_progress
+    and is_entry_for(entry, purchase)
 
   Purchase { at, amount, town, .. } = purchase
   entry = Entry { number, at, amount, town: unicode.name_key(town), is_in_progress: true }
@@ -75,6 +84,17 @@ pub fn History.settle(edit self, number: Int, went_through: Bool) {
   claim every entry in (old self).entries() {
     if went_through and entry.number == number {
       @entries().has(Entry { ..entry, is_in_progress: false })
+    }
+  }
+
+  // And nothing else comes in.
+  claim every entry in @entries() {
+    if entry.number == number {
+      went_through
+        and not entry.is_in_progress
+        and any was in (old self).entries() { entry == Entry { ..was, is_in_progress: false } }
+    } else {
+      (old self).entries().has(entry)
     }
   }
 

@@ -29,6 +29,38 @@ pub type Ledger {
   pub readonly next_number: Int = 0,
   pub readonly cases: SortedMap<Int, Case> = SortedMap.new(),
   cards: Map<Text, Card> = Map(),
+  // each purchase, by its number
+  pub readonly admitted: ProofOnly<List<Purchase>> = proof_only([]),
+}
+  claim @cases.is_valid() and @admitted.size == @next_number
+  claim every method except [admit] { @admitted == old @admitted }
+  // Each id is admitted once, and is in progress until its decision is recorded.
+  claim @admitted.all_distinct(purchase => purchase.id)
+  claim every number, purchase in @admitted {
+    @register.holds(purchase) and @cases.has(number) == (@register.decision(purchase.id) is none)
+  }
+  claim every number: Int {
+    if @cases.get(number) is some(case) { @admitted.get(number) == case.purchase }
+  }
+  // Every purchase is in its card's history, unless it has been declined.
+  claim every number, purchase in @admitted {
+    @is_declined(purchase)
+      or (@cards.get(purchase.card) is some(card)
+        and any entry in card.history.entries() { entry.number == number })
+  }
+  // A history has nothing else, and has each purchase's own time, amount and town.
+  claim every name, card in @cards {
+    every entry in card.history.entries() {
+      @admitted.get(entry.number) is some(purchase)
+        and purchase.card == name
+        and history.is_entry_for(entry, purchase)
+        and entry.is_in_progress == @cases.has(entry.number)
+        and not @is_declined(purchase)
+    }
+  }
+
+pub spec fn Ledger.is_declined(self, purchase: Purchase) -> Bool {
+  @register.decision(purchase.id) is some(decision) and decision.outcome is :decline
 }
 
 pub spec fn Ledger.has_same_cards(self, other: Ledger) -> Bool { identical(@cards, other.cards) }
@@ -37,11 +69,19 @@ pub fn Ledger.new(take policy: Policy) -> Ledger { Ledger { policy } }
 
 // Takes in a purchase. If it's the first with its id, it gets the next number.
 pub fn Ledger.admit(edit self, purchase: Purchase, arrived: MonotonicTime) -> Arrival {
+  claim (result is :first) == not (old @register).records.has(purchase.id)
+  claim if result is :first {
+    @admitted == old @admitted + [purchase] and @cases.has(old @next_number)
+  } else {
+    @admitted == old @admitted and @has_same_cards(old self) and identical(@cases, old @cases)
+  }
+
   arrival = @register.admit(purchase)
   if arrival is not :first { return arrival }
 
   number = @next_number
   @next_number += 1
+  @admitted = proof_only(@admitted + [purchase])
 
   edit card = @cards.get_or_insert(purchase.card, Card {})
   card.history.add(number, purchase)
@@ -75,15 +115,30 @@ pub fn Ledger.case(self, number: Int) -> read Case {
 
 fn Ledger.recount(edit self, number: Int) {
   edit case = @cases.get(number) else panic("the purchase is in progress")
-  history = @cards[case.purchase.card].history
-  for position, measure in @policy.measures {
+  card = @cards[case.purchase.card]
+  count_totals(edit case.evidence, @policy.measures, card.history, number, case.purchase.at)
+}
+
+fn count_totals(
+  edit evidence: [Range],
+  measures: [Measure],
+  past: History,
+  number: Int,
+  at: Moment,
+) {
+  for position, measure in measures {
     :total(total, length) = measure else continue
-    case.evidence[position] = history.total(total, Window { number, at: case.purchase.at, length })
+    evidence[position] = past.total(total, Window { number, at, length })
   }
 }
 
 fn Ledger.settle(edit self, number: Int, take decision: Decision) -> Settled {
   case = @cases.remove(number) else panic("the purchase is in progress")
+  prove @admitted.get(number) == case.purchase
+  prove every other, purchase in @admitted {
+    (purchase.id == case.purchase.id) == (other == number)
+  }
+
   edit card = @cards[case.purchase.card]
   card.history.settle(number, went_through: decision.outcome is not :decline)
   card.in_progress.remove(card.in_progress.partition_point(other => other < number))

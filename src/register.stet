@@ -29,11 +29,25 @@ pub type Arrival =
   | decided(Decision)  // It's a resend, and this was the answer.
   | conflict           // A different purchase has had this id.
 
+pub spec fn Register.decision(self, id: Str) -> Decision? { (try @records.get(id)).decision }
+
+pub spec fn Register.holds(self, purchase: Purchase) -> Bool {
+  @records.get(purchase.id) is some(record) and record.purchase == purchase
+}
+
 pub fn Register.new() -> Register { Register {} }
 
 pub fn Register.admit(edit self, purchase: Purchase) -> Arrival {
   claim @records.has(purchase.id)
   claim (result is :first) == not (old @records).has(purchase.id)
+  claim if result is :first { @records.get(purchase.id) == Record { purchase } }
+  claim if result is :decided(given) { @decision(purchase.id) == given }
+  claim every id: Text {
+    if result is not :first or id != purchase.id {
+      @records.has(id) == (old @records).has(id) and @decision(id) == (old self).decision(id)
+    }
+  }
+
   claim if (old @records).get(purchase.id) is some(record) {
     (result is :conflict) == (record.purchase != purchase)
       and if record.purchase == purchase and record.decision is some(given) {
@@ -57,6 +71,9 @@ pub fn Register.record(edit self, id: Str, take decision: Decision) -> Int {
   require @records.get(id) is some(record) and record.decision is none
 
   claim @records.get(id) is some(record) and record.decision == old decision
+  claim every other: Text {
+    other == id or @records.get(other) == (old @records).get(other)
+  }
 
   edit record = @records.get(id) else panic("it's required above")
   record.decision = decision
