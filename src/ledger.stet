@@ -31,6 +31,8 @@ pub type Ledger {
   cards: Map<Text, Card> = Map(),
   // each purchase, by its number
   pub readonly admitted: ProofOnly<List<Purchase>> = proof_only([]),
+  // every value that a lookup has brought
+  pub readonly found: ProofOnly<List<(Lookup, Int)>> = proof_only([]),
 }
   claim @cases.is_valid() and @admitted.size == @next_number
   claim every method except [admit] { @admitted == old @admitted }
@@ -58,6 +60,55 @@ pub type Ledger {
         and not @is_declined(purchase)
     }
   }
+  // A case has its own amount, and its facts are unknown or were found for its merchant or device.
+  claim every number: Int {
+    if @cases.get(number) is some(case) { has_own_facts(case, @policy.measures, @found) }
+  }
+  // Nothing is decided in any other way than `consider` says.
+  claim every method except [consider, settle] {
+    every id: Text { @register.decision(id) == (old @register).decision(id) }
+  }
+  claim every method { @policy == old @policy }
+
+pub spec fn has_own_facts(case: Case, measures: [Measure], found: [(Lookup, Int)]) -> Bool {
+  case.evidence.size == measures.size and every position, known in case.evidence {
+    match measures[position] {
+      :amount => known.low == case.purchase.amount.units and known.high == known.low
+      :total(_, _) => true
+      :fact(fact) => (known.low == 0 and known.high == fact.highest)
+        or any (lookup, value) in found {
+          lookup.fact == fact
+            and lookup.is_about(case.purchase)
+            and known.low == value
+            and known.high == value
+        }
+    }
+  }
+}
+
+spec fn has_totals(
+  evidence: [Range],
+  measures: [Measure],
+  past: History,
+  number: Int,
+  at: Moment,
+) -> Bool {
+  evidence.size == measures.size and every position, known in evidence {
+    if measures[position] is :total(total, length) {
+      length > 0s
+        and known.low == past.least(total, Window { number, at, length })
+        and known.high == past.most(total, Window { number, at, length })
+    }
+  }
+}
+
+// The case is this purchase's, with its own facts and with the totals that its card has now.
+pub spec fn Ledger.is_current(self, number: Int, case: Case) -> Bool {
+  @admitted.get(number) == case.purchase
+    and has_own_facts(case, @policy.measures, @found)
+    and @cards.get(case.purchase.card) is some(card)
+    and has_totals(case.evidence, @policy.measures, card.history, number, case.purchase.at)
+}
 
 pub spec fn Ledger.is_declined(self, purchase: Purchase) -> Bool {
   @register.decision(purchase.id) is some(decision) and decision.outcome is :decline
@@ -98,6 +149,11 @@ fn first_evidence(measure: Measure, purchase: Purchase) -> Range {
 
 // Adds what a lookup found to a purchase's evidence.
 pub fn Ledger.learn(edit self, number: Int, lookup: Lookup, value: Int) {
+  proved require @admitted.get(number) is some(purchase) and lookup.is_about(purchase)
+
+  claim @found == old @found + [(lookup, value)]
+
+  @found = proof_only(@found + [(lookup, value)])
   position = @policy.measures.find(:fact(lookup.fact)) else panic("a rule asked for the fact")
   edit case = @cases.get(number) else panic("the purchase is in progress")
   case.evidence[position] = Range.exactly(value)
@@ -105,6 +161,25 @@ pub fn Ledger.learn(edit self, number: Int, lookup: Lookup, value: Int) {
 
 // Recounts a purchase's totals, and then decides it if it can.
 pub fn Ledger.consider(edit self, number: Int, is_time_up: Bool) -> Settled? {
+  // The decision is the one for this purchase's current evidence, and it's recorded.
+  claim if result is some(Settled { case, decision, .. }) {
+    (old self).is_current(number, case)
+      and decisions.decide(@policy, case.evidence, is_time_up) == decision
+      and @register.decision(case.purchase.id) == decision
+  }
+
+  // It's only left open if that evidence isn't enough.
+  claim if result is none {
+    @cases.get(number) is some(case)
+      and @is_current(number, case)
+      and decisions.decide(@policy, case.evidence, is_time_up) is none
+  }
+
+  // No other purchase is decided.
+  claim every other: Int {
+    other == number or @cases.get(other) == (old @cases).get(other)
+  }
+
   @recount(number)
   @settle(number, try decisions.decide(@policy, @case(number).evidence, is_time_up))
 }
@@ -114,6 +189,8 @@ pub fn Ledger.case(self, number: Int) -> read Case {
 }
 
 fn Ledger.recount(edit self, number: Int) {
+  claim @cases.get(number) is some(case) and @is_current(number, case)
+
   edit case = @cases.get(number) else panic("the purchase is in progress")
   card = @cards[case.purchase.card]
   count_totals(edit case.evidence, @policy.measures, card.history, number, case.purchase.at)
@@ -126,6 +203,13 @@ fn count_totals(
   number: Int,
   at: Moment,
 ) {
+  proved require evidence.size == measures.size
+
+  claim has_totals(evidence, measures, past, number, at)
+  claim every position, measure in measures {
+    measure is :total(_, _) or evidence[position] == (old evidence)[position]
+  }
+
   for position, measure in measures {
     :total(total, length) = measure else continue
     evidence[position] = past.total(total, Window { number, at, length })

@@ -7,7 +7,16 @@ import ./purchases { Purchase }
 // One fact about one merchant or device.
 pub data Lookup { fact: Fact, subject: Text }
 
+pub spec fn Lookup.is_about(self, purchase: Purchase) -> Bool {
+  match @fact {
+    :merchant_risk | :merchant_age => @subject == purchase.merchant
+    :device_age | :device_cards => @subject == purchase.device
+  }
+}
+
 pub fn Lookup.about(purchase: Purchase, fact: Fact) -> Lookup {
+  claim result.fact == fact and result.is_about(purchase)
+
   match fact.subject {
     :merchant => Lookup { fact, subject: purchase.merchant }
     :device => Lookup { fact, subject: purchase.device }
@@ -21,18 +30,50 @@ pub type Requests {
   running: Set<Lookup> = Set(),
   unserved: SortedSet<Int> = SortedSet.new(),  // those that may need a lookup that isn't running
 }
+  claim every lookup, numbers in @askers {
+    every number in numbers { @is_needed_by(lookup, number) }
+  }
+
+pub spec fn Requests.is_needed_by(self, lookup: Lookup, number: Int) -> Bool {
+  @needs.get(number) is some(lookups) and lookups.has(lookup)
+}
 
 pub fn Requests.new() -> Requests { Requests {} }
 
 // Replaces what a purchase is waiting for. A purchase that's decided waits for nothing.
 pub fn Requests.set_needs(edit self, number: Int, take lookups: List<Lookup>) {
-  for lookup in @needs.swap_remove(number) else [] {
+  claim every lookup: Lookup { @is_needed_by(lookup, number) == (old lookups).has(lookup) }
+  claim every other: Int {
+    other == number or @needs.get(other) == (old @needs).get(other)
+  }
+
+  earlier = @needs.swap_remove(number) else []
+  for done, lookup in earlier {
+    invariant every wanted, numbers in @askers {
+      every other in numbers {
+        if other == number {
+          earlier[done..].has(wanted)
+        } else {
+          (old self).is_needed_by(wanted, other)
+        }
+      }
+    }
+
     edit askers = @askers.get(lookup) else panic("every need has its asker")
     askers.swap_remove(number)
     if askers.is_empty() { @askers.swap_remove(lookup) }
   }
 
-  for lookup in lookups { @askers.get_or_insert(lookup, Set()).add(number) }
+  for lookup in lookups {
+    invariant every wanted, numbers in @askers {
+      every other in numbers {
+        if other == number { lookups.has(wanted) } else { (old self).is_needed_by(wanted, other) }
+      }
+    }
+
+    @askers.get_or_insert(lookup, Set()).add(number)
+  }
+
   if lookups.all(lookup => @running.has(lookup)) {
     _ = @unserved.remove(number)
   } else {
@@ -64,6 +105,8 @@ pub fn Requests.start_for(edit self, number: Int) -> Lookup? {
 // Ends a lookup, and returns the purchases that were waiting for it, oldest first. Unless their
 // needs are then changed, it will be started again.
 pub fn Requests.finish(edit self, lookup: Lookup) -> List<Int> {
+  claim every number in result { @is_needed_by(lookup, number) }
+
   @running.swap_remove(lookup)
   askers = @askers.get(lookup) else return []
   for number in askers { _ = @unserved.add(number) }

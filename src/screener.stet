@@ -21,6 +21,14 @@ pub type Screener {
   backlog: Backlog = Backlog.new(),
   left_open: Int? = none,  // the case that was just looked at, unless that decided it
 }
+  // A purchase only waits for facts about its own merchant and device, and so gets no others.
+  claim every number: Int {
+    every lookup: Lookup {
+      if @requests.is_needed_by(lookup, number) {
+        @ledger.admitted.get(number) is some(purchase) and lookup.is_about(purchase)
+      }
+    }
+  }
 
 pub fn Screener.new(take policy: Policy) -> Screener { Screener { ledger: Ledger.new(policy) } }
 
