@@ -70,6 +70,16 @@ pub fn History.add(edit self, number: Int, purchase: Purchase) {
     and entry.is_in_progress
     and is_entry_for(entry, purchase)
 
+  // It doesn't count for those that came before it.
+  claim every total: Total {
+    every window: Window {
+      if window.number < number { @most(total, window) == (old self).most(total, window) }
+    }
+  } by {
+    totals.removing(total, @entries(), @entries().size - 1, entry => may_count(entry, window))
+    prove @entries().without(@entries().size - 1) == (old self).entries()
+  }
+
   Purchase { at, amount, town, .. } = purchase
   entry = Entry { number, at, amount, town: unicode.name_key(town), is_in_progress: true }
   @recent.push(entry)
@@ -98,11 +108,90 @@ pub fn History.settle(edit self, number: Int, went_through: Bool) {
     }
   }
 
-  position = @recent.find_where(entry => entry.number == number)
-    else panic("a purchase is added before it's settled")
+  // The totals of the others stay within what they were, so waiting brings no surprise.
+  claim every total: Total {
+    every window: Window {
+      @most(total, window) <= (old self).most(total, window)
+        and (window.number == number or @least(total, window) >= (old self).least(total, window))
+    }
+  }
+
+  position = @recent.find_where(entry => entry.number == number and entry.is_in_progress)
+    else panic("a purchase is added before it's settled, and is settled once")
+  spec before = @entries()
+  spec place = @archive.entries.size + position
   if went_through { @recent[position].is_in_progress = false } else { @recent.remove(position) }
 
-  while @recent.first() is some(oldest) and not oldest.is_in_progress { @archive_oldest() }
+  spec settled = @entries()
+  while @recent.first() is some(oldest) and not oldest.is_in_progress {
+    invariant is_permutation(@entries(), settled)
+
+    @archive_oldest()
+  }
+
+  prove settled
+    == if went_through {
+      before.with_item_at(place, Entry { ..before[place], is_in_progress: false })
+    } else {
+      before.without(place)
+    }
+
+  prove every total: Total {
+    every window: Window {
+      @most(total, window) <= (old self).most(total, window)
+        and (window.number == number or @least(total, window) >= (old self).least(total, window))
+    }
+  } by {
+    settling_narrows(total, window, before, place, went_through, @entries())
+  }
+}
+
+proof fn settling_narrows(
+  total: Total,
+  window: Window,
+  before: [Entry],
+  at: Int,
+  went_through: Bool,
+  after: [Entry],
+) {
+  require 0 <= at < before.size and before[at].is_in_progress
+  require is_permutation(
+    after,
+    if went_through {
+      before.with_item_at(at, Entry { ..before[at], is_in_progress: false })
+    } else {
+      before.without(at)
+    },
+  )
+
+  claim total_of(total, after, entry => may_count(entry, window))
+    <= total_of(total, before, entry => may_count(entry, window))
+  claim window.number == before[at].number
+    or total_of(total, after, entry => must_count(entry, window))
+      >= total_of(total, before, entry => must_count(entry, window))
+
+  if went_through {
+    settled = Entry { ..before[at], is_in_progress: false }
+    totals.replacing(total, before, at, settled, entry => may_count(entry, window))
+    totals.replacing(total, before, at, settled, entry => must_count(entry, window))
+    totals.reordering(
+      total,
+      before.with_item_at(at, settled),
+      after,
+      entry => may_count(entry, window),
+    )
+    totals.reordering(
+      total,
+      before.with_item_at(at, settled),
+      after,
+      entry => must_count(entry, window),
+    )
+  } else {
+    totals.removing(total, before, at, entry => may_count(entry, window))
+    totals.removing(total, before, at, entry => must_count(entry, window))
+    totals.reordering(total, before.without(at), after, entry => may_count(entry, window))
+    totals.reordering(total, before.without(at), after, entry => must_count(entry, window))
+  }
 }
 
 fn History.archive_oldest(edit self) {

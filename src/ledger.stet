@@ -7,12 +7,15 @@ import sorted { SortedMap }
 import ./archive { Window }
 import ./decisions { Decision }
 import ./history { History }
-import ./measures { Measure }
+import ./judge { Outcome, Rule }
+import ./measures { Measure, Total }
 import ./policy { Policy }
 import ./purchases { Purchase }
 import ./ranges { Range }
 import ./register { Arrival, Register }
 import ./requests { Lookup }
+import ./limits
+import ./totals
 
 // A purchase that's in progress. Its evidence has a range for each of the policy's measures.
 pub data Case { purchase: Purchase, arrived: MonotonicTime, evidence: List<Range> }
@@ -64,6 +67,8 @@ pub type Ledger {
   claim every number: Int {
     if @cases.get(number) is some(case) { has_own_facts(case, @policy.measures, @found) }
   }
+  // Every purchase that has gone through is under every limit.
+  claim every _, card in @cards { keeps_limits(card.history, @policy) }
   // Nothing is decided in any other way than `consider` says.
   claim every method except [consider, settle] {
     every id: Text { @register.decision(id) == (old @register).decision(id) }
@@ -116,6 +121,48 @@ pub spec fn Ledger.is_declined(self, purchase: Purchase) -> Bool {
 
 pub spec fn Ledger.has_same_cards(self, other: Ledger) -> Bool { identical(@cards, other.cards) }
 
+pub spec fn Ledger.is_oldest(self, number: Int) -> Bool {
+  every other: Int {
+    if @cases.has(other) { number <= other }
+  }
+}
+
+spec fn keeps_limits(past: History, policy: Policy) -> Bool {
+  every rule in policy.rules {
+    if limits.is_limit(rule, policy.measures) { limits.keeps(past, rule, policy.measures) }
+  }
+}
+
+// Purchases on one card never slip under a limit that they exceed together.
+pub proof fn nothing_slips_under(
+  ledger: Ledger,
+  card: Text,
+  rule: Rule,
+  from: Moment,
+  span: Duration,
+) {
+  require ledger.cards.has(card)
+  require ledger.policy.rules.has(rule) and limits.is_limit(rule, ledger.policy.measures)
+
+  claim limits.holds_in_stretch(
+    ledger.cards[card].history,
+    rule,
+    ledger.policy.measures,
+    from,
+    span,
+  )
+
+  limits.last_arrival_saw_all(ledger.cards[card].history, rule, ledger.policy.measures, from, span)
+}
+
+spec fn Ledger.is_under_limits(self, number: Int, purchase: Purchase) -> Bool {
+  @cards.get(purchase.card) is some(card) and every rule in @policy.rules {
+    if limits.is_limit(rule, @policy.measures) {
+      limits.is_under(card.history, rule, @policy.measures, number, purchase.at)
+    }
+  }
+}
+
 pub fn Ledger.new(take policy: Policy) -> Ledger { Ledger { policy } }
 
 // Takes in a purchase. If it's the first with its id, it gets the next number.
@@ -161,6 +208,9 @@ pub fn Ledger.learn(edit self, number: Int, lookup: Lookup, value: Int) {
 
 // Recounts a purchase's totals, and then decides it if it can.
 pub fn Ledger.consider(edit self, number: Int, is_time_up: Bool) -> Settled? {
+  // Only the oldest may be forced. Nothing before it is in progress, so its totals are exact.
+  proved require if is_time_up { @is_oldest(number) }
+
   // The decision is the one for this purchase's current evidence, and it's recorded.
   claim if result is some(Settled { case, decision, .. }) {
     (old self).is_current(number, case)
@@ -181,7 +231,49 @@ pub fn Ledger.consider(edit self, number: Int, is_time_up: Bool) -> Settled? {
   }
 
   @recount(number)
-  @settle(number, try decisions.decide(@policy, @case(number).evidence, is_time_up))
+  case = @case(number)
+  decision = try decisions.decide(@policy, case.evidence, is_time_up)
+
+  proof if is_time_up { oldest_has_exact_totals(self, number, case) }
+  prove judge.fits(case.evidence.map(known => known.high), case.evidence)
+  proof passing_is_under_limits(self, number, case, decision.outcome)
+  @settle(number, decision)
+}
+
+proof fn oldest_has_exact_totals(ledger: Ledger, number: Int, case: Case) {
+  require ledger.is_current(number, case), ledger.is_oldest(number)
+  claim every position, known in case.evidence {
+    if ledger.policy.measures[position] is :total(_, _) { known.low == known.high }
+  }
+
+  past = ledger.cards[case.purchase.card].history
+  prove every entry in past.entries() { entry.number >= number or not entry.is_in_progress }
+  prove every total: Total {
+    every window: Window {
+      if window.number == number { past.most(total, window) <= past.least(total, window) }
+    }
+  } by {
+    totals.counting_more(
+      total,
+      past.entries(),
+      entry => history.may_count(entry, window),
+      entry => history.must_count(entry, window),
+    )
+  }
+}
+
+// What's let through is under every limit, even at the top of its totals.
+proof fn passing_is_under_limits(ledger: Ledger, number: Int, case: Case, outcome: Outcome) {
+  require ledger.is_current(number, case)
+  require every rule in ledger.policy.rules {
+    if limits.is_limit(rule, ledger.policy.measures) and every condition in rule.conditions {
+      case.evidence[condition.measure].high >= condition.allowed.low
+    } {
+      outcome is :decline
+    }
+  }
+
+  claim outcome is :decline or ledger.is_under_limits(number, case.purchase)
 }
 
 pub fn Ledger.case(self, number: Int) -> read Case {
@@ -190,6 +282,12 @@ pub fn Ledger.case(self, number: Int) -> read Case {
 
 fn Ledger.recount(edit self, number: Int) {
   claim @cases.get(number) is some(case) and @is_current(number, case)
+  claim @has_same_cards(old self) and @found == old @found
+  claim every other: Int {
+    other == number or @cases.get(other) == (old @cases).get(other)
+  }
+
+  claim (old @cases).has(number)
 
   edit case = @cases.get(number) else panic("the purchase is in progress")
   card = @cards[case.purchase.card]
@@ -217,6 +315,15 @@ fn count_totals(
 }
 
 fn Ledger.settle(edit self, number: Int, take decision: Decision) -> Settled {
+  proved require decision.outcome is :decline
+    or (@admitted.get(number) is some(purchase) and @is_under_limits(number, purchase))
+
+  claim (old @cases).get(number) == result.case and result.decision == old decision
+  claim @register.decision(result.case.purchase.id) == result.decision
+  claim every other: Int {
+    other == number or @cases.get(other) == (old @cases).get(other)
+  }
+
   case = @cases.remove(number) else panic("the purchase is in progress")
   prove @admitted.get(number) == case.purchase
   prove every other, purchase in @admitted {

@@ -114,6 +114,8 @@ pub fn Screener.take_answers(edit self) -> List<Answer> { replace(edit @answers,
 
 // Answers a purchase, or else notes what it's waiting for.
 fn Screener.consider(edit self, number: Int, is_time_up: Bool = false) {
+  proved require if is_time_up { @ledger.is_oldest(number) }
+
   Settled { case, decision, resends } = @ledger.consider(number, is_time_up) else {
     @requests.set_needs(number, needed_lookups(@ledger.policy, @ledger.case(number)))
     @left_open = number

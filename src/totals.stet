@@ -47,3 +47,48 @@ pub proof fn counting_more(
 
   prove towns_of(entries, more).has_all(towns_of(entries, fewer))
 }
+
+pub proof fn reordering(total: Total, before: [Entry], after: [Entry], counts: fn(Entry) -> Bool) {
+  require is_permutation(after, before)
+  claim total_of(total, after, counts) == total_of(total, before, counts)
+
+  prove towns_of(after, counts).same_as(towns_of(before, counts))
+}
+
+pub proof fn removing(total: Total, entries: [Entry], at: Int, counts: fn(Entry) -> Bool) {
+  require 0 <= at < entries.size
+  claim total_of(total, entries.without(at), counts) <= total_of(total, entries, counts)
+  claim counts(entries[at])
+    or total_of(total, entries.without(at), counts) == total_of(total, entries, counts)
+
+  prove towns_of(entries, counts).has_all(towns_of(entries.without(at), counts))
+  prove counts(entries[at])
+    or towns_of(entries, counts).same_as(towns_of(entries.without(at), counts))
+}
+
+// An entry's part in a total depends only on its amount, its town and whether it counts.
+pub proof fn replacing(
+  total: Total,
+  entries: [Entry],
+  at: Int,
+  entry: Entry,
+  counts: fn(Entry) -> Bool,
+) {
+  require 0 <= at < entries.size, entry.amount == entries[at].amount, entry.town == entries[at].town
+  claim if counts(entry) or not counts(entries[at]) {
+    total_of(total, entries.with_item_at(at, entry), counts) >= total_of(total, entries, counts)
+  }
+
+  claim if counts(entries[at]) or not counts(entry) {
+    total_of(total, entries.with_item_at(at, entry), counts) <= total_of(total, entries, counts)
+  }
+
+  spec changed = entries.with_item_at(at, entry)
+  prove if counts(entry) or not counts(entries[at]) {
+    towns_of(changed, counts).has_all(towns_of(entries, counts))
+  }
+
+  prove if counts(entries[at]) or not counts(entry) {
+    towns_of(entries, counts).has_all(towns_of(changed, counts))
+  }
+}

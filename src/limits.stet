@@ -1,0 +1,108 @@
+// What it means for a card to stay under a limit, and why it does. None of this is built.
+import ./archive { Entry, Window }
+import ./history { History }
+import ./judge { Condition, Rule }
+import ./measures { Measure }
+import ./totals { total_of }
+
+// A limit declines a purchase once some totals are high enough, as "spend 1h > 1500" and
+// "spend 1h > 500 and towns 1h >= 3" do.
+pub spec fn is_limit(rule: Rule, measures: [Measure]) -> Bool {
+  rule.outcome is :decline and every condition in rule.conditions {
+    measures.get(condition.measure) is some(:total(_, _))
+      and condition.allowed.high == Int.max_value()
+  }
+}
+
+// One of the rule's totals is too low for this purchase, even if all before it go through.
+pub spec fn is_under(
+  past: History,
+  rule: Rule,
+  measures: [Measure],
+  number: Int,
+  at: Moment,
+) -> Bool {
+  any condition in rule.conditions {
+    measures.get(condition.measure) is some(:total(total, length))
+      and length > 0s
+      and past.most(total, Window { number, at, length }) < condition.allowed.low
+  }
+}
+
+// Every purchase that has gone through is under the limit.
+pub spec fn keeps(past: History, rule: Rule, measures: [Measure]) -> Bool {
+  every entry in past.entries() {
+    entry.is_in_progress or is_under(past, rule, measures, entry.number, entry.at)
+  }
+}
+
+spec fn went_through_in(entry: Entry, from: Moment, span: Duration) -> Bool {
+  not entry.is_in_progress and from <= entry.at and entry.at - from < span
+}
+
+// Take any stretch of time that's no longer than the rule's windows. If any purchases in it have
+// gone through, then together they don't reach the limit.
+pub spec fn holds_in_stretch(
+  past: History,
+  rule: Rule,
+  measures: [Measure],
+  from: Moment,
+  span: Duration,
+) -> Bool {
+  if (any entry in past.entries() { went_through_in(entry, from, span) })
+      and every condition in rule.conditions {
+        measures.get(condition.measure) is some(:total(_, length)) and span <= length
+      } {
+    any condition in rule.conditions {
+      measures.get(condition.measure) is some(:total(total, _))
+        and total_of(total, past.entries(), entry => went_through_in(entry, from, span))
+          < condition.allowed.low
+    }
+  } else {
+    true
+  }
+}
+
+// The last of them to arrive had all the others in its windows.
+pub proof fn last_arrival_saw_all(
+  past: History,
+  rule: Rule,
+  measures: [Measure],
+  from: Moment,
+  span: Duration,
+) {
+  require keeps(past, rule, measures)
+  claim holds_in_stretch(past, rule, measures, from, span)
+
+  entries = past.entries()
+  if last_to_arrive(entries, from, span) is some(last) {
+    prove every condition in rule.conditions {
+      if measures.get(condition.measure) is some(:total(total, length)) and span <= length {
+        total_of(total, entries, entry => went_through_in(entry, from, span))
+          <= past.most(total, Window { number: last.number, at: last.at, length })
+      }
+    } by {
+      if measures.get(condition.measure) is some(:total(total, length)) and span <= length {
+        window = Window { number: last.number, at: last.at, length }
+        totals.counting_more(
+          total,
+          entries,
+          entry => went_through_in(entry, from, span),
+          entry => history.may_count(entry, window),
+        )
+      }
+    }
+  }
+}
+
+spec fn last_to_arrive(entries: [Entry], from: Moment, span: Duration) -> Entry? {
+  claim if result is some(last) { entries.has(last) and went_through_in(last, from, span) }
+  claim every entry in entries {
+    if went_through_in(entry, from, span) { result is some(last) and entry.number <= last.number }
+  }
+
+  entry = try entries.last()
+  best = last_to_arrive(entries[..entries.size - 1], from, span)
+  if not went_through_in(entry, from, span) { return best }
+  if best is some(other) and other.number > entry.number { other } else { entry }
+}
