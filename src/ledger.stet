@@ -21,7 +21,7 @@ import ./totals
 pub data Case { purchase: Purchase, arrived: MonotonicTime, evidence: List<Range> }
 
 // A case that was just decided, and how many resends were waiting for that.
-pub data Settled { case: Case, decision: Decision, resends: Int }
+pub data Settled { case: Case, decision: Decision, resends: Size }
 
 // `in_progress` has the numbers of the card's cases, in order.
 data Card { history: History = History.new(), in_progress: List<Int> = [] }
@@ -74,6 +74,17 @@ pub type Ledger {
     every id: Text { @register.decision(id) == (old @register).decision(id) }
   }
   claim every method { @policy == old @policy }
+  // Nothing is forgotten, and a decision never changes.
+  claim every method {
+    every purchase: Purchase {
+      if (old @register).holds(purchase) {
+        @register.holds(purchase)
+          and if (old @register).decision(purchase.id) is some(given) {
+            @register.decision(purchase.id) == given
+          }
+      }
+    }
+  }
 
 pub spec fn has_own_facts(case: Case, measures: [Measure], found: [(Lookup, Int)]) -> Bool {
   case.evidence.size == measures.size and every position, known in case.evidence {
@@ -215,17 +226,28 @@ pub fn Ledger.consider(edit self, number: Int, is_time_up: Bool) -> Settled? {
   claim if result is some(Settled { case, decision, .. }) {
     (old self).is_current(number, case)
       and decisions.decide(@policy, case.evidence, is_time_up) == decision
-      and @register.decision(case.purchase.id) == decision
   }
 
-  // It's only left open if that evidence isn't enough.
+  claim if result is some(Settled { case, decision, .. }) {
+    @register.holds(case.purchase)
+      and @register.decision(case.purchase.id) == decision
+      and not @cases.has(number)
+      and (is_time_up or decision.basis is not :fallback)
+  }
+
+  // It's only left open if there's time, and that evidence leaves the outcome in doubt.
   claim if result is none {
-    @cases.get(number) is some(case)
+    not is_time_up
+      and @cases.get(number) is some(case)
       and @is_current(number, case)
-      and decisions.decide(@policy, case.evidence, is_time_up) is none
+      and decisions.is_in_doubt(@policy.rules, case.evidence)
   }
 
   // No other purchase is decided.
+  claim every id: Text {
+    @register.decision(id) == (old @register).decision(id) or result?.case.purchase.id == id
+  }
+
   claim every other: Int {
     other == number or @cases.get(other) == (old @cases).get(other)
   }
@@ -320,6 +342,10 @@ fn Ledger.settle(edit self, number: Int, take decision: Decision) -> Settled {
 
   claim (old @cases).get(number) == result.case and result.decision == old decision
   claim @register.decision(result.case.purchase.id) == result.decision
+  claim every id: Text {
+    id == result.case.purchase.id or @register.decision(id) == (old @register).decision(id)
+  }
+
   claim every other: Int {
     other == number or @cases.get(other) == (old @cases).get(other)
   }

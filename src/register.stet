@@ -6,7 +6,7 @@ import ./purchases { Purchase }
 pub data Record {
   purchase: Purchase,
   decision: Decision? = none,
-  resends_waiting: Int = 0,  // those that came before the decision
+  resends_waiting: Size = 0,  // those that came before the decision
 }
 
 // A hash map would stop everything each time that it grew, for long enough to miss a deadline.
@@ -67,7 +67,7 @@ pub fn Register.admit(edit self, purchase: Purchase) -> Arrival {
 }
 
 // Records a purchase's decision, and returns how many resends were waiting for it.
-pub fn Register.record(edit self, id: Str, take decision: Decision) -> Int {
+pub fn Register.record(edit self, id: Str, take decision: Decision) -> Size {
   require @records.get(id) is some(record) and record.decision is none
 
   claim @records.get(id) is some(record) and record.decision == old decision

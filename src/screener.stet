@@ -6,6 +6,7 @@ import ./ledger { Case, Ledger, Settled }
 import ./policy { Policy }
 import ./purchases { Purchase }
 import ./requests { Lookup, Requests }
+import ./judge
 
 pub data Answer { purchase: Purchase, decision: Decision, arrived: MonotonicTime, is_resend: Bool }
 
@@ -29,11 +30,62 @@ pub type Screener {
       }
     }
   }
+  // Every answer, first or resent, is the one decision that's recorded for that very purchase.
+  claim every answer in @answers {
+    @ledger.register.holds(answer.purchase)
+      and @ledger.register.decision(answer.purchase.id) == answer.decision
+  }
+  // Only `step` can call time.
+  claim every method except [step, consider] { has_no_new_fallback(old @ledger, @ledger) }
+  // A decision is never recorded without an answer to send.
+  claim every method {
+    every id: Text {
+      @ledger.register.decision(id) == (old @ledger).register.decision(id)
+        or any answer in @answers { answer.purchase.id == id }
+    }
+  }
+
+spec fn has_no_new_fallback(before: Ledger, after: Ledger) -> Bool {
+  every id: Text {
+    if after.register.decision(id) is some(decision) and decision.basis is :fallback {
+      before.register.decision(id) == decision
+    }
+  }
+}
+
+spec fn is_needed(policy: Policy, case: Case, lookup: Lookup) -> Bool {
+  lookup.is_about(case.purchase) and any position in 0..policy.measures.size {
+    policy.measures[position] == :fact(lookup.fact)
+      and judge.has_effect(policy.rules, case.evidence, position)
+  }
+}
+
+// Going by its current evidence, this lookup could change the purchase's outcome.
+spec fn could_change(ledger: Ledger, number: Int, lookup: Lookup) -> Bool {
+  ledger.cases.get(number) is some(case)
+    and ledger.is_current(number, case)
+    and is_needed(ledger.policy, case, lookup)
+}
 
 pub fn Screener.new(take policy: Policy) -> Screener { Screener { ledger: Ledger.new(policy) } }
 
 // Takes in a purchase. Each has to have arrived no earlier than the last.
 pub fn Screener.receive(edit self, take purchase: Purchase, arrived: MonotonicTime) {
+  // A new purchase is always entered in the ledger.
+  claim if not (old @ledger).register.records.has((old purchase).id) {
+    succeeds and @ledger.admitted == (old @ledger).admitted + [old purchase]
+  }
+
+  // A resend is never refused, and is answered at once if the original has been.
+  claim if (old @ledger).register.holds(old purchase) {
+    succeeds
+      and if (old @ledger).register.decision((old purchase).id) is some(decision) {
+        @answers.last() is some(answer)
+          and answer.purchase == old purchase
+          and answer.decision == decision
+      }
+  }
+
   // A resent purchase doesn't count again, or start anything.
   claim if (old @ledger).register.records.has((old purchase).id) {
     @ledger.has_same_cards(old @ledger) and identical(@requests, old @requests)
@@ -56,6 +108,10 @@ pub fn Screener.has_asker(self) -> Bool { @requests.next_asker() is not none }
 // Turns to the next purchase that has asked for a lookup, and returns one to start if it still
 // needs it. The lookup's end has to be reported to `finish_lookup`.
 pub fn Screener.start_lookup(edit self) -> Lookup? {
+  claim if result is some(lookup) {
+    any number: Int { could_change(@ledger, number, lookup) }
+  }
+
   number = try @requests.next_asker()
   @consider(number)  // What's been learned since it asked may have made the lookup needless.
   @requests.start_for(number)
@@ -92,11 +148,24 @@ pub fn Screener.has_work(self, now: MonotonicTime) -> Bool {
 }
 
 pub fn Screener.is_overdue(self, now: MonotonicTime) -> Bool {
+  // Time is up by nine tenths of the deadline, at the latest.
+  claim if @ledger.cases.first() is some(oldest)
+      and now >= oldest.value.arrived + (@ledger.policy.deadline - @ledger.policy.deadline / 10) {
+    result
+  }
+
   @next_cutoff() is some(cutoff) and cutoff <= now
 }
 
 // Looks again at one purchase, so that a long backlog can't keep answers from being sent.
 pub fn Screener.step(edit self, now: MonotonicTime) {
+  // There's no fallback before time is up, and once it is, the oldest purchase is decided.
+  claim if (old self).is_overdue(now) {
+    (old @ledger).cases.first() is some(oldest) and not @ledger.cases.has(oldest.key)
+  } else {
+    has_no_new_fallback(old @ledger, @ledger)
+  }
+
   // Only the oldest is ever forced to a decision. Nothing before it is in progress, so even a
   // fallback is decided on exact totals.
   if @is_overdue(now) and @ledger.cases.first() is some(oldest) {
@@ -116,7 +185,17 @@ pub fn Screener.take_answers(edit self) -> List<Answer> { replace(edit @answers,
 fn Screener.consider(edit self, number: Int, is_time_up: Bool = false) {
   proved require if is_time_up { @ledger.is_oldest(number) }
 
-  Settled { case, decision, resends } = @ledger.consider(number, is_time_up) else {
+  claim if is_time_up {
+    not @ledger.cases.has(number)
+  } else {
+    has_no_new_fallback(old @ledger, @ledger)
+  }
+
+  claim every lookup: Lookup {
+    if @requests.is_needed_by(lookup, number) { could_change(@ledger, number, lookup) }
+  }
+
+  settled = @ledger.consider(number, is_time_up) else {
     @requests.set_needs(number, needed_lookups(@ledger.policy, @ledger.case(number)))
     @left_open = number
     return
@@ -124,17 +203,28 @@ fn Screener.consider(edit self, number: Int, is_time_up: Bool = false) {
 
   @requests.set_needs(number, [])
   @left_open = none
-  @backlog.clear(number, resends)
+  @backlog.clear(number, settled.resends)
+  add_answers(edit @answers, settled)
+  @mark_next_stale(settled.case.purchase.card, number)
+}
 
-  Case { purchase, arrived, .. } = case
-  for sent in 0..=resends {
-    @answers.push(Answer { purchase, decision, arrived, is_resend: sent > 0 })
+// Adds the purchase's answer, and a copy for each resend that was waiting.
+fn add_answers(edit answers: List<Answer>, settled: Settled) {
+  claim answers.size == (old answers).size + 1 + settled.resends
+    and (old answers).is_prefix_of(answers)
+  claim every answer in answers[(old answers).size..] {
+    answer.purchase == settled.case.purchase and answer.decision == settled.decision
   }
 
-  @mark_next_stale(purchase.card, number)
+  Case { purchase, arrived, .. } = settled.case
+  for sent in 0..=settled.resends {
+    answers.push(Answer { purchase, decision: settled.decision, arrived, is_resend: sent > 0 })
+  }
 }
 
 fn needed_lookups(policy: Policy, case: Case) -> List<Lookup> {
+  claim every lookup in result { is_needed(policy, case, lookup) }
+
   decisions.missing_measures(policy, case.evidence)
     .filter_map(measure => if measure is :fact(fact) {
       Lookup.about(case.purchase, fact)
