@@ -43,6 +43,12 @@ pub type State {
   totals: Summary = Summary {},
   shortlist: Shortlist,
 }
+  // Nothing drops off the review list unless it's outranked.
+  claim every method {
+    every item: review.Item {
+      if review.accounts_for(old @shortlist, item) { review.accounts_for(@shortlist, item) }
+    }
+  }
 
 pub fn State.new(take policy: Policy, review_size: review.Capacity) -> State {
   State { screener: Screener.new(policy), shortlist: Shortlist.new(review_size) }
@@ -108,6 +114,14 @@ pub fn State.take_replies(edit self) -> tasks.Next<Replies> {
 }
 
 pub fn State.note_sent(edit self, replies: Replies, now: MonotonicTime) {
+  // Every purchase that isn't a plain approval is offered for review.
+  claim every answer in replies.answers {
+    Answer { purchase, decision, is_resend, .. } = answer
+    if not is_resend and (decision.outcome is not :approve or decision.basis is :fallback) {
+      review.accounts_for(@shortlist, review.Item { purchase, decision })
+    }
+  }
+
   @totals.refusals += replies.refusals.size
   for answer in replies.answers {
     @totals.add(answer, now)
