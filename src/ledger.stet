@@ -357,7 +357,26 @@ fn Ledger.settle(edit self, number: Int, take decision: Decision) -> Settled {
   }
 
   edit card = @cards[case.purchase.card]
+  spec before = card.history
   card.history.settle(number, went_through: decision.outcome is not :decline)
+
+  // Without these steps, the proof of the limits is too long to be found reliably.
+  prove every entry in card.history.entries() {
+    before.entries().has(entry)
+      or (entry.number == number
+        and entry.at == case.purchase.at
+        and decision.outcome is not :decline)
+  }
+
+  // The same for each limit.
+  prove every rule in @policy.rules {
+    if limits.is_limit(rule, @policy.measures) {
+      limits.keeps(card.history, rule, @policy.measures)
+    }
+  } by {
+    limits.settling_keeps(before, card.history, rule, @policy.measures)
+  }
+
   card.in_progress.remove(card.in_progress.partition_point(other => other < number))
 
   resends = @register.record(case.purchase.id, decision)

@@ -2,7 +2,7 @@
 import ./archive { Entry, Window }
 import ./history { History }
 import ./judge { Condition, Rule }
-import ./measures { Measure }
+import ./measures { Measure, Total }
 import ./totals { total_of }
 
 // A limit declines a purchase once some totals are high enough, as "spend 1h > 1500" and
@@ -34,6 +34,20 @@ pub spec fn keeps(past: History, rule: Rule, measures: [Measure]) -> Bool {
   every entry in past.entries() {
     entry.is_in_progress or is_under(past, rule, measures, entry.number, entry.at)
   }
+}
+
+// When a purchase is settled no total rises, so only that purchase has to be looked at.
+pub proof fn settling_keeps(before: History, after: History, rule: Rule, measures: [Measure]) {
+  require keeps(before, rule, measures)
+  require every total: Total {
+    every window: Window { after.most(total, window) <= before.most(total, window) }
+  }
+
+  require every entry in after.entries() {
+    before.entries().has(entry) or is_under(before, rule, measures, entry.number, entry.at)
+  }
+
+  claim keeps(after, rule, measures)
 }
 
 spec fn went_through_in(entry: Entry, from: Moment, span: Duration) -> Bool {
