@@ -2,6 +2,8 @@
 //
 // A purchase is entered as it arrives, before anything is known about it, and stays unless it's
 // declined. While it's in progress it may or may not go through, so a total is a range.
+part history_proofs
+
 import unicode
 import ./archive { Archive, Entry, Window }
 import ./measures { Total }
@@ -77,7 +79,6 @@ pub fn History.add(edit self, number: Int, purchase: Purchase) {
     }
   } by {
     totals.removing(total, @entries(), @entries().size - 1, entry => may_count(entry, window))
-    prove @entries().without(@entries().size - 1) == (old self).entries()
   }
 
   Purchase { at, amount, town, .. } = purchase
@@ -143,54 +144,6 @@ pub fn History.settle(edit self, number: Int, went_through: Bool) {
     }
   } by {
     settling_narrows(total, window, before, place, went_through, @entries())
-  }
-}
-
-proof fn settling_narrows(
-  total: Total,
-  window: Window,
-  before: [Entry],
-  at: Int,
-  went_through: Bool,
-  after: [Entry],
-) {
-  require 0 <= at < before.size and before[at].is_in_progress
-  require is_permutation(
-    after,
-    if went_through {
-      before.with_item_at(at, Entry { ..before[at], is_in_progress: false })
-    } else {
-      before.without(at)
-    },
-  )
-
-  claim total_of(total, after, entry => may_count(entry, window))
-    <= total_of(total, before, entry => may_count(entry, window))
-  claim window.number == before[at].number
-    or total_of(total, after, entry => must_count(entry, window))
-      >= total_of(total, before, entry => must_count(entry, window))
-
-  if went_through {
-    settled = Entry { ..before[at], is_in_progress: false }
-    totals.replacing(total, before, at, settled, entry => may_count(entry, window))
-    totals.replacing(total, before, at, settled, entry => must_count(entry, window))
-    totals.reordering(
-      total,
-      before.with_item_at(at, settled),
-      after,
-      entry => may_count(entry, window),
-    )
-    totals.reordering(
-      total,
-      before.with_item_at(at, settled),
-      after,
-      entry => must_count(entry, window),
-    )
-  } else {
-    totals.removing(total, before, at, entry => may_count(entry, window))
-    totals.removing(total, before, at, entry => must_count(entry, window))
-    totals.reordering(total, before.without(at), after, entry => may_count(entry, window))
-    totals.reordering(total, before.without(at), after, entry => must_count(entry, window))
   }
 }
 

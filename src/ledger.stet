@@ -3,18 +3,20 @@
 //
 // A purchase's totals count only what arrived before it. So the answers are those that screening
 // one purchase at a time would give, and no two purchases can wait for each other.
+part ledger_proofs
+
 import sorted { SortedMap }
 import ./archive { Window }
 import ./decisions { Decision }
 import ./history { History }
 import ./judge { Outcome, Rule }
+import ./limits
 import ./measures { Measure, Total }
 import ./policy { Policy }
 import ./purchases { Purchase }
 import ./ranges { Range }
 import ./register { Arrival, Register }
 import ./requests { Lookup }
-import ./limits
 import ./totals
 
 // A purchase that's in progress. Its evidence has a range for each of the policy's measures.
@@ -73,6 +75,7 @@ pub type Ledger {
   claim every method except [consider, settle] {
     every id: Text { @register.decision(id) == (old @register).decision(id) }
   }
+  claim every method except [learn] { @found == old @found }
   claim every method { @policy == old @policy }
   // Nothing is forgotten, and a decision never changes.
   claim every method {
@@ -260,42 +263,6 @@ pub fn Ledger.consider(edit self, number: Int, is_time_up: Bool) -> Settled? {
   prove judge.fits(case.evidence.map(known => known.high), case.evidence)
   proof passing_is_under_limits(self, number, case, decision.outcome)
   @settle(number, decision)
-}
-
-proof fn oldest_has_exact_totals(ledger: Ledger, number: Int, case: Case) {
-  require ledger.is_current(number, case), ledger.is_oldest(number)
-  claim every position, known in case.evidence {
-    if ledger.policy.measures[position] is :total(_, _) { known.low == known.high }
-  }
-
-  past = ledger.cards[case.purchase.card].history
-  prove every entry in past.entries() { entry.number >= number or not entry.is_in_progress }
-  prove every total: Total {
-    every window: Window {
-      if window.number == number { past.most(total, window) <= past.least(total, window) }
-    }
-  } by {
-    totals.counting_more(
-      total,
-      past.entries(),
-      entry => history.may_count(entry, window),
-      entry => history.must_count(entry, window),
-    )
-  }
-}
-
-// What's let through is under every limit, even at the top of its totals.
-proof fn passing_is_under_limits(ledger: Ledger, number: Int, case: Case, outcome: Outcome) {
-  require ledger.is_current(number, case)
-  require every rule in ledger.policy.rules {
-    if limits.is_limit(rule, ledger.policy.measures) and every condition in rule.conditions {
-      case.evidence[condition.measure].high >= condition.allowed.low
-    } {
-      outcome is :decline
-    }
-  }
-
-  claim outcome is :decline or ledger.is_under_limits(number, case.purchase)
 }
 
 pub fn Ledger.case(self, number: Int) -> read Case {

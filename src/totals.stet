@@ -28,7 +28,6 @@ pub proof fn set_counts_towns(towns: Set<Text>, entries: [Entry], counts: fn(Ent
 
   claim towns.size == total_of(:towns, entries, counts)
 
-  prove SpecSet.of(towns.keys()).size() == towns.size
   prove SpecSet.of(towns.keys()).same_as(towns_of(entries, counts))
 }
 
@@ -44,8 +43,6 @@ pub proof fn counting_more(
   }
 
   claim total_of(total, entries, fewer) <= total_of(total, entries, more)
-
-  prove towns_of(entries, more).has_all(towns_of(entries, fewer))
 }
 
 pub proof fn reordering(total: Total, before: [Entry], after: [Entry], counts: fn(Entry) -> Bool) {
@@ -61,7 +58,6 @@ pub proof fn removing(total: Total, entries: [Entry], at: Int, counts: fn(Entry)
   claim counts(entries[at])
     or total_of(total, entries.without(at), counts) == total_of(total, entries, counts)
 
-  prove towns_of(entries, counts).has_all(towns_of(entries.without(at), counts))
   prove counts(entries[at])
     or towns_of(entries, counts).same_as(towns_of(entries.without(at), counts))
 }
