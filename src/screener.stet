@@ -2,11 +2,11 @@
 // clock, so the worker tells it what has happened and takes the answers that follow.
 import ./backlog { Backlog }
 import ./decisions { Decision }
+import ./judge
 import ./ledger { Case, Ledger, Settled }
 import ./policy { Policy }
 import ./purchases { Purchase }
 import ./requests { Lookup, Requests }
-import ./judge
 
 pub data Answer { purchase: Purchase, decision: Decision, arrived: MonotonicTime, is_resend: Bool }
 
@@ -35,6 +35,7 @@ pub type Screener {
     @ledger.register.holds(answer.purchase)
       and @ledger.register.decision(answer.purchase.id) == answer.decision
   }
+  claim every method except [finish_lookup] { @ledger.found == (old @ledger).found }
   // Only `step` can call time.
   claim every method except [step, consider] { has_no_new_fallback(old @ledger, @ledger) }
   // A decision is never recorded without an answer to send.
@@ -121,6 +122,11 @@ pub fn Screener.is_wanted(self, lookup: Lookup) -> Bool { @requests.is_wanted(lo
 
 // `value` is none if the lookup brought nothing, and then it's started again while it's wanted.
 pub fn Screener.finish_lookup(edit self, lookup: Lookup, value: Int?) {
+  // Nothing is learned but what this lookup brought.
+  claim every fact in @ledger.found {
+    (old @ledger).found.has(fact) or (fact.0 == lookup and value == fact.1)
+  }
+
   askers = @requests.finish(lookup)
   found = value else return
   for number in askers {
