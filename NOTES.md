@@ -10,6 +10,12 @@
   made-up day can be screened in seconds. Only the deadline follows the worker's clock.
 - **Does a declined purchase count toward a limit?** No, since no money was spent. One that's sent
   to review goes through, and counts.
+- **How closely must "could change the answer" be worked out?** While earlier purchases are in
+  progress, each total is taken to be any number in its range, since finding the sums that can really
+  come up is too slow for a burst. So if the total can only be 20 or 220, a fact that matters between
+  100 and 150 is still looked up, and the purchase waits. No answer is wrong because of it.
+- **Does the deadline cover time spent waiting to be read?** No, since a line carries no time of
+  sending. A burst that's more than the worker can judge in one deadline is late for its sender.
 
 ## Rules that must always hold
 1. Purchases on one card never slip under a limit that they exceed together, however they overlap
