@@ -3,12 +3,29 @@
 set -eu
 examples=$(dirname "$0")/../examples
 
-run() { "$PROGRAM" run rules --facts facts --review "$1"; }
+"$PROGRAM" make-up --count 50 > made-up
 
-cp "$examples/rules.txt" rules
-cp "$examples/facts.csv" facts
-"$PROGRAM" make-up --count 50 > purchases
+# Prints the exit code of a run whose streams are all files.
+run() {
+  cp "$examples/rules.txt" rules
+  cp "$examples/facts.csv" facts
+  cp made-up purchases
+  echo earlier | tee answers > log
+  "$PROGRAM" run rules --facts facts --review "$1" < purchases >> answers 2>> log && echo 0 || echo $?
+}
 
-code=0
-run answers < purchases > answers || code=$?
-test "$code" = 2
+for file in rules facts purchases answers log; do
+  ln -sf "$file" link
+  for name in "$file" "$PWD/$file" link; do
+    test "$(run "$name")" = 2
+    cmp rules "$examples/rules.txt"
+    cmp facts "$examples/facts.csv"
+    cmp purchases made-up
+    test "$(cat answers)" = earlier
+    test "$(head -n 1 log)" = earlier
+  done
+done
+
+# Any other file will do, and so will a device that the run also writes to.
+test "$(run list)" = 0
+"$PROGRAM" run rules --facts facts --review /dev/null < purchases > /dev/null 2> log
