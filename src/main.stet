@@ -89,10 +89,21 @@ fn start_review_file(path: Path, inputs: [cli.File]) {
       fail BadSetup { message: "--review names one of the inputs" }
     }
 
+    if is_standard_stream(path) {
+      fail BadSetup { message: "--review names the file of a standard stream" }
+    }
+
     io.save(path, Desk.review_page())
   } catch io.Error(e) {
     fail BadSetup { message: "{e.unquoted()}" }
   }
+}
+
+// Saving replaces a file, so what was in it would be lost, along with all that's written to it
+// later.
+fn is_standard_stream(path: Path) -> Bool {
+  streams: List<Path> = ["/dev/stdin", "/dev/stdout", "/dev/stderr"]
+  io.stat(path)?.kind is some(:file) and streams.any(stream => io.is_same_file(stream, path))
 }
 
 // Returns false if the input or the output broke.
