@@ -101,6 +101,14 @@ test "a different purchase with a used id is refused, and doesn't count" {
   expect screener.settled(now) == ["a approve early", "b approve early"]
 }
 
+test "a purchase that's a little late isn't charged for more than an hour's spending" {
+  var screener = Screener.new(policy.parse(rules)), now = Clock.monotonic()
+  screener.receive(purchase("an hour ago", 300, after: 30s), now)
+  screener.receive(purchase("just now", 300, after: 1h + 40s), now)
+  screener.receive(purchase("late", 10, after: 1h + 20s), now)
+  expect screener.settled(now + 1s).has("late approve early")
+}
+
 // Drives a screener through random events, and keeps what's needed to check it.
 type Trial {
   book: model.Rulebook,
