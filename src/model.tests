@@ -147,17 +147,26 @@ fn View.bounds(self, quantity: Quantity) -> (Int, Int) {
 fn value_of(quantity: Quantity, this: Purchase, earlier: [Purchase]) -> Int {
   match quantity {
     :amount => this.amount.units
-    :spend(minutes) => near(this, earlier, 1m * minutes).sum(other => other.amount.units)
-    :purchases(minutes) => near(this, earlier, 1m * minutes).size
-    :towns(minutes) => Set.of(near(this, earlier, 1m * minutes).map(other => other.town)).size
+    :spend(minutes) =>
+      busiest(this, earlier, minutes, near => near.sum(other => other.amount.units))
+    :purchases(minutes) => busiest(this, earlier, minutes, near => near.size)
+    :towns(minutes) =>
+      busiest(this, earlier, minutes, near => Set.of(near.map(other => other.town)).size)
     :fact(fact) => true_fact(lookup_for(this, fact))
   }
 }
 
-fn near(this: Purchase, earlier: [Purchase], length: Duration) -> List<Purchase> {
-  earlier.filter(
-    other => other.card == this.card and this.at - length < other.at < this.at + length
-  ) + [this]
+// Slides a window over the purchase, and returns the highest total that it has. Times and windows
+// are drawn in steps of ten minutes.
+fn busiest(this: Purchase, earlier: [Purchase], minutes: Int, total: fn([Purchase]) -> Int) -> Int {
+  on_card = earlier.filter(other => other.card == this.card) + [this]
+  var highest = 0
+  for back in 0..minutes by 10 {
+    from = this.at - 1m * back
+    highest = max(highest, total(on_card.filter(other => from <= other.at < from + 1m * minutes)))
+  }
+
+  highest
 }
 
 // One way that things could turn out.
