@@ -31,9 +31,8 @@
 - A rule that can never match, such as one with `merchant.risk > 100`, is refused as a mistake.
 - Towns are compared without regard to case or outer spaces. Ids, cards, merchants and devices are
   compared exactly.
-- A window counts earlier arrivals that are less than its length away on *either* side, so that
-  purchases that arrive out of order can't miss each other. One that arrives very late may therefore
-  be judged on more than one window's worth.
+- A purchase that arrives out of order is in several windows, some of which end after it. Each of its
+  totals is that of the busiest one, so `spend` and `towns` may come from different windows.
 - Time is up when a tenth of the deadline is left, which is kept for answering. It's up sooner if
   that's too little for the backlog: 20 microseconds for each answer that's owed, resends included,
   and four times the longest that each purchase has taken to judge so far.

@@ -10,12 +10,10 @@ pub data Entry {
   is_in_progress: Bool,
 }
 
-// The purchase whose totals are wanted, and how far around it they reach.
-pub data Window { number: Int, at: Moment, length: Duration } where length > 0s
+// A stretch of time, as it's seen by the purchase with this number.
+pub data Window { number: Int, from: Moment, length: Duration } where length > 0s
 
-// A window reaches forward in time too. Otherwise two purchases that arrived out of order would
-// each miss the other.
-pub fn Window.has(self, time: Moment) -> Bool { @at - time < @length and time - @at < @length }
+pub fn Window.has(self, time: Moment) -> Bool { @from <= time and time - @from < @length }
 
 pub type Archive {
   pub readonly entries: List<Entry> = [],
@@ -57,14 +55,24 @@ pub fn Archive.add(edit self, entry: Entry) {
   times.insert(times.partition_point(time => time <= entry.at), entry.at)
 }
 
+// Returns the time of the first entry that's at least `gap` after `base`.
+pub fn Archive.first_time(self, base: Moment, gap: Duration) -> Moment? {
+  claim if result is some(time) { time - base >= gap }
+  claim every entry in @entries {
+    if entry.at - base >= gap { result is some(time) and time <= entry.at }
+  }
+
+  @entries.get(@entries.partition_point(entry => entry.at - base < gap))?.at
+}
+
 // Returns the positions where the window starts and ends.
 fn Archive.span(self, window: Window) -> (Size, Size) {
   claim result.0 <= result.1 <= @entries.size
   claim every i in 0..@entries.size { window.has(@entries[i].at) == (result.0 <= i < result.1) }
 
   (
-    @entries.partition_point(entry => window.at - entry.at >= window.length),
-    @entries.partition_point(entry => entry.at - window.at < window.length),
+    @entries.partition_point(entry => entry.at < window.from),
+    @entries.partition_point(entry => entry.at - window.from < window.length),
   )
 }
 
@@ -89,7 +97,7 @@ pub fn Archive.towns(self, window: Window) -> Set<Text> {
 
   var towns = Set<Text>()
   for town, times in @visits {
-    first = times.get(times.partition_point(time => window.at - time >= window.length))
+    first = times.get(times.partition_point(time => time < window.from))
     if first is some(time) and window.has(time) { towns.add(town) }
   }
 
@@ -110,11 +118,11 @@ test "the totals are those of a plain list" (spent: List<(u8, u8, Bool)>, minute
 
   window = Window {
     number: 1,
-    at: Moment.epoch() + 1m * Int(minute),
+    from: Moment.epoch() + 1m * Int(minute),
     length: 1m * (Int(length) + 1),
   }
 
-  near = entries.filter(entry => window.at - window.length < entry.at < window.at + window.length)
+  near = entries.filter(entry => window.from <= entry.at < window.from + window.length)
   expect archive.spend(window) == near.sum(entry => entry.amount.units)
   expect archive.purchases(window) == near.size
   expect archive.towns(window) == Set.of(near.map(entry => entry.town))

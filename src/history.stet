@@ -40,16 +40,12 @@ pub spec fn is_entry_for(entry: Entry, purchase: Purchase) -> Bool {
 
 pub spec fn may_count(entry: Entry, window: Window) -> Bool {
   entry.number <= window.number
-    and window.at - entry.at < window.length
-    and entry.at - window.at < window.length
+    and window.from <= entry.at
+    and entry.at - window.from < window.length
 }
 
 pub spec fn must_count(entry: Entry, window: Window) -> Bool {
   may_count(entry, window) and (entry.number == window.number or not entry.is_in_progress)
-}
-
-spec fn is_in_stretch(entry: Entry, from: Moment, window: Window) -> Bool {
-  entry.number <= window.number and from <= entry.at and entry.at - from < window.length
 }
 
 pub spec fn History.least(self, total: Total, window: Window) -> Int {
@@ -58,6 +54,37 @@ pub spec fn History.least(self, total: Total, window: Window) -> Int {
 
 pub spec fn History.most(self, total: Total, window: Window) -> Int {
   total_of(total, @entries(), entry => may_count(entry, window))
+}
+
+// The purchase whose totals are wanted, and the length of the window that slides over it.
+pub data Sliding { number: Int, at: Moment, length: Duration } where length > 0s
+
+pub fn Sliding.window(self, from: Moment) -> Window {
+  Window { number: @number, from, length: @length }
+}
+
+// The window that starts here has the purchase in it.
+pub spec fn Sliding.can_start(self, from: Moment) -> Bool { from <= @at and @at - from < @length }
+
+// A purchase's total is that of the busiest window that has it: nothing slips under a limit, and
+// nothing is counted that wasn't spent within one window.
+pub spec fn History.is_total(self, known: Range, total: Total, sliding: Sliding) -> Bool {
+  @is_reached(known, total, sliding) and every from: Moment {
+    if sliding.can_start(from) { @is_at_most(known, total, sliding.window(from)) }
+  }
+}
+
+spec fn History.is_reached(self, known: Range, total: Total, sliding: Sliding) -> Bool {
+  (any from: Moment {
+    sliding.can_start(from) and known.low == @least(total, sliding.window(from))
+  })
+    and any from: Moment {
+      sliding.can_start(from) and known.high == @most(total, sliding.window(from))
+    }
+}
+
+spec fn History.is_at_most(self, known: Range, total: Total, window: Window) -> Bool {
+  @least(total, window) <= known.low and @most(total, window) <= known.high
 }
 
 pub fn History.new() -> History { History {} }
@@ -157,32 +184,113 @@ fn History.archive_oldest(edit self) {
 
 // The total is at its lowest if all the earlier purchases that are still in progress are declined,
 // and at its highest if they all go through.
-pub fn History.total(self, total: Total, window: Window) -> Range {
+//
+// If purchases arrive in order, only the window that ends with this one is tried. One that's late
+// is also in windows that end after it, and it would slip under a limit if those were left out.
+pub fn History.total(self, total: Total, sliding: Sliding) -> Range {
+  require @recent.first() is some(oldest) and oldest.number <= sliding.number
+
+  claim @is_total(result, total, sliding)
+
+  var from = @start_for(sliding, sliding.at)
+  var busiest = @total_in(total, sliding.window(from))
+  prove every other: Moment {
+    if sliding.can_start(other) and other <= from {
+      @is_at_most(busiest, total, sliding.window(other))
+    }
+  } by {
+    if sliding.can_start(other) and other <= from {
+      holding_less(self, total, sliding.window(other), sliding.window(from))
+    }
+  }
+
+  loop {
+    invariant sliding.can_start(from) and @is_reached(busiest, total, sliding)
+    invariant every other: Moment {
+      if sliding.can_start(other) and other <= from {
+        @is_at_most(busiest, total, sliding.window(other))
+      }
+    }
+
+    // Sliding on can't raise the total until another purchase comes into the window.
+    next = @first_time(sliding.number, from, sliding.length)
+    prove @is_at_most(busiest, total, sliding.window(from))
+    prove every other: Moment {
+      if from < other and not (next is some(time) and time - other < sliding.length) {
+        @is_at_most(busiest, total, sliding.window(other))
+      }
+    } by {
+      if from < other and not (next is some(time) and time - other < sliding.length) {
+        holding_less(self, total, sliding.window(other), sliding.window(from))
+      }
+    }
+
+    last = next else return busiest
+    if last - sliding.at >= sliding.length { return busiest }
+
+    from = @start_for(sliding, last)
+    known = @total_in(total, sliding.window(from))
+    prove every other: Moment {
+      if last - other < sliding.length and other <= from {
+        @is_at_most(known, total, sliding.window(other))
+      }
+    } by {
+      if last - other < sliding.length and other <= from {
+        holding_less(self, total, sliding.window(other), sliding.window(from))
+      }
+    }
+
+    busiest = Range { low: max(busiest.low, known.low), high: max(busiest.high, known.high) }
+  }
+}
+
+// Returns the start of the window that reaches `last`, and slides on as far as it can without
+// losing a purchase.
+fn History.start_for(self, sliding: Sliding, last: Moment) -> Moment {
+  proved require last - sliding.at < sliding.length
+
+  claim result <= sliding.at and last - result < sliding.length
+  claim every entry in @entries() {
+    if entry.number <= sliding.number and last - entry.at < sliding.length { result <= entry.at }
+  }
+
+  first = @first_time(sliding.number, last, 1us - sliding.length)
+  if first is some(time) and time < sliding.at { time } else { sliding.at }
+}
+
+// Returns the first time that's at least `gap` after `base`, among the purchases up to this number.
+fn History.first_time(self, number: Int, base: Moment, gap: Duration) -> Moment? {
+  claim if result is some(time) { time - base >= gap }
+  claim every entry in @entries() {
+    if entry.number <= number and entry.at - base >= gap {
+      result is some(time) and time <= entry.at
+    }
+  }
+
+  recent = @recent_up_to(number)
+  var first = @archive.first_time(base, gap)
+  spec archived = first
+  for done, entry in recent {
+    invariant if first is some(time) { time - base >= gap }
+    invariant if archived is some(bound) { first is some(time) and time <= bound }
+    invariant every other in recent[..done] {
+      if other.at - base >= gap { first is some(time) and time <= other.at }
+    }
+
+    if entry.at - base >= gap { first = min(first else entry.at, entry.at) }
+  }
+
+  prove every entry in @recent {
+    if entry.number <= number { recent.has(entry) }
+  }
+
+  first
+}
+
+fn History.total_in(self, total: Total, window: Window) -> Range {
   require @recent.first() is some(oldest) and oldest.number <= window.number
 
   claim result.low == @least(total, window) and result.high == @most(total, window)
-
-  // Nothing slips under a limit: take any stretch of time that has this purchase in it, and all
-  // that has arrived for that stretch, whether it's in progress or not.
-  claim every from: Moment {
-    if from <= window.at and window.at - from < window.length {
-      result.high >= total_of(total, @entries(), entry => is_in_stretch(entry, from, window))
-    }
-  }
-
-  prove every from: Moment {
-    if from <= window.at and window.at - from < window.length {
-      @most(total, window)
-        >= total_of(total, @entries(), entry => is_in_stretch(entry, from, window))
-    }
-  } by {
-    totals.counting_more(
-      total,
-      @entries(),
-      entry => is_in_stretch(entry, from, window),
-      entry => may_count(entry, window),
-    )
-  }
 
   match total {
     :spend => @spend(window)

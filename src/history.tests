@@ -6,7 +6,7 @@ fn last_total(total: Total, purchases: [Purchase]) -> Range {
   var history = History.new()
   for number, each_one in purchases { history.add(number, each_one) }
   last = purchases.size - 1
-  history.total(total, Window { number: last, at: purchases[last].at, length: 1h })
+  history.total(total, Sliding { number: last, at: purchases[last].at, length: 1h })
 }
 
 test "a purchase in progress widens a total until it's settled" {
@@ -15,14 +15,14 @@ test "a purchase in progress widens a total until it's settled" {
     history.add(number, purchase("p", amount))
   }
 
-  window = Window { number: 2, at: noon, length: 1h }
-  expect history.total(:spend, window) == Range { low: 30000, high: 32100 }
-  expect history.total(:purchases, window) == Range { low: 1, high: 3 }
+  sliding = Sliding { number: 2, at: noon, length: 1h }
+  expect history.total(:spend, sliding) == Range { low: 30000, high: 32100 }
+  expect history.total(:purchases, sliding) == Range { low: 1, high: 3 }
 
   history.settle(1, went_through: true)
-  expect history.total(:spend, window) == Range { low: 32000, high: 32100 }
+  expect history.total(:spend, sliding) == Range { low: 32000, high: 32100 }
   history.settle(0, went_through: false)
-  expect history.total(:spend, window) == Range.exactly(32000)
+  expect history.total(:spend, sliding) == Range.exactly(32000)
 }
 
 test "a purchase doesn't count those that arrived after it" {
@@ -30,13 +30,50 @@ test "a purchase doesn't count those that arrived after it" {
   history.add(0, purchase("a", 1))
   history.add(1, purchase("b", 20, after: -1m))
   history.settle(1, went_through: true)
-  expect history.total(:spend, Window { number: 0, at: noon, length: 1h }) == Range.exactly(100)
+  expect history.total(:spend, Sliding { number: 0, at: noon, length: 1h }) == Range.exactly(100)
 }
 
 test "a window stops just short of its length, on both sides" {
   side = each(1, -1)
   expect last_total(:purchases, [purchase("a", 1, (1h - 1us) * side), purchase("b", 1)]).high == 2
   expect last_total(:purchases, [purchase("a", 1, 1h * side), purchase("b", 1)]).high == 1
+}
+
+type Tick = Int where 0 <= it <= 12
+
+test "a total is that of the busiest window, to the microsecond" (
+  earlier: List<(Tick, Tick, Bool)>,
+  at: Tick,
+  reach: Tick,
+  total: Total,
+) {
+  var history = History.new(), all = List<Purchase>(), sure = List<Purchase>()
+  for number, (tick, cents, is_settled) in earlier + [(at, 1, false)] {
+    next = purchase("p", Amount.units(cents), 1us * tick, town: "town {cents}")
+    history.add(number, next)
+    all.push(next)
+    if is_settled { history.settle(number, went_through: true) }
+    if is_settled or number == earlier.size { sure.push(next) }
+  }
+
+  sliding = Sliding { number: earlier.size, at: noon + 1us * at, length: 1us * (reach + 1) }
+  expect history.total(total, sliding)
+    == Range { low: busiest(total, sure, sliding), high: busiest(total, all, sliding) }
+}
+
+fn busiest(total: Total, purchases: [Purchase], sliding: Sliding) -> Int {
+  var highest = 0
+  for back in 0..sliding.length.micros() {
+    from = sliding.at - 1us * back
+    held = purchases.filter(other => from <= other.at < from + sliding.length)
+    highest = max(highest, match total {
+      :spend => held.sum(other => other.amount.units)
+      :purchases => held.size
+      :towns => Set.of(held.map(other => other.town)).size
+    })
+  }
+
+  highest
 }
 
 test "a date far in the future hides nothing" {
@@ -53,5 +90,5 @@ test "a window can be longer than all of time" {
   var history = History.new()
   history.add(0, purchase("a", 1))
   length = Duration.from_ms(Int.max_value())
-  expect history.total(:purchases, Window { number: 0, at: noon, length }) == Range.exactly(1)
+  expect history.total(:purchases, Sliding { number: 0, at: noon, length }) == Range.exactly(1)
 }

@@ -1,6 +1,30 @@
-// Why settling one purchase can only narrow the totals of the others.
+// How the totals change as a window slides, and as purchases are settled.
 part of history
 
+proof fn holding_less(past: History, total: Total, inner: Window, outer: Window) {
+  require inner.number == outer.number
+  require every entry in past.entries() {
+    if may_count(entry, inner) { may_count(entry, outer) }
+  }
+
+  claim past.least(total, inner) <= past.least(total, outer)
+  claim past.most(total, inner) <= past.most(total, outer)
+
+  totals.counting_more(
+    total,
+    past.entries(),
+    entry => must_count(entry, inner),
+    entry => must_count(entry, outer),
+  )
+  totals.counting_more(
+    total,
+    past.entries(),
+    entry => may_count(entry, inner),
+    entry => may_count(entry, outer),
+  )
+}
+
+// Settling one purchase can only narrow the totals of the others.
 proof fn settling_narrows(
   total: Total,
   window: Window,

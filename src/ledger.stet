@@ -8,7 +8,7 @@ part ledger_proofs
 import sorted { SortedMap }
 import ./archive { Window }
 import ./decisions { Decision }
-import ./history { History }
+import ./history { History, Sliding }
 import ./judge { Outcome, Rule }
 import ./limits
 import ./measures { Measure, Total }
@@ -114,9 +114,7 @@ spec fn has_totals(
 ) -> Bool {
   evidence.size == measures.size and every position, known in evidence {
     if measures[position] is :total(total, length) {
-      length > 0s
-        and known.low == past.least(total, Window { number, at, length })
-        and known.high == past.most(total, Window { number, at, length })
+      length > 0s and past.is_total(known, total, Sliding { number, at, length })
     }
   }
 }
@@ -196,7 +194,18 @@ pub fn Ledger.admit(edit self, purchase: Purchase, arrived: MonotonicTime) -> Ar
   @admitted = proof_only(@admitted + [purchase])
 
   edit card = @cards.get_or_insert(purchase.card, Card {})
+  spec before = card.history
   card.history.add(number, purchase)
+  prove every rule in @policy.rules {
+    if limits.is_limit(rule, @policy.measures) {
+      limits.keeps(card.history, rule, @policy.measures)
+    }
+  } by {
+    if limits.is_limit(rule, @policy.measures) {
+      limits.adding_keeps(before, card.history, number, rule, @policy.measures)
+    }
+  }
+
   card.in_progress.push(number)
 
   evidence = @policy.measures.map(measure => first_evidence(measure, purchase))
@@ -299,7 +308,7 @@ fn count_totals(
 
   for position, measure in measures {
     :total(total, length) = measure else continue
-    evidence[position] = past.total(total, Window { number, at, length })
+    evidence[position] = past.total(total, Sliding { number, at, length })
   }
 }
 

@@ -14,7 +14,8 @@ pub spec fn is_limit(rule: Rule, measures: [Measure]) -> Bool {
   }
 }
 
-// One of the rule's totals is too low for this purchase, even if all before it go through.
+// One of the rule's totals is too low in every window that has this purchase, even if all before it
+// go through.
 pub spec fn is_under(
   past: History,
   rule: Rule,
@@ -25,7 +26,11 @@ pub spec fn is_under(
   any condition in rule.conditions {
     measures.get(condition.measure) is some(:total(total, length))
       and length > 0s
-      and past.most(total, Window { number, at, length }) < condition.allowed.low
+      and every from: Moment {
+        if from <= at and at - from < length {
+          past.most(total, Window { number, from, length }) < condition.allowed.low
+        }
+      }
   }
 }
 
@@ -45,6 +50,28 @@ pub proof fn settling_keeps(before: History, after: History, rule: Rule, measure
 
   require every entry in after.entries() {
     before.entries().has(entry) or is_under(before, rule, measures, entry.number, entry.at)
+  }
+
+  claim keeps(after, rule, measures)
+}
+
+// A new purchase is in progress, and doesn't count for those before it.
+pub proof fn adding_keeps(
+  before: History,
+  after: History,
+  number: Int,
+  rule: Rule,
+  measures: [Measure],
+) {
+  require keeps(before, rule, measures)
+  require every total: Total {
+    every window: Window {
+      if window.number < number { after.most(total, window) == before.most(total, window) }
+    }
+  }
+
+  require every entry in after.entries() {
+    entry.is_in_progress or (entry.number < number and before.entries().has(entry))
   }
 
   claim keeps(after, rule, measures)
@@ -93,11 +120,11 @@ pub proof fn last_arrival_saw_all(
     prove every condition in rule.conditions {
       if measures.get(condition.measure) is some(:total(total, length)) and span <= length {
         total_of(total, entries, entry => went_through_in(entry, from, span))
-          <= past.most(total, Window { number: last.number, at: last.at, length })
+          <= past.most(total, Window { number: last.number, from, length })
       }
     } by {
       if measures.get(condition.measure) is some(:total(total, length)) and span <= length {
-        window = Window { number: last.number, at: last.at, length }
+        window = Window { number: last.number, from, length }
         totals.counting_more(
           total,
           entries,
