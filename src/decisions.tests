@@ -75,3 +75,15 @@ test "the score adds up the rules that are known to match" {
   )
   expect decide(rules, [dollars(10), any_risk], false)?.score == 11
 }
+
+test "rules that leave no way out are noticed, however many others come first" {
+  others =
+    List.filled_by(30, i => "review \"{i}\" if spend {i + 1}m > 100 and purchases {i + 1}m > 5\n")
+  rules = policy.parse(
+    "deadline 200ms\nfallback approve\n" + others.join("") + """
+      review "New" if device.age < 30
+      review "Old" if device.age >= 30
+      """
+  )
+  expect decide(rules, rules.measures.map(measure => measure.domain()), false)?.outcome == :review
+}
