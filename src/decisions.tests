@@ -1,3 +1,5 @@
+import random
+
 // The measures are the hour's spending, and then the merchant's risk.
 fn sample_policy(fallback: Str, more_rules: Str = "") -> Policy {
   policy.parse("""
@@ -86,4 +88,29 @@ test "rules that leave no way out are noticed, however many others come first" {
       """
   )
   expect decide(rules, rules.measures.map(measure => measure.domain()), false)?.outcome == :review
+}
+
+// A search that tried each way of missing each rule would never finish these.
+test "many totals, each compared in one direction, are judged in any order" (seed: u32) {
+  var rng = random.new(seed), lines = List<Text>()
+  totals = List.filled_by(80, i => "spend {i + 1}m {if rng.chance(0.5) { "<" } else { ">" }}")
+  for i in 0..40 {
+    conditions = rng.sample(totals, rng.between(2, 3)).map(total => "{total} {rng.between(1, 99)}")
+    lines.push("review \"{i}\" if {conditions.join(" and ")}\n")
+  }
+
+  // Between them, these match every purchase, and come after most of the others.
+  for i in 0..4 {
+    (age, cards) = (["<", ">="][i % 2], ["<", ">="][i / 2])
+    lines.insert(
+      rng.between(30, 40),
+      "review \"All {i}\" if device.age {age} 30 and device.cards {cards} 3\n",
+    )
+  }
+
+  lines.push(`decline "Risky" if merchant.risk > 90`)
+  rules = policy.parse("deadline 200ms\nfallback approve\n" + lines.join(""))
+  evidence = rules.measures.map(measure => measure.domain())
+  expect decide(rules, evidence, true)?.outcome == :review
+  expect missing_measures(rules, evidence) == [:fact(:merchant_risk)]
 }
