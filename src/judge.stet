@@ -122,10 +122,42 @@ fn find_milder(rules: [Rule], evidence: [Range], outcome: Outcome) -> List<Int>?
     condition => not condition.allowed.covers(evidence[condition.measure])
   ) else panic("a rule that needn't match has a condition that needn't hold")
 
+  // Most measures are only compared in one direction. Trying just their harmless end keeps the time
+  // from doubling with each of them.
   known = evidence[measure]
+  end = if allowed.has(known.low) { known.high } else { known.low }
+  if is_harmless(rules, evidence, outcome, measure, end) {
+    prove every values: List<Int> {
+      if fits(values, evidence) {
+        fits(values.with_item_at(measure, end), narrowed(evidence, measure, Range.exactly(end)))
+          and (reaches(rules, values, outcome)
+            or not reaches(rules, values.with_item_at(measure, end), outcome))
+      }
+    }
+
+    return find_milder_in(rules, evidence, outcome, measure, Range.exactly(end))
+  }
+
   find_milder_in(rules, evidence, outcome, measure, known.below(allowed))
     else find_milder_in(rules, evidence, outcome, measure, known.above(allowed))
     else find_milder_in(rules, evidence, outcome, measure, known.overlap(allowed))
+}
+
+// Whether moving this measure to `value` can never make a rule match that's as strict as `outcome`.
+fn is_harmless(
+  rules: [Rule],
+  evidence: [Range],
+  outcome: Outcome,
+  measure: Size,
+  value: Int,
+) -> Bool {
+  rules.all(
+    rule => rule.outcome.severity < outcome.severity
+      or rule.conditions.all(
+        c => c.measure != measure or not c.allowed.has(value) or c.allowed.covers(evidence[measure])
+      )
+      or not rule.may_match(evidence)
+  )
 }
 
 // The same search, with one measure kept to a part of its range.
