@@ -37,6 +37,18 @@ def draw_rules(count):
     return rules
 
 
+def draw_overlapping_rules(count):
+    """Above an amount of 5, some review rule always matches, though no one of them has to."""
+    rng = random.Random(count)
+    facts = [("merchant.risk", 99), ("merchant.age", 1000), ("device.age", 1000), ("device.cards", 50)]
+    rules = 'decline "Risky" if amount > 5 and merchant.risk > 98\n'
+    for index in range(count):
+        conditions = [f"{fact} {rng.choice('<>')} {rng.randrange(2, top)}"
+                      for fact, top in rng.sample(facts, 3)]
+        rules += f'review "{index}" if amount > 5 and {" and ".join(conditions)}\n'
+    return rules
+
+
 def purchase(id, card="ann", amount=10, town="Ashby"):
     return json.dumps(dict(id=f"p{id}", card=card, at="2027-01-09T12:00:00Z", amount=amount,
                            town=town, merchant="cafe", device="till")) + "\n"
@@ -46,7 +58,7 @@ def on_different_cards(count):
     return [purchase(i, card=f"card {i}", amount=1 + i % 300) for i in range(count)]
 
 
-def check(name, deadline_ms, rules, lines):
+def check(name, deadline_ms, rules, lines, decided_at_once=0):
     pathlib.Path("rules.txt").write_text(f"deadline {deadline_ms}ms\nfallback review\n{rules}")
     pathlib.Path("facts.csv").write_text(FACTS)
     pathlib.Path("input").write_text("".join(lines))
@@ -57,7 +69,8 @@ def check(name, deadline_ms, rules, lines):
 
     print(f"{name}, deadline {deadline_ms}ms: {summary}", end="")
     with open("answers") as answers:
-        assert sum('"basis":"fallback"' in line for line in answers) == len(lines), name
+        is_fallback = ['"basis":"fallback"' in line for line in answers]
+    assert len(is_fallback) == len(lines) == sum(is_fallback) + decided_at_once, name
     assert int(re.search(r"slowest answer (\d+)ms", summary)[1]) < deadline_ms, name
 
 
@@ -70,6 +83,13 @@ def check_towns(deadline_ms, count):
     check("towns", deadline_ms, rules, [purchase(i, town=f"town {i}") for i in range(count)])
 
 
+def check_overlapping_rules(deadline_ms, count):
+    """The easy purchases come first, so that many of the hard ones are read at once."""
+    easy = [purchase(f"easy {i}", card=f"easy {i}", amount=1) for i in range(5000)]
+    hard = [purchase(i, card=f"hard {i}") for i in range(400)]
+    check("overlapping rules", deadline_ms, draw_overlapping_rules(count), easy + hard, len(easy))
+
+
 if sys.argv[1:] == ["--tight"]:
     check("600 rules", 200, draw_rules(600), on_different_cards(2000))
     check("100 rules", 20, draw_rules(100), on_different_cards(2000))
@@ -77,6 +97,7 @@ if sys.argv[1:] == ["--tight"]:
     check_resends(200, 300_000)
     check_towns(200, 6000)
 else:
+    check_overlapping_rules(2000, 600)
     check("600 rules", 2000, draw_rules(600), on_different_cards(10_000))
     check("12,000 rules", 2000, draw_rules(12_000), on_different_cards(1000))
     check_resends(1000, 1_500_000)
