@@ -227,7 +227,12 @@ pub fn matters(rules: [Rule], evidence: [Range], measure: Size) -> Bool {
   claim if not result { not has_effect(rules, evidence, measure) }
 
   if evidence[measure].is_exact() { return false }
+
+  // If a review is certain, only a rule that declines can make a difference. Finding that out again
+  // for each of the others would be by far the slowest part.
+  can_approve = find_milder(rules, evidence, :review) is not none
   for rule in rules {
+    if rule.outcome is :review and not can_approve { continue }
     if find_contrast(rules, evidence, measure, rule) is not none { return true }
   }
 
