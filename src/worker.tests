@@ -107,6 +107,13 @@ test "with too many lookups to run, some finish and the rest fall back in time" 
     == Summary { approved: 8, for_review: 52, fallbacks: 52, slowest: 90ms }
 }
 
+test "a flood of resends doesn't get a risky purchase approved before its lookup is back" {
+  sim.set_max_delay(0ms)
+  Stdin.after(0s, lines([needs_risk("risky", 90)] + List.filled(5000, needs_risk("again", 0))))
+  expect screen(fallback: :approve)
+    == Summary { approved: 1, declined: 1, resends: 4999, slowest: 20ms }
+}
+
 test "whatever is lost or late, each copy gets the model's answer" {
   fallback = each(Outcome.approve, Outcome.decline)
   var rng = random.new(7)
