@@ -160,6 +160,12 @@ pub fn Screener.is_overdue(self, now: MonotonicTime) -> Bool {
     result
   }
 
+  // Whatever else is going on, a purchase gets half of it for its lookups.
+  claim if result {
+    @ledger.cases.first() is some(oldest)
+      and now >= oldest.value.arrived + @ledger.policy.deadline / 2
+  }
+
   @next_cutoff() is some(cutoff) and cutoff <= now
 }
 
