@@ -22,6 +22,7 @@ pub shared port Desk = State {
   receive,
   refuse,
   close_input,
+  has_room,
   has_asker,
   start_lookup,
   is_wanted,
@@ -73,6 +74,8 @@ pub fn State.close_input(edit self) {
   @is_input_closed = true
   changed.wake_all()
 }
+
+pub fn State.has_room(self) -> Bool { @screener.has_room() }
 
 pub fn State.has_asker(self) -> Bool { @screener.has_asker() }
 

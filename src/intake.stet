@@ -22,10 +22,10 @@ pub fn Intake.new(policy: Policy) -> Intake {
   Intake { deadline: policy.deadline, largest: scaled(line_bytes, policy.deadline, time_per_line) }
 }
 
-// Notes how long it took to hand in a piece. The next one gets a quarter of the deadline, which
-// leaves the rest for deciding its purchases.
+// Notes how long it took to hand in a piece. The next one gets an eighth of the deadline, so
+// that deciding its purchases fits in the half that can be kept for that.
 pub fn Intake.note_pace(edit self, bytes: Int, took: Duration) {
-  @next_size = min(scaled(bytes, @deadline / 4, took), @largest)
+  @next_size = min(scaled(bytes, @deadline / 8, took), @largest)
 }
 
 // Returns how many bytes fit in `time`, if `bytes` of them take `took`, and at least a line's

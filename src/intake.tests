@@ -3,15 +3,15 @@ fn intake_for(deadline: Str, rule_count: Int) -> Intake {
   Intake.new(policy.parse("deadline {deadline}\nfallback review\n" + rules.join("")))
 }
 
-test "the first piece is small, and the next is what fits in a quarter of the deadline" {
+test "the first piece is small, and the next is what fits in an eighth of the deadline" {
   var intake = intake_for("200ms", 0)
   expect intake.next_size == 100
 
   intake.note_pace(100, took: 1ms)
-  expect intake.next_size == 5000
-  intake.note_pace(5000, took: 100ms)
   expect intake.next_size == 2500
-  intake.note_pace(2500, took: 1h)
+  intake.note_pace(2500, took: 50ms)
+  expect intake.next_size == 1250
+  intake.note_pace(1250, took: 1h)
   expect intake.next_size == 100
 }
 

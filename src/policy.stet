@@ -10,7 +10,7 @@ pub data Policy {
   fallback: Outcome,
   measures: List<Measure>,  // A condition names its measure by its position here.
   rules: List<Rule>,
-}
+} where deadline > 0s
 
 // A word is a keyword, a measure, a number or a duration.
 const word_bytes = ascii_set_where(c => c is 'a'..='z' | 'A'..='Z' | '0'..='9' | '.' | '_')

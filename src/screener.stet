@@ -142,12 +142,15 @@ pub fn Screener.note_effort(edit self, took: Duration) {
 }
 
 // Returns when the oldest purchase has to be decided, or none if nothing is in progress. The last
-// tenth of the deadline is kept for sending answers, or more if that's too short for the backlog.
+// tenth of the deadline is kept for sending answers, or up to half if the backlog needs it.
 pub fn Screener.next_cutoff(self) -> MonotonicTime? {
   oldest = try @ledger.cases.first()
   deadline = @ledger.policy.deadline
-  oldest.value.arrived + (deadline - max(deadline / 10, @backlog.time_needed()))
+  oldest.value.arrived + (deadline - max(deadline / 10, min(@backlog.time_needed(), deadline / 2)))
 }
+
+// Whether more input may be read. The backlog has to be answerable in the time that's kept for it.
+pub fn Screener.has_room(self) -> Bool { @backlog.time_needed() < @ledger.policy.deadline / 2 }
 
 pub fn Screener.has_work(self, now: MonotonicTime) -> Bool {
   @is_overdue(now) or not @stale.is_empty()

@@ -55,6 +55,7 @@ fn read_lines(policy: Policy) {
         intake.note_pace(bytes_read, took: Clock.monotonic() - arrived)
       }
 
+      _ = changed.wait_until(forever, () => Desk.has_room())  // After a cancel, the read fails too.
       piece = intake.read()
       arrived = Clock.monotonic()
       bytes_read = piece?.size else 0

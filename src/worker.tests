@@ -114,6 +114,15 @@ test "a flood of resends doesn't get a risky purchase approved before its lookup
     == Summary { approved: 1, declined: 1, resends: 4999, slowest: 20ms }
 }
 
+test "in an overload, the rest of the input waits, and each purchase gets half its deadline" {
+  sim.set_max_delay(0ms)
+  Lookups.usual = :answers_after(49ms)
+  Stdin.after(0s, lines(List.filled_by(4000, i => needs_risk("p{i}", 0))))
+  summary = screen()
+  expect summary.approved == 4000 and summary.fallbacks == 0 and summary.slowest < 100ms
+  expect Lookups.ask.calls.size == 2  // Those that were read later came too late for the first.
+}
+
 test "whatever is lost or late, each copy gets the model's answer" {
   fallback = each(Outcome.approve, Outcome.decline)
   var rng = random.new(7)

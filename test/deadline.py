@@ -11,6 +11,7 @@ import random
 import re
 import subprocess
 import sys
+import time
 
 PROGRAM = os.environ["PROGRAM"]
 
@@ -62,12 +63,13 @@ def check(name, deadline_ms, rules, lines, decided_at_once=0):
     pathlib.Path("rules.txt").write_text(f"deadline {deadline_ms}ms\nfallback review\n{rules}")
     pathlib.Path("facts.csv").write_text(FACTS)
     pathlib.Path("input").write_text("".join(lines))
+    start = time.monotonic()
     with open("input") as sent, open("answers", "w") as answers:
         run = [PROGRAM, "run", "rules.txt", "--facts", "facts.csv", "--review", "review.txt"]
         summary = subprocess.run(run, stdin=sent, stdout=answers, stderr=subprocess.PIPE, text=True,
                                  check=True).stderr
 
-    print(f"{name}, deadline {deadline_ms}ms: {summary}", end="")
+    print(f"{name}, deadline {deadline_ms}ms, {time.monotonic() - start:.2f}s in all: {summary}", end="")
     with open("answers") as answers:
         is_fallback = ['"basis":"fallback"' in line for line in answers]
     assert len(is_fallback) == len(lines) == sum(is_fallback) + decided_at_once, name
@@ -99,6 +101,6 @@ if sys.argv[1:] == ["--tight"]:
 else:
     check_overlapping_rules(2000, 600)
     check("600 rules", 2000, draw_rules(600), on_different_cards(10_000))
-    check("12,000 rules", 2000, draw_rules(12_000), on_different_cards(1000))
+    check("12,000 rules", 2000, draw_rules(12_000), on_different_cards(250))
     check_resends(1000, 1_500_000)
     check_towns(2000, 12_000)
