@@ -80,6 +80,12 @@ def check_resends(deadline_ms, count):
     check("resends", deadline_ms, RISKY, [purchase(0)] * count)
 
 
+def check_long_answers(deadline_ms, count):
+    """Each answer names all of the rules."""
+    rules = "".join(f'decline "The rule with number {i}" if merchant.risk > 50\n' for i in range(4000))
+    check("resends with long answers", deadline_ms, rules, [purchase(0)] * count)
+
+
 def check_towns(deadline_ms, count):
     rules = RISKY + 'decline "Everywhere" if towns 1h > 1000000\n'
     check("towns", deadline_ms, rules, [purchase(i, town=f"town {i}") for i in range(count)])
@@ -97,10 +103,12 @@ if sys.argv[1:] == ["--tight"]:
     check("100 rules", 20, draw_rules(100), on_different_cards(2000))
     check("3,000 rules", 200, draw_rules(3000), on_different_cards(2000))
     check_resends(200, 300_000)
+    check_long_answers(200, 1500)
     check_towns(200, 6000)
 else:
     check_overlapping_rules(2000, 600)
     check("600 rules", 2000, draw_rules(600), on_different_cards(10_000))
     check("12,000 rules", 2000, draw_rules(12_000), on_different_cards(250))
     check_resends(1000, 1_500_000)
+    check_long_answers(1000, 1500)
     check_towns(2000, 12_000)
