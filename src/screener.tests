@@ -1,3 +1,4 @@
+import json
 import random
 import ./judge { Outcome }
 import ./measures { Fact }
@@ -310,4 +311,19 @@ test "a lookup that became needless while it waited for its turn isn't started" 
   screener.step(now)
   expect screener.start_lookups().is_empty()
   expect screener.settled(now) == ["a approve complete", "b decline early"]
+}
+
+test "the time that's kept for resends is enough to write them at 50 MB a second" {
+  count = each(1, 30, 1000)
+  many = List.filled_by(count, i => "decline \"The rule with number {i}\" if merchant.risk > 50\n")
+  var screener = Screener.new(policy.parse("deadline 1h\nfallback review\n" + many.join("")))
+  now = Clock.monotonic()
+  for _ in 0..100 { screener.receive(purchase("a", 200), now) }
+  kept = screener.backlog.time_needed()
+
+  screener.finish_lookup(cafe_risk, 90)
+  screener.step(now)
+  resends = screener.take_answers().filter(answer => answer.is_resend)
+  expect resends.size == 99
+  expect resends.sum(answer => json.encode(answer.decision).size) <= 50 * kept.micros()
 }
