@@ -34,8 +34,8 @@
 - A purchase that arrives out of order is in several windows, some of which end after it. Each of its
   totals is that of the busiest one, so `spend` and `towns` may come from different windows.
 - Time is up when a tenth of the deadline is left, which is kept for answering. Up to half is kept if
-  that's too little for the backlog: 20 microseconds for each answer that's owed, resends included,
-  and four times the longest that each purchase has taken to judge so far.
+  that's too little for the backlog: 20 microseconds for each answer that's owed, one more per rule
+  if it's a resend, and four times the longest that each purchase has taken to judge so far.
 - No input is read while the backlog needs that half, so in an overload the rest waits with its
   sender.
 - The fallback is moved to the nearest outcome that's within the range still possible. With

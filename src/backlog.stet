@@ -1,22 +1,35 @@
 // How long it would take to answer everything that's in progress, if time were called now.
+import ./policy { Policy }
 
 // A generous guess at how long it takes to send one answer, and to decide it under a few rules.
-pub const time_to_answer = 20us
+const time_to_answer = 20us
+
+// And at what each rule adds, since it has to be checked and may be named in the reasons.
+const time_per_rule = 1us
 
 // The last look at a purchase is the slowest, since it gives reasons, and other tasks take turns.
 const safety_factor = 4
 
+// The guess for a line of input that hasn't been timed.
+pub fn time_per_line(policy: Policy) -> Duration {
+  time_to_answer + time_per_rule * policy.rules.size
+}
+
 // Purchases are known here by their numbers.
 pub type Backlog {
+  time_per_resend: Duration,
   answers_owed: Int = 0,
+  resends_owed: Int = 0,
   efforts: Map<Int, Duration> = Map(),  // the longest that a look at each purchase has taken
   total_effort: Duration = 0s,
 }
 
-pub fn Backlog.new() -> Backlog { Backlog {} }
+pub fn Backlog.new(policy: Policy) -> Backlog { Backlog { time_per_resend: time_per_line(policy) } }
 
-// Notes a purchase that has to wait for its answer, or a resend of one.
+// Notes a purchase that has to wait for its answer.
 pub fn Backlog.owe_answer(edit self) { @answers_owed += 1 }
+
+pub fn Backlog.owe_resend(edit self) { @resends_owed += 1 }
 
 // Each purchase has a time of its own, so that one stall of the machine isn't multiplied by the
 // size of the backlog.
@@ -27,10 +40,11 @@ pub fn Backlog.note_effort(edit self, number: Int, took: Duration) {
 
 // Notes that a purchase was answered, along with its resends.
 pub fn Backlog.clear(edit self, number: Int, resends: Int) {
-  @answers_owed -= 1 + resends
+  @answers_owed -= 1
+  @resends_owed -= resends
   @total_effort -= @efforts.swap_remove(number) else 0s
 }
 
 pub fn Backlog.time_needed(self) -> Duration {
-  time_to_answer * @answers_owed + @total_effort * safety_factor
+  time_to_answer * @answers_owed + @time_per_resend * @resends_owed + @total_effort * safety_factor
 }

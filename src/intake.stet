@@ -8,9 +8,6 @@ import ./policy { Policy }
 // About the size of the shortest purchase.
 const line_bytes = 100
 
-// A generous guess at what each rule adds to the time that a purchase takes.
-const time_per_rule = 1us
-
 pub type Intake {
   deadline: Duration,
   largest: Int,                              // the most bytes to read at once, going by the rules
@@ -18,7 +15,7 @@ pub type Intake {
 }
 
 pub fn Intake.new(policy: Policy) -> Intake {
-  time_per_line = backlog.time_to_answer + time_per_rule * policy.rules.size
+  time_per_line = backlog.time_per_line(policy)
   Intake { deadline: policy.deadline, largest: scaled(line_bytes, policy.deadline, time_per_line) }
 }
 

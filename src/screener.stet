@@ -19,7 +19,7 @@ pub type Screener {
   marked: Set<Int> = Set(),     // the same cases, to find them quickly
   requests: Requests = Requests.new(),
   answers: List<Answer> = [],
-  backlog: Backlog = Backlog.new(),
+  backlog: Backlog,
   left_open: Int? = none,  // the case that was just looked at, unless that decided it
 }
   // A purchase only waits for facts about its own merchant and device, and so gets no others.
@@ -68,7 +68,9 @@ spec fn could_change(ledger: Ledger, number: Int, lookup: Lookup) -> Bool {
     and is_needed(ledger.policy, case, lookup)
 }
 
-pub fn Screener.new(take policy: Policy) -> Screener { Screener { ledger: Ledger.new(policy) } }
+pub fn Screener.new(take policy: Policy) -> Screener {
+  Screener { backlog: Backlog.new(policy), ledger: Ledger.new(policy) }
+}
 
 // Takes in a purchase. Each has to have arrived no earlier than the last.
 pub fn Screener.receive(edit self, take purchase: Purchase, arrived: MonotonicTime) {
@@ -98,7 +100,7 @@ pub fn Screener.receive(edit self, take purchase: Purchase, arrived: MonotonicTi
       @backlog.owe_answer()
       @consider(number)
     }
-    :in_progress => @backlog.owe_answer()
+    :in_progress => @backlog.owe_resend()
     :decided(decision) => @answers.push(Answer { purchase, decision, arrived, is_resend: true })
     :conflict => fail IdInUse {}
   }

@@ -275,8 +275,8 @@ test "a large backlog starts to fall back sooner, so that all of it is answered 
 test "resends that are waiting count toward the backlog, until they're answered" {
   var screener = Screener.new(policy.parse(rules)), now = Clock.monotonic()
   for _ in 0..1000 { screener.receive(purchase("a", 200), now) }
-  expect screener.settled(now + 79ms).is_empty()
-  expect screener.settled(now + 80ms).size == 1000
+  expect screener.settled(now + 77ms).is_empty()
+  expect screener.settled(now + 78ms).size == 1000
 
   screener.receive(purchase("b", 200), now + 1s)
   expect screener.next_cutoff() == now + 1090ms
