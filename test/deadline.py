@@ -4,6 +4,7 @@
 The deadlines are long, and the loads heavy to match, so that a busy test machine can meet them too.
 On a quiet machine, run it with --tight to try deadlines of 200 ms and 20 ms.
 """
+import datetime
 import json
 import os
 import pathlib
@@ -50,8 +51,9 @@ def draw_overlapping_rules(count):
     return rules
 
 
-def purchase(id, card="ann", amount=10, town="Ashby"):
-    return json.dumps(dict(id=f"p{id}", card=card, at="2027-01-09T12:00:00Z", amount=amount,
+def purchase(id, card="ann", amount=10, town="Ashby", seconds=0):
+    at = datetime.datetime(2027, 1, 9, 12) + datetime.timedelta(seconds=seconds)
+    return json.dumps(dict(id=f"p{id}", card=card, at=f"{at.isoformat()}Z", amount=amount,
                            town=town, merchant="cafe", device="till")) + "\n"
 
 
@@ -91,6 +93,13 @@ def check_towns(deadline_ms, count):
     check("towns", deadline_ms, rules, [purchase(i, town=f"town {i}") for i in range(count)])
 
 
+def check_busy_card(deadline_ms, count):
+    """Purchases that need no lookup pile up on a card, behind one that's stuck."""
+    small = [purchase(i, amount=1, seconds=i) for i in range(count)]
+    rules = 'decline "Risky" if amount > 5 and merchant.risk > 50\n'
+    check("a busy card", deadline_ms, rules, [purchase("stuck")] + small, count)
+
+
 def check_overlapping_rules(deadline_ms, count):
     """The easy purchases come first, so that many of the hard ones are read at once."""
     easy = [purchase(f"easy {i}", card=f"easy {i}", amount=1) for i in range(5000)]
@@ -105,6 +114,7 @@ if sys.argv[1:] == ["--tight"]:
     check_resends(200, 300_000)
     check_long_answers(200, 1500)
     check_towns(200, 6000)
+    check_busy_card(200, 100_000)
 else:
     check_overlapping_rules(2000, 600)
     check("600 rules", 2000, draw_rules(600), on_different_cards(10_000))
@@ -112,3 +122,4 @@ else:
     check_resends(1000, 1_500_000)
     check_long_answers(1000, 1500)
     check_towns(2000, 12_000)
+    check_busy_card(1000, 100_000)
