@@ -116,6 +116,9 @@ pub fn History.add(edit self, number: Int, purchase: Purchase) {
 
 // Records how a purchase ended.
 pub fn History.settle(edit self, number: Int, went_through: Bool) {
+  // Time may be nearly up, and archiving even one purchase can take long.
+  claim @archive.entries.size == (old @archive).entries.size
+
   // Only a decline takes a purchase out of the totals, and it takes out no other.
   claim @entries().size == (old self).entries().size - if went_through { 0 } else { 1 }
   claim every entry in (old self).entries() { entry.number == number or @entries().has(entry) }
