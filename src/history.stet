@@ -11,9 +11,9 @@ import ./purchases { Purchase }
 import ./ranges { Range }
 import ./totals { total_of }
 
-// A purchase moves to the archive once it and all that arrived before it are settled. From then on
-// it counts for every purchase that can still ask, so only the few recent ones are added up one by
-// one.
+// A purchase can move to the archive once it and all that arrived before it are settled. From then
+// on it counts for every purchase that can still ask, so only the few recent ones are added up one
+// by one.
 pub type History {
   archive: Archive = Archive.new(),
   recent: List<Entry> = [],
@@ -147,20 +147,18 @@ pub fn History.settle(edit self, number: Int, went_through: Bool) {
     }
   }
 
-  position = @recent.find_where(entry => entry.number == number and entry.is_in_progress)
-    else panic("a purchase is added before it's settled, and is settled once")
+  position = @recent.partition_point(entry => entry.number < number)
+  if not (@recent.get(position) is some(entry)
+      and entry.number == number
+      and entry.is_in_progress) {
+    panic("a purchase is added before it's settled, and is settled once")
+  }
+
   spec before = @entries()
   spec place = @archive.entries.size + position
   if went_through { @recent[position].is_in_progress = false } else { @recent.remove(position) }
 
-  spec settled = @entries()
-  while @recent.first() is some(oldest) and not oldest.is_in_progress {
-    invariant is_permutation(@entries(), settled)
-
-    @archive_oldest()
-  }
-
-  prove settled
+  prove @entries()
     == if went_through {
       before.with_item_at(place, Entry { ..before[place], is_in_progress: false })
     } else {
@@ -173,7 +171,23 @@ pub fn History.settle(edit self, number: Int, went_through: Bool) {
         and (window.number == number or @least(total, window) >= (old self).least(total, window))
     }
   } by {
-    settling_narrows(total, window, before, place, went_through, @entries())
+    settling_narrows(total, window, before, place, went_through)
+  }
+}
+
+// Archives a little more than one new purchase adds, so that it catches up without a long pause.
+pub fn History.tidy(edit self) {
+  claim is_permutation(@entries(), (old self).entries())
+  claim every total: Total {
+    every window: Window { @most(total, window) == (old self).most(total, window) }
+  } by {
+    totals.reordering(total, (old self).entries(), @entries(), entry => may_count(entry, window))
+  }
+
+  for _ in 0..2 {
+    invariant is_permutation(@entries(), (old self).entries())
+
+    if @recent.first() is some(oldest) and not oldest.is_in_progress { @archive_oldest() }
   }
 }
 

@@ -50,6 +50,7 @@ test "a total is that of the busiest window, to the microsecond" (
   var history = History.new(), all = List<Purchase>(), sure = List<Purchase>()
   for number, (tick, cents, is_settled) in earlier + [(at, 1, false)] {
     next = purchase("p", Amount.units(cents), 1us * tick, town: "town {cents}")
+    history.tidy()
     history.add(number, next)
     all.push(next)
     if is_settled { history.settle(number, went_through: true) }
@@ -74,6 +75,18 @@ fn busiest(total: Total, purchases: [Purchase], sliding: Sliding) -> Int {
   }
 
   highest
+}
+
+test "the archive catches up after a purchase that was stuck" {
+  var history = History.new()
+  for number in 0..200 {
+    history.tidy()
+    history.add(number, purchase("p", 1))
+    if number > 0 { history.settle(number, went_through: true) }
+    if number == 99 { history.settle(0, went_through: true) }
+  }
+
+  expect history.recent.size == 1 and history.archive.entries.size == 199
 }
 
 test "a date far in the future hides nothing" {

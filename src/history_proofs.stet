@@ -31,17 +31,14 @@ proof fn settling_narrows(
   before: [Entry],
   at: Int,
   went_through: Bool,
-  after: [Entry],
 ) {
   require 0 <= at < before.size and before[at].is_in_progress
-  require is_permutation(
-    after,
-    if went_through {
-      before.with_item_at(at, Entry { ..before[at], is_in_progress: false })
-    } else {
-      before.without(at)
-    },
-  )
+
+  spec after = if went_through {
+    before.with_item_at(at, Entry { ..before[at], is_in_progress: false })
+  } else {
+    before.without(at)
+  }
 
   claim total_of(total, after, entry => may_count(entry, window))
     <= total_of(total, before, entry => may_count(entry, window))
@@ -53,24 +50,8 @@ proof fn settling_narrows(
     settled = Entry { ..before[at], is_in_progress: false }
     totals.replacing(total, before, at, settled, entry => may_count(entry, window))
     totals.replacing(total, before, at, settled, entry => must_count(entry, window))
-    totals.reordering(
-      total,
-      before.with_item_at(at, settled),
-      after,
-      entry => may_count(entry, window),
-    )
-    totals.reordering(
-      total,
-      before.with_item_at(at, settled),
-      after,
-      entry => must_count(entry, window),
-    )
   } else {
     totals.removing(total, before, at, entry => may_count(entry, window))
     totals.removing(total, before, at, entry => must_count(entry, window))
-
-    // Moving entries to the archive then only reorders them.
-    totals.reordering(total, before.without(at), after, entry => may_count(entry, window))
-    totals.reordering(total, before.without(at), after, entry => must_count(entry, window))
   }
 }

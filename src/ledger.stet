@@ -195,6 +195,9 @@ pub fn Ledger.admit(edit self, purchase: Purchase, arrived: MonotonicTime) -> Ar
 
   edit card = @cards.get_or_insert(purchase.card, Card {})
   spec before = card.history
+
+  // This is done as purchases are read, which is paced by the time that it takes.
+  card.history.tidy()
   card.history.add(number, purchase)
   prove every rule in @policy.rules {
     if limits.is_limit(rule, @policy.measures) {
