@@ -100,6 +100,14 @@ def check_busy_card(deadline_ms, count):
     check("a busy card", deadline_ms, rules, [purchase("stuck")] + small, count)
 
 
+def check_many_cards(deadline_ms, count):
+    """Nothing that grows with the run may pause to make room. One purchase in 100 is stuck."""
+    lines = [purchase(i, card=f"card {i}", town=f"town {i}", amount=1 if i % 100 else 10)
+             for i in range(count)]
+    rules = 'decline "Risky" if amount > 5 and merchant.risk > 50\n'
+    check("many cards", deadline_ms, rules, lines, count - count // 100)
+
+
 def check_overlapping_rules(deadline_ms, count):
     """The easy purchases come first, so that many of the hard ones are read at once."""
     easy = [purchase(f"easy {i}", card=f"easy {i}", amount=1) for i in range(5000)]
@@ -115,6 +123,7 @@ if sys.argv[1:] == ["--tight"]:
     check_long_answers(200, 1500)
     check_towns(200, 6000)
     check_busy_card(200, 100_000)
+    check_many_cards(50, 2_200_000)
 else:
     check_overlapping_rules(2000, 600)
     check("600 rules", 2000, draw_rules(600), on_different_cards(10_000))
