@@ -33,13 +33,13 @@ pub type Ledger {
   pub readonly register: Register = Register.new(),
   pub readonly next_number: Int = 0,
   pub readonly cases: SortedMap<Int, Case> = SortedMap.new(),
-  cards: Map<Text, Card> = Map(),
+  cards: SortedMap<Text, Card> = SortedMap.new(),  // A hash map would pause each time that it grew.
   // each purchase, by its number
   pub readonly admitted: ProofOnly<List<Purchase>> = proof_only([]),
   // every value that a lookup has brought
   pub readonly found: ProofOnly<List<(Lookup, Int)>> = proof_only([]),
 }
-  claim @cases.is_valid() and @admitted.size == @next_number
+  claim @cases.is_valid() and @cards.is_valid() and @admitted.size == @next_number
   claim every method except [admit] { @admitted == old @admitted }
   // Each id is admitted once, and is in progress until its decision is recorded.
   claim @admitted.all_distinct(purchase => purchase.id)
@@ -56,13 +56,15 @@ pub type Ledger {
         and any entry in card.history.entries() { entry.number == number })
   }
   // A history has nothing else, and has each purchase's own time, amount and town.
-  claim every name, card in @cards {
-    every entry in card.history.entries() {
-      @admitted.get(entry.number) is some(purchase)
-        and purchase.card == name
-        and history.is_entry_for(entry, purchase)
-        and entry.is_in_progress == @cases.has(entry.number)
-        and not @is_declined(purchase)
+  claim every name: Text {
+    if @cards.get(name) is some(card) {
+      every entry in card.history.entries() {
+        @admitted.get(entry.number) is some(purchase)
+          and purchase.card == name
+          and history.is_entry_for(entry, purchase)
+          and entry.is_in_progress == @cases.has(entry.number)
+          and not @is_declined(purchase)
+      }
     }
   }
   // A case has its own amount, and its facts are unknown or were found for its merchant or device.
@@ -70,7 +72,9 @@ pub type Ledger {
     if @cases.get(number) is some(case) { has_own_facts(case, @policy.measures, @found) }
   }
   // Every purchase that has gone through is under every limit.
-  claim every _, card in @cards { keeps_limits(card.history, @policy) }
+  claim every name: Text {
+    if @cards.get(name) is some(card) { keeps_limits(card.history, @policy) }
+  }
   // Nothing is decided in any other way than `consider` says.
   claim every method except [consider, settle] {
     every id: Text { @register.decision(id) == (old @register).decision(id) }
@@ -133,6 +137,12 @@ pub spec fn Ledger.is_declined(self, purchase: Purchase) -> Bool {
 
 pub spec fn Ledger.has_same_cards(self, other: Ledger) -> Bool { identical(@cards, other.cards) }
 
+spec fn Ledger.has_changed_one_card(self, earlier: Ledger, name: Text, past: History) -> Bool {
+  @cards.get(name) is some(card) and identical(card.history, past) and every other: Text {
+    other == name or identical(@cards.get(other), earlier.cards.get(other))
+  }
+}
+
 pub spec fn Ledger.is_oldest(self, number: Int) -> Bool {
   every other: Int {
     if @cases.has(other) { number <= other }
@@ -156,15 +166,12 @@ pub proof fn nothing_slips_under(
   require ledger.cards.has(card)
   require ledger.policy.rules.has(rule) and limits.is_limit(rule, ledger.policy.measures)
 
-  claim limits.holds_in_stretch(
-    ledger.cards[card].history,
-    rule,
-    ledger.policy.measures,
-    from,
-    span,
-  )
+  claim ledger.cards.get(card) is some(Card { history: past, .. })
+    and limits.holds_in_stretch(past, rule, ledger.policy.measures, from, span)
 
-  limits.last_arrival_saw_all(ledger.cards[card].history, rule, ledger.policy.measures, from, span)
+  if ledger.cards.get(card) is some(Card { history: past, .. }) {
+    limits.last_arrival_saw_all(past, rule, ledger.policy.measures, from, span)
+  }
 }
 
 spec fn Ledger.is_under_limits(self, number: Int, purchase: Purchase) -> Bool {
@@ -210,6 +217,24 @@ pub fn Ledger.admit(edit self, purchase: Purchase, arrived: MonotonicTime) -> Ar
   }
 
   card.in_progress.push(number)
+
+  prove every entry in card.history.entries() {
+    before.entries().has(entry)
+      or (entry.number == number and entry.is_in_progress and history.is_entry_for(entry, purchase))
+  }
+
+  prove every entry in before.entries() {
+    (old @admitted).get(entry.number) is some(earlier) and earlier.card == purchase.card
+  }
+
+  spec after = card.history
+  prove @has_changed_one_card(old self, purchase.card, after)
+  prove keeps_limits(after, @policy)
+  prove every name: Text {
+    if @cards.get(name) is some(other) { keeps_limits(other.history, @policy) }
+  } by {
+    cases name == purchase.card
+  }
 
   evidence = @policy.measures.map(measure => first_evidence(measure, purchase))
   _ = @cases.put(number, Case { purchase, arrived, evidence })
@@ -291,7 +316,7 @@ fn Ledger.recount(edit self, number: Int) {
   claim (old @cases).has(number)
 
   edit case = @cases.get(number) else panic("the purchase is in progress")
-  card = @cards[case.purchase.card]
+  card = @cards.get(case.purchase.card) else panic("every purchase has its card")
   count_totals(edit case.evidence, @policy.measures, card.history, number, case.purchase.at)
 }
 
@@ -335,9 +360,11 @@ fn Ledger.settle(edit self, number: Int, take decision: Decision) -> Settled {
     (purchase.id == case.purchase.id) == (other == number)
   }
 
-  edit card = @cards[case.purchase.card]
+  edit card = @cards.get(case.purchase.card) else panic("every purchase has its card")
   spec before = card.history
   card.history.settle(number, went_through: decision.outcome is not :decline)
+  card.in_progress.remove(card.in_progress.partition_point(other => other < number))
+  prove @cards.is_valid()
 
   // Without these steps, the proof of the limits is too long to be found reliably.
   prove every entry in card.history.entries() {
@@ -356,7 +383,18 @@ fn Ledger.settle(edit self, number: Int, take decision: Decision) -> Settled {
     limits.settling_keeps(before, card.history, rule, @policy.measures)
   }
 
-  card.in_progress.remove(card.in_progress.partition_point(other => other < number))
+  spec after = card.history
+  prove @has_changed_one_card(old self, case.purchase.card, after)
+  prove every other, purchase in @admitted {
+    if purchase.card == case.purchase.card and not (old self).is_declined(purchase) {
+      any entry in before.entries() { entry.number == other }
+    }
+  }
+
+  prove every entry in before.entries() {
+    (entry.number == number and decision.outcome is :decline)
+      or any kept in after.entries() { kept.number == entry.number }
+  }
 
   resends = @register.record(case.purchase.id, decision)
   Settled { case, decision, resends }
@@ -364,6 +402,6 @@ fn Ledger.settle(edit self, number: Int, take decision: Decision) -> Settled {
 
 // Returns the card's first purchase after this one that's still in progress.
 pub fn Ledger.next_on_card(self, card: Str, number: Int) -> Int? {
-  line = @cards[card].in_progress
+  line = (@cards.get(card) else panic("every purchase has its card")).in_progress
   line.get(line.partition_point(other => other <= number))
 }

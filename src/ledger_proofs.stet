@@ -7,7 +7,7 @@ proof fn oldest_has_exact_totals(ledger: Ledger, number: Int, case: Case) {
     if ledger.policy.measures[position] is :total(_, _) { known.low == known.high }
   }
 
-  past = ledger.cards[case.purchase.card].history
+  Card { history: past, .. } = ledger.cards.get(case.purchase.card) else return
 
   // Everything that it counts has been settled.
   prove every entry in past.entries() { entry.number >= number or not entry.is_in_progress }
