@@ -70,6 +70,18 @@ test "a bad line is refused, and the rest are screened" with scenarios {
   })
 }
 
+test "a line of more than 64 KB is refused, and the rest are screened" with scenarios {
+  with_tool(() => {
+    input = lines([purchase("long", 5, town: "É".repeat(40_000)), purchase("a", 5)])
+    result = run_command(run_example, input: input)
+    expect result.exit_code == 1
+    expect result.stdout.lines().sorted() == [
+      `{"id":"a","decision":"approve","basis":"early","reasons":["no rule matches"]}`,
+      `{"line":1,"error":"a line can be at most 65536 bytes"}`,
+    ]
+  })
+}
+
 test "a bad facts file stops the run from starting" with scenarios {
   with_tool(() => {
     write_file("facts", "fact,subject,value,delay_ms\nrisk,cafe,1,1\n")
