@@ -39,3 +39,10 @@ test "a purchase with a bad field is refused" {
   )
   expect json.decode<Purchase>(sample.replace(good, bad)) fails json.Error { .. }
 }
+
+// The time that's kept for an answer or a resend doesn't depend on its names.
+test "each name can have 1,000 bytes, and no more" {
+  name = each("p1", "ann", "Ashby", "cafe", "till")
+  expect json.try_decode<Purchase>(sample.replace(name, "x".repeat(1000))) is not none
+  expect json.decode<Purchase>(sample.replace(name, "x".repeat(1001))) fails json.Error { .. }
+}

@@ -148,6 +148,16 @@ test "whatever is lost or late, each copy gets the model's answer" {
   model.usual_rules(fallback).check_decisions(sent[..answered], decided)
 }
 
+test "a line is screened if it's within 64 KB, whatever is in it" {
+  extra = each(0, 1)
+  (start, padding, end) = each((`{"note":"`, "x", `",`), ("\{", " ", ""))
+  fields = lines([purchase("long", 5)])[1..]
+  line = start + padding.repeat(65_536 + extra - start.size - end.size - fields.size) + end + fields
+  Stdin.after(0s, line + lines([purchase("next", 5)]))
+  summary = screen()
+  expect summary.approved == 2 - extra and summary.refusals == extra
+}
+
 test "a byte-order mark, CR LF and an unfinished last line are all read" {
   Stdin.after(
     0s,
