@@ -72,7 +72,8 @@ test "a bad line is refused, and the rest are screened" with scenarios {
 
 test "a line of more than 64 KB is refused, and the rest are screened" with scenarios {
   with_tool(() => {
-    input = lines([purchase("long", 5, town: "É".repeat(40_000)), purchase("a", 5)])
+    input =
+      lines([purchase("long", 5, town: "X"), purchase("a", 5)]).replace("X", "É".repeat(40_000))
     result = run_command(run_example, input: input)
     expect result.exit_code == 1
     expect result.stdout.lines().sorted() == [

@@ -2,7 +2,8 @@
 import json { Json }
 import ./money { Amount }
 
-pub type Name = Text where not it.is_blank(), "can't be blank"
+pub type Name = Text
+  where not it.is_blank() and it.size <= 1000, "can't be blank or over 1,000 bytes"
 
 pub data Purchase {
   id: Name,

@@ -4,7 +4,6 @@ import format
 import io
 import json { Json }
 import streams { LineReader }
-import system
 import tasks
 import ./decisions { Decision }
 import ./desk { Desk, Refusal, Replies, changed }
@@ -13,6 +12,9 @@ import ./lookups { Lookups }
 import ./policy { Policy }
 import ./purchases { Purchase }
 import ./requests { Lookup }
+
+// Nothing else runs while a line is decoded, so a very long one would make other answers late.
+const max_line_bytes = 65_536
 
 pub data InputLost { cause: io.Error }
 pub data OutputLost { cause: io.Error }
@@ -45,7 +47,7 @@ fn read_purchases(policy: Policy) {
 }
 
 fn read_lines(policy: Policy) {
-  var intake = Intake.new(policy), lines = LineReader.new(system.no_limit)
+  var intake = Intake.new(policy), lines = LineReader.new(max_line_bytes)
 
   // A line's deadline runs from when it was read, and not from when its turn came.
   var arrived = Clock.monotonic(), bytes_read = 0, has_handed_in = false
@@ -60,8 +62,11 @@ fn read_lines(policy: Policy) {
       arrived = Clock.monotonic()
       bytes_read = piece?.size else 0
       piece
-    }) catch streams.LineTooLong(_) {
-      panic("a line has no limit")
+    }) catch streams.LineTooLong(long) {
+      error = "a line can be at most {max_line_bytes} bytes"
+      Desk.refuse(Refusal { line: long.number, id: none, error })
+      catch_up()
+      continue
     }
 
     if not has_line { return }
