@@ -114,6 +114,16 @@ test "the run stops if nobody is reading its answers" with scenarios {
   })
 }
 
+test "a flagged purchase is listed even if its answer may not have got through" with scenarios {
+  with_tool(() => {
+    process = start_command("{run_example} --review list")
+    process.close_output()
+    process.type_text(lines([purchase("large", 1600)]))
+    expect process.wait_for_exit(1s) == 3
+    expect read_file("list") is some(page) and page.contains("purchase large")
+  })
+}
+
 test "the review list is printed at the end, ranked and cut to size" with scenarios {
   with_tool(() => {
     input = lines([
