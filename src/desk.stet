@@ -108,6 +108,16 @@ pub fn State.step(edit self, now: MonotonicTime) {
 
 // Returns what's ready to send, or `:done` if there will never be any more.
 pub fn State.take_replies(edit self) -> tasks.Next<Replies> {
+  // No answer leaves the desk without being offered for review, unless it's a plain approval.
+  claim if result is :ok(replies) {
+    every answer in replies.answers {
+      Answer { purchase, decision, is_resend, .. } = answer
+      if not is_resend and (decision.outcome is not :approve or decision.basis is :fallback) {
+        review.accounts_for(@shortlist, review.Item { purchase, decision })
+      }
+    }
+  }
+
   answers = @screener.take_answers()
   if not answers.is_empty() or not @refusals.is_empty() {
     return :ok(Replies { answers, refusals: replace(edit @refusals, []) })
