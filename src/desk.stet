@@ -119,6 +119,12 @@ pub fn State.take_replies(edit self) -> tasks.Next<Replies> {
   }
 
   answers = @screener.take_answers()
+  for answer in answers {
+    if not answer.is_resend and review.deserves_review(answer.decision) {
+      @shortlist.offer(review.Item { purchase: answer.purchase, decision: answer.decision })
+    }
+  }
+
   if not answers.is_empty() or not @refusals.is_empty() {
     return :ok(Replies { answers, refusals: replace(edit @refusals, []) })
   }
@@ -127,21 +133,8 @@ pub fn State.take_replies(edit self) -> tasks.Next<Replies> {
 }
 
 pub fn State.note_sent(edit self, replies: Replies, now: MonotonicTime) {
-  // Every purchase that isn't a plain approval is offered for review.
-  claim every answer in replies.answers {
-    Answer { purchase, decision, is_resend, .. } = answer
-    if not is_resend and (decision.outcome is not :approve or decision.basis is :fallback) {
-      review.accounts_for(@shortlist, review.Item { purchase, decision })
-    }
-  }
-
   @totals.refusals += replies.refusals.size
-  for answer in replies.answers {
-    @totals.add(answer, now)
-    if not answer.is_resend and review.deserves_review(answer.decision) {
-      @shortlist.offer(review.Item { purchase: answer.purchase, decision: answer.decision })
-    }
-  }
+  for answer in replies.answers { @totals.add(answer, now) }
 }
 
 pub fn State.summary(self) -> Summary { @totals }
