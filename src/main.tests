@@ -138,6 +138,13 @@ test "the review list is printed at the end, ranked and cut to size" with scenar
   })
 }
 
+test "the review list can have up to 1,000 cards" with scenarios {
+  with_tool(() => {
+    expect run_command("{run_example} --top 1000").exit_code == 0
+    expect run_command("{run_example} --top 1001").exit_code == 2
+  })
+}
+
 test "the review file is kept current while the run goes on, and at its end" with scenarios {
   with_tool(() => {
     process = start_command("{run_example} --review list")
