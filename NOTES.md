@@ -46,6 +46,7 @@
 - When more lookups are needed than `--lookups` allows, the newest purchase's go first.
 - An amount is from 0 to 9,999,999,999.99, the most that a card network carries. There are no refunds,
   and only one currency.
+- `--top` is at most 1,000.
 - A line can be up to 65,536 bytes, and each name in it up to 1,000. A longer line is refused without
   its id.
 - Blank lines and unknown fields in the input are ignored.

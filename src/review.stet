@@ -6,7 +6,8 @@ import ./purchases { Purchase }
 
 pub data Item { purchase: Purchase, decision: Decision }
 
-pub type Capacity = Int where it >= 1
+// An offer takes time for each item, so a much longer list would make answers late.
+pub type Capacity = Int where 1 <= it <= 1000
 
 // Each card is listed once, by its highest item, so that one busy card can't crowd out the rest.
 pub type Shortlist { pub readonly capacity: Capacity, pub readonly items: List<Item> = [] }
