@@ -16,6 +16,12 @@ test "a lookup takes its row's time, and others get the row for anyone" {
   }
 }
 
+test "a file has to name its columns, even if it has no other row" {
+  text = each("", "merchant.risk,coin-swap,95,80\n", "fact,subject,delay_ms\n")
+  expect Directory.parse(text) fails BadRow { line: 1, .. }
+  expect Directory.parse(header).rows.is_empty()
+}
+
 test "a bad row is refused" {
   bad = each("merchant.size,pub,1,1", "merchant.risk,pub,101,1", "merchant.risk,cafe,1,1")
   expect Directory.parse(header + rows + bad) fails BadRow { line: 5, .. }

@@ -68,6 +68,8 @@ test "the deadline and the fallback have to be stated" {
   expect parse(each("deadline 1s", "fallback review", "")) fails scan.ParseError { .. }
 }
 
+test "a byte-order mark is ignored" { expect parse("\u{feff}" + settings) == parse(settings) }
+
 test "a damaged file is read or refused" (position: u16, new_byte: u8?) {
   var text = concat([settings, `decline "Spree" if spend 1h > 500.50 and device.age <= 3`])
   index = Int(position) % text.size
