@@ -29,6 +29,10 @@ pub type Directory { rows: Map<Lookup, Row> }
 
 pub fn Directory.parse(text: Str) -> Directory {
   var rows = Map<Lookup, Row>(), reader = csv.named_reader(text, ',')
+  if csv.column_names<Row>().first_where(name => not reader.names.has(name)) is some(name) {
+    fail BadRow { line: 1, message: "there's no column named {name}" }
+  }
+
   while reader.next() {
     row = reader.decode<Row>()
     line = reader.line

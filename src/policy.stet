@@ -22,7 +22,8 @@ type Parser { input: Scanner, measures: List<Measure> = [], rules: List<Rule> = 
 
 // Fails with a scan.ParseError at the first mistake.
 pub fn parse(text: Str) -> Policy {
-  var parser = Parser { input: scan.new(text, scan.Comments { line: "#" }) }
+  source = text.trim_prefix("\u{feff}")  // Some editors start a file with a byte-order mark.
+  var parser = Parser { input: scan.new(source, scan.Comments { line: "#" }) }
   var deadline: Duration? = none, fallback: Outcome? = none
   while parser.input.skip_to_token() is not none {
     start = parser.input.offset()
