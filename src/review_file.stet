@@ -14,7 +14,8 @@ pub fn keep_current(path: Path) {
     page = Desk.review_page()
     if page == saved { continue }
 
-    cores.without_blocking(() => io.save(path, page, durable: false)) catch e {
+    // A save that was abandoned at the end of the run would leave its temporary file behind.
+    as_cleanup(() => cores.without_blocking(() => io.save(path, page, durable: false))) catch e {
       if not is_failing and not tasks.is_canceled() {
         Log.line("screen: can't save the review list, and will keep trying: {e}")
       }
