@@ -79,6 +79,14 @@ pub type Ledger {
   claim every method except [consider, settle] {
     every id: Text { @register.decision(id) == (old @register).decision(id) }
   }
+  // A purchase's deadline never moves.
+  claim every method {
+    every number: Int {
+      if (old @cases).get(number) is some(before) and @cases.get(number) is some(after) {
+        after.arrived == before.arrived
+      }
+    }
+  }
   claim every method except [learn] { @found == old @found }
   claim every method { @policy == old @policy }
   // Nothing is forgotten, and a decision never changes.
@@ -188,7 +196,7 @@ pub fn Ledger.new(take policy: Policy) -> Ledger { Ledger { policy } }
 pub fn Ledger.admit(edit self, purchase: Purchase, arrived: MonotonicTime) -> Arrival {
   claim (result is :first) == not (old @register).records.has(purchase.id)
   claim if result is :first {
-    @admitted == old @admitted + [purchase] and @cases.has(old @next_number)
+    @admitted == old @admitted + [purchase] and @cases.get(old @next_number)?.arrived == arrived
   } else {
     @admitted == old @admitted and @has_same_cards(old self) and identical(@cases, old @cases)
   }

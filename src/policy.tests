@@ -41,6 +41,12 @@ test "each comparison has the right edge" {
   expect allowed_by("amount > 1 and amount < 2") == Range { low: 101, high: 199 }
 }
 
+// The claims about limits only cover a rule whose conditions have no upper end.
+test "a lower bound on a total is read as a limit" {
+  condition = "{each(Total.all).name} 1h {each(">", ">=")} 3"
+  expect allowed_by(condition).high == Int.max_value()
+}
+
 test "a mistake is reported where it is" {
   expect mistake("deadline 1s") == "3:1 this is already set"
   expect mistake("approve") == "3:1 expected deadline, fallback, review or decline"

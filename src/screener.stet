@@ -36,6 +36,15 @@ pub type Screener {
       and @ledger.register.decision(answer.purchase.id) == answer.decision
   }
   claim every method except [finish_lookup] { @ledger.found == (old @ledger).found }
+  // A purchase keeps the time of its arrival.
+  claim every method {
+    every number: Int {
+      if (old @ledger).cases.get(number) is some(before)
+          and @ledger.cases.get(number) is some(after) {
+        after.arrived == before.arrived
+      }
+    }
+  }
   // Only `step` can call time.
   claim every method except [step, consider] { has_no_new_fallback(old @ledger, @ledger) }
   // A decision is never recorded without an answer to send.
@@ -78,6 +87,9 @@ pub fn Screener.receive(edit self, take purchase: Purchase, arrived: MonotonicTi
   claim if not (old @ledger).register.records.has((old purchase).id) {
     succeeds and @ledger.admitted == (old @ledger).admitted + [old purchase]
   }
+
+  // If it has to wait, its deadline runs from when it arrived.
+  claim if @ledger.cases.get((old @ledger).next_number) is some(case) { case.arrived == arrived }
 
   // A resend is never refused, and is answered at once if the original has been.
   claim if (old @ledger).register.holds(old purchase) {
