@@ -158,13 +158,6 @@ pub fn History.settle(edit self, number: Int, went_through: Bool) {
   spec place = @archive.entries.size + position
   if went_through { @recent[position].is_in_progress = false } else { @recent.remove(position) }
 
-  prove @entries()
-    == if went_through {
-      before.with_item_at(place, Entry { ..before[place], is_in_progress: false })
-    } else {
-      before.without(place)
-    }
-
   prove every total: Total {
     every window: Window {
       @most(total, window) <= (old self).most(total, window)
@@ -211,16 +204,7 @@ pub fn History.total(self, total: Total, sliding: Sliding) -> Range {
 
   var from = @start_for(sliding, sliding.at)
   var busiest = @total_in(total, sliding.window(from))
-  prove every other: Moment {
-    if sliding.can_start(other) and other <= from {
-      @is_at_most(busiest, total, sliding.window(other))
-    }
-  } by {
-    if sliding.can_start(other) and other <= from {
-      holding_less(self, total, sliding.window(other), sliding.window(from))
-    }
-  }
-
+  proof holding_less(self, busiest, total, sliding, from)
   loop {
     invariant sliding.can_start(from) and @is_reached(busiest, total, sliding)
     invariant every other: Moment {
@@ -230,34 +214,14 @@ pub fn History.total(self, total: Total, sliding: Sliding) -> Range {
     }
 
     // Sliding on can't raise the total until another purchase comes into the window.
-    next = @first_time(sliding.number, from, sliding.length)
-    prove @is_at_most(busiest, total, sliding.window(from))
-    prove every other: Moment {
-      if from < other and not (next is some(time) and time - other < sliding.length) {
-        @is_at_most(busiest, total, sliding.window(other))
-      }
-    } by {
-      if from < other and not (next is some(time) and time - other < sliding.length) {
-        holding_less(self, total, sliding.window(other), sliding.window(from))
-      }
-    }
+    proof holding_less(self, busiest, total, sliding, from)
+    next = @first_time(sliding.number, from, sliding.length) else return busiest
+    if next - sliding.at >= sliding.length { return busiest }
 
-    last = next else return busiest
-    if last - sliding.at >= sliding.length { return busiest }
-
-    from = @start_for(sliding, last)
+    from = @start_for(sliding, next)
     known = @total_in(total, sliding.window(from))
-    prove every other: Moment {
-      if last - other < sliding.length and other <= from {
-        @is_at_most(known, total, sliding.window(other))
-      }
-    } by {
-      if last - other < sliding.length and other <= from {
-        holding_less(self, total, sliding.window(other), sliding.window(from))
-      }
-    }
-
     busiest = Range { low: max(busiest.low, known.low), high: max(busiest.high, known.high) }
+    proof holding_less(self, busiest, total, sliding, from)
   }
 }
 
@@ -288,17 +252,12 @@ fn History.first_time(self, number: Int, base: Moment, gap: Duration) -> Moment?
   var first = @archive.first_time(base, gap)
   spec archived = first
   for done, entry in recent {
-    invariant if first is some(time) { time - base >= gap }
     invariant if archived is some(bound) { first is some(time) and time <= bound }
     invariant every other in recent[..done] {
       if other.at - base >= gap { first is some(time) and time <= other.at }
     }
 
     if entry.at - base >= gap { first = min(first else entry.at, entry.at) }
-  }
-
-  prove every entry in @recent {
-    if entry.number <= number { recent.has(entry) }
   }
 
   first

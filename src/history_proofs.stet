@@ -1,11 +1,29 @@
 // How the totals change as a window slides, and as purchases are settled.
 part of history
 
-proof fn holding_less(past: History, total: Total, inner: Window, outer: Window) {
-  require inner.number == outer.number
-  require every entry in past.entries() {
+spec fn is_within(past: History, inner: Window, outer: Window) -> Bool {
+  every entry in past.entries() {
     if may_count(entry, inner) { may_count(entry, outer) }
   }
+}
+
+// A window is no busier than one that has all of its purchases.
+proof fn holding_less(past: History, known: Range, total: Total, sliding: Sliding, from: Moment) {
+  require past.is_at_most(known, total, sliding.window(from))
+
+  claim every other: Moment {
+    if is_within(past, sliding.window(other), sliding.window(from)) {
+      past.is_at_most(known, total, sliding.window(other))
+    }
+  } by {
+    if is_within(past, sliding.window(other), sliding.window(from)) {
+      counting_less(past, total, sliding.window(other), sliding.window(from))
+    }
+  }
+}
+
+proof fn counting_less(past: History, total: Total, inner: Window, outer: Window) {
+  require inner.number == outer.number, is_within(past, inner, outer)
 
   claim past.least(total, inner) <= past.least(total, outer)
   claim past.most(total, inner) <= past.most(total, outer)

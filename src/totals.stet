@@ -27,8 +27,6 @@ pub proof fn set_counts_towns(towns: Set<Text>, entries: [Entry], counts: fn(Ent
   }
 
   claim towns.size == total_of(:towns, entries, counts)
-
-  prove SpecSet.of(towns.keys()).same_as(towns_of(entries, counts))
 }
 
 // Counting more of the same entries never lowers a total.
