@@ -14,21 +14,31 @@
   progress, each total is taken to be any number in its range, since finding the sums that can really
   come up is too slow for a burst. So if the total can only be 20 or 220, a fact that matters between
   100 and 150 is still looked up, and the purchase waits. No answer is wrong because of it.
-- **Does the deadline cover time spent waiting to be read?** No, since a line carries no time of
-  sending. A burst that's more than the worker can judge in one deadline is late for its sender.
+- **In an overload, which gives way: the deadline or the lookups?** The deadline, as the sender sees it.
+  It runs from when a line is read, and every purchase gets at least half of it for its lookups, so
+  the rest of a burst waits to be read. At 200 ms that starts at about 3,500 waiting purchases. The
+  other way is to give them the fallback at once, which lets a flood get a bad purchase through.
+- **May the worker give up on rules that are too hard to judge in time?** It doesn't, so such rules
+  make every answer late (README.md has figures). Giving up would mean some fallbacks for purchases
+  that weren't really in doubt.
+- **Should it stop reading when nobody reads its answers?** It goes on, and holds them, so that a
+  sender which writes everything first can't get stuck.
 
 ## Rules that must always hold
 1. Purchases on one card never slip under a limit that they exceed together, however they overlap
-   and in whatever order they arrive.
+   and in whatever order they arrive. Nor is one judged on more than a window's worth.
 2. An early decision is the one that I'd have got by waiting for every lookup.
 3. A resent purchase gets the same answer, and counts once.
 4. Every purchase is answered by the deadline, whatever the lookups do. The fallback is only used
-   once time is up, and never lets through what a rule is known to decline.
+   once time is up, which is never in the first half of the deadline, and it never lets through what a
+   rule is known to decline.
 5. No fact is requested unless it could change the answer.
 6. The review list is short, and nothing that's left off it outranks what's on it.
 
 ## Other rules
-- A rule that can never match, such as one with `merchant.risk > 100`, is refused as a mistake.
+- A rule whose conditions on one measure contradict each other or its range, such as
+  `merchant.risk > 100`, is refused as a mistake. Other rules that can never match, such as
+  `amount > 100 and spend 1h < 50`, are accepted.
 - Towns are compared without regard to case or outer spaces. Ids, cards, merchants and devices are
   compared exactly.
 - A purchase that arrives out of order is in several windows, some of which end after it. Each of its
@@ -46,7 +56,7 @@
 - When more lookups are needed than `--lookups` allows, the newest purchase's go first.
 - An amount is from 0 to 9,999,999,999.99, the most that a card network carries. There are no refunds,
   and only one currency.
-- `--top` is at most 1,000.
+- `--top` is at most 1,000. `--review` can't name a file that the run reads, answers to or logs to.
 - A line can be up to 65,536 bytes, and each name in it up to 1,000. A longer line is refused without
   its id.
 - Blank lines and unknown fields in the input are ignored.
