@@ -3,6 +3,7 @@
 
 The deadlines are long, and the loads heavy to match, so that a busy test machine can meet them too.
 On a quiet machine, run it with --tight to try deadlines of 200 ms and 20 ms.
+slow/many_rules.sh runs it with --slow, for a load that takes too long for the gate.
 """
 import datetime
 import json
@@ -124,6 +125,8 @@ if sys.argv[1:] == ["--tight"]:
     check_towns(200, 6000)
     check_busy_card(200, 100_000)
     check_many_cards(50, 2_200_000)
+elif sys.argv[1:] == ["--slow"]:
+    check("12,000 rules", 2000, draw_rules(12_000), on_different_cards(1000))
 else:
     check_overlapping_rules(2000, 600)
     check("600 rules", 2000, draw_rules(600), on_different_cards(10_000))
