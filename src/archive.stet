@@ -1,6 +1,8 @@
 // The purchases that have gone through on one card, kept so that the totals for a window take a few
 // binary searches, however many purchases are in it.
 import ./money { Amount }
+import ./towns { Towns }
+import ./windows { Sliding, Window }
 
 pub data Entry {
   number: Int,  // Purchases are numbered in the order that they arrive.
@@ -9,11 +11,6 @@ pub data Entry {
   town: Text,
   is_in_progress: Bool,
 }
-
-// A stretch of time, as it's seen by the purchase with this number.
-pub data Window { number: Int, from: Moment, length: Duration } where length > 0s
-
-pub fn Window.has(self, time: Moment) -> Bool { @from <= time and time - @from < @length }
 
 pub type Archive {
   pub readonly entries: List<Entry> = [],
@@ -90,15 +87,21 @@ pub fn Archive.purchases(self, window: Window) -> Int {
   end - start
 }
 
-pub fn Archive.towns(self, window: Window) -> Set<Text> {
-  claim every town: Text {
-    result.has(town) == any entry in @entries { entry.town == town and window.has(entry.at) }
+pub fn Archive.towns(self, sliding: Sliding) -> Towns {
+  start = @entries.partition_point(entry => sliding.at - entry.at >= sliding.length)
+  end = @entries.partition_point(entry => entry.at - sliding.at < sliding.length)
+
+  // It goes through the entries that are in reach, or else the card's towns if those are fewer.
+  var towns = Towns.new(sliding)
+  if end - start <= @visits.size {
+    for entry in @entries[start..end] { towns.add(entry.town, entry.at) }
+    return towns
   }
 
-  var towns = Set<Text>()
   for town, times in @visits {
-    first = times.get(times.partition_point(time => time < window.from))
-    if first is some(time) and window.has(time) { towns.add(town) }
+    next = times.partition_point(time => time <= sliding.at)
+    if next > 0 { towns.add(town, times[next - 1]) }
+    if next < times.size { towns.add(town, times[next]) }
   }
 
   towns
@@ -125,5 +128,12 @@ test "the totals are those of a plain list" (spent: List<(u8, u8, Bool)>, minute
   near = entries.filter(entry => window.from <= entry.at < window.from + window.length)
   expect archive.spend(window) == near.sum(entry => entry.amount.units)
   expect archive.purchases(window) == near.size
-  expect archive.towns(window) == Set.of(near.map(entry => entry.town))
+
+  sliding = Sliding { number: 1, at: window.from, length: window.length }
+  towns_from = List.filled_by(Int(length) + 1, back => {
+    held = entries.filter(entry => sliding.window(sliding.at - 1m * back).has(entry.at))
+    Set.of(held.map(entry => entry.town)).size
+  })
+
+  expect archive.towns(sliding).busiest() == towns_from.max()
 }

@@ -5,11 +5,12 @@
 part history_proofs
 
 import unicode
-import ./archive { Archive, Entry, Window }
+import ./archive { Archive, Entry }
 import ./measures { Total }
 import ./purchases { Purchase }
 import ./ranges { Range }
 import ./totals { total_of }
+import ./windows { Sliding, Window }
 
 // A purchase can move to the archive once it and all that arrived before it are settled. From then
 // on it counts for every purchase that can still ask, so only the few recent ones are added up one
@@ -55,16 +56,6 @@ pub spec fn History.least(self, total: Total, window: Window) -> Int {
 pub spec fn History.most(self, total: Total, window: Window) -> Int {
   total_of(total, @entries(), entry => may_count(entry, window))
 }
-
-// The purchase whose totals are wanted, and the length of the window that slides over it.
-pub data Sliding { number: Int, at: Moment, length: Duration } where length > 0s
-
-pub fn Sliding.window(self, from: Moment) -> Window {
-  Window { number: @number, from, length: @length }
-}
-
-// The window that starts here has the purchase in it.
-pub spec fn Sliding.can_start(self, from: Moment) -> Bool { from <= @at and @at - from < @length }
 
 // A purchase's total is that of the busiest window that has it: nothing slips under a limit, and
 // nothing is counted that wasn't spent within one window.
@@ -202,6 +193,8 @@ pub fn History.total(self, total: Total, sliding: Sliding) -> Range {
 
   claim @is_total(result, total, sliding)
 
+  if total is :towns { return @towns(sliding) }
+
   var from = @start_for(sliding, sliding.at)
   var busiest = @total_in(total, sliding.window(from))
   proof holding_less(self, busiest, total, sliding, from)
@@ -264,15 +257,12 @@ fn History.first_time(self, number: Int, base: Moment, gap: Duration) -> Moment?
 }
 
 fn History.total_in(self, total: Total, window: Window) -> Range {
+  proved require total is :spend | :purchases
   require @recent.first() is some(oldest) and oldest.number <= window.number
 
   claim result.low == @least(total, window) and result.high == @most(total, window)
 
-  match total {
-    :spend => @spend(window)
-    :purchases => @purchases(window)
-    :towns => @towns(window)
-  }
+  if total is :spend { @spend(window) } else { @purchases(window) }
 }
 
 fn History.spend(self, window: Window) -> Range {
@@ -303,45 +293,25 @@ fn History.purchases(self, window: Window) -> Range {
   }
 }
 
-fn History.towns(self, window: Window) -> Range {
-  require @recent.first() is some(oldest) and oldest.number <= window.number
+fn History.towns(self, sliding: Sliding) -> Range {
+  require @recent.first() is some(oldest) and oldest.number <= sliding.number
 
-  claim result.low == @least(:towns, window)
-  claim result.high == @most(:towns, window)
+  claim @is_total(result, :towns, sliding)
 
-  recent = @recent_up_to(window.number)
-  var towns = @archive.towns(window)
+  recent = @recent_up_to(sliding.number)
+  var towns = @archive.towns(sliding)
   for entry in recent {
-    if is_sure(entry, window) { towns.add(entry.town) }
+    if not is_in_doubt(entry, sliding.number) { towns.add(entry.town, entry.at) }
   }
 
-  proof totals.set_counts_towns(towns, @entries(), entry => must_count(entry, window))
-  low = towns.size
-  spec sure = towns
-  for done, entry in recent {
-    invariant every town: Text {
-      towns.has(town)
-        == (sure.has(town)
-          or any other in recent[..done] { window.has(other.at) and other.town == town })
-    }
+  low = towns.busiest()
+  if not recent.any(entry => is_in_doubt(entry, sliding.number)) { return Range.exactly(low) }
 
-    if window.has(entry.at) { towns.add(entry.town) }
+  for entry in recent {
+    if is_in_doubt(entry, sliding.number) { towns.add(entry.town, entry.at) }
   }
 
-  prove every entry in @recent {
-    if entry.number <= window.number { recent.has(entry) }
-  }
-
-  prove every entry in @entries() {
-    if may_count(entry, window) { towns.has(entry.town) }
-  }
-
-  prove every town in towns {
-    any entry in @entries() { may_count(entry, window) and entry.town == town }
-  }
-
-  proof totals.set_counts_towns(towns, @entries(), entry => may_count(entry, window))
-  Range { low, high: towns.size }
+  Range { low, high: towns.busiest() }
 }
 
 fn History.recent_up_to(self, number: Int) -> [Entry] {
@@ -349,5 +319,10 @@ fn History.recent_up_to(self, number: Int) -> [Entry] {
 }
 
 fn is_sure(entry: Entry, window: Window) -> Bool {
-  window.has(entry.at) and (entry.number == window.number or not entry.is_in_progress)
+  window.has(entry.at) and not is_in_doubt(entry, window.number)
+}
+
+// A purchase always counts itself.
+fn is_in_doubt(entry: Entry, number: Int) -> Bool {
+  entry.is_in_progress and entry.number != number
 }

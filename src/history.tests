@@ -1,3 +1,4 @@
+import random
 import ./samples { noon, purchase }
 import ./money { Amount }
 
@@ -62,6 +63,31 @@ test "a total is that of the busiest window, to the microsecond" (
     == Range { low: busiest(total, sure, sliding), high: busiest(total, all, sliding) }
 }
 
+test "so it is for a late purchase, with many in the archive and a few in progress" (
+  seed: u32,
+  total: Total,
+) {
+  var rng = random.new(seed), history = History.new()
+  var all = List<Purchase>(), sure = List<Purchase>()
+  archived = rng.below(150)
+  last = archived + rng.below(8)
+  (ticks, towns) = (rng.between(1, 60), rng.between(1, 60))
+  for number in 0..=last {
+    amount = Amount.units(rng.below(100))
+    next = purchase("p", amount, 1us * rng.below(ticks), town: "town {rng.below(towns)}")
+    history.tidy()
+    history.add(number, next)
+    all.push(next)
+    is_settled = number < archived or (number < last and rng.chance(0.5))
+    if is_settled { history.settle(number, went_through: true) }
+    if is_settled or number == last { sure.push(next) }
+  }
+
+  sliding = Sliding { number: last, at: all[last].at, length: 1us * rng.between(1, 30) }
+  expect history.total(total, sliding)
+    == Range { low: busiest(total, sure, sliding), high: busiest(total, all, sliding) }
+}
+
 fn busiest(total: Total, purchases: [Purchase], sliding: Sliding) -> Int {
   var highest = 0
   for back in 0..sliding.length.micros() {
@@ -103,5 +129,6 @@ test "a window can be longer than all of time" {
   var history = History.new()
   history.add(0, purchase("a", 1))
   length = Duration.from_ms(Int.max_value())
-  expect history.total(:purchases, Sliding { number: 0, at: noon, length }) == Range.exactly(1)
+  total = each(Total.purchases, Total.towns)
+  expect history.total(total, Sliding { number: 0, at: noon, length }) == Range.exactly(1)
 }

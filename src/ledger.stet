@@ -6,9 +6,8 @@
 part ledger_proofs
 
 import sorted { SortedMap }
-import ./archive { Window }
 import ./decisions { Decision }
-import ./history { History, Sliding }
+import ./history { History }
 import ./judge { Outcome, Rule }
 import ./limits
 import ./measures { Measure, Total }
@@ -18,6 +17,7 @@ import ./ranges { Range }
 import ./register { Arrival, Register }
 import ./requests { Lookup }
 import ./totals
+import ./windows { Sliding, Window }
 
 // A purchase that's in progress. Its evidence has a range for each of the policy's measures.
 pub data Case { purchase: Purchase, arrived: MonotonicTime, evidence: List<Range> }

@@ -1,9 +1,10 @@
 // What it means for a card to stay under a limit, and why it does. None of this is built.
-import ./archive { Entry, Window }
+import ./archive { Entry }
 import ./history { History }
 import ./judge { Condition, Rule }
 import ./measures { Measure, Total }
 import ./totals { total_of }
+import ./windows { Window }
 
 // A limit declines a purchase once some totals are high enough, as "spend 1h > 1500" and
 // "spend 1h > 500 and towns 1h >= 3" do.

@@ -94,6 +94,13 @@ def check_towns(deadline_ms, count):
     check("towns", deadline_ms, rules, [purchase(i, town=f"town {i}") for i in range(count)])
 
 
+def check_late_among_towns(deadline_ms, count):
+    """Each purchase in two hours is in its own town, and one more is dated in the middle."""
+    lines = [purchase(i, town=f"town {i}", seconds=7200 * i / count) for i in range(count)]
+    rules = 'decline "Everywhere" if towns 1h > 1000000\n'
+    check("late among towns", deadline_ms, rules, lines + [purchase("late", seconds=3600)], count + 1)
+
+
 def check_busy_card(deadline_ms, count):
     """Purchases that need no lookup pile up on a card, behind one that's stuck."""
     small = [purchase(i, amount=1, seconds=i) for i in range(count)]
@@ -123,6 +130,7 @@ if sys.argv[1:] == ["--tight"]:
     check_resends(200, 300_000)
     check_long_answers(200, 1500)
     check_towns(200, 6000)
+    check_late_among_towns(200, 6000)
     check_busy_card(200, 100_000)
     check_many_cards(50, 2_200_000)
 elif sys.argv[1:] == ["--slow"]:
@@ -134,4 +142,5 @@ else:
     check_resends(1000, 1_500_000)
     check_long_answers(1000, 1500)
     check_towns(2000, 12_000)
+    check_late_among_towns(500, 12_000)
     check_busy_card(1000, 100_000)
