@@ -1,5 +1,6 @@
 // The purchases that have gone through on one card, kept so that the totals for a window take a few
 // binary searches, however many purchases are in it.
+import ./measures { Total }
 import ./money { Amount }
 import ./towns { Towns }
 import ./windows { Sliding, Window }
@@ -85,6 +86,19 @@ pub fn Archive.purchases(self, window: Window) -> Int {
 
   (start, end) = @span(window)
   end - start
+}
+
+// Slides a window on until it starts at `last`, and returns where it starts when it's busiest.
+pub fn Archive.busiest_start(self, total: Total, window: Window, last: Moment) -> Moment {
+  proved require total is :spend | :purchases
+
+  windows.busiest_start(
+    @entries,
+    entry => entry.at,
+    position => if total is :spend { @spent_before[position] } else { position },
+    window,
+    last,
+  )
 }
 
 pub fn Archive.towns(self, sliding: Sliding) -> Towns {

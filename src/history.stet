@@ -211,8 +211,10 @@ pub fn History.total(self, total: Total, sliding: Sliding) -> Range {
     next = @first_time(sliding.number, from, sliding.length) else return busiest
     if next - sliding.at >= sliding.length { return busiest }
 
-    from = @start_for(sliding, next)
-    known = @total_in(total, sliding.window(from))
+    // For as long as the window has the same recent purchases, only the archive makes a difference.
+    window = sliding.window(@start_for(sliding, next))
+    from = @last_start_like(window, sliding.at)
+    known = @total_in(total, sliding.window(@archive.busiest_start(total, window, from)))
     busiest = Range { low: max(busiest.low, known.low), high: max(busiest.high, known.high) }
     proof holding_less(self, busiest, total, sliding, from)
   }
@@ -230,6 +232,18 @@ fn History.start_for(self, sliding: Sliding, last: Moment) -> Moment {
 
   first = @first_time(sliding.number, last, 1us - sliding.length)
   if first is some(time) and time < sliding.at { time } else { sliding.at }
+}
+
+// Returns how far the window can slide, up to `limit`, before a recent purchase leaves or enters
+// it.
+fn History.last_start_like(self, window: Window, limit: Moment) -> Moment {
+  var last = limit
+  for entry in @recent_up_to(window.number) {
+    if entry.at < window.from { continue }
+    last = min(last, if window.has(entry.at) { entry.at } else { entry.at - window.length })
+  }
+
+  last
 }
 
 // Returns the first time that's at least `gap` after `base`, among the purchases up to this number.

@@ -101,6 +101,14 @@ def check_late_among_towns(deadline_ms, count):
     check("late among towns", deadline_ms, rules, lines + [purchase("late", seconds=3600)], count + 1)
 
 
+def check_late_on_busy_card(deadline_ms, count):
+    """The late purchase is in a different window with each purchase that's dated after it."""
+    lines = [purchase(i, seconds=7200 * i / count) for i in range(count)]
+    rules = "".join(f'decline "{total} {minutes}" if {total} {minutes}m > 100000000\n'
+                    for total in ["spend", "purchases", "towns"] for minutes in range(55, 60))
+    check("late on a busy card", deadline_ms, rules, lines + [purchase("late", seconds=3600)], count + 1)
+
+
 def check_busy_card(deadline_ms, count):
     """Purchases that need no lookup pile up on a card, behind one that's stuck."""
     small = [purchase(i, amount=1, seconds=i) for i in range(count)]
@@ -131,6 +139,7 @@ if sys.argv[1:] == ["--tight"]:
     check_long_answers(200, 1500)
     check_towns(200, 6000)
     check_late_among_towns(200, 6000)
+    check_late_on_busy_card(200, 1_000_000)
     check_busy_card(200, 100_000)
     check_many_cards(50, 2_200_000)
 elif sys.argv[1:] == ["--slow"]:
@@ -143,4 +152,5 @@ else:
     check_long_answers(1000, 1500)
     check_towns(2000, 12_000)
     check_late_among_towns(500, 12_000)
+    check_late_on_busy_card(500, 400_000)
     check_busy_card(1000, 100_000)
