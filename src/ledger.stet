@@ -32,6 +32,7 @@ pub type Ledger {
   pub readonly policy: Policy,
   pub readonly register: Register = Register.new(),
   pub readonly next_number: Int = 0,
+  pub readonly remembered: Int = 0,  // Purchases with lower numbers were decided by earlier runs.
   pub readonly cases: SortedMap<Int, Case> = SortedMap.new(),
   cards: SortedMap<Text, Card> = SortedMap.new(),  // A hash map would pause each time that it grew.
   // each purchase, by its number
@@ -40,7 +41,8 @@ pub type Ledger {
   pub readonly found: ProofOnly<List<(Lookup, Int)>> = proof_only([]),
 }
   claim @cases.is_valid() and @cards.is_valid() and @admitted.size == @next_number
-  claim every method except [admit] { @admitted == old @admitted }
+  claim every method except [admit, remember] { @admitted == old @admitted }
+  claim every method except [remember] { @remembered == old @remembered }
   // Each id is admitted once, and is in progress until its decision is recorded.
   claim @admitted.all_distinct(purchase => purchase.id)
   claim every number, purchase in @admitted {
@@ -71,12 +73,13 @@ pub type Ledger {
   claim every number: Int {
     if @cases.get(number) is some(case) { has_own_facts(case, @policy.measures, @found) }
   }
-  // Every purchase that has gone through is under every limit.
+  // Every purchase that this run has let through is under every limit, counting the remembered
+  // ones.
   claim every name: Text {
-    if @cards.get(name) is some(card) { keeps_limits(card.history, @policy) }
+    if @cards.get(name) is some(card) { keeps_limits(card.history, @remembered, @policy) }
   }
-  // Nothing is decided in any other way than `consider` says.
-  claim every method except [consider, settle] {
+  // Nothing is decided in any other way than `consider` says, or an earlier run did.
+  claim every method except [consider, settle, remember] {
     every id: Text { @register.decision(id) == (old @register).decision(id) }
   }
   // A purchase's deadline never moves.
@@ -157,13 +160,14 @@ pub spec fn Ledger.is_oldest(self, number: Int) -> Bool {
   }
 }
 
-spec fn keeps_limits(past: History, policy: Policy) -> Bool {
+spec fn keeps_limits(past: History, first: Int, policy: Policy) -> Bool {
   every rule in policy.rules {
-    if limits.is_limit(rule, policy.measures) { limits.keeps(past, rule, policy.measures) }
+    if limits.is_limit(rule, policy.measures) { limits.keeps(past, first, rule, policy.measures) }
   }
 }
 
-// Purchases on one card never slip under a limit that they exceed together.
+// Purchases on one card never slip under a limit that they exceed together. The remembered ones may
+// exceed it by themselves, if they had other rules, and then no more go through with them.
 pub proof fn nothing_slips_under(
   ledger: Ledger,
   card: Text,
@@ -175,10 +179,10 @@ pub proof fn nothing_slips_under(
   require ledger.policy.rules.has(rule) and limits.is_limit(rule, ledger.policy.measures)
 
   claim ledger.cards.get(card) is some(Card { history: past, .. })
-    and limits.holds_in_stretch(past, rule, ledger.policy.measures, from, span)
+    and limits.holds_in_stretch(past, ledger.remembered, rule, ledger.policy.measures, from, span)
 
   if ledger.cards.get(card) is some(Card { history: past, .. }) {
-    limits.last_arrival_saw_all(past, rule, ledger.policy.measures, from, span)
+    limits.last_arrival_saw_all(past, ledger.remembered, rule, ledger.policy.measures, from, span)
   }
 }
 
@@ -216,11 +220,11 @@ pub fn Ledger.admit(edit self, purchase: Purchase, arrived: MonotonicTime) -> Ar
   card.history.add(number, purchase)
   prove every rule in @policy.rules {
     if limits.is_limit(rule, @policy.measures) {
-      limits.keeps(card.history, rule, @policy.measures)
+      limits.keeps(card.history, @remembered, rule, @policy.measures)
     }
   } by {
     if limits.is_limit(rule, @policy.measures) {
-      limits.adding_keeps(before, card.history, number, rule, @policy.measures)
+      limits.adding_keeps(before, card.history, @remembered, number, rule, @policy.measures)
     }
   }
 
@@ -237,9 +241,9 @@ pub fn Ledger.admit(edit self, purchase: Purchase, arrived: MonotonicTime) -> Ar
 
   spec after = card.history
   prove @has_changed_one_card(old self, purchase.card, after)
-  prove keeps_limits(after, @policy)
+  prove keeps_limits(after, @remembered, @policy)
   prove every name: Text {
-    if @cards.get(name) is some(other) { keeps_limits(other.history, @policy) }
+    if @cards.get(name) is some(other) { keeps_limits(other.history, @remembered, @policy) }
   } by {
     cases name == purchase.card
   }
@@ -247,6 +251,36 @@ pub fn Ledger.admit(edit self, purchase: Purchase, arrived: MonotonicTime) -> Ar
   evidence = @policy.measures.map(measure => first_evidence(measure, purchase))
   _ = @cases.put(number, Case { purchase, arrived, evidence })
   :first
+}
+
+// Takes in a purchase that an earlier run decided, before any new one. Returns false if its id is
+// in use.
+pub fn Ledger.remember(
+  edit self,
+  purchase: Purchase,
+  decision: Decision,
+  now: MonotonicTime,
+) -> Bool {
+  require @remembered == @next_number
+
+  claim result == not (old @register).records.has(purchase.id)
+  claim @admitted == if result { old @admitted + [purchase] } else { old @admitted }
+  claim @remembered == @next_number
+
+  // Its decision stands, whatever the rules are now, and no other is made.
+  claim if result {
+    @register.holds(purchase) and @register.decision(purchase.id) == decision
+  }
+
+  claim every id: Text {
+    id == purchase.id or @register.decision(id) == (old @register).decision(id)
+  }
+
+  if @admit(purchase, now) is not :first { return false }
+
+  @remembered += 1
+  _ = @settle(@remembered - 1, decision)
+  true
 }
 
 fn first_evidence(measure: Measure, purchase: Purchase) -> Range {
@@ -349,7 +383,8 @@ fn count_totals(
 }
 
 fn Ledger.settle(edit self, number: Int, take decision: Decision) -> Settled {
-  proved require decision.outcome is :decline
+  proved require number < @remembered
+    or decision.outcome is :decline
     or (@admitted.get(number) is some(purchase) and @is_under_limits(number, purchase))
 
   claim (old @cases).get(number) == result.case and result.decision == old decision
@@ -385,10 +420,10 @@ fn Ledger.settle(edit self, number: Int, take decision: Decision) -> Settled {
   // The same for each limit.
   prove every rule in @policy.rules {
     if limits.is_limit(rule, @policy.measures) {
-      limits.keeps(card.history, rule, @policy.measures)
+      limits.keeps(card.history, @remembered, rule, @policy.measures)
     }
   } by {
-    limits.settling_keeps(before, card.history, rule, @policy.measures)
+    limits.settling_keeps(before, card.history, @remembered, rule, @policy.measures)
   }
 
   spec after = card.history

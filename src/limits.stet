@@ -35,36 +35,47 @@ pub spec fn is_under(
   }
 }
 
-// Every purchase that has gone through is under the limit.
-pub spec fn keeps(past: History, rule: Rule, measures: [Measure]) -> Bool {
+// Every purchase that has gone through, from the number `first` on, is under the limit.
+pub spec fn keeps(past: History, first: Int, rule: Rule, measures: [Measure]) -> Bool {
   every entry in past.entries() {
-    entry.is_in_progress or is_under(past, rule, measures, entry.number, entry.at)
+    entry.number < first
+      or entry.is_in_progress
+      or is_under(past, rule, measures, entry.number, entry.at)
   }
 }
 
 // When a purchase is settled no total rises, so only that purchase has to be looked at.
-pub proof fn settling_keeps(before: History, after: History, rule: Rule, measures: [Measure]) {
-  require keeps(before, rule, measures)
+pub proof fn settling_keeps(
+  before: History,
+  after: History,
+  first: Int,
+  rule: Rule,
+  measures: [Measure],
+) {
+  require keeps(before, first, rule, measures)
   require every total: Total {
     every window: Window { after.most(total, window) <= before.most(total, window) }
   }
 
   require every entry in after.entries() {
-    before.entries().has(entry) or is_under(before, rule, measures, entry.number, entry.at)
+    entry.number < first
+      or before.entries().has(entry)
+      or is_under(before, rule, measures, entry.number, entry.at)
   }
 
-  claim keeps(after, rule, measures)
+  claim keeps(after, first, rule, measures)
 }
 
 // A new purchase is in progress, and doesn't count for those before it.
 pub proof fn adding_keeps(
   before: History,
   after: History,
+  first: Int,
   number: Int,
   rule: Rule,
   measures: [Measure],
 ) {
-  require keeps(before, rule, measures)
+  require keeps(before, first, rule, measures)
   require every total: Total {
     every window: Window {
       if window.number < number { after.most(total, window) == before.most(total, window) }
@@ -75,23 +86,24 @@ pub proof fn adding_keeps(
     entry.is_in_progress or (entry.number < number and before.entries().has(entry))
   }
 
-  claim keeps(after, rule, measures)
+  claim keeps(after, first, rule, measures)
 }
 
 spec fn went_through_in(entry: Entry, from: Moment, span: Duration) -> Bool {
   not entry.is_in_progress and from <= entry.at and entry.at - from < span
 }
 
-// Take any stretch of time that's no longer than the rule's windows. If any purchases in it have
-// gone through, then together they don't reach the limit.
+// Take any stretch of time that's no longer than the rule's windows. If any purchase in it has gone
+// through from the number `first` on, then all that ever have don't reach the limit together.
 pub spec fn holds_in_stretch(
   past: History,
+  first: Int,
   rule: Rule,
   measures: [Measure],
   from: Moment,
   span: Duration,
 ) -> Bool {
-  if (any entry in past.entries() { went_through_in(entry, from, span) })
+  if (any entry in past.entries() { entry.number >= first and went_through_in(entry, from, span) })
       and every condition in rule.conditions {
         measures.get(condition.measure) is some(:total(_, length)) and span <= length
       } {
@@ -108,13 +120,14 @@ pub spec fn holds_in_stretch(
 // The last of them to arrive had all the others in its windows.
 pub proof fn last_arrival_saw_all(
   past: History,
+  first: Int,
   rule: Rule,
   measures: [Measure],
   from: Moment,
   span: Duration,
 ) {
-  require keeps(past, rule, measures)
-  claim holds_in_stretch(past, rule, measures, from, span)
+  require keeps(past, first, rule, measures)
+  claim holds_in_stretch(past, first, rule, measures, from, span)
 
   entries = past.entries()
   if last_to_arrive(entries, from, span) is some(last) {

@@ -46,9 +46,9 @@ pub type Screener {
     }
   }
   // Only `step` can call time.
-  claim every method except [step, consider] { has_no_new_fallback(old @ledger, @ledger) }
-  // A decision is never recorded without an answer to send.
-  claim every method {
+  claim every method except [step, consider, remember] { has_no_new_fallback(old @ledger, @ledger) }
+  // A new decision is never recorded without an answer to send.
+  claim every method except [remember] {
     every id: Text {
       @ledger.register.decision(id) == (old @ledger).register.decision(id)
         or any answer in @answers { answer.purchase.id == id }
@@ -79,6 +79,29 @@ spec fn could_change(ledger: Ledger, number: Int, lookup: Lookup) -> Bool {
 
 pub fn Screener.new(take policy: Policy) -> Screener {
   Screener { backlog: Backlog.new(policy), ledger: Ledger.new(policy) }
+}
+
+// Takes in a purchase that an earlier run decided, before any new one. Returns false if its id is
+// in use.
+pub fn Screener.remember(
+  edit self,
+  purchase: Purchase,
+  decision: Decision,
+  now: MonotonicTime,
+) -> Bool {
+  claim result == not (old @ledger).register.records.has(purchase.id)
+  claim if result {
+    @ledger.admitted == (old @ledger).admitted + [purchase]
+      and @ledger.register.decision(purchase.id) == decision
+  }
+
+  // It's neither answered nor looked up, and no other purchase is decided.
+  claim @answers == old @answers and identical(@requests, old @requests)
+  claim every id: Text {
+    id == purchase.id or @ledger.register.decision(id) == (old @ledger).register.decision(id)
+  }
+
+  @ledger.remember(purchase, decision, now)
 }
 
 // Takes in a purchase. Each has to have arrived no earlier than the last.

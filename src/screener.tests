@@ -110,6 +110,24 @@ test "a purchase that's a little late isn't charged for more than an hour's spen
   expect screener.settled(now + 1s).has("late approve early")
 }
 
+test "remembered decisions stand and count, even over a limit, unless they're declines" {
+  var screener = Screener.new(policy.parse(rules)), now = Clock.monotonic()
+  passed = Decision { outcome: :review, basis: :fallback, reasons: [] }
+  declined = Decision { outcome: :decline, basis: :complete, reasons: [] }
+  expect screener.remember(purchase("over", 900), passed, now)
+  expect screener.remember(purchase("no", 490, card: "bob"), declined, now)
+  expect not screener.remember(purchase("over", 900), declined, now)
+
+  screener.receive(purchase("over", 900), now)
+  screener.receive(purchase("more", 1, after: -59m), now)
+  screener.receive(purchase("later", 1, after: 1h), now)
+  screener.receive(purchase("yes", 20, card: "bob"), now)
+  expect screener.receive(purchase("no", 491, card: "bob"), now) fails IdInUse {}
+  expect screener.settled(now)
+    == ["over review fallback", "more decline early", "later approve early", "yes approve early"]
+  expect screener.start_lookups().is_empty()
+}
+
 // Drives a screener through random events, and keeps what's needed to check it.
 type Trial {
   book: model.Rulebook,
@@ -223,10 +241,33 @@ fn Trial.check_at_rest(edit self) {
   expect Set.of(@running.filter(lookup => @screener.is_wanted(lookup))) == needed
 }
 
-fn run_trial(book: model.Rulebook, rng: random.Rng) {
+// The next run remembers what was decided, in that order, and the rest is sent again in any order.
+fn Trial.restart(edit self) {
+  var lost = @waiting()
+  @rng.shuffle(edit lost)
+  @sent = @sent.filter(other => @decided.has(other.id)) + lost
+  @screener = Screener.new(policy.parse(@book.text()))
+  for id, decision in @decided {
+    earlier = @sent.first_where(other => other.id == id) else panic("it was sent")
+    expect @screener.remember(earlier, decision, @now)
+  }
+
+  (@running, @learned, @unanswered) = ([], Set(), 0)
+  for again in lost {
+    @send(again)
+    @collect()
+  }
+}
+
+fn run_trial(book: model.Rulebook, rng: random.Rng, restarts: Int = 0) {
   screener = Screener.new(policy.parse(book.text()))
   var trial = Trial { book, screener, rng, now: Clock.monotonic() }
-  for _ in 0..220 { trial.act() }
+  for _ in 0..restarts {
+    for _ in 0..trial.rng.below(40) { trial.act() }
+    trial.restart()
+  }
+
+  for _ in 0..220 - 20 * restarts { trial.act() }
 
   trial.now += 90ms
   trial.check_at_rest()
@@ -242,6 +283,17 @@ test "whatever the rules, the answers are the model's" (seed: u32, fallback: Out
   var rng = random.new(seed)
   book = model.draw_rules(edit rng, fallback)
   run_trial(book, rng)
+}
+
+test "however often it's restarted, the answers are the model's" (seed: u32, fallback: Outcome) {
+  var rng = random.new(seed)
+  book = if rng.chance(0.5) {
+    model.usual_rules(fallback)
+  } else {
+    model.draw_rules(edit rng, fallback)
+  }
+
+  run_trial(book, rng, restarts: 8)
 }
 
 test "with every lookup answered, nothing waits for the deadline" (seed: u32) {
