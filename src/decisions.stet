@@ -1,4 +1,5 @@
 // When a purchase can be decided, how, and with what reasons.
+import bytes { Bytes }
 import json { Json }
 import ./judge { Outcome, Outlook, Rule }
 import ./measures { Measure }
@@ -21,6 +22,8 @@ pub Decision is Json {
   outcome as "decision"
   skip score
 }
+
+pub Decision is Bytes  // The score is saved, though it isn't sent.
 
 pub spec fn is_in_doubt(rules: [Rule], evidence: [Range]) -> Bool {
   any one: Outcome {

@@ -19,6 +19,7 @@ pub Refusal is Json
 pub data Replies { answers: List<Answer>, refusals: List<Refusal> }
 
 pub shared port Desk = State {
+  remember,
   receive,
   refuse,
   close_input,
@@ -32,6 +33,7 @@ pub shared port Desk = State {
   has_work,
   step,
   take_replies,
+  offer_for_review,
   note_sent,
   summary,
   review_page,
@@ -53,6 +55,18 @@ pub type State {
 
 pub fn State.new(take policy: Policy, review_size: review.Capacity) -> State {
   State { screener: Screener.new(policy), shortlist: Shortlist.new(review_size) }
+}
+
+// Takes in a decision of an earlier run, before any new purchase. Returns false if its id is in
+// use.
+pub fn State.remember(edit self, item: review.Item) -> Bool {
+  claim if result and (item.decision.outcome is not :approve or item.decision.basis is :fallback) {
+    review.accounts_for(@shortlist, item)
+  }
+
+  if not @screener.remember(item.purchase, item.decision, Clock.monotonic()) { return false }
+  if review.deserves_review(item.decision) { @shortlist.offer(item) }
+  true
 }
 
 pub fn State.receive(edit self, line: Int, purchase: Purchase, arrived: MonotonicTime) {
@@ -106,30 +120,30 @@ pub fn State.step(edit self, now: MonotonicTime) {
   changed.wake_all()
 }
 
-// Returns what's ready to send, or `:done` if there will never be any more.
+// Returns what's ready to save and send, or `:done` if there will never be any more.
 pub fn State.take_replies(edit self) -> tasks.Next<Replies> {
-  // No answer leaves the desk without being offered for review, unless it's a plain approval.
-  claim if result is :ok(replies) {
-    every answer in replies.answers {
-      Answer { purchase, decision, is_resend, .. } = answer
-      if not is_resend and (decision.outcome is not :approve or decision.basis is :fallback) {
-        review.accounts_for(@shortlist, review.Item { purchase, decision })
-      }
-    }
-  }
-
   answers = @screener.take_answers()
-  for answer in answers {
-    if not answer.is_resend and review.deserves_review(answer.decision) {
-      @shortlist.offer(review.Item { purchase: answer.purchase, decision: answer.decision })
-    }
-  }
-
   if not answers.is_empty() or not @refusals.is_empty() {
     return :ok(Replies { answers, refusals: replace(edit @refusals, []) })
   }
 
   if @is_input_closed and @next_cutoff() is none { :done } else { :not_yet }
+}
+
+pub fn State.offer_for_review(edit self, replies: Replies) {
+  // Each first answer is offered, unless it's a plain approval.
+  claim every answer in replies.answers {
+    Answer { purchase, decision, is_resend, .. } = answer
+    if not is_resend and (decision.outcome is not :approve or decision.basis is :fallback) {
+      review.accounts_for(@shortlist, review.Item { purchase, decision })
+    }
+  }
+
+  for answer in replies.answers {
+    if not answer.is_resend and review.deserves_review(answer.decision) {
+      @shortlist.offer(review.Item { purchase: answer.purchase, decision: answer.decision })
+    }
+  }
 }
 
 pub fn State.note_sent(edit self, replies: Replies, now: MonotonicTime) {

@@ -5,6 +5,8 @@ import json
 import sockets
 import system
 import tasks
+import unix
+import server/wal
 import ./desk { Desk }
 import ./lookups { Directory, Lookups }
 import ./made_up
@@ -12,6 +14,8 @@ import ./measures
 import ./policy { Policy }
 import ./review
 import ./review_file
+import ./screener { Answer }
+import ./state_folder { SaveFailed }
 import ./worker
 
 // Screens card purchases against an analyst's rules.
@@ -25,6 +29,7 @@ type Positive = Int where it >= 1
 data RunOptions {
   facts: cli.File,            // what the lookups find, and how long they take
   review: cli.File?,          // keep the review list here, and don't print it at the end
+  state: cli.File?,           // remember every purchase in this folder, from one run to the next
   top: review.Capacity = 10,  // list at most N cards for review
   lookups: Positive = 256,    // run at most N lookups at once
 }
@@ -40,7 +45,10 @@ data MakeUpOptions {
 
 Command is cli.Cli
 MakeUpOptions is cli.Cli
-RunOptions is cli.Cli { facts as "--facts FILE", review as "--review FILE" }
+
+RunOptions is cli.Cli {
+  facts as "--facts FILE", review as "--review FILE", state as "--state DIR"
+}
 
 // The command couldn't start, because of a file that it was given.
 data BadSetup { message: Text }
@@ -61,29 +69,71 @@ fn read_directory(file: cli.File) -> Directory {
   Directory.parse(text) catch e { fail BadSetup { message: "{file}: {e}" } }
 }
 
+// A run that was stopped by a signal ends with that signal.
+data Ending { exit_code: u8, signal: unix.SignalKind? }
+
 fn run(rules_file: cli.File, options: RunOptions) -> u8 {
   rules = read_policy(rules_file)
-  review_path = options.review?.path()
   with Lookups = read_directory(options.facts), Desk = desk.State.new(rules, options.top) {
-    if review_path is some(path) { start_review_file(path, [rules_file, options.facts]) }
+    if options.review is some(file) { check_review_path(file.path(), [rules_file, options.facts]) }
 
-    // A signal ends the input, and the purchases in progress are still answered.
-    (is_whole, received) = sockets.until_signal(
-      [:int, :term, :hup],
-      rules.deadline + 5s,
-      () => screen(rules, options.lookups, review_path),
-    )
-    is_saved = review_file.hand_over(review_path)
-    summary = Desk.summary()
-    Log.line("screen: {system.unquoted_line(summary.line())}")
+    ending = if options.state is some(folder) {
+      run_remembering(rules, options, folder)
+    } else {
+      run_to_end(rules, options, save: _ => {})
+    }
 
-    if received is some(signal) { Signals.exit_with_signal(signal) }
-    if not is_whole or not is_saved { 3 } else if summary.refusals > 0 { 1 } else { 0 }
+    if ending.signal is some(signal) { Signals.exit_with_signal(signal) }
+    ending.exit_code
   }
 }
 
-// Saves the empty list, so that a bad path is found before any purchase is screened.
-fn start_review_file(path: Path, inputs: [cli.File]) {
+fn run_remembering(rules: Policy, options: RunOptions, folder: cli.File) -> Ending {
+  var log = state_folder.open(folder.path(), item => Desk.remember(item)) catch e {
+    fail BadSetup { message: "{folder}: {e.reason}" }
+  }
+
+  with wal.Wal = edit log {
+    tasks.cancel_when(
+      () => run_to_end(rules, options, state_folder.save),
+      state_folder.keep_syncing,
+    )
+  }
+}
+
+fn run_to_end(
+  rules: Policy,
+  options: RunOptions,
+  save: concurrent fn([Answer]) fails SaveFailed,
+) -> Ending {
+  // The list is saved now, so that a bad path is found before any purchase is screened.
+  review_path = options.review?.path()
+  if review_path is some(path) {
+    io.save(path, Desk.review_page()) catch e { fail BadSetup { message: "{e.unquoted()}" } }
+  }
+
+  // A signal ends the input, and the purchases in progress are still answered.
+  (is_whole, signal) = sockets.until_signal(
+    [:int, :term, :hup],
+    rules.deadline + 5s,
+    () => screen(rules, options.lookups, review_path, save),
+  )
+  is_saved = review_file.hand_over(review_path)
+  summary = Desk.summary()
+  Log.line("screen: {system.unquoted_line(summary.line())}")
+
+  exit_code: u8 = if not is_whole or not is_saved {
+    3
+  } else if summary.refusals > 0 {
+    1
+  } else {
+    0
+  }
+
+  Ending { exit_code, signal }
+}
+
+fn check_review_path(path: Path, inputs: [cli.File]) {
   {
     if inputs.any(input => io.is_same_file(input.path(), path)) {
       fail BadSetup { message: "--review names one of the inputs" }
@@ -92,8 +142,6 @@ fn start_review_file(path: Path, inputs: [cli.File]) {
     if is_standard_stream(path) {
       fail BadSetup { message: "--review names the file of a standard stream" }
     }
-
-    io.save(path, Desk.review_page())
   } catch io.Error(e) {
     fail BadSetup { message: "{e.unquoted()}" }
   }
@@ -106,14 +154,21 @@ fn is_standard_stream(path: Path) -> Bool {
   io.stat(path)?.kind is some(:file) and streams.any(stream => io.is_same_file(stream, path))
 }
 
-// Returns false if the input or the output broke.
-fn screen(rules: Policy, max_lookups: Int, review_path: Path?) -> Bool {
-  worker.run(rules, max_lookups, alongside: () => {
+// Returns false if the input, the output or the saving broke.
+fn screen(
+  rules: Policy,
+  max_lookups: Int,
+  review_path: Path?,
+  save: concurrent fn([Answer]) fails SaveFailed,
+) -> Bool {
+  worker.run(rules, max_lookups, save, alongside: () => {
     if review_path is some(path) { review_file.keep_current(path) }
   }) catch e {
     match e {
       worker.InputLost(lost) => Log.line("screen: can't read the purchases: {lost.cause}")
       worker.OutputLost(lost) => Log.line("screen: can't send the answers: {lost.cause}")
+      SaveFailed(failed) =>
+        Log.line("screen: can't save the decisions: {system.unquoted_line(failed.reason)}")
     }
 
     return false

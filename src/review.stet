@@ -1,10 +1,14 @@
 // The short, ranked list of purchases for the analyst to look at.
+import bytes { Bytes }
 import printf
 import time
 import ./decisions { Decision }
 import ./purchases { Purchase }
 
 pub data Item { purchase: Purchase, decision: Decision }
+
+// The state folder has one for every purchase.
+pub Item is Bytes { is_saved = true }
 
 // An offer takes time for each item, so a much longer list would make answers late.
 pub type Capacity = Int where 1 <= it <= 1000

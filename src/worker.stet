@@ -12,6 +12,8 @@ import ./lookups { Lookups }
 import ./policy { Policy }
 import ./purchases { Purchase }
 import ./requests { Lookup }
+import ./screener { Answer }
+import ./state_folder { SaveFailed }
 
 // Nothing else runs while a line is decoded, so a very long one would make other answers late.
 const max_line_bytes = 65_536
@@ -24,14 +26,23 @@ data AnswerLine { id: Text, decision: format.Flat<Decision> }
 AnswerLine is Json
 
 // Runs until the input ends or this task is canceled, and then until all that was read is answered.
-// `alongside` runs for the same time, and is then canceled.
-pub fn run(policy: Policy, max_lookups: Int, alongside: concurrent fn()) {
+// No answer is written until `save` has returned for it. `alongside` runs for the same time, and is
+// then canceled.
+pub fn run(
+  policy: Policy,
+  max_lookups: Int,
+  save: concurrent fn([Answer]) fails SaveFailed,
+  alongside: concurrent fn(),
+) {
   _ = tasks.all(
     () => read_purchases(policy),
     () => tasks.uncanceled(forever, () => {
-      tasks.cancel_when(send_replies, () => {
-        _ = tasks.all(make_decisions, () => run_lookups(policy.deadline, max_lookups), alongside)
-      })
+      tasks.cancel_when(
+        () => send_replies(save),
+        () => {
+          _ = tasks.all(make_decisions, () => run_lookups(policy.deadline, max_lookups), alongside)
+        },
+      )
     }),
   )
 }
@@ -152,7 +163,7 @@ fn ask(lookup: Lookup, pause_after_failure: Duration) -> Int? {
   none
 }
 
-fn send_replies() {
+fn send_replies(save: fn([Answer]) fails SaveFailed) {
   loop {
     var next: tasks.Next<Replies> = :not_yet
     _ = changed.wait_until(forever, () => {
@@ -162,9 +173,16 @@ fn send_replies() {
 
     :ok(replies) = next else return
 
-    io.write_stdout(reply_lines(replies)) catch e { fail OutputLost { cause: e } }
-    Desk.note_sent(replies, Clock.monotonic())
+    send(replies, save)
   }
+}
+
+// A decision that wasn't saved may be made differently next time, so it isn't listed either.
+fn send(replies: Replies, save: fn([Answer]) fails SaveFailed) {
+  save(replies.answers)
+  Desk.offer_for_review(replies)
+  io.write_stdout(reply_lines(replies)) catch e { fail OutputLost { cause: e } }
+  Desk.note_sent(replies, Clock.monotonic())
 }
 
 fn reply_lines(replies: Replies) -> Text {

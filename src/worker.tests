@@ -37,7 +37,7 @@ fn needs_risk(id: Str, risk: Int) -> Purchase {
 fn screen(fallback: Outcome = :review, max_lookups: Int = 8) -> Summary {
   rules = policy.parse(model.usual_rules(fallback).text())
   with Desk = desk.State.new(rules, review_size: 1) {
-    run(rules, max_lookups, alongside: () => {})
+    run(rules, max_lookups, save: _ => {}, alongside: () => {})
     Desk.summary()
   }
 }

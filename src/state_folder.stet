@@ -1,0 +1,69 @@
+// The folder where every decided purchase is remembered from one run to the next. It holds a log,
+// with a record for each decision in the order that they were made.
+import bytes
+import error
+import io
+import tasks
+import server/wal
+import ./review { Item }
+import ./screener { Answer }
+
+const log_name = "decisions"
+
+// The folder can't be used, and what's remembered in it hasn't been touched.
+pub data Unusable { reason: Text }
+
+pub data SaveFailed { reason: Text }
+
+// Makes the folder if it's missing, and keeps other runs out of it. `remember` is given each
+// decision in turn, and returns false if it can't be one that was saved.
+pub fn open(folder: Path, remember: fn(Item) -> Bool) -> wal.Writer {
+  io.make_folders(folder) catch e { fail Unusable { reason: "{e.reason}" } }
+  var log = wal.open_existing(folder, log_name, record => replay(record, remember)) catch e {
+    fail unusable(e)
+  }
+
+  log.disable_checkpoints()  // No record ever goes out of date.
+  log
+}
+
+fn replay(record: [u8], remember: fn(Item) -> Bool) -> Bool {
+  bytes.try_decode<Item>(record) is some(item) and remember(item)
+}
+
+fn unusable(failure: error.Error) -> Unusable {
+  Unusable {
+    reason: match failure.cause {
+      :busy => "another run is using it"
+      :damaged => "what's remembered there is damaged"
+      else => "{failure}"
+    },
+  }
+}
+
+// Syncs what's saved until this task is canceled, and then closes the log.
+pub fn keep_syncing() { wal.run_writer(dump: _ => false, can_replay: _ => false) }
+
+// Returns once these answers would outlast a power cut. A resend isn't saved again, but it waits
+// too, since the run that saved it may have been killed before its sync.
+pub fn save(answers: [Answer]) {
+  for Answer { purchase, decision, is_resend, .. } in answers {
+    if is_resend { continue }
+    _ = wal.write(bytes.encode(Item { purchase, decision })) catch e {
+      fail SaveFailed { reason: "{e}" }
+    }
+  }
+
+  wait_for_disk()
+}
+
+fn wait_for_disk() {
+  loop {
+    // Left to itself, the log gives the same answer after 30 s of a slow disk as for a broken one.
+    match tasks.within(10s, () => wal.wait_synced(wal.last_seq())) {
+      :whole(true) | :cut_short(true) => return
+      :whole(false) => fail SaveFailed { reason: "the disk couldn't sync" }
+      :cut_short(false) => if tasks.is_canceled() { fail SaveFailed { reason: "it was canceled" } }
+    }
+  }
+}

@@ -1,0 +1,150 @@
+// These tests run the real main on a simulated machine, several times on one state folder.
+import server/scenarios { CommandResult, read_file, run_command, start_command, wait, write_file }
+import ./main
+import ./samples { lines, purchase }
+
+const old_rules = """
+  deadline 400ms
+  fallback review
+  decline "Limit" score 40 if spend 1h > 1000
+  decline "Bad merchant" score 40 if amount > 700 and merchant.risk >= 90
+  review "Large" score 10 if amount > 300
+  """
+
+const new_rules = """
+  deadline 400ms
+  fallback decline
+  decline "Weekly" score 60 if spend 7d > 900
+  review "Travel" score 5 if towns 1d >= 2
+  """
+
+const run_old = "run old --facts facts --state kept"
+const run_new = "run new --facts facts --state kept"
+
+// Every lookup fails.
+fn with_tool(scene: fn()) {
+  scenarios.run(
+    main.main,
+    autostart: false,
+    files: [("old", old_rules), ("new", new_rules), ("facts", "fact,subject,value,delay_ms\n")],
+    scene,
+  )
+}
+
+fn answer(id: Str, decision: Str, basis: Str, reasons: [Text]) -> Text {
+  `{"id":"`
+    + id
+    + `","decision":"`
+    + decision
+    + `","basis":"`
+    + basis
+    + `","reasons":["`
+    + reasons.join(`","`)
+    + "\"]}\n"
+}
+
+test "each run goes on from the earlier ones, whatever its rules" with scenarios {
+  with_tool(() => {
+    a1 = purchase("a1", 600, -50m)
+    a2 = purchase("a2", 600, -30m, town: "Brill")
+    a4 = purchase("a4", 400, -5m)
+    e1 = purchase("e1", 800, -20m, card: "eve")
+    to_a1 = answer("a1", "review", "early", ["Large: amount is 600.00"])
+    to_a2 =
+      answer("a2", "decline", "early", ["Limit: spend 1h is 1200.00", "Large: amount is 600.00"])
+    to_a4 = answer("a4", "review", "early", ["Large: amount is 400.00"])
+    to_e1 = answer("e1", "review", "fallback", [
+      "Large: amount is 800.00",
+      "time ran out waiting for merchant.risk, to check Bad merchant",
+    ])
+
+    first = run_command("{run_old} --top 1", input: lines([
+      purchase("b1", 200, -3h, card: "bob"),
+      purchase("d1", 400, -1h, card: "dee"),
+      a1,
+      a2,
+      e1,
+    ]))
+    expect first.exit_code == 0
+    expect first.stdout
+      == answer("b1", "approve", "early", ["no rule matches"])
+        + answer("d1", "review", "early", ["Large: amount is 400.00"])
+        + to_a1
+        + to_a2
+        + to_e1
+
+    second = run_command("{run_old} --top 1", input: lines([
+      a1,
+      purchase("a3", 400.01, -10m),
+      a4,
+      purchase("c1", 400, -2h, card: "cy"),
+    ]))
+    expect second.exit_code == 0
+    expect second.stdout
+      == to_a1
+        + answer("a3", "decline", "early", [
+          "Limit: spend 1h is 1000.01",
+          "Large: amount is 400.01",
+        ])
+        + to_a4
+        + answer("c1", "review", "early", ["Large: amount is 400.00"])
+    expect second.stderr.contains("0 approved, 2 for review, 1 declined; 0 by fallback, 1 resent")
+
+    third = run_command("{run_new} --top 1", input: lines([
+      a2,
+      a4,
+      e1,
+      purchase("a5", 1, 68h),
+      purchase("b2", 5, 8h, town: " ASHBY ", card: "bob"),
+      purchase("b3", 5, 9h, town: "Colne", card: "bob"),
+    ]))
+    expect third.exit_code == 0
+    expect third.stdout
+      == to_a2
+        + to_a4
+        + to_e1
+        + answer("a5", "decline", "complete", ["Weekly: spend 7d is 1001.00"])
+        + answer("b2", "approve", "complete", ["no rule matches"])
+        + answer("b3", "review", "complete", ["Travel: towns 1d is 2"])
+
+    other = run_command(run_new, input: lines([purchase("a1", 601, -50m)]))
+    expect other.exit_code == 1
+    expect other.stdout == `{"line":1,"id":"a1","error":"a different purchase has this id"}` + "\n"
+
+    afresh = run_command("run new --facts facts", input: lines([a1]))
+    expect afresh.exit_code == 0
+    expect afresh.stdout == answer("a1", "approve", "complete", ["no rule matches"])
+  })
+}
+
+test "the review file has the remembered list from the start, at this run's size" with scenarios {
+  with_tool(() => {
+    input = lines([purchase("first", 400), purchase("second", 500, card: "bob")])
+    expect not run_command("{run_old} --top 1", input: input).stderr.contains("purchase first")
+
+    process = start_command("{run_new} --review page")
+    wait(100ms)
+    expect read_file("page") is some(page)
+      and page.lines().filter(line => line.contains("Card"))
+        == ["1. Card bob, score 10: review", "2. Card ann, score 10: review"]
+    process.close_input()
+    expect process.wait_for_exit(1s) == 0
+  })
+}
+
+test "a refused line isn't remembered, and doesn't affect a later exit code" with scenarios {
+  with_tool(() => {
+    expect run_command(run_old, input: `{"id":"a"}`).exit_code == 1
+    result = run_command(run_old, input: lines([purchase("a", 5)]))
+    expect result.exit_code == 0
+    expect result.stdout == answer("a", "approve", "early", ["no rule matches"])
+  })
+}
+
+test "a folder that can't be made stops the run from starting" with scenarios {
+  with_tool(() => {
+    write_file("kept", "This is a file, and not a folder.\n")
+    expect run_command(run_old, input: lines([purchase("a1", 600)]))
+      == CommandResult { exit_code: 2, stderr: "screen: kept: it isn't a folder\n" }
+  })
+}
