@@ -21,6 +21,7 @@ import ./worker
 // Screens card purchases against an analyst's rules.
 type Command =
   | run(rules: cli.File, RunOptions)  // screen the purchases on standard input
+  | list(ListOptions)                 // print the review list that a state folder remembers
   | check(rules: cli.File)            // look for mistakes in a rule file
   | make_up(MakeUpOptions)            // print made-up purchases, in bursts
 
@@ -34,6 +35,11 @@ data RunOptions {
   lookups: Positive = 256,    // run at most N lookups at once
 }
 
+data ListOptions {
+  state: cli.File,            // the folder that runs were given
+  top: review.Capacity = 10,  // list at most N cards
+}
+
 type Pause = Duration where it >= 0s, "can't be negative"
 
 data MakeUpOptions {
@@ -44,6 +50,7 @@ data MakeUpOptions {
 }
 
 Command is cli.Cli
+ListOptions is cli.Cli { state as "--state DIR" }
 MakeUpOptions is cli.Cli
 
 RunOptions is cli.Cli {
@@ -177,6 +184,15 @@ fn screen(
   true
 }
 
+fn list(options: ListOptions) -> u8 {
+  shortlist = state_folder.read_list(options.state.path(), options.top) catch e {
+    return report(2, "{options.state}: {e.reason}")
+  }
+
+  io.write_stdout(shortlist.page()) catch e { return report(3, "can't print the list: {e}") }
+  0
+}
+
 fn check(file: cli.File) -> u8 {
   Policy { deadline, fallback, rules, .. } = read_policy(file)
   time = measures.duration_text(deadline)
@@ -205,6 +221,7 @@ fn main() -> u8 {
   command = cli.read<Command>("screen") catch e { return cli.report(e) }
   match command {
     :run(rules, options) => run(rules, options) catch e { report(2, e.message) }
+    :list(options) => list(options)
     :make_up(options) => make_up(options)
     :check(rules) => check(rules) catch e { report(2, e.message) }
   }

@@ -5,7 +5,7 @@ import error
 import io
 import tasks
 import server/wal
-import ./review { Item }
+import ./review { Item, Shortlist }
 import ./screener { Answer }
 
 const log_name = "decisions"
@@ -27,6 +27,34 @@ pub fn open(folder: Path, remember: fn(Item) -> Bool) -> wal.Writer {
   log
 }
 
+// Returns the review list for all that's remembered. It changes nothing, and a run may be under
+// way.
+pub fn read_list(folder: Path, capacity: review.Capacity) -> Shortlist {
+  loop {
+    var list = Shortlist.new(capacity)
+    if not has_log(folder) { return list }
+
+    wal.read(folder, log_name, record => replay(record, item => {
+      if review.deserves_review(item.decision) { list.offer(item) }
+      true
+    })) catch e {
+      if e.cause is not :busy { fail unusable(e) }
+
+      // A run that's starting has moved the log to its other file.
+      _ = tasks.sleep(10ms)
+      continue
+    }
+
+    return list
+  }
+}
+
+// A first run may have been killed before it had written anything.
+fn has_log(folder: Path) -> Bool {
+  files = io.list(folder) catch e { fail Unusable { reason: "{e.reason}" } }
+  files.any(file => file.name.starts_with("{log_name}.") and file.stat.size > 0)
+}
+
 fn replay(record: [u8], remember: fn(Item) -> Bool) -> Bool {
   bytes.try_decode<Item>(record) is some(item) and remember(item)
 }
@@ -35,7 +63,7 @@ fn unusable(failure: error.Error) -> Unusable {
   Unusable {
     reason: match failure.cause {
       :busy => "another run is using it"
-      :damaged => "what's remembered there is damaged"
+      :damaged | :missing => "what's remembered there is damaged"
       else => "{failure}"
     },
   }

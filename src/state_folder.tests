@@ -1,6 +1,8 @@
 // These tests run the real main on a simulated machine, several times on one state folder.
+import random
 import server/scenarios { CommandResult, read_file, run_command, start_command, wait, write_file }
 import ./main
+import ./money { Amount }
 import ./samples { lines, purchase }
 
 const old_rules = """
@@ -114,6 +116,27 @@ test "each run goes on from the earlier ones, whatever its rules" with scenarios
     afresh = run_command("run new --facts facts", input: lines([a1]))
     expect afresh.exit_code == 0
     expect afresh.stdout == answer("a1", "approve", "complete", ["no rule matches"])
+
+    page = """
+      1. Card ann, score 60: decline
+         1.00 at cafe in Ashby, 2027-01-12T08:00:00.000Z, purchase a5
+         - Weekly: spend 7d is 1001.00
+      2. Card eve, score 10: review
+         800.00 at cafe in Ashby, 2027-01-09T11:40:00.000Z, purchase e1
+         - Large: amount is 800.00
+         - time ran out waiting for merchant.risk, to check Bad merchant
+      3. Card dee, score 10: review
+         400.00 at cafe in Ashby, 2027-01-09T11:00:00.000Z, purchase d1
+         - Large: amount is 400.00
+      4. Card cy, score 10: review
+         400.00 at cafe in Ashby, 2027-01-09T10:00:00.000Z, purchase c1
+         - Large: amount is 400.00
+      5. Card bob, score 5: review
+         5.00 at cafe in Colne, 2027-01-09T21:00:00.000Z, purchase b3
+         - Travel: towns 1d is 2
+      """
+    expect run_command("list --state kept") == CommandResult { stdout: "{page}\n" }
+    expect run_command("list --state kept --top 2").stdout.lines() == page.lines()[..7]
   })
 }
 
@@ -146,5 +169,67 @@ test "a folder that can't be made stops the run from starting" with scenarios {
     write_file("kept", "This is a file, and not a folder.\n")
     expect run_command(run_old, input: lines([purchase("a1", 600)]))
       == CommandResult { exit_code: 2, stderr: "screen: kept: it isn't a folder\n" }
+  })
+}
+
+// Returns each file's name and bytes.
+fn disk_contents() -> Map<Text, List<u8>> {
+  scenarios.main_host().edit_disk(disk => copy disk.files)
+}
+
+test "the list has each answer as soon as it's written, and changes nothing" with scenarios {
+  with_tool(() => {
+    process = start_command(run_old)
+    wait(1s)
+    expect run_command("list --state kept") == CommandResult { stdout: "Nothing to review.\n" }
+
+    process.type_text(lines([purchase("large", 400)]))
+    expect scenarios.becomes_true(1s, () => process.stdout() != "")
+    expect run_command("list --state kept").stdout.contains("purchase large")
+
+    process.signal(:kill)
+    _ = process.wait_for_exit(1s)
+    before = disk_contents()
+    expect run_command("list --state kept").stdout.contains("purchase large")
+    expect disk_contents() == before
+  })
+}
+
+test "list needs its folder, though that may be empty" with scenarios {
+  with_tool(() => {
+    expect run_command("list --state nowhere")
+      == CommandResult { exit_code: 2, stderr: "screen: nowhere: no such file or folder\n" }
+    expect run_command("list --state old")
+      == CommandResult { exit_code: 2, stderr: "screen: old: it isn't a folder\n" }
+
+    write_file("kept/notes", "Nothing has run here yet.")
+    expect run_command("list --state kept") == CommandResult { stdout: "Nothing to review.\n" }
+    expect run_command("list --state kept --top 1001").exit_code == 2
+  })
+}
+
+test "several runs give the answers and the list that one run does, ties and all" (seed: u32)
+    with scenarios {
+  with_tool(() => {
+    var rng = random.new(seed)
+    sent = List.filled_by(
+      24,
+      i => purchase(
+        "p{i}",
+        Amount.units(200_00 * rng.between(1, 3)),
+        20m * rng.below(9),
+        card: "card {rng.below(6)}",
+      ),
+    )
+    top = rng.between(1, 7)
+    whole = run_command("run old --facts facts --review page --top {top}", input: lines(sent))
+
+    var answers = ""
+    for part in sent.chunks(rng.between(6, 12)) {
+      answers.add(run_command("{run_old} --top {rng.between(1, 3)}", input: lines(part)).stdout)
+    }
+
+    expect answers == whole.stdout
+    expect read_file("page") == run_command("list --state kept --top {top}").stdout
   })
 }
