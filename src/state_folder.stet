@@ -2,6 +2,7 @@
 // with a record for each decision in the order that they were made.
 import bytes
 import error
+import file_details
 import io
 import tasks
 import server/wal
@@ -9,6 +10,7 @@ import ./review { Item, Shortlist }
 import ./screener { Answer }
 
 const log_name = "decisions"
+const damaged = "what's remembered there is damaged"
 
 // The folder can't be used, and what's remembered in it hasn't been touched.
 pub data Unusable { reason: Text }
@@ -17,14 +19,27 @@ pub data SaveFailed { reason: Text }
 
 // Makes the folder if it's missing, and keeps other runs out of it. `remember` is given each
 // decision in turn, and returns false if it can't be one that was saved.
-pub fn open(folder: Path, remember: fn(Item) -> Bool) -> wal.Writer {
+pub fn open(folder: Path, review_path: Path?, remember: fn(Item) -> Bool) -> wal.Writer {
   io.make_folders(folder) catch e { fail Unusable { reason: "{e.reason}" } }
+  if review_path is some(path) and is_inside(path, folder) {
+    fail Unusable { reason: "--review names a file inside it" }
+  }
+
+  _ = has_log(folder)  // It fails if the log has been lost.
   var log = wal.open_existing(folder, log_name, record => replay(record, remember)) catch e {
     fail unusable(e)
   }
 
   log.disable_checkpoints()  // No record ever goes out of date.
   log
+}
+
+// A save follows a link, even to a file that isn't there yet. A link to the folder can only be
+// followed once that's made.
+fn is_inside(path: Path, folder: Path) -> Bool {
+  io.is_within(file_details.resolve_link(path), folder) catch e {
+    fail Unusable { reason: "can't tell whether --review is inside it: {e.unquoted()}" }
+  }
 }
 
 // Returns the review list for all that's remembered. It changes nothing, and a run may be under
@@ -49,10 +64,17 @@ pub fn read_list(folder: Path, capacity: review.Capacity) -> Shortlist {
   }
 }
 
-// A first run may have been killed before it had written anything.
+// A first run may have been killed before it had written anything. But the ".end" file is only made
+// as a log is closed, so then the log has been lost, and the library would just start a new one.
 fn has_log(folder: Path) -> Bool {
   files = io.list(folder) catch e { fail Unusable { reason: "{e.reason}" } }
-  files.any(file => file.name.starts_with("{log_name}.") and file.stat.size > 0)
+  halves = files.filter(file => file.name == "{log_name}.0" or file.name == "{log_name}.1")
+  is_written = halves.any(file => file.stat.size > 0)
+  if files.any(file => file.name == "{log_name}.end") and not (is_written and halves.size == 2) {
+    fail Unusable { reason: damaged }
+  }
+
+  is_written
 }
 
 fn replay(record: [u8], remember: fn(Item) -> Bool) -> Bool {
@@ -63,7 +85,7 @@ fn unusable(failure: error.Error) -> Unusable {
   Unusable {
     reason: match failure.cause {
       :busy => "another run is using it"
-      :damaged | :missing => "what's remembered there is damaged"
+      :damaged | :missing => damaged
       else => "{failure}"
     },
   }

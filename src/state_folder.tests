@@ -1,5 +1,6 @@
 // These tests run the real main on a simulated machine, several times on one state folder.
 import random
+import tasks
 import server/scenarios { CommandResult, read_file, run_command, start_command, wait, write_file }
 import ./main
 import ./money { Amount }
@@ -155,6 +156,13 @@ test "the review file has the remembered list from the start, at this run's size
   })
 }
 
+test "a first run makes the folder, and those above it" with scenarios {
+  with_tool(() => {
+    expect run_command("run old --facts facts --state made/below/kept").exit_code == 0
+    expect run_command("list --state made/below/kept").exit_code == 0
+  })
+}
+
 test "a refused line isn't remembered, and doesn't affect a later exit code" with scenarios {
   with_tool(() => {
     expect run_command(run_old, input: `{"id":"a"}`).exit_code == 1
@@ -231,5 +239,73 @@ test "several runs give the answers and the list that one run does, ties and all
 
     expect answers == whole.stdout
     expect read_file("page") == run_command("list --state kept --top {top}").stdout
+  })
+}
+
+// Expects the command to exit with 2 and this message, and to change no file.
+fn expect_refusal(command: Str, message: Str) {
+  before = disk_contents()
+  expect run_command(command, input: lines([purchase("new", 5)]))
+    == CommandResult { exit_code: 2, stderr: "screen: {message}\n" }
+  expect disk_contents() == before
+}
+
+test "a second run is kept out of the folder, and leaves the first one's list alone"
+    with scenarios {
+  with_tool(() => {
+    first = start_command("{run_old} --review page")
+    first.type_text(lines([purchase("a", 600)]))
+    wait(2s)
+    expect_refusal("{run_new} --review page", "kept: another run is using it")
+
+    first.close_input()
+    expect first.wait_for_exit(1s) == 0
+    expect run_command(run_new).exit_code == 0
+  })
+}
+
+test "of two runs that start together, each answer is remembered" with scenarios {
+  with_tool(() => {
+    sent = [lines([purchase("a", 600)]), lines([purchase("b", 600)])]
+    results = simulate(only: [], () => tasks.map(sent, line => run_command(run_old, input: line)))
+    expect results.all(result => result.exit_code is 0 | 2)
+    expect results.count(result => result.stdout.contains(`"review"`)) == 1
+    for index, result in results {
+      if result.exit_code == 0 {
+        expect run_command(run_new, input: sent[index]).stdout == result.stdout
+      }
+    }
+  })
+}
+
+test "the review file can't be in the folder, even before that's made" with scenarios {
+  with_tool(() => {
+    if each(false, true) { _ = run_command(run_old, input: lines([purchase("a", 600)])) }
+    name = each("kept/page", "./kept/decisions.0", "kept/below/page", "kept")
+    expect_refusal("{run_old} --review {name}", "kept: --review names a file inside it")
+    expect run_command("{run_old} --review kept.txt").exit_code == 0
+  })
+}
+
+test "damage is reported by both commands, and left as it is" with scenarios {
+  with_tool(() => {
+    input = lines([purchase("first", 600), purchase("last", 400, card: "bob")])
+    expect run_command("{run_old} --review page", input: input).exit_code == 0
+
+    log = scenarios.read_file_bytes("kept/decisions.0") else panic("the first run writes this one")
+    (first, last) =
+      (log.find_bytes("first") else panic("saved"), log.find_bytes("last") else panic("saved"))
+    match each(0..7) {
+      0 => write_file("kept/decisions.0", log.replace("first", "worst"))
+      1 => write_file("kept/decisions.0", log.replace("last", "lost"))
+      2 => write_file("kept/decisions.0", log[..first])
+      3 => write_file("kept/decisions.0", log[..last])
+      4 => scenarios.remove_file("kept/decisions.0")
+      5 => for name in ["0", "1"] { scenarios.remove_file("kept/decisions.{name}") }
+      else => for name in ["0", "1", "end"] { write_file("kept/decisions.{name}", "") }
+    }
+
+    command = each("{run_old} --review page", "list --state kept")
+    expect_refusal(command, "kept: what's remembered there is damaged")
   })
 }
