@@ -309,3 +309,108 @@ test "damage is reported by both commands, and left as it is" with scenarios {
     expect_refusal(command, "kept: what's remembered there is damaged")
   })
 }
+
+// Under the old rules, only one of the first two can go through, and the last has to wait.
+fn contenders() -> List<Text> {
+  [purchase("a", 600), purchase("b", 600), purchase("c", 800, card: "cy")].map(one => lines([one]))
+}
+
+// Runs once more on the folder, and checks it against every whole line that was written before.
+fn expect_nothing_forgotten(written: Str) {
+  answered = written[..(written.find_last('\n') else -1) + 1].lines()
+  listed = run_command("list --state kept")
+  expect listed.exit_code == 0 or (answered.is_empty() and listed.stderr.contains("no such file"))
+  if answered.any(line => line.contains(`"id":"c"`)) { expect listed.stdout.contains("purchase c") }
+
+  // They come the other way around, so a decision that's made afresh is a different one.
+  again = run_command(run_old, input: contenders().reversed().join(""))
+  expect again.exit_code == 0
+  expect answered.all(line => again.stdout.lines().has(line))
+  expect again.stdout.count(`"decision":"decline"`) == 1
+
+  // Exactly 600 has been counted.
+  total = run_command(run_old, input: lines([purchase("probe", 401)]))
+  expect total.stdout.contains("spend 1h is 1001.00")
+}
+
+test "whatever fails during a run, what it answered is remembered, and the next one starts"
+    with scenarios {
+  with_tool(() => {
+    var written = ""
+    match each("first", "after a clean end", "after a kill") {
+      "first" => {}
+      "after a clean end" => written = run_command(run_old, input: contenders()[0]).stdout
+      else => {
+        process = start_command(run_old)
+        process.type_text(contenders()[0])
+        wait(1s)
+        process.signal(:kill)
+        _ = process.wait_for_exit(1s)
+        written = process.stdout()
+      }
+    }
+
+    written.add(simulate(() => run_command(run_old, input: contenders().join("")).stdout))
+    if each(false, true) { scenarios.power_loss() }
+    expect_nothing_forgotten(written)
+  })
+}
+
+test "a resend is only answered once its decision would outlast a power cut" with scenarios {
+  with_tool(() => {
+    // The first run is killed after its write, and before its sync.
+    first = start_command(run_old)
+    wait(1s)
+    scenarios.set_disk_fault(:slow(10s))
+    first.type_text(contenders()[0])
+    wait(1s)
+    first.signal(:kill)
+    _ = first.wait_for_exit(20s)
+    expect first.stdout() == ""
+    scenarios.set_disk_fault(:ok)
+
+    second = start_command(run_old)
+    second.type_text(contenders()[0])
+    expect scenarios.becomes_true(1s, () => second.stdout() != "")
+    scenarios.power_loss()
+    expect_nothing_forgotten(second.stdout())
+  })
+}
+
+test "if saving fails, the run says so, and neither answers nor lists the purchase" with scenarios {
+  with_tool(() => {
+    process = start_command("{run_old} --review page")
+    process.type_text(contenders()[0])
+    wait(1s)
+    scenarios.set_disk_fault(each(:full, :error))
+    process.type_text(lines([purchase("unsaved", 400, card: "bob")]))
+    expect scenarios.becomes_true(1m, () => process.exit_code() is not none)
+    scenarios.set_disk_fault(:ok)
+
+    expect process.exit_code() == 3
+    expect process.stdout() == answer("a", "review", "early", ["Large: amount is 600.00"])
+    expect process.stderr().contains("screen: can't save the decisions: ")
+    expect process.stderr().contains("purchase a") and not process.stderr().contains("unsaved")
+    expect_nothing_forgotten(process.stdout())
+  })
+}
+
+test "with a very slow disk, the answer is late, and the run goes on" with scenarios {
+  with_tool(() => {
+    process = start_command(run_old)
+    wait(1s)
+    delay = each(20s, 100s)
+    scenarios.set_disk_fault(:slow(delay))
+    process.type_text(contenders()[0])
+    wait(delay - 1s)
+    expect process.stdout() == ""
+    scenarios.set_disk_fault(:ok)
+    wait(2s)
+    expect process.stdout() == answer("a", "review", "early", ["Large: amount is 600.00"])
+
+    process.close_input()
+    expect process.wait_for_exit(1s) == 0
+    slowest = process.stderr().cut_text("slowest answer ").1?.trim_suffix("ms\n").to_int()
+    expect slowest is some(ms) and ms >= delay.ms()
+  })
+}
