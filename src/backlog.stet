@@ -22,6 +22,7 @@ pub type Backlog {
   resends_owed: Int = 0,
   efforts: Map<Int, Duration> = Map(),  // the longest that a look at each purchase has taken
   total_effort: Duration = 0s,
+  time_per_save: Duration = 0s,  // the longest that one has taken lately
 }
 
 pub fn Backlog.new(policy: Policy) -> Backlog { Backlog { time_per_resend: time_per_line(policy) } }
@@ -44,6 +45,13 @@ pub fn Backlog.clear(edit self, number: Int, resends: Int) {
   @resends_owed -= resends
   @total_effort -= @efforts.swap_remove(number) else 0s
 }
+
+pub fn Backlog.note_save(edit self, took: Duration) {
+  @time_per_save = max(took, @time_per_save - @time_per_save / 4)
+}
+
+// An answer may have to wait for a save that has just begun, and then for its own.
+pub fn Backlog.time_for_saving(self) -> Duration { @time_per_save * 2 }
 
 pub fn Backlog.time_needed(self) -> Duration {
   time_to_answer * @answers_owed + @time_per_resend * @resends_owed + @total_effort * safety_factor

@@ -33,6 +33,7 @@ pub shared port Desk = State {
   has_work,
   step,
   take_replies,
+  note_save,
   offer_for_review,
   note_sent,
   summary,
@@ -128,6 +129,11 @@ pub fn State.take_replies(edit self) -> tasks.Next<Replies> {
   }
 
   if @is_input_closed and @next_cutoff() is none { :done } else { :not_yet }
+}
+
+pub fn State.note_save(edit self, took: Duration) {
+  @screener.note_save(took)
+  changed.wake_all()
 }
 
 pub fn State.offer_for_review(edit self, replies: Replies) {

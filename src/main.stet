@@ -105,10 +105,13 @@ fn run_remembering(rules: Policy, options: RunOptions, folder: cli.File) -> Endi
   }
 
   with wal.Wal = edit log {
-    tasks.cancel_when(
-      () => run_to_end(rules, options, state_folder.save),
-      state_folder.keep_syncing,
-    )
+    tasks.cancel_when(() => {
+      state_folder.time_disk() catch e {
+        return Ending { exit_code: report(3, e.message()), signal: none }
+      }
+
+      run_to_end(rules, options, state_folder.save)
+    }, state_folder.keep_syncing)
   }
 }
 
@@ -178,8 +181,7 @@ fn screen(
     match e {
       worker.InputLost(lost) => Log.line("screen: can't read the purchases: {lost.cause}")
       worker.OutputLost(lost) => Log.line("screen: can't send the answers: {lost.cause}")
-      SaveFailed(failed) =>
-        Log.line("screen: can't save the decisions: {system.unquoted_line(failed.reason)}")
+      SaveFailed(failed) => Log.line("screen: {system.unquoted_line(failed.message())}")
     }
 
     return false

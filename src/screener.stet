@@ -178,12 +178,16 @@ pub fn Screener.note_effort(edit self, took: Duration) {
   if @left_open.take() is some(number) { @backlog.note_effort(number, took) }
 }
 
+pub fn Screener.note_save(edit self, took: Duration) { @backlog.note_save(took) }
+
 // Returns when the oldest purchase has to be decided, or none if nothing is in progress. The last
-// tenth of the deadline is kept for sending answers, or up to half if the backlog needs it.
+// tenth of the deadline is kept for sending answers, or up to half if the backlog or the disk needs
+// it.
 pub fn Screener.next_cutoff(self) -> MonotonicTime? {
   oldest = try @ledger.cases.first()
   deadline = @ledger.policy.deadline
-  oldest.value.arrived + (deadline - max(deadline / 10, min(@backlog.time_needed(), deadline / 2)))
+  needed = max(deadline / 10, @backlog.time_needed()) + @backlog.time_for_saving()
+  oldest.value.arrived + (deadline - max(deadline / 10, min(needed, deadline / 2)))
 }
 
 // Whether more input may be read. The backlog has to be answerable in the time that's kept for it.

@@ -1,11 +1,13 @@
 // The folder where every decided purchase is remembered from one run to the next. It holds a log,
-// with a record for each decision in the order that they were made.
+// with a record for each decision in the order that they were made, and an empty one for each
+// start.
 import bytes
 import error
 import file_details
 import io
 import tasks
 import server/wal
+import ./desk { Desk }
 import ./review { Item, Shortlist }
 import ./screener { Answer }
 
@@ -16,6 +18,8 @@ const damaged = "what's remembered there is damaged"
 pub data Unusable { reason: Text }
 
 pub data SaveFailed { reason: Text }
+
+pub fn SaveFailed.message(self) -> Text { "can't save the decisions: {@reason}" }
 
 // Makes the folder if it's missing, and keeps other runs out of it. `remember` is given each
 // decision in turn, and returns false if it can't be one that was saved.
@@ -78,7 +82,7 @@ fn has_log(folder: Path) -> Bool {
 }
 
 fn replay(record: [u8], remember: fn(Item) -> Bool) -> Bool {
-  bytes.try_decode<Item>(record) is some(item) and remember(item)
+  record.is_empty() or (bytes.try_decode<Item>(record) is some(item) and remember(item))
 }
 
 fn unusable(failure: error.Error) -> Unusable {
@@ -97,14 +101,27 @@ pub fn keep_syncing() { wal.run_writer(dump: _ => false, can_replay: _ => false)
 // Returns once these answers would outlast a power cut. A resend isn't saved again, but it waits
 // too, since the run that saved it may have been killed before its sync.
 pub fn save(answers: [Answer]) {
+  start = Clock.monotonic()
   for Answer { purchase, decision, is_resend, .. } in answers {
-    if is_resend { continue }
-    _ = wal.write(bytes.encode(Item { purchase, decision })) catch e {
-      fail SaveFailed { reason: "{e}" }
-    }
+    if not is_resend { write(bytes.encode(Item { purchase, decision })) }
   }
 
   wait_for_disk()
+  if answers.any(answer => not answer.is_resend) { Desk.note_save(Clock.monotonic() - start) }
+}
+
+// Saves an empty record, so that even the first purchase has enough of its deadline kept for
+// saving.
+pub fn time_disk() {
+  wait_for_disk()  // What the start itself left to sync says nothing of a save.
+  start = Clock.monotonic()
+  write([])
+  wait_for_disk()
+  Desk.note_save(Clock.monotonic() - start)
+}
+
+fn write(record: [u8]) {
+  _ = wal.write(record) catch e { fail SaveFailed { reason: "{e}" } }
 }
 
 fn wait_for_disk() {

@@ -414,3 +414,33 @@ test "with a very slow disk, the answer is late, and the run goes on" with scena
     expect slowest is some(ms) and ms >= delay.ms()
   })
 }
+
+test "the deadline includes saving, from the first answer on" with scenarios {
+  with_tool(() => {
+    scenarios.set_disk_fault(:slow(each(30ms, 90ms)))
+    process = start_command(run_old)
+    wait(10s)
+
+    for round in 0..3 {
+      before = process.stdout().lines().size
+      for card in ["a", "b"] {
+        process.type_text(lines([purchase("{card}{round}", 800, 2h * round, card: card)]))
+        wait(10ms)
+      }
+
+      wait(175ms)
+      expect process.stdout().lines().size == before
+      wait(204ms)
+      expect process.stdout().lines().size == before + 2
+
+      // Resends need no sync, so they say nothing of the disk's speed.
+      for _ in 0..20 {
+        process.type_text(lines([purchase("a0", 800, card: "a")]))
+        wait(100ms)
+      }
+    }
+
+    process.close_input()
+    expect process.wait_for_exit(10s) == 0
+  })
+}
