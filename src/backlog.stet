@@ -1,4 +1,5 @@
 // How long it would take to answer everything that's in progress, if time were called now.
+import ./decisions { Decision }
 import ./policy { Policy }
 
 // A generous guess at how long it takes to send one answer, and to decide it under a few rules.
@@ -6,6 +7,7 @@ const time_to_answer = 20us
 
 // And at what each rule adds, since it has to be checked and may be named in the reasons.
 const time_per_rule = 1us
+const bytes_per_rule = 50
 
 // The last look at a purchase is the slowest, since it gives reasons, and other tasks take turns.
 const safety_factor = 4
@@ -13,6 +15,11 @@ const safety_factor = 4
 // The guess for a line of input that hasn't been timed.
 pub fn time_per_line(policy: Policy) -> Duration {
   time_to_answer + time_per_rule * policy.rules.size
+}
+
+// The same for a resend of a remembered decision, which may name more rules than there are now.
+pub fn time_to_resend(decision: Decision) -> Duration {
+  time_to_answer + time_per_rule * (decision.reasons.sum(reason => reason.size) / bytes_per_rule)
 }
 
 // Purchases are known here by their numbers.

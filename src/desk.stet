@@ -2,6 +2,7 @@
 // something wakes the tasks that are waiting for a change.
 import json { Json }
 import tasks
+import ./backlog
 import ./policy { Policy }
 import ./purchases { Purchase }
 import ./requests { Lookup }
@@ -20,6 +21,7 @@ pub data Replies { answers: List<Answer>, refusals: List<Refusal> }
 
 pub shared port Desk = State {
   remember,
+  slowest_resend,
   receive,
   refuse,
   close_input,
@@ -46,6 +48,7 @@ pub type State {
   is_input_closed: Bool = false,
   totals: Summary = Summary {},
   shortlist: Shortlist,
+  time_to_resend: Duration = 0s,  // the longest for any remembered decision
 }
   // Nothing drops off the review list unless it's outranked.
   claim every method {
@@ -67,8 +70,11 @@ pub fn State.remember(edit self, item: review.Item) -> Bool {
 
   if not @screener.remember(item.purchase, item.decision, Clock.monotonic()) { return false }
   if review.deserves_review(item.decision) { @shortlist.offer(item) }
+  @time_to_resend = max(@time_to_resend, backlog.time_to_resend(item.decision))
   true
 }
+
+pub fn State.slowest_resend(self) -> Duration { @time_to_resend }
 
 pub fn State.receive(edit self, line: Int, purchase: Purchase, arrived: MonotonicTime) {
   start = Clock.monotonic()

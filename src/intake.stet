@@ -10,12 +10,13 @@ const line_bytes = 100
 
 pub type Intake {
   deadline: Duration,
-  largest: Int,                              // the most bytes to read at once, going by the rules
+  largest: Int,                              // the most bytes to read at once, going by guesses
   pub readonly next_size: Int = line_bytes,  // and going by how long the last piece took
 }
 
-pub fn Intake.new(policy: Policy) -> Intake {
-  time_per_line = backlog.time_per_line(policy)
+// `slowest_resend` is the guess for the longest answer that's remembered.
+pub fn Intake.new(policy: Policy, slowest_resend: Duration = 0s) -> Intake {
+  time_per_line = max(backlog.time_per_line(policy), slowest_resend)
   Intake { deadline: policy.deadline, largest: scaled(line_bytes, policy.deadline, time_per_line) }
 }
 

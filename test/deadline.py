@@ -3,7 +3,8 @@
 
 The deadlines are long, and the loads heavy to match, so that a busy test machine can meet them too.
 On a quiet machine, run it with --tight to try deadlines of 200 ms and 20 ms.
-slow/many_rules.sh runs it with --slow, for a load that takes too long for the gate.
+slow/many_rules.sh runs it with --slow, for a load that takes too long for the gate. With --state
+as well, each run also saves its decisions in a new state folder.
 """
 import datetime
 import json
@@ -11,6 +12,7 @@ import os
 import pathlib
 import random
 import re
+import shutil
 import subprocess
 import sys
 import time
@@ -69,6 +71,9 @@ def check(name, deadline_ms, rules, lines, decided_at_once=0):
     start = time.monotonic()
     with open("input") as sent, open("answers", "w") as answers:
         run = [PROGRAM, "run", "rules.txt", "--facts", "facts.csv", "--review", "review.txt"]
+        if "--state" in sys.argv:
+            shutil.rmtree("state", ignore_errors=True)
+            run += ["--state", "state"]
         summary = subprocess.run(run, stdin=sent, stdout=answers, stderr=subprocess.PIPE, text=True,
                                  check=True).stderr
 
@@ -131,7 +136,7 @@ def check_overlapping_rules(deadline_ms, count):
     check("overlapping rules", deadline_ms, draw_overlapping_rules(count), easy + hard, len(easy))
 
 
-if sys.argv[1:] == ["--tight"]:
+if "--tight" in sys.argv:
     check("600 rules", 200, draw_rules(600), on_different_cards(2000))
     check("100 rules", 20, draw_rules(100), on_different_cards(2000))
     check("3,000 rules", 200, draw_rules(3000), on_different_cards(2000))
@@ -142,7 +147,7 @@ if sys.argv[1:] == ["--tight"]:
     check_late_on_busy_card(200, 1_000_000)
     check_busy_card(200, 100_000)
     check_many_cards(50, 2_200_000)
-elif sys.argv[1:] == ["--slow"]:
+elif "--slow" in sys.argv:
     check("12,000 rules", 2000, draw_rules(12_000), on_different_cards(1000))
 else:
     check_overlapping_rules(2000, 600)

@@ -1,0 +1,97 @@
+#!/usr/bin/env python3
+"""Tries the state folder on a real disk and a real clock, with real kills and a million purchases."""
+import json
+import os
+import pathlib
+import re
+import subprocess
+import time
+
+PROGRAM = os.environ["PROGRAM"]
+EXAMPLES = pathlib.Path(__file__).parent.parent / "examples"
+
+
+def command(folder, rules):
+    return [PROGRAM, "run", rules, "--facts", EXAMPLES / "facts.csv", "--state", folder,
+            "--review", f"{folder}.txt"]
+
+
+def run(folder, rules, sent):
+    """Returns the answers, the slowest one's milliseconds and the whole run's seconds."""
+    pathlib.Path("input").write_bytes(sent)
+    start = time.monotonic()
+    with open("input") as purchases, open("answers", "w") as answers:
+        log = subprocess.run(command(folder, rules), stdin=purchases, stdout=answers,
+                             stderr=subprocess.PIPE, text=True, check=True).stderr
+    took = time.monotonic() - start
+
+    print(f"{folder}, {took:.2f}s in all: {log.splitlines()[-1]}")
+    slowest = int(re.search(r"slowest answer (\d+)ms", log)[1])
+    return pathlib.Path("answers").read_bytes().splitlines(), slowest, took
+
+
+def listed(folder):
+    return subprocess.check_output([PROGRAM, "list", "--state", folder])
+
+
+def made_up(count):
+    return subprocess.check_output([PROGRAM, "make-up", "--count", str(count), "--pause", "0s"])
+
+
+def purchase(id, amount):
+    return json.dumps(dict(id=id, card=id, at="2027-01-09T12:00:00Z", amount=amount, town="Ashby",
+                           merchant="cafe", device="till")).encode() + b"\n"
+
+
+def write_rules(name, deadline_ms, rules):
+    pathlib.Path(name).write_text(f"deadline {deadline_ms}ms\nfallback review\n{rules}")
+    return name
+
+
+def check_million():
+    """A start takes no longer than the screening did, and has lost nothing."""
+    sent = made_up(1_000_000)
+    answers, _, screening = run("million", EXAMPLES / "rules.txt", sent)
+    page = pathlib.Path("million.txt").read_bytes()
+
+    # The deadline is long, so that a busy test machine can meet it too.
+    rules = write_rules("weekly", 1000, 'decline "Weekly" if spend 7d > 900 and towns 7d > 1\n')
+    resent = sent.splitlines(keepends=True)[::1000]
+    again, slowest, starting = run("million", rules, b"".join(resent) + purchase("new", 1))
+    assert starting < screening and slowest < 1000
+    assert len(again) == len(resent) + 1 and set(again[:-1]) <= set(answers)
+    assert pathlib.Path("million.txt").read_bytes() == page == listed("million")
+
+
+def check_kills(count, kills):
+    """Each run is sent everything, and is killed once it has got a little further than the last."""
+    sent = made_up(count)
+    pathlib.Path("input").write_bytes(sent)
+    written = set()
+    for kill in range(1, kills + 1):
+        with open("input") as purchases, subprocess.Popen(
+                command("killed", EXAMPLES / "rules.txt"), stdin=purchases, stdout=subprocess.PIPE) as worker:
+            lines = [worker.stdout.readline() for _ in range(count * kill // (kills + 1))]
+            assert b"Card" in listed("killed")
+            worker.kill()
+            lines += worker.stdout.readlines()
+        written |= {line[:-1] for line in lines if line.endswith(b"\n")}
+
+    answers, _, _ = run("killed", EXAMPLES / "rules.txt", sent)
+    assert len(answers) == count and written <= set(answers)
+
+
+def check_long_answers(deadline_ms, count):
+    """The rules are now few, but a remembered answer names thousands. Easy purchases come first."""
+    many = "".join(f'decline "The rule with number {i}" if amount > 5\n' for i in range(24_000))
+    run("long", write_rules("many", deadline_ms, many), purchase("long", 10))
+
+    easy = b"".join(purchase(f"easy {i}", 1) for i in range(5000))
+    few = write_rules("few", deadline_ms, 'decline "Large" if amount > 5\n')
+    answers, slowest, _ = run("long", few, easy + purchase("long", 10) * count)
+    assert len(answers) == 5000 + count and slowest < deadline_ms
+
+
+check_long_answers(400, 1000)
+check_kills(100_000, 8)
+check_million()
