@@ -22,6 +22,11 @@ pub fn time_to_resend(decision: Decision) -> Duration {
   time_to_answer + time_per_rule * (decision.reasons.sum(reason => reason.size) / bytes_per_rule)
 }
 
+// A disk that has stalled is likely to again, so a slow save is allowed for until it's this old.
+const save_memory = 10s
+
+pub data Save { began: MonotonicTime, took: Duration }
+
 // Purchases are known here by their numbers.
 pub type Backlog {
   time_per_resend: Duration,
@@ -29,7 +34,7 @@ pub type Backlog {
   resends_owed: Int = 0,
   efforts: Map<Int, Duration> = Map(),  // the longest that a look at each purchase has taken
   total_effort: Duration = 0s,
-  time_per_save: Duration = 0s,  // the longest that one has taken lately
+  slowest_save: Save? = none,
 }
 
 pub fn Backlog.new(policy: Policy) -> Backlog { Backlog { time_per_resend: time_per_line(policy) } }
@@ -53,12 +58,18 @@ pub fn Backlog.clear(edit self, number: Int, resends: Int) {
   @total_effort -= @efforts.swap_remove(number) else 0s
 }
 
-pub fn Backlog.note_save(edit self, took: Duration) {
-  @time_per_save = max(took, @time_per_save - @time_per_save / 4)
+pub fn Backlog.note_save(edit self, save: Save) {
+  if @slowest_save is some(slowest)
+      and slowest.took > save.took
+      and save.began - slowest.began < save_memory {
+    return
+  }
+
+  @slowest_save = save
 }
 
 // An answer may have to wait for a save that has just begun, and then for its own.
-pub fn Backlog.time_for_saving(self) -> Duration { @time_per_save * 2 }
+pub fn Backlog.time_for_saving(self) -> Duration { (@slowest_save?.took else 0s) * 2 }
 
 pub fn Backlog.time_needed(self) -> Duration {
   time_to_answer * @answers_owed + @time_per_resend * @resends_owed + @total_effort * safety_factor

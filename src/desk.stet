@@ -137,8 +137,9 @@ pub fn State.take_replies(edit self) -> tasks.Next<Replies> {
   if @is_input_closed and @next_cutoff() is none { :done } else { :not_yet }
 }
 
-pub fn State.note_save(edit self, took: Duration) {
-  @screener.note_save(took)
+// Notes a save that has just ended.
+pub fn State.note_save(edit self, began: MonotonicTime) {
+  @screener.note_save(backlog.Save { began, took: Clock.monotonic() - began })
   changed.wake_all()
 }
 

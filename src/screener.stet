@@ -178,7 +178,7 @@ pub fn Screener.note_effort(edit self, took: Duration) {
   if @left_open.take() is some(number) { @backlog.note_effort(number, took) }
 }
 
-pub fn Screener.note_save(edit self, took: Duration) { @backlog.note_save(took) }
+pub fn Screener.note_save(edit self, save: backlog.Save) { @backlog.note_save(save) }
 
 // Returns when the oldest purchase has to be decided, or none if nothing is in progress. The last
 // tenth of the deadline is kept for sending answers, or up to half if the backlog or the disk needs

@@ -351,16 +351,18 @@ test "more time is kept for purchases that were slow to judge" {
   expect screener.backlog.time_needed() == 0s
 }
 
-test "time is kept for two saves, up to half the deadline, and a stall is soon forgotten" {
+test "time is kept for two saves, up to half the deadline, and a stall counts for 10 s" {
   var screener = Screener.new(policy.parse(rules)), now = Clock.monotonic()
   screener.receive(purchase("a", 200), now)
-  screener.note_save(5ms)
+  screener.note_save(backlog.Save { began: now, took: 5ms })
   expect screener.next_cutoff() == now + 80ms
 
-  screener.note_save(1s)
+  screener.note_save(backlog.Save { began: now, took: 1s })
   expect screener.next_cutoff() == now + 50ms and screener.has_room()
 
-  for _ in 0..20 { screener.note_save(5ms) }
+  screener.note_save(backlog.Save { began: now + 9s, took: 5ms })
+  expect screener.next_cutoff() == now + 50ms
+  screener.note_save(backlog.Save { began: now + 10s, took: 5ms })
   expect screener.next_cutoff() == now + 80ms
 }
 

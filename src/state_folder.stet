@@ -107,7 +107,7 @@ pub fn save(answers: [Answer]) {
   }
 
   wait_for_disk()
-  if answers.any(answer => not answer.is_resend) { Desk.note_save(Clock.monotonic() - start) }
+  if answers.any(answer => not answer.is_resend) { Desk.note_save(start) }
 }
 
 // Saves an empty record, so that even the first purchase has enough of its deadline kept for
@@ -117,7 +117,7 @@ pub fn time_disk() {
   start = Clock.monotonic()
   write([])
   wait_for_disk()
-  Desk.note_save(Clock.monotonic() - start)
+  Desk.note_save(start)
 }
 
 fn write(record: [u8]) {

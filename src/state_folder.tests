@@ -436,7 +436,7 @@ test "the deadline includes saving, from the first answer on" with scenarios {
       // Resends need no sync, so they say nothing of the disk's speed.
       for _ in 0..20 {
         process.type_text(lines([purchase("a0", 800, card: "a")]))
-        wait(100ms)
+        wait(1s)
       }
     }
 
