@@ -149,6 +149,9 @@ if "--tight" in sys.argv:
     check_many_cards(50, 2_200_000)
 elif "--slow" in sys.argv:
     check("12,000 rules", 2000, draw_rules(12_000), on_different_cards(1000))
+elif "--late" in sys.argv:
+    check_late_among_towns(500, 12_000)
+    check_late_on_busy_card(500, 400_000)
 else:
     check_overlapping_rules(2000, 600)
     check("600 rules", 2000, draw_rules(600), on_different_cards(10_000))
@@ -156,6 +159,4 @@ else:
     check_resends(1000, 1_500_000)
     check_long_answers(1000, 1500)
     check_towns(2000, 12_000)
-    check_late_among_towns(500, 12_000)
-    check_late_on_busy_card(500, 400_000)
     check_busy_card(1000, 100_000)
