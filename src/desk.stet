@@ -21,6 +21,7 @@ pub data Replies { answers: List<Answer>, refusals: List<Refusal> }
 
 pub shared port Desk = State {
   remember,
+  finish_remembering,
   slowest_resend,
   receive,
   refuse,
@@ -73,6 +74,8 @@ pub fn State.remember(edit self, item: review.Item) -> Bool {
   @time_to_resend = max(@time_to_resend, backlog.time_to_resend(item.decision))
   true
 }
+
+pub fn State.finish_remembering(edit self) { @screener.finish_remembering() }
 
 pub fn State.slowest_resend(self) -> Duration { @time_to_resend }
 

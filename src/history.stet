@@ -175,6 +175,27 @@ pub fn History.tidy(edit self) {
   }
 }
 
+// Archives everything at once, if nothing is in progress. Going in order of time, that's quick
+// however the purchases arrived. One or two are left for the next `tidy`, which saves memory.
+pub fn History.archive_all(edit self) {
+  claim is_permutation(@entries(), (old self).entries())
+  claim every total: Total {
+    every window: Window { @most(total, window) == (old self).most(total, window) }
+  } by {
+    totals.reordering(total, (old self).entries(), @entries(), entry => may_count(entry, window))
+  }
+
+  if @recent.size <= 2 or @recent.any(entry => entry.is_in_progress) { return }
+
+  var settled = replace(edit @recent, [])
+  settled.sort_by_int(entry => entry.at.micros())
+  for done, entry in settled {
+    invariant is_permutation(@archive.entries, (old @archive).entries + settled[..done])
+
+    @archive.add(entry)
+  }
+}
+
 fn History.archive_oldest(edit self) {
   require @recent.first() is some(oldest) and not oldest.is_in_progress
 

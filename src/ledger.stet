@@ -197,7 +197,12 @@ spec fn Ledger.is_under_limits(self, number: Int, purchase: Purchase) -> Bool {
 pub fn Ledger.new(take policy: Policy) -> Ledger { Ledger { policy } }
 
 // Takes in a purchase. If it's the first with its id, it gets the next number.
-pub fn Ledger.admit(edit self, purchase: Purchase, arrived: MonotonicTime) -> Arrival {
+pub fn Ledger.admit(
+  edit self,
+  purchase: Purchase,
+  arrived: MonotonicTime,
+  is_remembered: Bool = false,
+) -> Arrival {
   claim (result is :first) == not (old @register).records.has(purchase.id)
   claim if result is :first {
     @admitted == old @admitted + [purchase] and @cases.get(old @next_number)?.arrived == arrived
@@ -216,7 +221,7 @@ pub fn Ledger.admit(edit self, purchase: Purchase, arrived: MonotonicTime) -> Ar
   spec before = card.history
 
   // This is done as purchases are read, which is paced by the time that it takes.
-  card.history.tidy()
+  if not is_remembered { card.history.tidy() }
   card.history.add(number, purchase)
   prove every rule in @policy.rules {
     if limits.is_limit(rule, @policy.measures) {
@@ -276,11 +281,23 @@ pub fn Ledger.remember(
     id == purchase.id or @register.decision(id) == (old @register).decision(id)
   }
 
-  if @admit(purchase, now) is not :first { return false }
+  if @admit(purchase, now, is_remembered: true) is not :first { return false }
 
   @remembered += 1
   _ = @settle(@remembered - 1, decision)
   true
+}
+
+// Call this after the last `remember`, or else each card's totals are slow to count.
+pub fn Ledger.finish_remembering(edit self) {
+  for name in @cards.keys() { @archive_card(name) }
+}
+
+fn Ledger.archive_card(edit self, name: Text) {
+  claim identical(@register, old @register) and identical(@cases, old @cases)
+
+  edit card = @cards.get(name) else panic("it's one of the keys")
+  card.history.archive_all()
 }
 
 fn first_evidence(measure: Measure, purchase: Purchase) -> Range {

@@ -96,11 +96,7 @@ fn run(rules_file: cli.File, options: RunOptions) -> u8 {
 }
 
 fn run_remembering(rules: Policy, options: RunOptions, folder: cli.File) -> Ending {
-  var log = state_folder.open(
-    folder.path(),
-    options.review?.path(),
-    item => Desk.remember(item),
-  ) catch e {
+  var log = state_folder.open(folder.path(), options.review?.path()) catch e {
     fail BadSetup { message: "{folder}: {e.reason}" }
   }
 

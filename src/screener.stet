@@ -104,6 +104,8 @@ pub fn Screener.remember(
   @ledger.remember(purchase, decision, now)
 }
 
+pub fn Screener.finish_remembering(edit self) { @ledger.finish_remembering() }
+
 // Takes in a purchase. Each has to have arrived no earlier than the last.
 pub fn Screener.receive(edit self, take purchase: Purchase, arrived: MonotonicTime) {
   // A new purchase is always entered in the ledger.

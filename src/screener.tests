@@ -252,6 +252,7 @@ fn Trial.restart(edit self) {
     expect @screener.remember(earlier, decision, @now)
   }
 
+  @screener.finish_remembering()
   (@running, @learned, @unanswered) = ([], Set(), 0)
   for again in lost {
     @send(again)

@@ -21,19 +21,24 @@ pub data SaveFailed { reason: Text }
 
 pub fn SaveFailed.message(self) -> Text { "can't save the decisions: {@reason}" }
 
-// Makes the folder if it's missing, and keeps other runs out of it. `remember` is given each
-// decision in turn, and returns false if it can't be one that was saved.
-pub fn open(folder: Path, review_path: Path?, remember: fn(Item) -> Bool) -> wal.Writer {
+// Makes the folder if it's missing, keeps other runs out of it, and tells the desk what's
+// remembered.
+pub fn open(folder: Path, review_path: Path?) -> wal.Writer {
   io.make_folders(folder) catch e { fail Unusable { reason: "{e.reason}" } }
   if review_path is some(path) and is_inside(path, folder) {
     fail Unusable { reason: "--review names a file inside it" }
   }
 
   _ = has_log(folder)  // It fails if the log has been lost.
-  var log = wal.open_existing(folder, log_name, record => replay(record, remember)) catch e {
+  var log = wal.open_existing(
+    folder,
+    log_name,
+    record => replay(record, item => Desk.remember(item)),
+  ) catch e {
     fail unusable(e)
   }
 
+  Desk.finish_remembering()
   log.disable_checkpoints()  // No record ever goes out of date.
   log
 }

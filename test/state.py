@@ -1,5 +1,6 @@
 #!/usr/bin/env python3
 """Tries the state folder on a real disk and a real clock, with real kills and a million purchases."""
+import datetime
 import json
 import os
 import pathlib
@@ -38,8 +39,9 @@ def made_up(count):
     return subprocess.check_output([PROGRAM, "make-up", "--count", str(count), "--pause", "0s"])
 
 
-def purchase(id, amount):
-    return json.dumps(dict(id=id, card=id, at="2027-01-09T12:00:00Z", amount=amount, town="Ashby",
+def purchase(id, amount, card=None, seconds=0, town="Ashby"):
+    at = datetime.datetime(2027, 1, 9, 12) + datetime.timedelta(seconds=seconds)
+    return json.dumps(dict(id=id, card=card or id, at=f"{at.isoformat()}Z", amount=amount, town=town,
                            merchant="cafe", device="till")).encode() + b"\n"
 
 
@@ -61,6 +63,17 @@ def check_million():
     assert starting < screening and slowest < 1000
     assert len(again) == len(resent) + 1 and set(again[:-1]) <= set(answers)
     assert pathlib.Path("million.txt").read_bytes() == page == listed("million")
+
+
+def check_backward_card(deadline_ms, count):
+    """A card's purchases came newest first, each in its own town. Only the next run counts towns."""
+    sent = b"".join(purchase(f"p{i}", 1, "ann", -7200 * i / count, f"town {i}") for i in range(count))
+    _, _, screening = run("backward", write_rules("none", deadline_ms, ""), sent)
+
+    rules = write_rules("towns", deadline_ms, 'review "Travel" if towns 1h > 1\n')
+    [answer], slowest, starting = run("backward", rules, purchase("late", 1, "ann", -3600))
+    assert json.loads(answer)["reasons"] == [f"Travel: towns 1h is {count // 2 + 1}"]
+    assert starting < screening / 2 and slowest < deadline_ms
 
 
 def check_kills(count, kills):
@@ -93,5 +106,6 @@ def check_long_answers(deadline_ms, count):
 
 
 check_long_answers(400, 1000)
+check_backward_card(200, 60_000)
 check_kills(100_000, 8)
 check_million()
