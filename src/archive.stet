@@ -2,6 +2,7 @@
 // binary searches, however many purchases are in it.
 import ./measures { Total }
 import ./money { Amount }
+import ./totals
 import ./towns { Towns }
 import ./windows { Sliding, Window }
 
@@ -88,9 +89,46 @@ pub fn Archive.purchases(self, window: Window) -> Int {
   end - start
 }
 
+pub spec fn Archive.total(self, total: Total, window: Window) -> Int {
+  totals.total_of(total, @entries, entry => window.has(entry.at))
+}
+
+proof fn adding_up_in_order(archive: Archive, total: Total, window: Window) {
+  require total is :spend | :purchases
+  claim archive.total(total, window) == windows.total_from(
+    archive.entries,
+    entry => entry.at,
+    position => if total is :spend { archive.spent_before[position] } else { position },
+    window.from,
+    window.length,
+  )
+
+  spec start = windows.count_before(archive.entries, entry => entry.at < window.from)
+  spec end = windows.count_before(archive.entries, entry => entry.at - window.from < window.length)
+  prove start <= end
+  prove every i in 0..archive.entries.size {
+    window.has(archive.entries[i].at) == (start <= i < end)
+  }
+
+  prove archive.entries.count(entry => window.has(entry.at)) == end - start
+  prove archive.entries.sum(entry => if window.has(entry.at) { entry.amount.units } else { 0 })
+    == archive.spent_before[end] - archive.spent_before[start]
+}
+
 // Slides a window on until it starts at `last`, and returns where it starts when it's busiest.
 pub fn Archive.busiest_start(self, total: Total, window: Window, last: Moment) -> Moment {
-  proved require total is :spend | :purchases
+  proved require total is :spend | :purchases and window.from <= last
+
+  claim window.from <= result <= last
+  claim every other: Moment {
+    if window.from <= other <= last {
+      @total(total, Window { ..window, from: other })
+        <= @total(total, Window { ..window, from: result })
+    }
+  } by {
+    adding_up_in_order(self, total, Window { ..window, from: other })
+    adding_up_in_order(self, total, Window { ..window, from: result })
+  }
 
   windows.busiest_start(
     @entries,
@@ -101,18 +139,55 @@ pub fn Archive.busiest_start(self, total: Total, window: Window, last: Moment) -
   )
 }
 
+pub spec fn is_visited(entries: [Entry], town: Text, window: Window) -> Bool {
+  any entry in entries { entry.town == town and window.has(entry.at) }
+}
+
 pub fn Archive.towns(self, sliding: Sliding) -> Towns {
+  claim result.sliding == sliding
+  claim every town: Text {
+    every from: Moment {
+      if sliding.can_start(from) {
+        result.has(town, from) == is_visited(@entries, town, sliding.window(from))
+      }
+    }
+  }
+
   start = @entries.partition_point(entry => sliding.at - entry.at >= sliding.length)
   end = @entries.partition_point(entry => entry.at - sliding.at < sliding.length)
 
   // It goes through the entries that are in reach, or else the card's towns if those are fewer.
   var towns = Towns.new(sliding)
   if end - start <= @visits.size {
-    for entry in @entries[start..end] { towns.add(entry.town, entry.at) }
+    for done in start..end {
+      invariant towns.sliding == sliding and every town: Text {
+        every from: Moment {
+          if sliding.can_start(from) {
+            towns.has(town, from) == any i in 0..done {
+              @entries[i].town == town and sliding.window(from).has(@entries[i].at)
+            }
+          }
+        }
+      }
+
+      towns.add(@entries[done].town, @entries[done].at)
+    }
+
     return towns
   }
 
   for town, times in @visits {
+    invariant towns.sliding == sliding and every other: Text {
+      every from: Moment {
+        if sliding.can_start(from) {
+          towns.has(other, from)
+            == (not _rest.has(other)
+              and @visits.get(other) is some(all)
+              and any time in all { sliding.window(from).has(time) })
+        }
+      }
+    }
+
     next = times.partition_point(time => time <= sliding.at)
     if next > 0 { towns.add(town, times[next - 1]) }
     if next < times.size { towns.add(town, times[next]) }

@@ -10,6 +10,7 @@ import ./measures { Total }
 import ./purchases { Purchase }
 import ./ranges { Range }
 import ./totals { total_of }
+import ./towns { Towns, counts_each_once }
 import ./windows { Sliding, Window }
 
 // A purchase can move to the archive once it and all that arrived before it are settled. From then
@@ -235,8 +236,16 @@ pub fn History.total(self, total: Total, sliding: Sliding) -> Range {
     // For as long as the window has the same recent purchases, only the archive makes a difference.
     window = sliding.window(@start_for(sliding, next))
     from = @last_start_like(window, sliding.at)
-    known = @total_in(total, sliding.window(@archive.busiest_start(total, window, from)))
+    best = sliding.window(@archive.busiest_start(total, window, from))
+    known = @total_in(total, best)
     busiest = Range { low: max(busiest.low, known.low), high: max(busiest.high, known.high) }
+    prove every other: Moment {
+      if window.from <= other <= from { @is_at_most(busiest, total, sliding.window(other)) }
+    } by {
+      if window.from <= other <= from { archive_decides(self, total, sliding.window(other), best) }
+    }
+
+    proof holding_less(self, busiest, total, sliding, window.from)
     proof holding_less(self, busiest, total, sliding, from)
   }
 }
@@ -258,6 +267,15 @@ fn History.start_for(self, sliding: Sliding, last: Moment) -> Moment {
 // Returns how far the window can slide, up to `limit`, before a recent purchase leaves or enters
 // it.
 fn History.last_start_like(self, window: Window, limit: Moment) -> Moment {
+  proved require window.from <= limit
+
+  claim window.from <= result <= limit
+  claim every other: Moment {
+    if window.from <= other <= result {
+      has_same_recent(self, window, Window { ..window, from: other })
+    }
+  }
+
   var last = limit
   for entry in @recent_up_to(window.number) {
     if entry.at < window.from { continue }
@@ -335,18 +353,36 @@ fn History.towns(self, sliding: Sliding) -> Range {
 
   recent = @recent_up_to(sliding.number)
   var towns = @archive.towns(sliding)
-  for entry in recent {
-    if not is_in_doubt(entry, sliding.number) { towns.add(entry.town, entry.at) }
-  }
-
+  add_towns(edit towns, recent, in_doubt: false)
   low = towns.busiest()
-  if not recent.any(entry => is_in_doubt(entry, sliding.number)) { return Range.exactly(low) }
+  proof counting_towns(self, towns, low, with_doubts: false)
 
-  for entry in recent {
-    if is_in_doubt(entry, sliding.number) { towns.add(entry.town, entry.at) }
+  var high = low
+  if recent.any(entry => is_in_doubt(entry, sliding.number)) {
+    add_towns(edit towns, recent, in_doubt: true)
+    high = towns.busiest()
   }
 
-  Range { low, high: towns.busiest() }
+  proof counting_towns(self, towns, high, with_doubts: true)
+  prove towns.sliding == sliding
+  known = Range { low, high }
+  prove @is_reached(known, :towns, sliding)
+  prove every from: Moment {
+    if sliding.can_start(from) { @is_at_most(known, :towns, sliding.window(from)) }
+  }
+
+  known
+}
+
+// Adds the towns of the entries that are in doubt, or of those that aren't.
+fn add_towns(edit towns: Towns, entries: [Entry], in_doubt: Bool) {
+  claim has_added(towns, old towns, entries, in_doubt)
+
+  for done, entry in entries {
+    invariant has_added(towns, old towns, entries[..done], in_doubt)
+
+    if is_in_doubt(entry, towns.sliding.number) == in_doubt { towns.add(entry.town, entry.at) }
+  }
 }
 
 fn History.recent_up_to(self, number: Int) -> [Entry] {

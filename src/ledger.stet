@@ -297,7 +297,30 @@ fn Ledger.archive_card(edit self, name: Text) {
   claim identical(@register, old @register) and identical(@cases, old @cases)
 
   edit card = @cards.get(name) else panic("it's one of the keys")
+  spec before = card.history
   card.history.archive_all()
+
+  spec after = card.history
+  prove keeps_limits(after, @remembered, @policy) by {
+    prove every rule in @policy.rules {
+      if limits.is_limit(rule, @policy.measures) {
+        limits.keeps(after, @remembered, rule, @policy.measures)
+      }
+    } by {
+      if limits.is_limit(rule, @policy.measures) {
+        limits.settling_keeps(before, after, @remembered, rule, @policy.measures)
+      }
+    }
+  }
+
+  prove @has_changed_one_card(old self, name, after)
+  prove every other: Text {
+    if @cards.get(other) is some(each_card) {
+      keeps_limits(each_card.history, @remembered, @policy)
+    }
+  } by {
+    cases other == name
+  }
 }
 
 fn first_evidence(measure: Measure, purchase: Purchase) -> Range {

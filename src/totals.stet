@@ -21,14 +21,6 @@ pub spec fn towns_of(entries: [Entry], counts: fn(Entry) -> Bool) -> SpecSet<Tex
   SpecSet.of(entries.filter(counts).map(entry => entry.town))
 }
 
-pub proof fn set_counts_towns(towns: Set<Text>, entries: [Entry], counts: fn(Entry) -> Bool) {
-  require every town: Text {
-    towns.has(town) == any entry in entries { counts(entry) and entry.town == town }
-  }
-
-  claim towns.size == total_of(:towns, entries, counts)
-}
-
 // Counting more of the same entries never lowers a total.
 pub proof fn counting_more(
   total: Total,
