@@ -54,6 +54,8 @@ fn is_inside(path: Path, folder: Path) -> Bool {
 // Returns the review list for all that's remembered. It changes nothing, and a run may be under
 // way.
 pub fn read_list(folder: Path, capacity: review.Capacity) -> Shortlist {
+  claim never uses files except [files.read]
+
   loop {
     var list = Shortlist.new(capacity)
     if not has_log(folder) { return list }
@@ -106,9 +108,19 @@ pub fn keep_syncing() { wal.run_writer(dump: _ => false, can_replay: _ => false)
 // Returns once these answers would outlast a power cut. A resend isn't saved again, but it waits
 // too, since the run that saved it may have been killed before its sync.
 pub fn save(answers: [Answer]) {
+  claim if succeeds {
+    every answer in answers { answer.is_resend or write(record_of(answer)) returned _ }
+  }
+
+  claim if succeeds {
+    after write(_) returned _ { wait_for_disk returned _ }
+  }
+
+  claim if succeeds { wait_for_disk returned _ }
+
   start = Clock.monotonic()
-  for Answer { purchase, decision, is_resend, .. } in answers {
-    if not is_resend { write(bytes.encode(Item { purchase, decision })) }
+  for answer in answers {
+    if not answer.is_resend { write(record_of(answer)) }
   }
 
   wait_for_disk()
@@ -125,11 +137,26 @@ pub fn time_disk() {
   Desk.note_save(start)
 }
 
+fn record_of(answer: Answer) -> List<u8> {
+  // It reads back whole, score and all.
+  claim not result.is_empty()
+    and bytes.try_decode<Item>(result)
+      == Item { purchase: answer.purchase, decision: answer.decision }
+
+  bytes.encode(Item { purchase: answer.purchase, decision: answer.decision })
+}
+
 fn write(record: [u8]) {
+  claim if succeeds { wal.write(record) returned _ }
+
   _ = wal.write(record) catch e { fail SaveFailed { reason: "{e}" } }
 }
 
 fn wait_for_disk() {
+  claim if succeeds {
+    any wal.last_seq() returned newest { wal.wait_synced(newest) returned true }
+  }
+
   loop {
     // Left to itself, the log gives the same answer after 30 s of a slow disk as for a broken one.
     match tasks.within(10s, () => wal.wait_synced(wal.last_seq())) {

@@ -34,6 +34,8 @@ pub fn run(
   save: concurrent fn([Answer]) fails SaveFailed,
   alongside: concurrent fn(),
 ) {
+  claim never uses Stdout except [send, save, alongside]
+
   _ = tasks.all(
     () => read_purchases(policy),
     () => tasks.uncanceled(forever, () => {
@@ -179,11 +181,20 @@ fn send_replies(save: fn([Answer]) fails SaveFailed) {
 
 // A decision that wasn't saved may be made differently next time, so it isn't listed either.
 fn send(replies: Replies, save: fn([Answer]) fails SaveFailed) {
-  save(replies.answers)
+  claim before io.write_stdout(_) {
+    save_answers(replies, _) returned _ and Desk.offer_for_review(replies) called
+  }
+
+  claim before Desk.offer_for_review(_) { save_answers(replies, _) returned _ }
+
+  save_answers(replies, save)
   Desk.offer_for_review(replies)
   io.write_stdout(reply_lines(replies)) catch e { fail OutputLost { cause: e } }
   Desk.note_sent(replies, Clock.monotonic())
 }
+
+// A claim can name this, but not a function that's passed in.
+fn save_answers(replies: Replies, save: fn([Answer]) fails SaveFailed) { save(replies.answers) }
 
 fn reply_lines(replies: Replies) -> Text {
   var lines = ""
