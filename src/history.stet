@@ -246,7 +246,6 @@ pub fn History.total(self, total: Total, sliding: Sliding) -> Range {
     }
 
     proof holding_less(self, busiest, total, sliding, window.from)
-    proof holding_less(self, busiest, total, sliding, from)
   }
 }
 
@@ -364,23 +363,14 @@ fn History.towns(self, sliding: Sliding) -> Range {
   }
 
   proof counting_towns(self, towns, high, with_doubts: true)
-  prove towns.sliding == sliding
-  known = Range { low, high }
-  prove @is_reached(known, :towns, sliding)
-  prove every from: Moment {
-    if sliding.can_start(from) { @is_at_most(known, :towns, sliding.window(from)) }
-  }
-
-  known
+  Range { low, high }
 }
 
 // Adds the towns of the entries that are in doubt, or of those that aren't.
 fn add_towns(edit towns: Towns, entries: [Entry], in_doubt: Bool) {
   claim has_added(towns, old towns, entries, in_doubt)
 
-  for done, entry in entries {
-    invariant has_added(towns, old towns, entries[..done], in_doubt)
-
+  for entry in entries {
     if is_in_doubt(entry, towns.sliding.number) == in_doubt { towns.add(entry.town, entry.at) }
   }
 }

@@ -66,10 +66,8 @@ proof fn settling_narrows(
 
   if went_through {
     settled = Entry { ..before[at], is_in_progress: false }
-    totals.replacing(total, before, at, settled, entry => may_count(entry, window))
     totals.replacing(total, before, at, settled, entry => must_count(entry, window))
   } else {
-    totals.removing(total, before, at, entry => may_count(entry, window))
     totals.removing(total, before, at, entry => must_count(entry, window))
   }
 }

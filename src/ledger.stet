@@ -318,8 +318,6 @@ fn Ledger.archive_card(edit self, name: Text) {
     if @cards.get(other) is some(each_card) {
       keeps_limits(each_card.history, @remembered, @policy)
     }
-  } by {
-    cases other == name
   }
 }
 

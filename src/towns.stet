@@ -38,7 +38,6 @@ pub proof fn counts_each_once(towns: Towns, from: Moment, visited: SpecSet<Text>
 
   spec held = towns.nearest.keys().filter(town => towns.has(town, from))
   prove held.size == towns.count(from)
-  prove held.all_distinct(town => town)
   pigeonhole(held, town => town, visited.keys())
   pigeonhole(visited.keys(), town => town, held)
 }
@@ -84,19 +83,7 @@ pub fn Towns.busiest(self) -> Int {
   }
 
   prove @sliding.can_start(from)
-  prove every other: Moment {
-    if @sliding.can_start(other) { @count(other) <= @count(from) }
-  } by {
-    if @sliding.can_start(other) {
-      prove first.from <= other <= @sliding.at
-      prove windows.total_from(marks, mark => mark, position => position, other, first.length)
-        <= windows.total_from(marks, mark => mark, position => position, from, first.length)
-    }
-  }
-
-  most = marks.count(mark => @sliding.window(from).has(mark))
-  prove most == @count(from)
-  most
+  marks.count(mark => @sliding.window(from).has(mark))
 }
 
 proof fn counting_in_order(marks: [Moment], window: Window) {
@@ -109,7 +96,6 @@ proof fn counting_in_order(marks: [Moment], window: Window) {
 
   spec start = windows.count_before(marks, mark => mark < window.from)
   spec end = windows.count_before(marks, mark => mark - window.from < window.length)
-  prove start <= end
   prove every i in 0..marks.size { window.has(marks[i]) == (start <= i < end) }
 }
 
