@@ -9,6 +9,9 @@ const time_to_answer = 20us
 const time_per_rule = 1us
 const bytes_per_rule = 50
 
+// And at how fast a card's history is gone through.
+const purchases_per_us = 10
+
 // The last look at a purchase is the slowest, since it gives reasons, and other tasks take turns.
 const safety_factor = 4
 
@@ -20,6 +23,13 @@ pub fn time_per_line(policy: Policy) -> Duration {
 // The same for a resend of a remembered decision, which may name more rules than there are now.
 pub fn time_to_resend(decision: Decision) -> Duration {
   time_to_answer + time_per_rule * (decision.reasons.sum(reason => reason.size) / bytes_per_rule)
+}
+
+// The same for a late purchase on a card with this many, which are gone through for each total and
+// once more to archive it.
+pub fn time_if_late(policy: Policy, purchases: Size) -> Duration {
+  passes = policy.measures.count(measure => measure is :total(_, _)) + 1
+  time_per_line(policy) + 1us * (purchases / purchases_per_us) * passes
 }
 
 // A disk that has stalled is likely to again, so a slow save is allowed for until it's this old.

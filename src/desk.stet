@@ -22,7 +22,7 @@ pub data Replies { answers: List<Answer>, refusals: List<Refusal> }
 pub shared port Desk = State {
   remember,
   finish_remembering,
-  slowest_resend,
+  slowest_line,
   receive,
   refuse,
   close_input,
@@ -49,7 +49,7 @@ pub type State {
   is_input_closed: Bool = false,
   totals: Summary = Summary {},
   shortlist: Shortlist,
-  time_to_resend: Duration = 0s,  // the longest for any remembered decision
+  longest_guess: Duration = 0s,  // the most time that what's remembered could make a line take
 }
   // Nothing drops off the review list unless it's outranked.
   claim every method {
@@ -71,13 +71,16 @@ pub fn State.remember(edit self, item: review.Item) -> Bool {
 
   if not @screener.remember(item.purchase, item.decision, Clock.monotonic()) { return false }
   if review.deserves_review(item.decision) { @shortlist.offer(item) }
-  @time_to_resend = max(@time_to_resend, backlog.time_to_resend(item.decision))
+  @longest_guess = max(@longest_guess, backlog.time_to_resend(item.decision))
   true
 }
 
-pub fn State.finish_remembering(edit self) { @screener.finish_remembering() }
+pub fn State.finish_remembering(edit self) {
+  @screener.finish_remembering()
+  @longest_guess = max(@longest_guess, @screener.time_if_late())
+}
 
-pub fn State.slowest_resend(self) -> Duration { @time_to_resend }
+pub fn State.slowest_line(self) -> Duration { @longest_guess }
 
 pub fn State.receive(edit self, line: Int, purchase: Purchase, arrived: MonotonicTime) {
   start = Clock.monotonic()

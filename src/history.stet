@@ -81,6 +81,8 @@ spec fn History.is_at_most(self, known: Range, total: Total, window: Window) -> 
 
 pub fn History.new() -> History { History {} }
 
+pub fn History.size(self) -> Size { @archive.entries.size + @recent.size }
+
 pub fn History.add(edit self, number: Int, purchase: Purchase) {
   require number > @newest
 

@@ -14,9 +14,9 @@ pub type Intake {
   pub readonly next_size: Int = line_bytes,  // and going by how long the last piece took
 }
 
-// `slowest_resend` is the guess for the longest answer that's remembered.
-pub fn Intake.new(policy: Policy, slowest_resend: Duration = 0s) -> Intake {
-  time_per_line = max(backlog.time_per_line(policy), slowest_resend)
+// `slowest_line` allows for what's remembered, which the rules say nothing of.
+pub fn Intake.new(policy: Policy, slowest_line: Duration = 0s) -> Intake {
+  time_per_line = max(backlog.time_per_line(policy), slowest_line)
   Intake { deadline: policy.deadline, largest: scaled(line_bytes, policy.deadline, time_per_line) }
 }
 

@@ -293,6 +293,12 @@ pub fn Ledger.finish_remembering(edit self) {
   for name in @cards.keys() { @archive_card(name) }
 }
 
+pub fn Ledger.longest_history(self) -> Size {
+  var longest: Size = 0
+  for entry in @cards.iter() { longest = max(longest, entry.value.history.size()) }
+  longest
+}
+
 fn Ledger.archive_card(edit self, name: Text) {
   claim identical(@register, old @register) and identical(@cases, old @cases)
 

@@ -106,6 +106,11 @@ pub fn Screener.remember(
 
 pub fn Screener.finish_remembering(edit self) { @ledger.finish_remembering() }
 
+// A guess at the time that a late purchase would take on the busiest card.
+pub fn Screener.time_if_late(self) -> Duration {
+  backlog.time_if_late(@ledger.policy, @ledger.longest_history())
+}
+
 // Takes in a purchase. Each has to have arrived no earlier than the last.
 pub fn Screener.receive(edit self, take purchase: Purchase, arrived: MonotonicTime) {
   // A new purchase is always entered in the ledger.

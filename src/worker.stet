@@ -60,7 +60,7 @@ fn read_purchases(policy: Policy) {
 }
 
 fn read_lines(policy: Policy) {
-  var intake = Intake.new(policy, Desk.slowest_resend()), lines = LineReader.new(max_line_bytes)
+  var intake = Intake.new(policy, Desk.slowest_line()), lines = LineReader.new(max_line_bytes)
 
   // A line's deadline runs from when it was read, and not from when its turn came.
   var arrived = Clock.monotonic(), bytes_read = 0, has_handed_in = false

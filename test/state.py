@@ -76,6 +76,17 @@ def check_backward_card(deadline_ms, count):
     assert starting < screening / 2 and slowest < deadline_ms
 
 
+def check_late_burst(deadline_ms, count):
+    """Easy purchases come first, and then late ones on a card that has a long history."""
+    rules = write_rules("spend", deadline_ms, 'decline "Limit" if spend 1h > 100000000\n')
+    run("burst", rules, b"".join(purchase(f"p{i}", 1, "ann", 7200 * i / count) for i in range(count)))
+
+    easy = b"".join(purchase(f"easy {i}", 1) for i in range(100))
+    late = b"".join(purchase(f"late {i}", 1, "ann", i) for i in range(500))
+    answers, slowest, _ = run("burst", rules, easy + late)
+    assert len(answers) == 600 and slowest < deadline_ms
+
+
 def check_kills(count, kills):
     """Each run is sent everything, and is killed once it has got a little further than the last."""
     sent = made_up(count)
@@ -106,6 +117,7 @@ def check_long_answers(deadline_ms, count):
 
 
 check_long_answers(400, 1000)
-check_backward_card(200, 60_000)
+check_backward_card(500, 60_000)
+check_late_burst(500, 600_000)
 check_kills(100_000, 8)
 check_million()
