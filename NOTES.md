@@ -1,7 +1,9 @@
 # Notes
 
 ## Open questions about the spec
-None. The owner has settled the earlier ones, and the answers are among the rules below.
+- **Is there a card too busy for "however much is remembered"?** A total's time grows with what's in
+  its windows on that one card, and the worker never gives up. So a million different towns within two
+  hours make an answer take 0.3 s. Other cards, and purchases outside the windows, hardly matter.
 
 ## Rules that must always hold
 1. Purchases on one card never slip under a limit that they exceed together, however they overlap
@@ -31,7 +33,11 @@ None. The owner has settled the earlier ones, and the answers are among the rule
 - An entry only leaves the review list when it's outranked.
 - Remembered purchases count toward any rule's totals, unless they were declined. Their decisions
   stand, even if they exceed a new limit. Refused lines aren't remembered.
-- One run at a time can use a state folder. `list` can read it meanwhile, and changes nothing.
+- One run at a time can use a state folder. `list` can read it meanwhile, and changes nothing. On a
+  folder that no run has used, it prints the empty list. It exits with 3 if it can't print.
+- A run with `--state` saves an empty record before it reads anything, to time the disk. If that
+  fails, it exits with 3, and answers not even a resend.
+- A decision whose save failed is left off that run's review list. It may still be remembered.
 - A rule whose conditions on one measure contradict each other or its range, such as
   `merchant.risk > 100`, is refused as a mistake. Other rules that can never match, such as
   `amount > 100 and spend 1h < 50`, are accepted.
@@ -41,7 +47,8 @@ None. The owner has settled the earlier ones, and the answers are among the rule
   totals is that of the busiest one, so `spend` and `towns` may come from different windows.
 - Time is up when a tenth of the deadline is left, which is kept for answering. Up to half is kept if
   that's too little for the backlog: 20 microseconds for each answer that's owed, one more per rule
-  if it's a resend, and four times the longest that each purchase has taken to judge so far.
+  if it's a resend, and four times the longest that each purchase has taken to judge so far. With
+  `--state`, twice the slowest save of about the last 10 seconds is added, within that half.
 - No input is read while the backlog needs that half, so in an overload the rest waits with its
   sender.
 - The fallback is moved to the nearest outcome that's within the range still possible. With
