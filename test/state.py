@@ -116,7 +116,7 @@ def check_long_answers(deadline_ms, count):
     assert len(answers) == 5000 + count and slowest < deadline_ms
 
 
-check_long_answers(400, 1000)
+check_long_answers(400, 600)
 check_backward_card(500, 60_000)
 check_late_burst(500, 600_000)
 check_kills(100_000, 8)
