@@ -335,6 +335,7 @@ fn expect_nothing_forgotten(written: Str) {
 
 test "whatever fails during a run, what it answered is remembered, and the next one starts"
     with scenarios {
+  set_time_limit(120s)
   with_tool(() => {
     var written = ""
     match each("first", "after a clean end", "after a kill") {
