@@ -1,9 +1,7 @@
 # Notes
 
 ## Open questions about the spec
-- **Is there a card too busy for "however much is remembered"?** A total's time grows with what's in
-  its windows on that one card, and the worker never gives up. So a million different towns within two
-  hours make an answer take 0.3 s. Other cards, and purchases outside the windows, hardly matter.
+None.
 
 ## Rules that must always hold
 1. Purchases on one card never slip under a limit that they exceed together, however they overlap
@@ -15,13 +13,19 @@
 4. Every purchase is answered by the deadline, whatever the lookups do. The fallback is only used
    once time is up, which is never in the first half of the deadline, and it never lets through what a
    rule is known to decline. With a working disk, the deadline includes saving, however much is
-   remembered. With a slow one, an answer is late, and never unsaved.
+   remembered, though a million towns on one card may miss it. With a slow one, an answer is late, and
+   never unsaved.
 5. No fact is requested unless it could change the answer.
 6. The review list is short, and nothing that's left off it outranks what's on it. With `--state`,
-   it's the list that one run would make from all the remembered decisions, in their order.
+   it's the list that one run would make from all the remembered decisions that haven't been cleared,
+   in their order.
 7. With `--state`, an answer that has been written is never forgotten or changed, however the run
    ends. Any other purchase is remembered whole or not at all, and what a crash leaves never stops the
    next start.
+8. A cleared card stays off the list until a later decision on it deserves review. "Later" goes by
+   when it was decided, and not by the purchase's date, and a resend isn't a decision. Once `Cleared.`
+   is printed, that lasts through restarts and crashes.
+9. Clearing never changes an answer or a total.
 
 ## Other rules
 - Windows follow the purchase's own `at`, which is trusted. Only the deadline follows the worker's
@@ -30,7 +34,15 @@
   can only be 20 or 220, a fact that matters between 100 and 150 is still looked up.
 - The worker never gives up on rules that are too hard to judge in time.
 - If nobody reads the answers, it goes on reading, and holds them.
-- An entry only leaves the review list when it's outranked.
+- An entry only leaves the review list when it's outranked or cleared. The cards that a cleared one had
+  kept off the list then move up, and a card can be cleared while it's too low to be shown.
+- `clear` covers the card's decisions that are in the folder when it reads it, which include every
+  answer already written. A purchase that's still in progress, or whose decision has yet to be saved,
+  counts as later.
+- Of two `clear`s of the same decisions at once, one prints `Cleared.` and the other `Nothing to clear.`
+  One that's killed or exits with 3 has cleared the card wholly or not at all.
+- A run that can't read the clearings says so, goes on answering and keeps trying. If it still can't at
+  its end, it hands over the list that it has, and exits with 3.
 - Remembered purchases count toward any rule's totals, unless they were declined. Their decisions
   stand, even if they exceed a new limit. Refused lines aren't remembered.
 - One run at a time can use a state folder. `list` can read it meanwhile, and changes nothing. On a
