@@ -1,0 +1,27 @@
+// Which decisions the analyst has dealt with.
+
+// Where a decision comes among all that a state folder has had: the count of runs so far, and of
+// decisions. A clearing may name a decision that a power cut then loses, so that the next run gives
+// its number to another. The run comes first, so that this one is still later.
+pub data Place { run: Int = 0, decision: Int = 0 }
+
+pub Place is Ordered
+
+pub fn Place.next_run(self) -> Place { Place { ..self, run: @run + 1 } }
+
+pub fn Place.next_decision(self) -> Place { Place { ..self, decision: @decision + 1 } }
+
+// The card's decisions have been dealt with, up to and including this one.
+pub data Clearing { card: Text, through: Place }
+
+pub type Clearings { pub readonly by_card: Map<Text, Place> = Map() }
+
+pub fn Clearings.new() -> Clearings { Clearings {} }
+
+pub fn Clearings.covers(self, card: Str, place: Place) -> Bool {
+  @by_card.get(card) is some(through) and place <= through
+}
+
+pub fn Clearings.add(edit self, clearing: Clearing) {
+  if not @covers(clearing.card, clearing.through) { @by_card[clearing.card] = clearing.through }
+}
