@@ -1,4 +1,5 @@
 // Which decisions the analyst has dealt with.
+import bytes { Bytes }
 
 // Where a decision comes among all that a state folder has had: the count of runs so far, and of
 // decisions. A clearing may name a decision that a power cut then loses, so that the next run gives
@@ -16,10 +17,19 @@ pub data Clearing { card: Text, through: Place }
 
 pub type Clearings { pub readonly by_card: Map<Text, Place> = Map() }
 
+pub Clearings is Bytes { is_saved = true }
+
 pub fn Clearings.new() -> Clearings { Clearings {} }
 
 pub fn Clearings.covers(self, card: Str, place: Place) -> Bool {
   @by_card.get(card) is some(through) and place <= through
+}
+
+// Returns those that go further than the known ones.
+pub fn Clearings.beyond(self, known: Clearings) -> List<Clearing> {
+  @by_card.filter_map((card, through) => {
+    if known.covers(card, through) { none } else { Clearing { card, through } }
+  })
 }
 
 pub fn Clearings.add(edit self, clearing: Clearing) {

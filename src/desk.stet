@@ -3,10 +3,12 @@
 import json { Json }
 import tasks
 import ./backlog
+import ./clearings { Clearing, Place }
 import ./policy { Policy }
 import ./purchases { Purchase }
 import ./requests { Lookup }
-import ./review { Shortlist }
+import ./review
+import ./review_queue { Queue }
 import ./screener { Answer, Screener }
 import ./summary { Summary }
 
@@ -40,6 +42,7 @@ pub shared port Desk = State {
   offer_for_review,
   note_sent,
   summary,
+  clear,
   review_page,
 }
 
@@ -48,34 +51,45 @@ pub type State {
   refusals: List<Refusal> = [],
   is_input_closed: Bool = false,
   totals: Summary = Summary {},
-  shortlist: Shortlist,
+  queue: Queue,
+  last_place: Place = Place {},  // that of the last decision that was saved
   longest_guess: Duration = 0s,  // the most time that what's remembered could make a line take
 }
-  // Nothing drops off the review list unless it's outranked.
-  claim every method {
+  // Nothing drops off the review list unless it's outranked or cleared.
+  claim every method except [clear] {
     every item: review.Item {
-      if review.accounts_for(old @shortlist, item) { review.accounts_for(@shortlist, item) }
+      if review.accounts_for((old @queue).shortlist, item) {
+        review.accounts_for(@queue.shortlist, item)
+      }
     }
   }
 
-pub fn State.new(take policy: Policy, review_size: review.Capacity) -> State {
-  State { screener: Screener.new(policy), shortlist: Shortlist.new(review_size) }
+pub fn State.new(
+  take policy: Policy,
+  review_size: review.Capacity,
+  is_clearable: Bool = false,
+) -> State {
+  queue = if is_clearable { Queue.clearable(review_size) } else { Queue.new(review_size) }
+  State { screener: Screener.new(policy), queue }
 }
 
 // Takes in a decision of an earlier run, before any new purchase. Returns false if its id is in
 // use.
-pub fn State.remember(edit self, item: review.Item) -> Bool {
+pub fn State.remember(edit self, item: review.Item, place: Place) -> Bool {
   claim if result and (item.decision.outcome is not :approve or item.decision.basis is :fallback) {
-    review.accounts_for(@shortlist, item)
+    @queue.clearings.covers(item.purchase.card, place)
+      or review.accounts_for(@queue.shortlist, item)
   }
 
   if not @screener.remember(item.purchase, item.decision, Clock.monotonic()) { return false }
-  if review.deserves_review(item.decision) { @shortlist.offer(item) }
+  if review.deserves_review(item.decision) { @queue.offer(item, place) }
   @longest_guess = max(@longest_guess, backlog.time_to_resend(item.decision))
   true
 }
 
-pub fn State.finish_remembering(edit self) {
+// This run's decisions come after the last one that's remembered.
+pub fn State.finish_remembering(edit self, last: Place) {
+  @last_place = last.next_run()
   @screener.finish_remembering()
   @longest_guess = max(@longest_guess, @screener.time_if_late())
 }
@@ -154,13 +168,19 @@ pub fn State.offer_for_review(edit self, replies: Replies) {
   claim every answer in replies.answers {
     Answer { purchase, decision, is_resend, .. } = answer
     if not is_resend and (decision.outcome is not :approve or decision.basis is :fallback) {
-      review.accounts_for(@shortlist, review.Item { purchase, decision })
+      @queue.clearings.covers(purchase.card, (old @last_place).next_decision())
+        or review.accounts_for(@queue.shortlist, review.Item { purchase, decision })
     }
   }
 
   for answer in replies.answers {
-    if not answer.is_resend and review.deserves_review(answer.decision) {
-      @shortlist.offer(review.Item { purchase: answer.purchase, decision: answer.decision })
+    if answer.is_resend { continue }
+    @last_place = @last_place.next_decision()
+    if review.deserves_review(answer.decision) {
+      @queue.offer(
+        review.Item { purchase: answer.purchase, decision: answer.decision },
+        @last_place,
+      )
     }
   }
 }
@@ -172,4 +192,6 @@ pub fn State.note_sent(edit self, replies: Replies, now: MonotonicTime) {
 
 pub fn State.summary(self) -> Summary { @totals }
 
-pub fn State.review_page(self) -> Text { @shortlist.page() }
+pub fn State.clear(edit self, news: [Clearing]) { @queue.clear(news) }
+
+pub fn State.review_page(self) -> Text { @queue.shortlist.page() }

@@ -22,6 +22,7 @@ import ./worker
 type Command =
   | run(rules: cli.File, RunOptions)  // screen the purchases on standard input
   | list(ListOptions)                 // print the review list that a state folder remembers
+  | clear(card: Text, ClearOptions)   // take a card off that list, until its next flagged purchase
   | check(rules: cli.File)            // look for mistakes in a rule file
   | make_up(MakeUpOptions)            // print made-up purchases, in bursts
 
@@ -40,6 +41,10 @@ data ListOptions {
   top: review.Capacity = 10,  // list at most N cards
 }
 
+data ClearOptions {
+  state: cli.File,  // the folder that runs were given
+}
+
 type Pause = Duration where it >= 0s, "can't be negative"
 
 data MakeUpOptions {
@@ -51,6 +56,7 @@ data MakeUpOptions {
 
 Command is cli.Cli
 ListOptions is cli.Cli { state as "--state DIR" }
+ClearOptions is cli.Cli { state as "--state DIR" }
 MakeUpOptions is cli.Cli
 
 RunOptions is cli.Cli {
@@ -81,7 +87,9 @@ data Ending { exit_code: u8, signal: unix.SignalKind? }
 
 fn run(rules_file: cli.File, options: RunOptions) -> u8 {
   rules = read_policy(rules_file)
-  with Lookups = read_directory(options.facts), Desk = desk.State.new(rules, options.top) {
+  is_clearable = options.state is not none
+  with Lookups = read_directory(options.facts),
+      Desk = desk.State.new(rules, options.top, is_clearable) {
     if options.review is some(file) { check_review_path(file.path(), [rules_file, options.facts]) }
 
     ending = if options.state is some(folder) {
@@ -195,6 +203,19 @@ fn list(options: ListOptions) -> u8 {
   0
 }
 
+fn clear(card: Str, options: ClearOptions) -> u8 {
+  is_cleared = state_folder.clear(options.state.path(), card) catch e {
+    return match e {
+      state_folder.Unusable(cause) => report(2, "{options.state}: {cause.reason}")
+      state_folder.ClearingFailed(cause) => report(3, "can't save the clearing: {cause.reason}")
+    }
+  }
+
+  line = if is_cleared { "Cleared." } else { "Nothing to clear." }
+  io.write_stdout("{line}\n") catch e { return report(3, "can't print \"{line}\": {e}") }
+  if is_cleared { 0 } else { 1 }
+}
+
 fn check(file: cli.File) -> u8 {
   Policy { deadline, fallback, rules, .. } = read_policy(file)
   time = measures.duration_text(deadline)
@@ -224,6 +245,7 @@ fn main() -> u8 {
   match command {
     :run(rules, options) => run(rules, options) catch e { report(2, e.message) }
     :list(options) => list(options)
+    :clear(card, options) => clear(card, options)
     :make_up(options) => make_up(options)
     :check(rules) => check(rules) catch e { report(2, e.message) }
   }

@@ -1,5 +1,5 @@
-// Every item that could come to be on the review list, so that a run can fill the gap that a cleared
-// card leaves, in a time that doesn't grow with the number of cards.
+// Every item that could come to be on the review list, so that a run can fill the gap that a
+// cleared card leaves, in a time that doesn't grow with the number of cards.
 import sorted { SortedMap }
 import ./clearings { Clearing, Place }
 import ./review { Item, Shortlist }

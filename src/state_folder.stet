@@ -1,14 +1,17 @@
 // The folder where every decided purchase is remembered from one run to the next. It holds a log,
 // with a record for each decision in the order that they were made, and an empty one for each
-// start.
+// start. Beside that are the clearings, which name decisions by their places in the log.
 import bytes
 import error
 import file_details
 import io
 import tasks
 import server/wal
+import ./clearings { Clearing, Clearings, Place }
+import ./clearings_file
 import ./desk { Desk }
 import ./review { Item, Shortlist }
+import ./review_queue { Queue }
 import ./screener { Answer }
 
 const log_name = "decisions"
@@ -16,6 +19,8 @@ const damaged = "what's remembered there is damaged"
 
 // The folder can't be used, and what's remembered in it hasn't been touched.
 pub data Unusable { reason: Text }
+
+pub data ClearingFailed { reason: Text }
 
 pub data SaveFailed { reason: Text }
 
@@ -29,16 +34,21 @@ pub fn open(folder: Path, review_path: Path?) -> wal.Writer {
     fail Unusable { reason: "--review names a file inside it" }
   }
 
-  _ = has_log(folder)  // It fails if the log has been lost.
+  cleared = read_clearings(folder)
+  if not has_log(folder) { check_runs(cleared, Place {}) }  // Opening it would make a new one.
+  Desk.clear(cleared.beyond(Clearings.new()))
+
+  var last = Place {}
   var log = wal.open_existing(
     folder,
     log_name,
-    record => replay(record, item => Desk.remember(item)),
+    record => replay(record, edit last, (item, place) => Desk.remember(item, place)),
   ) catch e {
     fail unusable(e)
   }
 
-  Desk.finish_remembering()
+  check_runs(cleared, last)
+  Desk.finish_remembering(last)
   log.disable_checkpoints()  // No record ever goes out of date.
   log
 }
@@ -51,27 +61,83 @@ fn is_inside(path: Path, folder: Path) -> Bool {
   }
 }
 
-// Returns the review list for all that's remembered. It changes nothing, and a run may be under
-// way.
+// Returns the review list for all that's remembered and hasn't been cleared. It changes nothing,
+// and a run may be under way.
 pub fn read_list(folder: Path, capacity: review.Capacity) -> Shortlist {
   claim never uses files except [files.read]
 
+  cleared = read_clearings(folder)
+  queue = read_flagged(folder, cleared, Queue.new(capacity, cleared), (edit found, item, place) => {
+    found.offer(item, place)
+  })
+
+  queue.shortlist
+}
+
+// Marks the card's decisions so far as dealt with, for good, or returns false if none was waiting.
+// A run may be under way.
+pub fn clear(folder: Path, card: Str) -> Bool {
+  cleared = read_clearings(folder)
+  newest = read_flagged<Place?>(folder, cleared, none, (edit found, item, place) => {
+    if item.purchase.card == card { found = place }
+  })
+
+  through = newest else return false
+  if cleared.covers(card, through) { return false }
+
+  clearings_file.add(folder, Clearing { card, through }) catch e {
+    match e {
+      clearings_file.Damaged(_) => fail Unusable { reason: damaged }
+      io.Error(cause) => fail ClearingFailed { reason: "{cause.reason}" }
+    }
+  }
+}
+
+fn read_clearings(folder: Path) -> Clearings {
+  clearings_file.read(folder) catch e {
+    fail Unusable {
+      reason: match e {
+        clearings_file.Damaged(_) => damaged
+        io.Error(cause) => "{cause.reason}"
+      },
+    }
+  }
+}
+
+// Goes through the decisions that deserve review, cleared or not, and returns what `note` has made
+// of `initial`.
+fn read_flagged<T: Copy>(
+  folder: Path,
+  cleared: Clearings,
+  initial: T,
+  note: fn(edit T, Item, Place),
+) -> T {
   loop {
-    var list = Shortlist.new(capacity)
-    if not has_log(folder) { return list }
+    var found = copy initial, last = Place {}
+    if has_log(folder) {
+      wal.read(folder, log_name, record => replay(record, edit last, (item, place) => {
+        if review.deserves_review(item.decision) { note(edit found, item, place) }
+        true
+      })) catch e {
+        if e.cause is not :busy { fail unusable(e) }
 
-    wal.read(folder, log_name, record => replay(record, item => {
-      if review.deserves_review(item.decision) { list.offer(item) }
-      true
-    })) catch e {
-      if e.cause is not :busy { fail unusable(e) }
-
-      // A run that's starting has moved the log to its other file.
-      _ = tasks.sleep(10ms)
-      continue
+        // A run that's starting has moved the log to its other file.
+        _ = tasks.sleep(10ms)
+        continue
+      }
     }
 
-    return list
+    check_runs(cleared, last)
+    return found
+  }
+}
+
+// A run syncs its start before it decides anything, so no crash loses one that a clearing names. If
+// that were let pass, the clearing would hide the next runs' decisions. The clearings have to have
+// been read before the log.
+fn check_runs(cleared: Clearings, last: Place) {
+  if cleared.by_card.any((_, through) => through.run > last.run) {
+    fail Unusable { reason: damaged }
   }
 }
 
@@ -88,8 +154,9 @@ fn has_log(folder: Path) -> Bool {
   is_written
 }
 
-fn replay(record: [u8], remember: fn(Item) -> Bool) -> Bool {
-  record.is_empty() or (bytes.try_decode<Item>(record) is some(item) and remember(item))
+fn replay(record: [u8], edit last: Place, remember: fn(Item, Place) -> Bool) -> Bool {
+  last = if record.is_empty() { last.next_run() } else { last.next_decision() }
+  record.is_empty() or (bytes.try_decode<Item>(record) is some(item) and remember(item, last))
 }
 
 fn unusable(failure: error.Error) -> Unusable {
@@ -128,7 +195,7 @@ pub fn save(answers: [Answer]) {
 }
 
 // Saves an empty record, so that even the first purchase has enough of its deadline kept for
-// saving.
+// saving. The record also marks this run's start, which the places of its decisions depend on.
 pub fn time_disk() {
   wait_for_disk()  // What the start itself left to sync says nothing of a save.
   start = Clock.monotonic()

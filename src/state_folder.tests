@@ -287,7 +287,7 @@ test "the review file can't be in the folder, even before that's made" with scen
   })
 }
 
-test "damage is reported by both commands, and left as it is" with scenarios {
+test "damage is reported by every command, and left as it is" with scenarios {
   with_tool(() => {
     input = lines([purchase("first", 600), purchase("last", 400, card: "bob")])
     expect run_command("{run_old} --review page", input: input).exit_code == 0
@@ -305,7 +305,7 @@ test "damage is reported by both commands, and left as it is" with scenarios {
       else => for name in ["0", "1", "end"] { write_file("kept/decisions.{name}", "") }
     }
 
-    command = each("{run_old} --review page", "list --state kept")
+    command = each("{run_old} --review page", "list --state kept", "clear --state kept ann")
     expect_refusal(command, "kept: what's remembered there is damaged")
   })
 }
