@@ -1,6 +1,9 @@
 // These tests run the real main on a simulated machine, and clear cards in its state folder.
-import server/scenarios { CommandResult, run_command, write_file }
+import random
+import server/scenarios { CommandResult, read_file, run_command, start_command, wait, write_file }
 import ./main
+import ./money { Amount }
+import ./purchases { Purchase }
 import ./samples { lines, purchase }
 
 const rules = """
@@ -151,5 +154,142 @@ test "damaged clearings, or a log that has lost their run, are reported by every
         stderr: "screen: kept: what's remembered there is damaged\n",
       }
     }
+  })
+}
+
+fn in_review_file() -> List<Text> { ids(read_file("page") else panic("a run has saved it")) }
+
+test "a run's review file drops a cleared card, and takes in those that it had left off"
+    with scenarios {
+  with_tool(() => {
+    is_remembered = each(false, true)
+    if is_remembered { _ = run_command(run, input: flagged()) }
+    process = start_command("{run} --review page --top 1")
+    process.type_text(flagged())
+    wait(2s)
+    expect in_review_file() == ["a"]
+
+    expect clear("bob") == cleared and clear("ann") == cleared
+    expect listed() == ["c"]
+    wait(3s)
+    expect in_review_file() == ["c"]
+
+    process.type_text(flagged())
+    wait(3s)
+    expect in_review_file() == ["c"] and listed() == ["c"]
+
+    process.type_text(lines([purchase("old", 750, -1000h)]))
+    wait(3s)
+    expect in_review_file() == ["old"] and listed() == ["old", "c"]
+    process.close_input()
+    expect process.wait_for_exit(1s) == 0
+  })
+}
+
+test "a run's last list has a clearing that came just before its end" with scenarios {
+  with_tool(() => {
+    has_file = each(false, true)
+    process = start_command(if has_file { "{run} --top 2 --review page" } else { "{run} --top 2" })
+    process.type_text(flagged())
+    wait(100ms)
+    expect clear("ann") == cleared and clear("bob") == cleared
+
+    // The run decides this lower one before it has heard of the clearing.
+    process.type_text(lines([purchase("later", 400, 2h)]))
+    wait(10ms)
+    is_signaled = each(false, true)
+    if is_signaled { process.signal(:term) } else { process.close_input() }
+    expect process.wait_for_exit(100ms) == if is_signaled { 143 } else { 0 }
+    expect (if has_file { in_review_file() } else { ids(process.stderr()) }) == ["c", "later"]
+  })
+}
+
+test "a purchase that's in progress when its card is cleared puts the card back" with scenarios {
+  with_tool(() => {
+    write_file("rules", "{rules}\ndecline \"Risky\" if amount < 100 and merchant.risk > 70")
+    process = start_command(run)
+    process.type_text(lines([purchase("a", 900), purchase("slow", 50)]))
+    wait(100ms)
+    expect clear("ann") == cleared and listed() == []
+    process.close_input()
+    expect process.wait_for_exit(1s) == 0
+    expect ids(process.stderr()) == ["slow"] and listed() == ["slow"]
+  })
+}
+
+test "a run that can't read the clearings says so, and goes on answering" with scenarios {
+  with_tool(() => {
+    process = start_command("{run} --review page")
+    process.type_text(lines([purchase("a", 900)]))
+    wait(100ms)
+    write_file("kept/cleared", "nonsense")
+    process.type_text(lines([purchase("b", 800, card: "bob")]))
+    wait(5s)
+    expect process.stdout().lines().size == 2 and in_review_file() == ["a", "b"]
+    expect process.stderr().count("screen: can't read the clearings: ") == 1
+
+    is_mended = each(false, true)
+    if is_mended {
+      scenarios.remove_file("kept/cleared")
+      expect clear("ann") == cleared
+      wait(3s)
+      expect in_review_file() == ["b"]
+    }
+
+    process.close_input()
+    expect process.wait_for_exit(1s) == if is_mended { 0 } else { 3 }
+  })
+}
+
+test "clearing changes no answer, and every list is that of the decisions since" (seed: u32)
+    with scenarios {
+  with_tool(() => {
+    var rng = random.new(seed), sent = List<Purchase>(), answers = ""
+
+    // The score, amount, id and card of each flagged decision that hasn't been cleared.
+    var waiting = List<(Int, Int, Text, Text)>()
+    for _ in 0..3 {
+      top = rng.between(1, 4)
+      process = start_command("{run} --review page --top {top}")
+      wait(100ms)
+      for _ in 0..10 {
+        card = "card{rng.below(4)}"
+        if rng.below(4) == 0 {
+          is_waiting = waiting.any(entry => entry.3 == card)
+          expect clear(card) == if is_waiting { cleared } else { nothing_to_clear }
+          waiting.retain(entry => entry.3 != card)
+          continue
+        }
+
+        (id, cents) = ("p{sent.size}", 200_00 * rng.between(1, 3))
+        is_resend = rng.below(4) == 0 and not sent.is_empty()
+        next = if is_resend {
+          copy sent[rng.below(sent.size)]
+        } else {
+          purchase(id, Amount.units(cents), 20m * rng.below(9), card: card)
+        }
+
+        process.type_text(lines([next]))
+        sent.push(next)
+        wait(100ms * rng.between(1, 6))
+        line = copy (process.stdout().lines().last() else panic("it has been answered"))
+        score = 40 * line.count("Limit") + 10 * line.count("Large")
+        if score > 0 and not is_resend { waiting.push((score, cents, id, card)) }
+      }
+
+      var cards = Set<Text>(), best = List<Text>()
+      for entry in waiting.sorted_by(other => (-other.0, -other.1)) {
+        if cards.add(entry.3) { best.push(entry.2) }
+      }
+
+      expect listed() == best
+      wait(3s)
+      expect in_review_file() == best.first_items(top)
+      if rng.below(2) == 0 { process.signal(:kill) } else { process.close_input() }
+      _ = process.wait_for_exit(1s)
+      answers.add(process.stdout())
+    }
+
+    expect answers == run_command("run rules --facts facts", input: lines(sent)).stdout
   })
 }

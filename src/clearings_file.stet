@@ -2,6 +2,7 @@
 // day. The file is a checksum and then the clearings. It's replaced whole, so a crash never leaves
 // a part.
 import bytes
+import cores
 import crc
 import io
 import ./clearings { Clearing, Clearings }
@@ -13,6 +14,16 @@ pub data Damaged {}
 fn path_in(folder: Path) -> Path { "{folder}/cleared" }
 
 pub fn read(folder: Path) -> Clearings { decode(read_bytes(folder)) }
+
+// Returns the clearings that go further than the known ones, or none if this task is canceled.
+// Other threads do the work, so that neither a slow disk nor a long file holds up a purchase.
+pub fn read_news(folder: Path, known: Frozen<Clearings>) -> List<Clearing>? {
+  saved = cores.without_blocking(() => read_bytes(folder)) catch cores.Interrupted(_) {
+    return none
+  }
+
+  cores.compute(() => decode(saved).beyond(known.value))
+}
 
 // There's no file until a card has been cleared.
 fn read_bytes(folder: Path) -> List<u8>? {

@@ -3,7 +3,7 @@
 import json { Json }
 import tasks
 import ./backlog
-import ./clearings { Clearing, Place }
+import ./clearings { Clearing, Clearings, Place }
 import ./policy { Policy }
 import ./purchases { Purchase }
 import ./requests { Lookup }
@@ -42,6 +42,7 @@ pub shared port Desk = State {
   offer_for_review,
   note_sent,
   summary,
+  clearings,
   clear,
   review_page,
 }
@@ -191,6 +192,8 @@ pub fn State.note_sent(edit self, replies: Replies, now: MonotonicTime) {
 }
 
 pub fn State.summary(self) -> Summary { @totals }
+
+pub fn State.clearings(self) -> Frozen<Clearings> { @queue.clearings }
 
 pub fn State.clear(edit self, news: [Clearing]) { @queue.clear(news) }
 

@@ -125,7 +125,7 @@ fn run_to_end(
   save: concurrent fn([Answer]) fails SaveFailed,
 ) -> Ending {
   // The list is saved now, so that a bad path is found before any purchase is screened.
-  review_path = options.review?.path()
+  (review_path, state_path) = (options.review?.path(), options.state?.path())
   if review_path is some(path) {
     io.save(path, Desk.review_page()) catch e { fail BadSetup { message: "{e.unquoted()}" } }
   }
@@ -134,13 +134,14 @@ fn run_to_end(
   (is_whole, signal) = sockets.until_signal(
     [:int, :term, :hup],
     rules.deadline + 5s,
-    () => screen(rules, options.lookups, review_path, save),
+    () => screen(rules, options.lookups, review_path, state_path, save),
   )
+  knows_clearings = review_file.take_in_clearings(state_path)
   is_saved = review_file.hand_over(review_path)
   summary = Desk.summary()
   Log.line("screen: {system.unquoted_line(summary.line())}")
 
-  exit_code: u8 = if not is_whole or not is_saved {
+  exit_code: u8 = if not is_whole or not knows_clearings or not is_saved {
     3
   } else if summary.refusals > 0 {
     1
@@ -177,10 +178,11 @@ fn screen(
   rules: Policy,
   max_lookups: Int,
   review_path: Path?,
+  state_path: Path?,
   save: concurrent fn([Answer]) fails SaveFailed,
 ) -> Bool {
   worker.run(rules, max_lookups, save, alongside: () => {
-    if review_path is some(path) { review_file.keep_current(path) }
+    if review_path is some(path) { review_file.keep_current(path, state_path) }
   }) catch e {
     match e {
       worker.InputLost(lost) => Log.line("screen: can't read the purchases: {lost.cause}")

@@ -1,16 +1,19 @@
 // Gets the review list to the analyst.
 import cores
 import io
+import system
 import tasks
 import ./desk { Desk }
+import ./state_folder
 
 const save_interval = 1s
 
 // Saves the list whenever it has changed, until this task is canceled. A slow or full disk holds up
 // no purchase.
-pub fn keep_current(path: Path) {
-  var saved = Desk.review_page(), is_failing = false
+pub fn keep_current(path: Path, state: Path?) {
+  var saved = Desk.review_page(), is_failing = false, knows_clearings = true
   while tasks.sleep(save_interval) is :woke {
+    knows_clearings = take_in_clearings(state, should_report: knows_clearings)
     page = Desk.review_page()
     if page == saved { continue }
 
@@ -26,6 +29,20 @@ pub fn keep_current(path: Path) {
 
     (saved, is_failing) = (page, false)
   }
+}
+
+// Returns false if the list may still have cards that have been cleared.
+pub fn take_in_clearings(state: Path?, should_report: Bool = true) -> Bool {
+  folder = state else return true
+  state_folder.catch_up(folder) catch e {
+    if should_report {
+      Log.line("screen: can't read the clearings: {system.unquoted_line(e.reason)}")
+    }
+
+    return false
+  }
+
+  true
 }
 
 // Saves the final list, or else prints it. Returns false if it should have been saved and wasn't.

@@ -49,6 +49,7 @@ pub fn open(folder: Path, review_path: Path?) -> wal.Writer {
 
   check_runs(cleared, last)
   Desk.finish_remembering(last)
+  catch_up(folder)           // A long log takes seconds to replay.
   log.disable_checkpoints()  // No record ever goes out of date.
   log
 }
@@ -93,8 +94,16 @@ pub fn clear(folder: Path, card: Str) -> Bool {
   }
 }
 
-fn read_clearings(folder: Path) -> Clearings {
-  clearings_file.read(folder) catch e {
+// Tells the desk of any cards that have been cleared since it was last told.
+pub fn catch_up(folder: Path) {
+  news = or_unusable(() => clearings_file.read_news(folder, Desk.clearings())) else return
+  if not news.is_empty() { Desk.clear(news) }
+}
+
+fn read_clearings(folder: Path) -> Clearings { or_unusable(() => clearings_file.read(folder)) }
+
+fn or_unusable<T: Owned>(reading: fn() -> T fails clearings_file.Damaged | io.Error) -> T {
+  reading() catch e {
     fail Unusable {
       reason: match e {
         clearings_file.Damaged(_) => damaged
