@@ -40,7 +40,8 @@ None.
   answer already written. A purchase that's still in progress, or whose decision has yet to be saved,
   counts as later.
 - Of two `clear`s of the same decisions at once, one prints `Cleared.` and the other `Nothing to clear.`
-  One that's killed or exits with 3 has cleared the card wholly or not at all.
+  One that's killed or exits with 3 has cleared the card wholly or not at all, and a power cut may
+  still undo that.
 - A run that can't read the clearings says so, goes on answering and keeps trying. If it still can't at
   its end, it hands over the list that it has, and exits with 3.
 - Remembered purchases count toward any rule's totals, unless they were declined. Their decisions

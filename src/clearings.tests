@@ -1,5 +1,6 @@
 // These tests run the real main on a simulated machine, and clear cards in its state folder.
 import random
+import tasks
 import server/scenarios { CommandResult, read_file, run_command, start_command, wait, write_file }
 import ./main
 import ./money { Amount }
@@ -291,5 +292,98 @@ test "clearing changes no answer, and every list is that of the decisions since"
     }
 
     expect answers == run_command("run rules --facts facts", input: lines(sent)).stdout
+  })
+}
+
+test "whatever fails during a clear, it's whole or not at all, and it lasts once it's printed"
+    with scenarios {
+  with_tool(() => {
+    _ = run_command(run, input: flagged())
+    has_earlier = each(false, true)
+    if has_earlier { expect clear("cy") == cleared }
+    others: List<Text> = if has_earlier { ["b"] } else { ["b", "c"] }
+
+    result = simulate(() => clear("ann"))
+    is_cut = each(false, true)
+    if is_cut { scenarios.power_loss() }
+    after = listed()
+    expect after == others or (result.stdout == "" and after == ["a"] + others)
+    expect (result.exit_code == 0) == (result == cleared) and result.exit_code != 1
+
+    // The simulation may still cut the power, and undo a clearing that was never confirmed.
+    may_be_undone = result.stdout == "" and not is_cut
+    next = run_command(run, input: flagged())
+    expect next.exit_code == 0
+    expect ids(next.stderr) == after or (may_be_undone and ids(next.stderr) == ["a"] + others)
+
+    again = clear("ann")
+    expect again == (if ids(next.stderr) == others { nothing_to_clear } else { cleared })
+      or (may_be_undone and again == cleared)
+  })
+}
+
+test "if a clearing can't be saved, the command says so, and the card stays" with scenarios {
+  with_tool(() => {
+    _ = run_command(run, input: flagged())
+    scenarios.set_disk_fault(:full)
+    result = clear("ann")
+    scenarios.set_disk_fault(:ok)
+    expect result.exit_code == 3 and result.stdout == ""
+    expect result.stderr.starts_with("screen: can't save the clearing: ")
+    expect listed() == ["a", "b", "c"]
+  })
+}
+
+test "of clears at the same time as each other and a run's start, each card is cleared once"
+    with scenarios {
+  with_tool(() => {
+    _ = run_command(run, input: flagged())
+    commands = ["ann", "ann", "bob"].map(card => "clear --state kept {card}") + [run]
+    input = lines([purchase("d", 400, card: "dee")])
+    results =
+      simulate(only: [], () => tasks.map(commands, command => run_command(command, input: input)))
+    expect results[..2].sorted_by(result => result.exit_code) == [cleared, nothing_to_clear]
+    expect results[2] == cleared and results[3].exit_code == 0
+    expect listed() == ["c", "d"]
+  })
+}
+
+test "a clearing of decisions that a power cut loses doesn't hide those made afterward"
+    with scenarios {
+  with_tool(() => {
+    // They're in the log, but are neither synced nor answered.
+    process = start_command(run)
+    wait(1s)
+    scenarios.set_disk_fault(:slow(10s))
+    process.type_text(flagged())
+    wait(1s)
+    scenarios.set_disk_fault(:ok)
+    expect clear("ann") == cleared and process.stdout() == ""
+    scenarios.power_loss()
+    expect listed() == []
+
+    again = run_command(run, input: flagged())
+    expect again.exit_code == 0 and ids(again.stderr) == ["a", "b", "c"]
+    expect listed() == ["a", "b", "c"]
+  })
+}
+
+test "a run hears of a clearing before it lists the decision that it covers" with scenarios {
+  with_tool(() => {
+    process = start_command("{run} --review page")
+    wait(1s)
+    scenarios.set_disk_fault(:slow(5s))
+    process.type_text(lines([purchase("a", 900)]))
+    wait(1s)
+    scenarios.set_disk_fault(:ok)
+    expect clear("ann") == cleared and process.stdout() == ""
+    for _ in 0..20 {
+      wait(500ms)
+      expect in_review_file() == []
+    }
+
+    expect process.stdout().lines().size == 1 and listed() == []
+    process.close_input()
+    expect process.wait_for_exit(1s) == 0
   })
 }
