@@ -4,55 +4,59 @@ import sorted { SortedMap }
 import ./clearings { Clearing, Place }
 import ./review { Item, Shortlist }
 
-pub data Entry { item: Frozen<Item>, place: Place }
+pub data Entry { item: Box<Item>, place: Place }
 
-// The least comes first on the list.
-type Rank = (Int, Int, Int, Text)
+// An entry's score and amount, negated, and its number. The least comes first on the list.
+type Rank = (Int, Int, Int)
 
-fn Entry.rank(self) -> Rank {
-  (-@item.decision.score, -@item.purchase.amount.units, @place.decision, @item.purchase.card)
+fn rank(entries: [Entry], number: Int) -> Rank {
+  item = entries[number].item
+  (-item.decision.score, -item.purchase.amount.units, number)
 }
 
-// A run hears of a clearing late, so any of a card's entries may turn out to be the first after it.
-// Cleared ones are kept too, since freeing a great many at once would make answers late.
-data Card { entries: List<Entry> = [], leader: Rank? = none }
+// A card's leader is its highest entry that hasn't been cleared. A run hears of a clearing late, so
+// any of the others may turn out to be the highest after it.
+data Card { numbers: List<Int> = [], leader: Int? = none }
 
-// A card's leader is its highest entry that hasn't been cleared. A hash map would pause each time
-// that it grew.
+// Cleared entries are kept too, since freeing a great many at once would make answers late. So would
+// a hash map, each time that it grew.
 pub type Reserve {
+  entries: List<Entry> = [],  // They're numbered in the order that they came.
   cards: SortedMap<Text, Card> = SortedMap.new(),
-  leaders: SortedMap<Rank, Entry> = SortedMap.new(),
+  leaders: SortedMap<Rank, ()> = SortedMap.new(),
 }
 
 pub fn Reserve.new() -> Reserve { Reserve {} }
 
-pub fn Reserve.add(edit self, take entry: Entry) {
-  edit card = @cards.get_or_insert(entry.item.purchase.card, Card {})
-  rank = entry.rank()
-  if not (card.leader is some(leader) and leader <= rank) {
-    if replace(edit card.leader, rank) is some(former) { _ = @leaders.remove(former) }
-    _ = @leaders.put(rank, entry)
+pub fn Reserve.add(edit self, item: Item, place: Place) {
+  number = @entries.size
+  @entries.push(Entry { item: Box.of(item), place })
+  edit card = @cards.get_or_insert(item.purchase.card, Card {})
+  card.numbers.push(number)
+  if card.leader is some(leader) {
+    if not review.outranks(item, @entries[leader].item.value) { return }
+    _ = @leaders.remove(rank(@entries, leader))
   }
 
-  card.entries.push(entry)
+  card.leader = number
+  _ = @leaders.put(rank(@entries, number), ())
 }
 
-// The clearing has to go further than the card's last one.
+
 pub fn Reserve.clear(edit self, clearing: Clearing) {
   edit card = @cards.get(clearing.card) else return
-  if card.leader.take() is some(former) { _ = @leaders.remove(former) }
+  if card.leader is some(former) { _ = @leaders.remove(rank(@entries, former)) }
 
-  later = card.entries.filter(entry => entry.place > clearing.through)
-  best = later.min_by(entry => entry.rank()) else return
-  card.leader = best.rank()
-  _ = @leaders.put(best.rank(), best)
+  card.numbers.retain(number => @entries[number].place > clearing.through)
+  card.leader = card.numbers.min_by(number => rank(@entries, number))
+  if card.leader is some(leader) { _ = @leaders.put(rank(@entries, leader), ()) }
 }
 
 pub fn Reserve.shortlist(self, capacity: review.Capacity) -> Shortlist {
   var list = Shortlist.new(capacity)
   for leader in @leaders.iter() {
     if list.items.size == capacity { break }
-    list.offer(leader.value.item.value)
+    list.offer(@entries[leader.key.2].item.value)
   }
 
   list

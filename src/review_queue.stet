@@ -1,6 +1,6 @@
 // The decisions that are waiting for review, of which the analyst is shown the highest.
 import ./clearings { Clearing, Clearings, Place }
-import ./reserve { Entry, Reserve }
+import ./reserve { Reserve }
 import ./review { Item, Shortlist }
 
 pub type Queue {
@@ -22,7 +22,7 @@ pub fn Queue.clearable(capacity: review.Capacity) -> Queue {
 pub fn Queue.offer(edit self, item: Item, place: Place) {
   if @clearings.covers(item.purchase.card, place) { return }
   @shortlist.offer(item)
-  if edit @reserve is some(reserve) { reserve.add(Entry { item: Frozen.of(item), place }) }
+  if edit @reserve is some(reserve) { reserve.add(item, place) }
 }
 
 // A clearing may come before the decisions that it covers, or after later ones, or more than once.
