@@ -33,6 +33,9 @@ fn read_bytes(folder: Path) -> List<u8>? {
 // Returns true once the clearing would outlast a power cut, or false if another command has just
 // cleared as much.
 pub fn add(folder: Path, clearing: Clearing) -> Bool {
+  claim if succeeds and result { io.save returned _ or io.save_private returned _ }
+  claim never uses files except [files.read, io.lock, io.save, io.save_private]
+
   _turn = io.lock("{folder}/")
   saved = read_bytes(folder)
   var all = decode(saved)

@@ -8,7 +8,7 @@ import ./policy { Policy }
 import ./purchases { Purchase }
 import ./requests { Lookup }
 import ./review
-import ./review_queue { Queue }
+import ./review_queue { Offer, Queue }
 import ./screener { Answer, Screener }
 import ./summary { Summary }
 
@@ -64,6 +64,9 @@ pub type State {
       }
     }
   }
+  claim every method { (old @queue).offers.is_prefix_of(@queue.offers) }
+  claim every method except [remember, offer_for_review] { @queue.offers == (old @queue).offers }
+  claim every method except [clear] { identical(@queue.clearings, (old @queue).clearings) }
 
 pub fn State.new(
   take policy: Policy,
@@ -78,8 +81,9 @@ pub fn State.new(
 // use.
 pub fn State.remember(edit self, item: review.Item, place: Place) -> Bool {
   claim if result and (item.decision.outcome is not :approve or item.decision.basis is :fallback) {
-    @queue.clearings.covers(item.purchase.card, place)
-      or review.accounts_for(@queue.shortlist, item)
+    @queue.offers == (old @queue).offers + [Offer { item, place }]
+  } else {
+    @queue.offers == (old @queue).offers
   }
 
   if not @screener.remember(item.purchase, item.decision, Clock.monotonic()) { return false }
@@ -169,8 +173,17 @@ pub fn State.offer_for_review(edit self, replies: Replies) {
   claim every answer in replies.answers {
     Answer { purchase, decision, is_resend, .. } = answer
     if not is_resend and (decision.outcome is not :approve or decision.basis is :fallback) {
-      @queue.clearings.covers(purchase.card, (old @last_place).next_decision())
-        or review.accounts_for(@queue.shortlist, review.Item { purchase, decision })
+      any offer in @queue.offers {
+        offer.item == review.Item { purchase, decision } and offer.place > old @last_place
+      }
+    }
+  }
+
+  // Nothing else is, so a resend can't put a cleared card back.
+  claim every offer in @queue.offers {
+    (old @queue).offers.has(offer) or any answer in replies.answers {
+      not answer.is_resend
+        and offer.item == review.Item { purchase: answer.purchase, decision: answer.decision }
     }
   }
 
@@ -195,6 +208,11 @@ pub fn State.summary(self) -> Summary { @totals }
 
 pub fn State.clearings(self) -> Frozen<Clearings> { @queue.clearings }
 
-pub fn State.clear(edit self, news: [Clearing]) { @queue.clear(news) }
+pub fn State.clear(edit self, news: [Clearing]) {
+  // No answer, total or count is touched.
+  claim identical(self, State { ..old self, queue: @queue })
+
+  @queue.clear(news)
+}
 
 pub fn State.review_page(self) -> Text { @queue.shortlist.page() }

@@ -206,6 +206,8 @@ fn list(options: ListOptions) -> u8 {
 }
 
 fn clear(card: Str, options: ClearOptions) -> u8 {
+  claim if result == 0 { state_folder.clear returned true }
+
   is_cleared = state_folder.clear(options.state.path(), card) catch e {
     return match e {
       state_folder.Unusable(cause) => report(2, "{options.state}: {cause.reason}")

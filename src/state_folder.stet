@@ -78,6 +78,11 @@ pub fn read_list(folder: Path, capacity: review.Capacity) -> Shortlist {
 // Marks the card's decisions so far as dealt with, for good, or returns false if none was waiting.
 // A run may be under way.
 pub fn clear(folder: Path, card: Str) -> Bool {
+  claim if succeeds and result { clearings_file.add returned true }
+
+  // It leaves the log alone, which is all that a later run's answers and totals come from.
+  claim never uses files except [files.read, clearings_file.add]
+
   cleared = read_clearings(folder)
   newest = read_flagged<Place?>(folder, cleared, none, (edit found, item, place) => {
     if item.purchase.card == card { found = place }
