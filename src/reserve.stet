@@ -89,7 +89,7 @@ pub fn Reserve.add(edit self, item: Item, place: Place) {
   move_leader(edit @leaders, @entries, former, card.leader)
   spec after = card
   prove @has_changed_one_card(old self, item.purchase.card, after)
-  prove every name: Text { @is_indexed(name) } by { cases name == item.purchase.card }
+  prove every name: Text { @is_indexed(name) }
 }
 
 pub fn Reserve.clear(edit self, clearing: Clearing) {
@@ -105,7 +105,7 @@ pub fn Reserve.clear(edit self, clearing: Clearing) {
   move_leader(edit @leaders, @entries, former, card.leader)
   spec after = card
   prove @has_changed_one_card(old self, clearing.card, after)
-  prove every name: Text { @is_indexed(name) } by { cases name == clearing.card }
+  prove every name: Text { @is_indexed(name) }
 }
 
 fn Card.add_last(edit self, name: Str, entries: [Entry]) {
