@@ -70,3 +70,97 @@ I saw each of these, and it could hurt a user. README.md or NOTES.md allows the 
   repeated and nested JSON fields, and huge windows and delays.
 
 I didn't try a power cut or a second user.
+
+## 2027-01-09, a second look (d11552c)
+
+I looked where the review above didn't: at stopping while busy, the lookups and a disk that fails or
+stalls. There are three bugs. The one above is still open, since the code hasn't changed.
+
+Each script runs in bash, in an empty folder, after this:
+
+    echo 'deadline 200ms fallback approve decline "Bad" if merchant.risk > 90' > rules
+    printf 'fact,subject,value,delay_ms\nmerchant.risk,*,95,120\n' > facts
+    "$PROGRAM" make-up --count 100000 --pause 0s > in
+    run=("$PROGRAM" run rules --facts facts)
+
+### Bug 1: stopping a busy worker loses a purchase
+
+**Input.** A worker gets SIGTERM during a burst, and the next one goes on from the same pipe. The last
+line prints the ids that got no answer.
+
+    cat in | { timeout --foreground 0.5 "${run[@]}" --state kept; "${run[@]}" --state kept; } > out 2> err
+    grep error out
+    comm -23 <(cut -d'"' -f4 in | sort -u) <(cut -d'"' -f4 out | sort -u)
+
+**The right answer.** Every purchase is answered, by one run or the other. README.md says that at Ctrl-C
+or SIGTERM a run "first answers what it has read", and that in an overload the rest waits in the pipe.
+
+**What it did.** One purchase, such as `p19701`, was never screened, answered or remembered. The first
+run took the start of its line and said nothing of it: its summary had `0 refused`. The second refused
+the rest with `{"line":1,"error":"must be JSON, but has a syntax error at byte 0"}`, which has no id to
+tell the sender. That happened in 3 of 3 tries, and in 5 of 5 with the example rules and a sender that
+writes each line whole. Ctrl-C also stops in the middle of a line. It needs input to be waiting: with
+`make-up`'s bursts of 5,000, 4 stops in 10 lost a purchase, and with bursts of 50, none did.
+
+### Bug 2: stopping with a slow reader drops answers and the review list
+
+**Input.** The answers are read steadily, at nearly 1,000 a second, and the worker gets SIGTERM when it
+has read all 30,000 purchases.
+
+    head -30000 in > few
+    timeout --foreground 2 "${run[@]}" < few 2> err | python3 -c 'import sys, time
+    for line in sys.stdin: print(line, end=""); time.sleep(0.001)' > out
+    wc -l out; tail -c 80 out; echo; head -1 err; grep -c Card err
+
+**The right answer.** 30,000 whole lines, and then the review list and the summary. That's the same
+sentence in README.md, which gives no time limit. The reader never stopped reading.
+
+**What it did.** It wrote about 16,200 answers, and the last was cut off in the middle. About five seconds
+after the signal, it printed `stopped: the grace period after a signal ran out` and 40 lines about its
+tasks. There was no review list and no summary, so without `--state` or `--review`, the analyst gets
+nothing from the whole run. It ended by SIGTERM, just as a good stop does. With `--state` the answers are
+cut off too, but the saved ones can be had by resending. The owner may want a limit on stopping, but
+none is stated.
+
+### Bug 3: one slow save, however long ago, makes the next purchase fall back early
+
+**Input.** One sync takes 60 ms, which `strace` arranges. The worker is then idle for a minute, and one
+purchase arrives, whose lookup takes 120 ms.
+
+    { sleep 60; head -1 in; } | strace -f -o trace -e trace=fdatasync \
+      -e inject=fdatasync:delay_exit=60000:when=1 "${run[@]}" --state kept
+
+**The right answer.** `decline`, with `Bad: merchant.risk is 95`, as it is when that sync isn't delayed.
+NOTES.md only keeps time for "the slowest save of about the last 10 seconds". There was none, and no
+backlog, so time is up at 180 ms.
+
+**What it did.** It answered `approve` by the fallback after 101 to 105 ms, in 4 of 4 tries, with
+`time ran out waiting for merchant.risk`. A purchase that the rules decline went through, with half of
+its deadline unused. In a like run, a further purchase a second later was rightly declined.
+
+### For the owner to decide
+
+I saw both, and NOTES.md allows them.
+
+1. **Failing lookups crowd out one that works.** A burst has 300 purchases at merchants with no row in
+   the facts, one at a merchant whose risk of 95 takes 30 ms to find, and 300 more with no row. The one
+   in the middle falls back, and isn't declined. It is declined with `--lookups 2000`, or with 100 on
+   each side. Should a lookup that has already failed go ahead of an older purchase's first try?
+2. **A table of bands can make one purchase miss the deadline by seconds.** Cut the four facts into
+   10, 10, 5 and 4 bands, such as `merchant.risk >= 10 and merchant.risk < 20`, and give each cell a rule
+   to review or decline. With those 2,000 rules, a lone purchase took 381 ms, against a deadline of 200.
+   With 4,000 it took 1.8 s, and with 8,000, 9.7 s. A table of 1,000 was in time. These rules have no
+   totals, so they aren't among README.md's known misses.
+
+### What I tried, and found right
+
+- 800 random rule files, with 41,000 purchases that overlap and lookups that are quick, slow, stuck or
+  failing. The decisions, the fallbacks and the figures in the reasons matched a separate model in Python.
+- 360 runs of `run`, `list` and `clear`, each with an error or a kill set for a chosen system call. No
+  answer was forgotten or changed, and each clearing was whole or absent.
+- The deadline with up to 10,000 different merchants and devices, `--lookups` up to 100,000, and bursts
+  of 5,000 on one card, in order and out of it.
+- A line of 100 MB, five million blank lines, and a socket as both input and output.
+- Odd numbers, comments and line ends in rules and facts, and odd paths for `--state` and `--review`.
+
+I didn't try a power cut or a second user either.
