@@ -1,6 +1,7 @@
 #!/usr/bin/env python3
 """Clears cards during a run, on a real disk and a real clock, with a million purchases remembered."""
 import concurrent.futures
+import fcntl
 import json
 import os
 import pathlib
@@ -43,6 +44,9 @@ def ask(worker, amount, card):
     worker.stdin.flush()
     return worker.stdout.readline()
 
+
+# This keeps the machine busy, so it takes turns with deadline.py.
+fcntl.flock(os.open(pathlib.Path(__file__).parent, os.O_RDONLY), fcntl.LOCK_SH)
 
 # Every purchase is flagged. Half are on the highest card, and the rest have a card each.
 pathlib.Path("rules").write_text(f'deadline {DEADLINE_MS}ms\nfallback review\nreview "Any" if amount > 1\n')

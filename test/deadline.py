@@ -7,6 +7,7 @@ slow/many_rules.sh runs it with --slow, for a load that takes too long for the g
 as well, each run also saves its decisions in a new state folder.
 """
 import datetime
+import fcntl
 import json
 import os
 import pathlib
@@ -135,6 +136,10 @@ def check_overlapping_rules(deadline_ms, count):
     hard = [purchase(i, card=f"hard {i}") for i in range(400)]
     check("overlapping rules", deadline_ms, draw_overlapping_rules(count), easy + hard, len(easy))
 
+
+# A fallback may leave only a tenth of the deadline, and heavy scripts beside this one can stall
+# the machine for that long. They share the lock on this folder, so they wait while it's held here.
+fcntl.flock(os.open(pathlib.Path(__file__).parent, os.O_RDONLY), fcntl.LOCK_EX)
 
 if "--tight" in sys.argv:
     check("600 rules", 200, draw_rules(600), on_different_cards(2000))

@@ -2,6 +2,7 @@
 """Runs the built program on real pipes and a real clock, at sizes that a simulation can't reach."""
 import collections
 import datetime
+import fcntl
 import json
 import os
 import pathlib
@@ -69,6 +70,9 @@ def check_burst_on_one_card(count):
     decisions = collections.Counter(json.loads(line)["decision"] for line in lines)
     assert decisions == {"approve": 100, "decline": count - 100}, decisions
 
+
+# This keeps the machine busy, so it takes turns with deadline.py.
+fcntl.flock(os.open(pathlib.Path(__file__).parent, os.O_RDONLY), fcntl.LOCK_SH)
 
 check_made_up_purchases(200_000)
 check_burst_on_one_card(2000)

@@ -1,6 +1,7 @@
 #!/usr/bin/env python3
 """Tries the state folder on a real disk and a real clock, with real kills and a million purchases."""
 import datetime
+import fcntl
 import json
 import os
 import pathlib
@@ -115,6 +116,9 @@ def check_long_answers(deadline_ms, count):
     answers, slowest, _ = run("long", few, easy + purchase("long", 10) * count)
     assert len(answers) == 5000 + count and slowest < deadline_ms
 
+
+# This keeps the machine busy, so it takes turns with deadline.py.
+fcntl.flock(os.open(pathlib.Path(__file__).parent, os.O_RDONLY), fcntl.LOCK_SH)
 
 check_long_answers(400, 600)
 check_backward_card(500, 60_000)
