@@ -140,7 +140,7 @@ its deadline unused. In a like run, a further purchase a second later was rightl
 
 ### For the owner to decide
 
-I saw both, and NOTES.md allows them.
+I saw each of these. NOTES.md allows the first two, and README.md the third.
 
 1. **Failing lookups crowd out one that works.** A burst has 300 purchases at merchants with no row in
    the facts, one at a merchant whose risk of 95 takes 30 ms to find, and 300 more with no row. The one
@@ -151,6 +151,11 @@ I saw both, and NOTES.md allows them.
    to review or decline. With those 2,000 rules, a lone purchase took 381 ms, against a deadline of 200.
    With 4,000 it took 1.8 s, and with 8,000, 9.7 s. A table of 1,000 was in time. These rules have no
    totals, so they aren't among README.md's known misses.
+3. **A busy machine can use up the margin of even a long deadline.** With 400 purchases waiting under
+   600 overlapping rules and a deadline of 2 s, the last answer comes at about 1,860 ms, though the first
+   falls back at about 1,200. Beside three other test scripts it once came at 2,009 ms, and with ten
+   copies on four cores, at up to 2,070. Should a backlog be answered before the last tenth begins? The
+   fallback would then come sooner.
 
 ### What I tried, and found right
 
