@@ -104,6 +104,36 @@ test "at a signal, the purchases in progress are still answered" with scenarios 
   })
 }
 
+test "at a signal, a line that's half read is finished, and the next is left" with scenarios {
+  with_tool(() => {
+    process = start_command(run_example)
+    input = lines([purchase("begun", 5), purchase("later", 5)])
+    process.type_text(input[..20])
+    wait(100ms)
+    process.signal(:term)
+    wait(900ms)
+    process.type_text(input[20..])
+
+    expect process.wait_for_exit(1s) == 143
+    expect process.stdout().lines()
+      == [`{"id":"begun","decision":"approve","basis":"early","reasons":["no rule matches"]}`]
+  })
+}
+
+test "if its rest doesn't come within a second, that line is refused" with scenarios {
+  with_tool(() => {
+    process = start_command(run_example)
+    process.type_text("\n\n" + each(`{"id":"begun"`, "x".repeat(70_000)))
+    wait(10s)
+    process.signal(:term)
+
+    expect process.wait_for_exit(1100ms) == 143
+    expect process.stdout().lines()
+      == [`{"line":3,"error":"the run was stopped before the rest of this line came"}`]
+    expect process.stderr().contains("1 refused")
+  })
+}
+
 test "the run stops if nobody is reading its answers" with scenarios {
   with_tool(() => {
     process = start_command(run_example)
