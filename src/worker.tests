@@ -166,3 +166,49 @@ test "a byte-order mark, CR LF and an unfinished last line are all read" {
   expect screen().refusals == 0
   expect outcomes() == ["a approve early", "b approve early"]
 }
+
+// Screens as a run does that gets a signal at this time.
+fn screen_until(stop: Duration) -> Summary {
+  tasks.cancel_when(() => screen(), () => { _ = tasks.sleep(stop) })
+}
+
+// Returns the id that each line of output answers, or else the number of the line that it refuses.
+fn replied_to() -> List<Text> {
+  Stdout.out.utf8_lossy().lines().map(line => {
+    if json.try_decode<Refusal>(line) is some(refusal) { return "line {refusal.line}" }
+    json.decode<AnswerLine>(line).id
+  })
+}
+
+test "whenever a run is stopped, each line gets one reply or is left whole" (seed: u32) {
+  sim.set_max_delay(0ms)
+  var rng = random.new(seed)
+  sent = List.filled_by(8, i => model.draw_purchase(edit rng, "p{i}"))
+  input = lines(sent).replace("\n", if rng.chance(0.5) { "\n" } else { "\r\n" })
+
+  // The input comes in pieces, which are cut anywhere. `times` has each byte's.
+  var times = List<Duration>()
+  while times.size < input.size {
+    time = (times.last() else 0s) + [0ms, 30ms, 400ms, 1200ms][rng.below(4)]
+    end = min(times.size + rng.between(1, 300), input.size)
+    Stdin.after(time, input[times.size..end])
+    times.grow_to(end, time)
+  }
+
+  stop = times[rng.below(times.size)] + [5ms, 255ms][rng.below(2)]
+  _ = screen_until(stop)
+
+  taken = input.size - Stdin.input.size - Stdin.scheduled.sum(piece => piece.1.size)
+  whole = input[..taken].count("\n")
+  var expected: List<Text> = sent[..whole].map(one => one.id)
+  if taken > 0 and input[taken - 1] != '\n' {
+    expect times[taken + input[taken..].find_or_end('\n')] > stop + 1s
+    expected.push("line {whole + 1}")
+  }
+
+  expect replied_to().sorted() == expected.sorted()
+
+  // No line is begun after the stop.
+  last_start = (input[..max(taken - 1, 0)].find_last('\n') else -1) + 1
+  expect times[last_start] < stop
+}
