@@ -26,6 +26,7 @@ None.
    when it was decided, and not by the purchase's date, and a resend isn't a decision. Once `Cleared.`
    is printed, that lasts through restarts and crashes.
 9. Clearing never changes an answer or a total.
+10. Stopping a worker never silently loses a purchase or an answer.
 
 ## Other rules
 - Windows follow the purchase's own `at`, which is trusted. Only the deadline follows the worker's

@@ -2,16 +2,29 @@
 // read, so a piece that takes too long to judge would make its last lines late.
 import io
 import system
+import tasks
 import ./backlog
 import ./policy { Policy }
 
 // About the size of the shortest purchase.
 const line_bytes = 100
 
+// Nothing else runs while a line is decoded, so a very long one would make other answers late.
+pub const max_line_bytes = 65_536
+
+const time_to_finish_line = 1s
+
+// Enough to read a byte that has already come.
+const time_for_byte = 5ms
+
+// The run was stopped in the middle of a line, and the rest of it didn't come in time.
+pub data LineCutOff {}
+
 pub type Intake {
   deadline: Duration,
   largest: Int,                              // the most bytes to read at once, going by guesses
   pub readonly next_size: Int = line_bytes,  // and going by how long the last piece took
+  is_mid_line: Bool = false,
 }
 
 // `slowest_line` allows for what's remembered, which the rules say nothing of.
@@ -33,9 +46,38 @@ fn scaled(bytes: Int, time: Duration, took: Duration) -> Int {
   max(bytes.mul_div(time.micros(), took.micros(), :floor) else Int.max_value(), line_bytes)
 }
 
-// Returns the next piece, or none at the end of the input.
-pub fn Intake.read(self) -> List<u8>? {
-  reason: system.FsError = match Stdin.read(@next_size) {
+// Returns the next piece, or none at the end of the input. If this task is canceled, it first
+// finishes any line that it has begun, and then fails.
+pub fn Intake.read(edit self) -> List<u8>? {
+  piece = try (read_up_to(@next_size) catch e {
+    if e.reason is not :canceled or not @is_mid_line { fail e }
+    tasks.uncanceled(forever, read_rest_of_line)
+  })
+
+  @is_mid_line = piece.last() != '\n'
+  piece
+}
+
+// It reads a byte at a time, since the next line is for whoever reads the input next. That's slow
+// in a busy run, so when time is up it still takes what has come, if that could be a purchase.
+fn read_rest_of_line() -> List<u8>? {
+  end = Clock.monotonic() + time_to_finish_line
+  var rest = List<u8>()
+  while rest.last() != '\n' {
+    least = if rest.size < max_line_bytes { time_for_byte } else { 0s }
+    byte = tasks.limit_waits(max(end - Clock.monotonic(), least), () => read_up_to(1)) catch e {
+      if e.reason is :busy | :canceled { fail LineCutOff {} }
+      fail e
+    }
+
+    rest.append(byte else break)
+  }
+
+  if rest.is_empty() { none } else { rest }
+}
+
+fn read_up_to(max_bytes: Int) -> List<u8>? {
+  reason: system.FsError = match Stdin.read(max_bytes) {
     :ok(piece) => return piece
     :closed => return none
     :failed(cause) => cause

@@ -134,6 +134,19 @@ test "if its rest doesn't come within a second, that line is refused" with scena
   })
 }
 
+test "a line that drips in gets one second in all" with scenarios {
+  with_tool(() => {
+    process = start_command(run_example)
+    for drip in 0..22 {
+      process.type_text(" ")
+      wait(100ms)
+      if drip == 10 { process.signal(:term) }
+    }
+
+    expect process.exit_code() == 143 and process.stdout().starts_with(`{"line":1,"error"`)
+  })
+}
+
 test "the run stops if nobody is reading its answers" with scenarios {
   with_tool(() => {
     process = start_command(run_example)

@@ -7,16 +7,13 @@ import streams { LineReader }
 import tasks
 import ./decisions { Decision }
 import ./desk { Desk, Refusal, Replies, changed }
-import ./intake { Intake }
+import ./intake { Intake, LineCutOff, max_line_bytes }
 import ./lookups { Lookups }
 import ./policy { Policy }
 import ./purchases { Purchase }
 import ./requests { Lookup }
 import ./screener { Answer }
 import ./state_folder { SaveFailed }
-
-// Nothing else runs while a line is decoded, so a very long one would make other answers late.
-const max_line_bytes = 65_536
 
 pub data InputLost { cause: io.Error }
 pub data OutputLost { cause: io.Error }
@@ -70,16 +67,24 @@ fn read_lines(policy: Policy) {
         intake.note_pace(bytes_read, took: Clock.monotonic() - arrived)
       }
 
-      _ = changed.wait_until(forever, () => Desk.has_room())  // After a cancel, the read fails too.
+      _ = changed.wait_until(forever, () => Desk.has_room())  // The read notices a cancel too.
       piece = intake.read()
       arrived = Clock.monotonic()
       bytes_read = piece?.size else 0
       piece
-    }) catch streams.LineTooLong(long) {
-      error = "a line can be at most {max_line_bytes} bytes"
-      Desk.refuse(Refusal { line: long.number, id: none, error })
-      catch_up()
-      continue
+    }) catch e {
+      match e {
+        streams.LineTooLong(long) => {
+          refuse_line(long.number, "a line can be at most {max_line_bytes} bytes")
+          catch_up()
+          continue
+        }
+        LineCutOff(_) => return refuse_line(
+          lines.number + 1,
+          "the run was stopped before the rest of this line came",
+        )
+        io.Error(cause) => fail cause
+      }
     }
 
     if not has_line { return }
@@ -93,6 +98,8 @@ fn read_lines(policy: Policy) {
     catch_up()
   }
 }
+
+fn refuse_line(line: Int, error: Str) { Desk.refuse(Refusal { line, id: none, error }) }
 
 // Some editors start a file with a byte-order mark.
 fn without_mark(line: [u8]) -> [u8] { line.strip_prefix("\u{feff}") else line }
