@@ -1,11 +1,14 @@
 #!/usr/bin/env python3
 """Stops busy runs, with real signals, pipes and files."""
+import concurrent.futures
 import fcntl
 import json
 import os
 import pathlib
+import re
 import signal
 import subprocess
+import time
 
 PROGRAM = os.environ["PROGRAM"]
 EXAMPLES = pathlib.Path(__file__).parent.parent / "examples"
@@ -35,6 +38,66 @@ def check_handing_over(source, sent):
     assert ids(answers) == ids(sent.splitlines())
 
 
+def start_with_backlog(name, sent, *options):
+    """Returns a run that has read all of its input, and none of whose answers have been read."""
+    pathlib.Path(name).write_bytes(sent)
+    with open(name) as file:
+        worker = subprocess.Popen(RUN + list(options), stdin=file, stdout=PIPE, stderr=PIPE)
+        while os.lseek(file.fileno(), 0, os.SEEK_CUR) < len(sent):
+            time.sleep(0.1)
+    return worker
+
+
+def expect_ending(worker, answers):
+    """Returns what's logged before the review list. The summary has to count these answers."""
+    log = worker.stderr.read().decode()
+    assert worker.wait() == -signal.SIGTERM
+    assert len(re.findall(r"^\d+\. Card", log, re.MULTILINE)) == 10, log
+    counts = re.search(r"(\d+) approved, (\d+) for review, (\d+) declined; .* (\d+) resent", log)
+    assert sum(map(int, counts.groups())) == len(ids(answers))
+    return log[:log.index("1. Card")].splitlines()
+
+
+def check_slow_reader():
+    sent = made_up(10_000)
+    worker = start_with_backlog("slow", sent)
+    worker.terminate()
+    answers = []
+    for line in worker.stdout:
+        answers.append(line)
+        time.sleep(0.001)
+    assert ids(answers) == ids(sent.splitlines())
+    assert expect_ending(worker, answers) == []
+
+
+def check_stalled_reader():
+    """The time before the stop doesn't count. What was lost is still remembered and listed."""
+    sent = made_up(10_000)
+    worker = start_with_backlog("stalled", sent, "--state", "kept")
+    time.sleep(3)
+    start = time.monotonic()
+    worker.terminate()
+    worker.wait(timeout=30)
+    assert time.monotonic() - start >= 5
+    assert expect_ending(worker, worker.stdout.readlines())[-1:] == [
+        "screen: answers were lost, since nobody read them for 5s of the stop"]
+
+    again = subprocess.run(RUN + ["--state", "kept"], input=sent, capture_output=True, check=True)
+    assert b"10000 resent" in again.stderr
+
+
+def check_second_ctrl_c():
+    worker = start_with_backlog("impatient", made_up(10_000))
+    for _ in range(2):
+        time.sleep(1)
+        assert worker.poll() is None
+        worker.send_signal(signal.SIGINT)
+    assert worker.wait(timeout=2) == -signal.SIGINT
+
+
+# A run leaves Ctrl-C alone if it's started with that ignored, as it is in the background.
+signal.signal(signal.SIGINT, signal.default_int_handler)
+
 # This keeps the machine busy, so it takes turns with deadline.py.
 fcntl.flock(os.open(pathlib.Path(__file__).parent, os.O_RDONLY), fcntl.LOCK_SH)
 
@@ -44,3 +107,6 @@ with open("input") as file:
     check_handing_over(file, purchases)
 with subprocess.Popen(["cat", "input"], stdout=PIPE) as sender:
     check_handing_over(sender.stdout, purchases)
+
+with concurrent.futures.ThreadPoolExecutor() as pool:
+    list(pool.map(lambda check: check(), [check_slow_reader, check_stalled_reader, check_second_ctrl_c]))
