@@ -35,6 +35,12 @@ None.
   can only be 20 or 220, a fact that matters between 100 and 150 is still looked up.
 - The worker never gives up on rules that are too hard to judge in time.
 - If nobody reads the answers, it goes on reading, and holds them.
+- When a stopping run gives up on its reader, what it has decided is still saved and listed, and the
+  purchases in progress are dropped. The summary counts the answers that were written. Only one of over
+  4,096 bytes can be cut off in a pipe.
+- A pipe only shows that it's being read once 4,096 bytes have been taken, so a reader that needs over
+  five seconds for those counts as taking nothing.
+- A stop waits for a slow disk, and for standard error to take the list and the summary.
 - An entry only leaves the review list when it's outranked or cleared. The cards that a cleared one had
   kept off the list then move up, and a card can be cleared while it's too low to be shown.
 - `clear` covers the card's decisions that are in the folder when it reads it, which include every

@@ -14,12 +14,21 @@ import ./summary { Summary }
 
 pub const changed = tasks.Notify.new()
 
+// This is only woken by `stop`.
+pub const stopped = tasks.Notify.new()
+
 // A line of input that wasn't screened.
 pub data Refusal { line: Int, id: Text?, error: Text }
 
 pub Refusal is Json
 
 pub data Replies { answers: List<Answer>, refusals: List<Refusal> }
+
+// Returns the first few of them. The refusals are sent first.
+pub fn Replies.first(self, count: Size) -> Replies {
+  refusals = @refusals.first_items(count)
+  Replies { refusals, answers: @answers.first_items(count - refusals.size) }
+}
 
 pub shared port Desk = State {
   remember,
@@ -28,6 +37,8 @@ pub shared port Desk = State {
   receive,
   refuse,
   close_input,
+  stop,
+  is_stopping,
   has_room,
   has_asker,
   start_lookup,
@@ -51,6 +62,7 @@ pub type State {
   screener: Screener,
   refusals: List<Refusal> = [],
   is_input_closed: Bool = false,
+  was_stopped: Bool = false,
   totals: Summary = Summary {},
   queue: Queue,
   last_place: Place = Place {},  // that of the last decision that was saved
@@ -120,6 +132,14 @@ pub fn State.close_input(edit self) {
   @is_input_closed = true
   changed.wake_all()
 }
+
+// Asks the worker to take in no more, and to end once it has answered what it has.
+pub fn State.stop(edit self) {
+  @was_stopped = true
+  stopped.wake_all()
+}
+
+pub fn State.is_stopping(self) -> Bool { @was_stopped }
 
 pub fn State.has_room(self) -> Bool { @screener.has_room() }
 

@@ -11,6 +11,7 @@ import ./desk { Desk }
 import ./lookups { Directory, Lookups }
 import ./made_up
 import ./measures
+import ./outlet
 import ./policy { Policy }
 import ./review
 import ./review_file
@@ -130,12 +131,11 @@ fn run_to_end(
     io.save(path, Desk.review_page()) catch e { fail BadSetup { message: "{e.unquoted()}" } }
   }
 
-  // A signal ends the input, and the purchases in progress are still answered.
-  (is_whole, signal) = sockets.until_signal(
-    [:int, :term, :hup],
-    rules.deadline + 5s,
-    () => screen(rules, options.lookups, review_path, state_path, save),
-  )
+  (signal, is_whole) = tasks.race(stop_at_signal, () => {
+    _ = tasks.sleep(0s)  // Nothing may be read until signals are being caught.
+    screen(rules, options.lookups, review_path, state_path, save)
+  })
+
   knows_clearings = review_file.take_in_clearings(state_path)
   is_saved = review_file.hand_over(review_path)
   summary = Desk.summary()
@@ -150,6 +150,19 @@ fn run_to_end(
   }
 
   Ending { exit_code, signal }
+}
+
+// Stops the worker at a signal, and returns that once this task is canceled. A second Ctrl-C ends
+// the program. The worker doesn't run inside `until_signal`, where each read after a signal takes a
+// millisecond.
+fn stop_at_signal() -> unix.SignalKind? {
+  (_, signal) = sockets.until_signal([:int, :term, :hup], forever, () => tasks.sleep(forever))
+  if signal is not none {
+    Desk.stop()
+    _ = sockets.ignore_signals([:term, :hup], () => tasks.sleep(forever))
+  }
+
+  signal
 }
 
 fn check_review_path(path: Path, inputs: [cli.File]) {
@@ -187,6 +200,11 @@ fn screen(
     match e {
       worker.InputLost(lost) => Log.line("screen: can't read the purchases: {lost.cause}")
       worker.OutputLost(lost) => Log.line("screen: can't send the answers: {lost.cause}")
+
+      // A log line would be dropped if standard error had the same reader.
+      worker.ReaderStalled(_) => io.print_error(
+        "screen: answers were lost, since nobody read them for {outlet.patience} of the stop"
+      )
       SaveFailed(failed) => Log.line("screen: {system.unquoted_line(failed.message())}")
     }
 

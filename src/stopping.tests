@@ -1,5 +1,4 @@
 // These tests stop the real main while its answers are being read slowly, or not at all.
-import json
 import random
 import sim
 import sockets { FakeSignals }
@@ -11,7 +10,7 @@ import ./money { Amount }
 import ./purchases
 import ./samples { lines, purchase }
 
-// A pipe that's always full, and whose reader takes a page at each of these times. As in a real
+// A pipe that starts full, and whose reader takes a page at each of these times. As in a real
 // one, a write that fits in a page is never split.
 type Pipe { takes: List<MonotonicTime> }
 
@@ -24,9 +23,8 @@ Pipe is Stdout {
 
   fn write_unbuffered(self, data: [u8], _more_ms: Int) -> Stdout.write_unbuffered {
     for start in 0..data.size by page {
-      now = Clock.monotonic()
-      pause = @takes.first_where(time => time > now).map(time => time - now) else 24h
-      if tasks.sleep(pause) is not :woke {
+      pause = @takes.get(Stdout.write.calls.size).map(time => time - Clock.monotonic()) else 24h
+      if pause > 0s and tasks.sleep(pause) is not :woke {
         return if start > 0 { :torn(start) } else { :canceled }
       }
 
@@ -95,9 +93,8 @@ test "a stopped run writes every answer, or says that it didn't, and then report
     expect answered.sorted() == sent.map(one => Text(one.id)).sorted()
   }
 
-  expect Log.lines.count(line => line.contains("answers were lost"))
-    == if is_stalled { 1 } else { 0 }
-  expect Stderr.bytes.utf8_lossy().starts_with("1. Card 299,")
+  loss = "screen: answers were lost, since nobody read them for 5s of the stop\n"
+  expect Stderr.bytes.starts_with("{if is_stalled { loss } else { "" }}1. Card 299,")
   expect Log.lines.last() is some(summary)
     and summary.contains("0 approved, {answered.size} for review")
   expect Signals.exit_signal == :term

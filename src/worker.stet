@@ -6,9 +6,10 @@ import json { Json }
 import streams { LineReader }
 import tasks
 import ./decisions { Decision }
-import ./desk { Desk, Refusal, Replies, changed }
+import ./desk { Desk, Refusal, Replies, changed, stopped }
 import ./intake { Intake, LineCutOff, max_line_bytes }
 import ./lookups { Lookups }
+import ./outlet
 import ./policy { Policy }
 import ./purchases { Purchase }
 import ./requests { Lookup }
@@ -18,11 +19,14 @@ import ./state_folder { SaveFailed }
 pub data InputLost { cause: io.Error }
 pub data OutputLost { cause: io.Error }
 
+// The run was stopping, and gave up on answers that nobody was reading.
+pub data ReaderStalled {}
+
 data AnswerLine { id: Text, decision: format.Flat<Decision> }
 
 AnswerLine is Json
 
-// Runs until the input ends or this task is canceled, and then until all that was read is answered.
+// Runs until the input ends or the desk is stopped, and then until all that was read is answered.
 // No answer is written until `save` has returned for it. `alongside` runs for the same time, and is
 // then canceled.
 pub fn run(
@@ -34,7 +38,10 @@ pub fn run(
   claim never uses Stdout except [send, save, alongside]
 
   _ = tasks.all(
-    () => read_purchases(policy),
+    () => tasks.cancel_when(
+      () => read_purchases(policy),
+      () => { _ = stopped.wait_until(forever, () => Desk.is_stopping()) },
+    ),
     () => tasks.uncanceled(forever, () => {
       tasks.cancel_when(
         () => send_replies(save),
@@ -182,22 +189,36 @@ fn send_replies(save: fn([Answer]) fails SaveFailed) {
 
     :ok(replies) = next else return
 
-    send(replies, save)
+    send(replies, save) catch ReaderStalled(stalled) {
+      // What was decided meanwhile still belongs on the list, and can be had by resending.
+      if Desk.take_replies() is :ok(unsent) { record(unsent, save) }
+      fail stalled
+    }
   }
 }
 
-// A decision that wasn't saved may be made differently next time, so it isn't listed either.
 fn send(replies: Replies, save: fn([Answer]) fails SaveFailed) {
-  claim before io.write_stdout(_) {
+  claim before Stdout.write_unbuffered(_, _) {
     save_answers(replies, _) returned _ and Desk.offer_for_review(replies) called
   }
 
+  record(replies, save)
+  lines = reply_lines(replies).bytes
+  written = outlet.write(lines) catch e { fail OutputLost { cause: e } }
+  if written < lines.size {
+    Desk.note_sent(replies.first(lines[..written].count(byte => byte == '\n')), Clock.monotonic())
+    fail ReaderStalled {}
+  }
+
+  Desk.note_sent(replies, Clock.monotonic())
+}
+
+// A decision that wasn't saved may be made differently next time, so it isn't listed either.
+fn record(replies: Replies, save: fn([Answer]) fails SaveFailed) {
   claim before Desk.offer_for_review(_) { save_answers(replies, _) returned _ }
 
   save_answers(replies, save)
   Desk.offer_for_review(replies)
-  io.write_stdout(reply_lines(replies)) catch e { fail OutputLost { cause: e } }
-  Desk.note_sent(replies, Clock.monotonic())
 }
 
 // A claim can name this, but not a function that's passed in.

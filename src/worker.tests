@@ -34,10 +34,14 @@ fn needs_risk(id: Str, risk: Int) -> Purchase {
   purchase(id, 200, card: id, merchant: "{risk}", device: "2")
 }
 
-fn screen(fallback: Outcome = :review, max_lookups: Int = 8) -> Summary {
+// The run is stopped after `stop`, as if by a signal.
+fn screen(fallback: Outcome = :review, max_lookups: Int = 8, stop: Duration = forever) -> Summary {
   rules = policy.parse(model.usual_rules(fallback).text())
   with Desk = desk.State.new(rules, review_size: 1) {
-    run(rules, max_lookups, save: _ => {}, alongside: () => {})
+    run(rules, max_lookups, save: _ => {}, alongside: () => {
+      if stop < forever and tasks.sleep(stop) is :woke { Desk.stop() }
+    })
+
     Desk.summary()
   }
 }
@@ -167,11 +171,6 @@ test "a byte-order mark, CR LF and an unfinished last line are all read" {
   expect outcomes() == ["a approve early", "b approve early"]
 }
 
-// Screens as a run does that gets a signal at this time.
-fn screen_until(stop: Duration) -> Summary {
-  tasks.cancel_when(() => screen(), () => { _ = tasks.sleep(stop) })
-}
-
 // Returns the id that each line of output answers, or else the number of the line that it refuses.
 fn replied_to() -> List<Text> {
   Stdout.out.utf8_lossy().lines().map(line => {
@@ -196,7 +195,7 @@ test "whenever a run is stopped, each line gets one reply or is left whole" (see
   }
 
   stop = times[rng.below(times.size)] + [5ms, 255ms][rng.below(2)]
-  _ = screen_until(stop)
+  _ = screen(stop: stop)
 
   taken = input.size - Stdin.input.size - Stdin.scheduled.sum(piece => piece.1.size)
   whole = input[..taken].count("\n")
