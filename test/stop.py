@@ -38,6 +38,25 @@ def check_handing_over(source, sent):
     assert ids(answers) == ids(sent.splitlines())
 
 
+def check_longest_line():
+    """The rest of the line has come, and is read in good time."""
+    first, second = made_up(2).splitlines(keepends=True)
+    with subprocess.Popen(RUN, stdin=PIPE, stdout=PIPE, stderr=PIPE, bufsize=0) as worker:
+        worker.stdin.write(first + b" ")
+        worker.stdout.readline()
+        time.sleep(0.2)
+        worker.terminate()
+        answers, _ = worker.communicate(second.rjust(65_535), timeout=10)
+    assert ids(answers.splitlines()) == ids([second]) and b"decision" in answers
+
+
+def check_endless_line():
+    with open("/dev/zero") as zeros, subprocess.Popen(RUN, stdin=zeros, stdout=PIPE, stderr=PIPE) as worker:
+        time.sleep(1)
+        worker.terminate()
+        assert json.loads(worker.communicate(timeout=10)[0])["line"] == 1
+
+
 def start_with_backlog(name, sent, *options):
     """Returns a run that has read all of its input, and none of whose answers have been read."""
     pathlib.Path(name).write_bytes(sent)
@@ -65,6 +84,8 @@ def check_slow_reader():
     answers = []
     for line in worker.stdout:
         answers.append(line)
+        if len(answers) == 7000:
+            worker.terminate()  # Only Ctrl-C cuts a stop short.
         time.sleep(0.001)
     assert ids(answers) == ids(sent.splitlines())
     assert expect_ending(worker, answers) == []
@@ -107,6 +128,8 @@ with open("input") as file:
     check_handing_over(file, purchases)
 with subprocess.Popen(["cat", "input"], stdout=PIPE) as sender:
     check_handing_over(sender.stdout, purchases)
+check_longest_line()
+check_endless_line()
 
 with concurrent.futures.ThreadPoolExecutor() as pool:
     list(pool.map(lambda check: check(), [check_slow_reader, check_stalled_reader, check_second_ctrl_c]))
