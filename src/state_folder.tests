@@ -445,3 +445,25 @@ test "the deadline includes saving, from the first answer on" with scenarios {
     expect process.wait_for_exit(10s) == 0
   })
 }
+
+// The risk of the merchant "cafe" takes 120 ms to find, and any other's can't be found.
+fn start_risk_check() -> scenarios.HostProcess {
+  write_file("risk", `deadline 200ms fallback approve decline "Bad" if merchant.risk > 90`)
+  write_file("facts", "fact,subject,value,delay_ms\nmerchant.risk,cafe,95,120\n")
+  start_command("run risk --facts facts --state kept")
+}
+
+test "a slow save doesn't count after an idle minute" with scenarios {
+  with_tool(() => {
+    scenarios.set_disk_fault(:slow(60ms))
+    process = start_risk_check()
+    wait(3s)
+    scenarios.set_disk_fault(:ok)
+    wait(1m)
+
+    process.type_text(lines([purchase("a", 5)]))
+    process.close_input()
+    expect process.wait_for_exit(1s) == 0
+    expect process.stdout() == answer("a", "decline", "complete", ["Bad: merchant.risk is 95"])
+  })
+}
