@@ -467,3 +467,35 @@ test "a slow save doesn't count after an idle minute" with scenarios {
     expect process.stdout() == answer("a", "decline", "complete", ["Bad: merchant.risk is 95"])
   })
 }
+
+// The disk's speed changes now and then, and each change is left for a while before a purchase.
+test "time is kept for the disk as it is, and not as it was long ago" (seed: u32) with scenarios {
+  set_time_limit(120s)
+  with_tool(() => {
+    var rng = random.new(seed), is_slow = rng.chance(0.5)
+    if is_slow { scenarios.set_disk_fault(:slow(40ms)) }
+    process = start_risk_check()
+    wait(3s)
+
+    for round in 0..6 {
+      if rng.chance(0.5) {
+        is_slow = not is_slow
+        scenarios.set_disk_fault(if is_slow { :slow(40ms) } else { :ok })
+        wait(11s)
+      }
+
+      wait([0s, 1s, 4s, 9s, 9700ms, 1m][rng.below(6)])
+      process.type_text(lines([
+        purchase("p{round}", 5, merchant: if is_slow { "unknown" } else { "cafe" }),
+      ]))
+
+      // A slow disk makes no answer late, and a quick one leaves the lookup its time.
+      wait(200ms)
+      expect process.stdout().lines().get(round) is some(line)
+        and (is_slow or line.contains("merchant.risk is 95"))
+    }
+
+    process.close_input()
+    expect process.wait_for_exit(1s) == 0
+  })
+}
