@@ -27,6 +27,7 @@ None.
    is printed, that lasts through restarts and crashes.
 9. Clearing never changes an answer or a total.
 10. Stopping a worker never silently loses a purchase or an answer.
+11. No purchase falls back because of a long-past save.
 
 ## Other rules
 - Windows follow the purchase's own `at`, which is trusted. Only the deadline follows the worker's
@@ -56,7 +57,8 @@ None.
 - One run at a time can use a state folder. `list` can read it meanwhile, and changes nothing. On a
   folder that no run has used, it prints the empty list. It exits with 3 if it can't print.
 - A run with `--state` saves an empty record before it reads anything, to time the disk. If that
-  fails, it exits with 3, and answers not even a resend.
+  fails, it exits with 3, and answers not even a resend. It times the disk again if a purchase is
+  waiting and nothing has been saved for five seconds.
 - A decision whose save failed is left off that run's review list. It may still be remembered.
 - A rule whose conditions on one measure contradict each other or its range, such as
   `merchant.risk > 100`, is refused as a mistake. Other rules that can never match, such as
@@ -68,7 +70,7 @@ None.
 - Time is up when a tenth of the deadline is left, which is kept for answering. Up to half is kept if
   that's too little for the backlog: 20 microseconds for each answer that's owed, one more per rule
   if it's a resend, and four times the longest that each purchase has taken to judge so far. With
-  `--state`, twice the slowest save of about the last 10 seconds is added, within that half.
+  `--state`, twice the slowest save that ended in the last 10 seconds is added, within that half.
 - No input is read while the backlog needs that half, so in an overload the rest waits with its
   sender.
 - The fallback is moved to the nearest outcome that's within the range still possible. With

@@ -3,7 +3,8 @@ import bytes { Bytes }
 
 // Where a decision comes among all that a state folder has had: the count of runs so far, and of
 // decisions. A clearing may name a decision that a power cut then loses, so that the next run gives
-// its number to another. The run comes first, so that this one is still later.
+// its number to another. The run comes first, so that this one is still later. Runs are
+// counted by the log's empty records, so one that times the disk again counts again.
 pub data Place { run: Int = 0, decision: Int = 0 }
 
 pub Place is Ordered

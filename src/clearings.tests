@@ -218,6 +218,26 @@ test "a purchase that's in progress when its card is cleared puts the card back"
   })
 }
 
+test "a run and a clear agree on what's later, however often the disk has been timed"
+    with scenarios {
+  with_tool(() => {
+    write_file("rules", "{rules}\ndecline \"Risky\" if amount < 100 and merchant.risk > 70")
+    process = start_command("{run} --review page")
+    for id in ["first", "second"] {
+      wait(1m)
+      process.type_text(lines([purchase(id, 50)]))
+      wait(3s)
+      expect listed() == [id] and read_file("page").map(page => ids(page)) == [id]
+      expect clear("ann") == cleared
+      wait(3s)
+      expect listed() == [] and read_file("page") == "Nothing to review.\n"
+    }
+
+    process.close_input()
+    expect process.wait_for_exit(1s) == 0
+  })
+}
+
 test "a run that can't read the clearings says so, and goes on answering" with scenarios {
   with_tool(() => {
     process = start_command("{run} --review page")

@@ -49,7 +49,9 @@ pub shared port Desk = State {
   has_work,
   step,
   take_replies,
+  should_time_disk,
   note_save,
+  note_empty_record,
   offer_for_review,
   note_sent,
   summary,
@@ -65,7 +67,7 @@ pub type State {
   was_stopped: Bool = false,
   totals: Summary = Summary {},
   queue: Queue,
-  last_place: Place = Place {},  // that of the last decision that was saved
+  last_place: Place = Place {},  // that of the last record that was saved
   longest_guess: Duration = 0s,  // the most time that what's remembered could make a line take
 }
   // Nothing drops off the review list unless it's outranked or cleared.
@@ -104,9 +106,9 @@ pub fn State.remember(edit self, item: review.Item, place: Place) -> Bool {
   true
 }
 
-// This run's decisions come after the last one that's remembered.
+// `last` is the place of the last record that's remembered.
 pub fn State.finish_remembering(edit self, last: Place) {
-  @last_place = last.next_run()
+  @last_place = last
   @screener.finish_remembering()
   @longest_guess = max(@longest_guess, @screener.time_if_late())
 }
@@ -160,7 +162,7 @@ pub fn State.finish_lookup(edit self, lookup: Lookup, value: Int?) {
   changed.wake_all()
 }
 
-pub fn State.next_cutoff(self) -> MonotonicTime? { @screener.next_cutoff() }
+pub fn State.next_cutoff(self, now: MonotonicTime) -> MonotonicTime? { @screener.next_cutoff(now) }
 
 pub fn State.is_overdue(self, now: MonotonicTime) -> Bool { @screener.is_overdue(now) }
 
@@ -172,21 +174,28 @@ pub fn State.step(edit self, now: MonotonicTime) {
   changed.wake_all()
 }
 
-// Returns what's ready to save and send, or `:done` if there will never be any more.
+// Returns what's ready to save and send, or `:done` if there will never be any more. That may be
+// nothing, if the disk should be timed.
 pub fn State.take_replies(edit self) -> tasks.Next<Replies> {
+  now = Clock.monotonic()
   answers = @screener.take_answers()
-  if not answers.is_empty() or not @refusals.is_empty() {
+  if not answers.is_empty() or not @refusals.is_empty() or @should_time_disk(now) {
     return :ok(Replies { answers, refusals: replace(edit @refusals, []) })
   }
 
-  if @is_input_closed and @next_cutoff() is none { :done } else { :not_yet }
+  if @is_input_closed and @next_cutoff(now) is none { :done } else { :not_yet }
 }
+
+pub fn State.should_time_disk(self, now: MonotonicTime) -> Bool { @screener.should_time_disk(now) }
 
 // Notes a save that has just ended.
 pub fn State.note_save(edit self, began: MonotonicTime) {
-  @screener.note_save(backlog.Save { began, took: Clock.monotonic() - began })
+  ended = Clock.monotonic()
+  @screener.note_save(backlog.Save { ended, took: ended - began })
   changed.wake_all()
 }
+
+pub fn State.note_empty_record(edit self) { @last_place = @last_place.next_run() }
 
 pub fn State.offer_for_review(edit self, replies: Replies) {
   // Each first answer is offered, unless it's a plain approval.

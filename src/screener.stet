@@ -187,13 +187,17 @@ pub fn Screener.note_effort(edit self, took: Duration) {
 
 pub fn Screener.note_save(edit self, save: backlog.Save) { @backlog.note_save(save) }
 
+pub fn Screener.should_time_disk(self, now: MonotonicTime) -> Bool {
+  @backlog.should_time_disk(now)
+}
+
 // Returns when the oldest purchase has to be decided, or none if nothing is in progress. The last
 // tenth of the deadline is kept for sending answers, or up to half if the backlog or the disk needs
 // it.
-pub fn Screener.next_cutoff(self) -> MonotonicTime? {
+pub fn Screener.next_cutoff(self, now: MonotonicTime) -> MonotonicTime? {
   oldest = try @ledger.cases.first()
   deadline = @ledger.policy.deadline
-  needed = max(deadline / 10, @backlog.time_needed()) + @backlog.time_for_saving()
+  needed = max(deadline / 10, @backlog.time_needed()) + @backlog.time_for_saving(now)
   oldest.value.arrived + (deadline - max(deadline / 10, min(needed, deadline / 2)))
 }
 
@@ -217,7 +221,7 @@ pub fn Screener.is_overdue(self, now: MonotonicTime) -> Bool {
       and now >= oldest.value.arrived + @ledger.policy.deadline / 2
   }
 
-  @next_cutoff() is some(cutoff) and cutoff <= now
+  @next_cutoff(now) is some(cutoff) and cutoff <= now
 }
 
 // Looks again at one purchase, so that a long backlog can't keep answers from being sent.

@@ -80,7 +80,7 @@ test "the fallback comes just before the deadline, and lets nothing under a limi
   expect screener.settled(now + 89ms).is_empty()
   expect screener.settled(now + 90ms)
     == ["a approve fallback", "b approve fallback", "c decline early"]
-  expect screener.next_cutoff() is none
+  expect screener.next_cutoff(now) is none
 }
 
 test "a resend gets the same answer and counts once, during and after the original" {
@@ -332,7 +332,7 @@ test "resends that are waiting count toward the backlog, until they're answered"
   expect screener.settled(now + 78ms).size == 1000
 
   screener.receive(purchase("b", 200), now + 1s)
-  expect screener.next_cutoff() == now + 1090ms
+  expect screener.next_cutoff(now + 1s) == now + 1090ms
 }
 
 test "more time is kept for purchases that were slow to judge" {
@@ -355,16 +355,16 @@ test "more time is kept for purchases that were slow to judge" {
 test "time is kept for two saves, up to half the deadline, and a stall counts for 10 s" {
   var screener = Screener.new(policy.parse(rules)), now = Clock.monotonic()
   screener.receive(purchase("a", 200), now)
-  screener.note_save(backlog.Save { began: now, took: 5ms })
-  expect screener.next_cutoff() == now + 80ms
+  screener.note_save(backlog.Save { ended: now, took: 5ms })
+  expect screener.next_cutoff(now) == now + 80ms
 
-  screener.note_save(backlog.Save { began: now, took: 1s })
-  expect screener.next_cutoff() == now + 50ms and screener.has_room()
+  screener.note_save(backlog.Save { ended: now, took: 1s })
+  expect screener.next_cutoff(now) == now + 50ms and screener.has_room()
 
-  screener.note_save(backlog.Save { began: now + 9s, took: 5ms })
-  expect screener.next_cutoff() == now + 50ms
-  screener.note_save(backlog.Save { began: now + 10s, took: 5ms })
-  expect screener.next_cutoff() == now + 80ms
+  screener.note_save(backlog.Save { ended: now + 9s, took: 5ms })
+  expect screener.next_cutoff(now + 9s) == now + 50ms
+  expect screener.next_cutoff(now + 10s) == now + 80ms
+  expect screener.next_cutoff(now + 19s) == now + 90ms
 }
 
 test "a lookup that became needless while it waited for its turn isn't started" {

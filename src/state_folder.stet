@@ -1,6 +1,7 @@
 // The folder where every decided purchase is remembered from one run to the next. It holds a log,
 // with a record for each decision in the order that they were made, and an empty one for each
-// start. Beside that are the clearings, which name decisions by their places in the log.
+// time that the disk was timed, as it is at a start. Beside that are the clearings, which name
+// decisions by their places in the log.
 import bytes
 import error
 import file_details
@@ -200,21 +201,26 @@ pub fn save(answers: [Answer]) {
   claim if succeeds { wait_for_disk returned _ }
 
   start = Clock.monotonic()
+  has_news = answers.any(answer => not answer.is_resend)
+  if not has_news and Desk.should_time_disk(start) { return time_disk() }
+
   for answer in answers {
     if not answer.is_resend { write(record_of(answer)) }
   }
 
   wait_for_disk()
-  if answers.any(answer => not answer.is_resend) { Desk.note_save(start) }
+  if has_news { Desk.note_save(start) }
 }
 
-// Saves an empty record, so that even the first purchase has enough of its deadline kept for
-// saving. The record also marks this run's start, which the places of its decisions depend on.
+// Saves an empty record, so that even the first purchase, or the first in a while, has enough of
+// its deadline kept for saving. A run has to start with this, since its decisions' places depend on
+// it.
 pub fn time_disk() {
   wait_for_disk()  // What the start itself left to sync says nothing of a save.
   start = Clock.monotonic()
   write([])
   wait_for_disk()
+  Desk.note_empty_record()
   Desk.note_save(start)
 }
 

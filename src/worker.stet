@@ -138,9 +138,9 @@ fn make_decisions() {
       continue
     }
 
-    cutoff = Desk.next_cutoff()
+    cutoff = Desk.next_cutoff(now)
     time_left = if cutoff is some(time) { time - now } else { forever }
-    _ = changed.wait_until(time_left, () => Desk.has_work(now) or Desk.next_cutoff() != cutoff)
+    _ = changed.wait_until(time_left, () => Desk.has_work(now) or Desk.next_cutoff(now) != cutoff)
   }
 }
 
@@ -182,11 +182,14 @@ fn ask(lookup: Lookup, pause_after_failure: Duration) -> Int? {
 fn send_replies(save: fn([Answer]) fails SaveFailed) {
   loop {
     var next: tasks.Next<Replies> = :not_yet
-    _ = changed.wait_until(forever, () => {
+
+    // Nothing wakes this when the last save gets old.
+    _ = changed.wait_until(1s, () => {
       next = Desk.take_replies()
       next is not :not_yet
     })
 
+    if next is :not_yet and not tasks.is_canceled() { continue }
     :ok(replies) = next else return
 
     send(replies, save) catch ReaderStalled(stalled) {
