@@ -1,4 +1,5 @@
 // These tests run the real main on a simulated machine.
+import sim
 import server/scenarios {
   CommandResult, read_file, remove_file, run_command, start_command, wait, write_file,
 }
@@ -53,6 +54,35 @@ test "each purchase is answered as soon as it can be" with scenarios {
     expect result.stderr.contains(
       "screen: 1 approved, 1 for review, 1 declined; 1 by fallback, 0 resent, 0 refused; slowest answer 18"
     )
+  })
+}
+
+// Returns the answers to a burst in which only the merchant of the purchase "x" has a risk to find.
+fn screen_among_failures(deadline: Str, before: Int, after: Int, options: Str = "") -> List<Text> {
+  write_file("rules", "deadline {deadline} fallback approve decline \"Bad\" if merchant.risk > 90")
+  failing = List.filled_by(before + after, i => purchase("f{i}", 5, card: "{i}", merchant: "{i}"))
+  input = lines(failing[..before] + [purchase("x", 5, merchant: "coin-swap")] + failing[before..])
+  result = run_command(run_example + options, input: input)
+  expect result.exit_code == 0
+  result.stdout.lines().map(line => Text(line))
+}
+
+test "lookups that fail don't crowd out one that works" with scenarios {
+  with_tool(() => {
+    sim.set_max_delay(0ms)
+    (deadline, before, after, options, others) = each(
+      ("200ms", 300, 300, "", ""),
+      ("2s", 5, 5, " --lookups 1", ""),
+      ("2s", 1, 5, " --lookups 1", "merchant.risk,*,,150\n"),
+    )
+    write_file("facts", "fact,subject,value,delay_ms\nmerchant.risk,coin-swap,95,30\n{others}")
+
+    declined =
+      `{"id":"x","decision":"decline","basis":"complete","reasons":["Bad: merchant.risk is 95"]}`
+    fallback = `"decision":"approve","basis":"fallback","reasons":[`
+      + `"time ran out waiting for merchant.risk, to check Bad"]}`
+    expect screen_among_failures(deadline, before, after, options)
+      == [Text(declined)] + List.filled_by(before + after, i => "\{\"id\":\"f{i}\",{fallback}")
   })
 }
 
