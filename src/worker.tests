@@ -7,18 +7,24 @@ import ./model
 import ./samples { lines, purchase }
 import ./summary { Summary }
 
-type Behavior = answers_after(Duration) | hangs | breaks
+type Behavior = answers_after(Duration) | breaks_after(Duration) | hangs | breaks
 
 // The first calls behave as `script` says, and the rest as `usual`.
 shared type FakeLookups {
   usual: Behavior = :answers_after(20ms),
   script: Deque<Behavior> = Deque(),
+  started: List<(Lookup, MonotonicTime)> = [],
 }
 
 FakeLookups is Lookups {
   fn ask(edit self, lookup: Lookup) -> Lookups.ask {
+    @started.push((lookup, Clock.monotonic()))
     match @script.pop_front() else @usual {
       :answers_after(time) => Sim.delay(time.ms())
+      :breaks_after(time) => {
+        Sim.delay(time.ms())
+        return :failed
+      }
       :hangs => Sim.delay(3_600_000)
       :breaks => return :failed
     }
@@ -109,6 +115,63 @@ test "with too many lookups to run, some finish and the rest fall back in time" 
   Stdin.after(0s, lines(List.filled_by(60, i => needs_risk("p{i}", i))))
   expect screen(max_lookups: 2)
     == Summary { approved: 8, for_review: 52, fallbacks: 52, slowest: 90ms }
+}
+
+// One call of a lookup, for the purchase with this number. Times are from the start of the run.
+data Call { number: Int, start: Duration, end: Duration, is_found: Bool }
+
+// Returns the purchases whose lookups could start at this time, with the one that goes first last.
+fn ready(arrivals: [Duration], calls: [Call], time: Duration) -> List<(Bool, Int)> {
+  var ranks = List<(Bool, Int)>()
+  for number, arrival in arrivals {
+    last = calls.last_where(call => call.number == number and call.start < time)
+    is_due = last.map(call => not call.is_found and call.end + 25ms < time) else true
+    if is_due and arrival < time < arrival + 90ms { ranks.push((last is none, number)) }
+  }
+
+  ranks.sorted()
+}
+
+test "a lookup only waits for those that are running, and first tries and the newest go first" (
+  seed: u32,
+) {
+  sim.set_max_delay(0ms)
+  var rng = random.new(seed)
+  max_lookups = rng.between(1, 3)
+  arrivals = List.filled_by(12, _ => 1ms * rng.below(60)).sorted()
+  for number, arrival in arrivals {
+    Stdin.after(arrival, lines([needs_risk("p{number}", number)]))
+  }
+
+  plan = List.filled_by(60, _ => (1ms * rng.between(1, 12), rng.chance(0.25)))
+  for (took, is_found) in plan {
+    Lookups.script.push_back(if is_found { :answers_after(took) } else { :breaks_after(took) })
+  }
+
+  began = Clock.monotonic()
+  _ = screen(max_lookups: max_lookups)
+
+  var calls = List<Call>()
+  for index, (lookup, time) in Lookups.started {
+    (number, start, (took, is_found)) = (model.true_fact(lookup), time - began, plan[index])
+    calls.push(Call { number, start, end: min(start + took, arrivals[number] + 90ms), is_found })
+  }
+
+  // Everything happens on a whole millisecond, so this looks between them.
+  for tick in 0..150 {
+    time = 1ms * tick + 500us
+    running = calls.count(call => call.start < time < call.end)
+    waiting = ready(arrivals, calls, time)
+    expect running == max_lookups or (running < max_lookups and waiting.is_empty())
+
+    for call in calls.filter(call => call.start == 1ms * tick and call.end > call.start) {
+      earlier = calls.last_where(other => other.number == call.number and other.start < call.start)
+      expect earlier.map(other => call.start >= other.end + 25ms) else true
+
+      passed_over = ready(arrivals, calls, time - 1ms).filter(rank => waiting.has(rank))
+      expect passed_over.all(rank => rank < (earlier is none, call.number))
+    }
+  }
 }
 
 test "a flood of resends doesn't get a risky purchase approved before its lookup is back" {
