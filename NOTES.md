@@ -27,7 +27,8 @@ None.
    is printed, that lasts through restarts and crashes.
 9. Clearing never changes an answer or a total.
 10. Stopping a worker never silently loses a purchase or an answer.
-11. No purchase falls back because of a long-past save.
+11. No purchase falls back because of a long-past save, or because another's lookup is waiting for a
+    retry.
 
 ## Other rules
 - Windows follow the purchase's own `at`, which is trusted. Only the deadline follows the worker's
@@ -77,8 +78,8 @@ None.
   `fallback decline`, a purchase that only a review rule could match is sent to review.
 - A lookup that fails is tried again after a quarter of the deadline, and one that's stuck is started
   again after a whole deadline, for as long as a purchase needs it.
-- Purchases that need the same fact at the same time share a lookup, but facts aren't cached.
-- When more lookups are needed than `--lookups` allows, the newest purchase's go first.
+- Purchases that need the same fact at the same time share a lookup, but facts aren't cached. One that
+  joins a lookup that has failed or been stuck shares its retry.
 - An amount is from 0 to 9,999,999,999.99, the most that a card network carries. There are no refunds,
   and only one currency.
 - `--top` is at most 1,000. `--review` can't name a file that the run reads, answers to or logs to, or

@@ -44,6 +44,9 @@ pub shared port Desk = State {
   start_lookup,
   is_wanted,
   finish_lookup,
+  fail_lookup,
+  next_retry,
+  allow_retries,
   next_cutoff,
   is_overdue,
   has_work,
@@ -157,10 +160,20 @@ pub fn State.start_lookup(edit self) -> Lookup? {
 
 pub fn State.is_wanted(self, lookup: Lookup) -> Bool { @screener.is_wanted(lookup) }
 
-pub fn State.finish_lookup(edit self, lookup: Lookup, value: Int?) {
+pub fn State.finish_lookup(edit self, lookup: Lookup, value: Int) {
   @screener.finish_lookup(lookup, value)
   changed.wake_all()
 }
+
+pub fn State.fail_lookup(edit self, lookup: Lookup, retry_at: MonotonicTime) {
+  @screener.fail_lookup(lookup, retry_at)
+  changed.wake_all()
+}
+
+pub fn State.next_retry(self) -> MonotonicTime? { @screener.next_retry() }
+
+// This wakes nobody, since it's only called by the task that starts lookups.
+pub fn State.allow_retries(edit self, now: MonotonicTime) { @screener.allow_retries(now) }
 
 pub fn State.next_cutoff(self, now: MonotonicTime) -> MonotonicTime? { @screener.next_cutoff(now) }
 

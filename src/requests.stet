@@ -23,12 +23,26 @@ pub fn Lookup.about(purchase: Purchase, fact: Fact) -> Lookup {
   }
 }
 
+// The highest goes first. If a backlog were served oldest first, every lookup would start just
+// before its deadline, and none would finish in time.
+data Turn { is_first_try: Bool, number: Int }
+
+Turn is Ordered
+
+data Rest { lookup: Lookup, until: MonotonicTime }
+
+fn ends_sooner(one: Rest, other: Rest) -> Bool { one.until < other.until }
+
 // Purchases are known here by their numbers.
 pub type Requests {
   needs: Map<Int, List<Lookup>> = Map(),
   askers: Map<Lookup, Set<Int>> = Map(),  // the same pairs as `needs`, from the other side
   running: Set<Lookup> = Set(),
-  unserved: SortedSet<Int> = SortedSet.new(),  // those that may need a lookup that isn't running
+  tried: Set<Lookup> = Set(),  // those that have been started since they were last unwanted
+  // those that have failed, and can't start until then
+  resting: Map<Lookup, MonotonicTime> = Map(),
+  rests: Heap<Rest> = Heap(),                // the same, along with some that have been forgotten
+  turns: SortedSet<Turn> = SortedSet.new(),  // Sharing a lookup may have left a turn too high.
 }
   claim every lookup, numbers in @askers {
     every number in numbers { @is_needed_by(lookup, number) }
@@ -74,41 +88,84 @@ pub fn Requests.set_needs(edit self, number: Int, take lookups: List<Lookup>) {
     @askers.get_or_insert(lookup, Set()).add(number)
   }
 
-  if lookups.all(lookup => @running.has(lookup)) {
-    _ = @unserved.remove(number)
-  } else {
-    _ = @unserved.add(number)
+  for lookup in earlier {
+    if @askers.has(lookup) { continue }
+    @tried.swap_remove(lookup)
+    @resting.swap_remove(lookup)
   }
 
   if not lookups.is_empty() { @needs[number] = lookups }
+  @line_up(number)
+}
+
+// Returns the lookup that this purchase would start next.
+fn Requests.next_for(self, number: Int) -> Lookup? {
+  (try @needs.get(number))
+    .filter(lookup => not @running.has(lookup) and not @resting.has(lookup))
+    .min_by(lookup => @tried.has(lookup))
+}
+
+// Gives a purchase the turn that it should have now, if any.
+fn Requests.line_up(edit self, number: Int) {
+  for is_first_try in [false, true] { _ = @turns.remove(Turn { is_first_try, number }) }
+  if @next_for(number) is some(lookup) {
+    _ = @turns.add(Turn { is_first_try: not @tried.has(lookup), number })
+  }
 }
 
 pub fn Requests.is_wanted(self, lookup: Lookup) -> Bool { @askers.has(lookup) }
 
-// The newest purchase goes first. If a backlog were served in order, every lookup would start just
-// before its deadline, and none would finish in time.
-pub fn Requests.next_asker(self) -> Int? { @unserved.last() }
+pub fn Requests.next_asker(self) -> Int? { @turns.last()?.number }
 
-// Marks one of a purchase's lookups as running and returns it, unless they're all running already.
+// Marks one of a purchase's lookups as running and returns it, if it's really that purchase's turn.
 pub fn Requests.start_for(edit self, number: Int) -> Lookup? {
   claim if result is some(lookup) {
     @needs[number].has(lookup) and not (old @running).has(lookup)
   }
 
-  idle = (try @needs.get(number)).filter(lookup => not @running.has(lookup))
-  if idle.size <= 1 { _ = @unserved.remove(number) }
-  lookup = try idle.first()
+  @line_up(number)
+  if @next_asker() != number { return none }
+
+  lookup = try @next_for(number)
   @running.add(lookup)
+  @tried.add(lookup)
+  @line_up(number)
   lookup
 }
 
-// Ends a lookup, and returns the purchases that were waiting for it, oldest first. Unless their
-// needs are then changed, it will be started again.
+// Ends a lookup that found its fact, and returns the purchases that were waiting for it, oldest
+// first. Unless their needs are then changed, it will be started again.
 pub fn Requests.finish(edit self, lookup: Lookup) -> List<Int> {
   claim every number in result { @is_needed_by(lookup, number) }
 
   @running.swap_remove(lookup)
-  askers = @askers.get(lookup) else return []
-  for number in askers { _ = @unserved.add(number) }
-  askers.keys().sorted()
+  @tried.swap_remove(lookup)
+  @line_up_askers(lookup)
+  (@askers.get(lookup) else return []).keys().sorted()
+}
+
+// Ends a lookup that brought nothing. If it's still wanted, it rests until this time.
+pub fn Requests.put_off(edit self, lookup: Lookup, until: MonotonicTime) {
+  @running.swap_remove(lookup)
+
+  // One that was dropped as unwanted may have new askers, for whom it hasn't been tried.
+  if not @tried.has(lookup) { return @line_up_askers(lookup) }
+
+  @resting[lookup] = until
+  @rests.push(Rest { lookup, until }, ends_sooner)
+}
+
+pub fn Requests.next_retry(self) -> MonotonicTime? { @rests.peek()?.until }
+
+pub fn Requests.end_rests(edit self, now: MonotonicTime) {
+  while @next_retry() is some(time) and time <= now {
+    Rest { lookup, until } = @rests.pop(ends_sooner) else panic("there's a next one")
+    if @resting.get(lookup) != until { continue }
+    @resting.swap_remove(lookup)
+    @line_up_askers(lookup)
+  }
+}
+
+fn Requests.line_up_askers(edit self, lookup: Lookup) {
+  for number in (@askers.get(lookup) else return).keys() { @line_up(number) }
 }

@@ -33,10 +33,46 @@ test "a lookup is wanted until its last asker has no use for it" {
   expect requests.needs.is_empty() and requests.askers.is_empty()
 }
 
-test "a lookup that brought nothing is started again" {
-  var requests = Requests.new()
+test "a lookup that brought nothing is started again after its rest, and after first tries" {
+  var requests = Requests.new(), now = Clock.monotonic()
+  requests.set_needs(2, [cafe])
+  expect requests.start_all() == [cafe]
+  requests.put_off(cafe, until: now + 1s)
+
+  // Neither a new look at the purchase nor a new asker cuts the rest short.
+  requests.set_needs(2, [cafe])
+  requests.set_needs(3, [cafe])
+  requests.end_rests(now + 999ms)
+  expect requests.start_all().is_empty()
+
+  requests.set_needs(1, [cafe, till])
+  requests.end_rests(now + 1s)
+  expect requests.start_all() == [till, cafe]
+}
+
+test "a purchase that shared a failed try doesn't keep its turn for a first one" {
+  var requests = Requests.new(), now = Clock.monotonic()
+  for (number, lookup) in [(1, till), (2, cafe), (3, cafe)] { requests.set_needs(number, [lookup]) }
+  expect requests.start_for(3) == cafe
+  requests.put_off(cafe, until: now)
+  requests.end_rests(now)
+  expect requests.start_all() == [till, cafe]
+}
+
+test "a failure is forgotten once nobody wants the lookup" {
+  var requests = Requests.new(), now = Clock.monotonic()
   requests.set_needs(1, [cafe])
   expect requests.start_all() == [cafe]
-  expect requests.finish(cafe) == [1]
+
+  has_failed_by_then = each(false, true)
+  if has_failed_by_then { requests.put_off(cafe, until: now + 1s) }
+  requests.set_needs(1, [])
+  requests.set_needs(2, [cafe])
+  if not has_failed_by_then { requests.put_off(cafe, until: now + 1s) }
   expect requests.start_all() == [cafe]
+
+  // The old rest's end doesn't cut a new one short.
+  requests.put_off(cafe, until: now + 2s)
+  requests.end_rests(now + 1s)
+  expect requests.start_all().is_empty()
 }

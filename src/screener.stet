@@ -151,7 +151,7 @@ pub fn Screener.receive(edit self, take purchase: Purchase, arrived: MonotonicTi
 pub fn Screener.has_asker(self) -> Bool { @requests.next_asker() is not none }
 
 // Turns to the next purchase that has asked for a lookup, and returns one to start if it still
-// needs it. The lookup's end has to be reported to `finish_lookup`.
+// needs it. The lookup's end has to be reported to `finish_lookup` or `fail_lookup`.
 pub fn Screener.start_lookup(edit self) -> Lookup? {
   claim if result is some(lookup) {
     any number: Int { could_change(@ledger, number, lookup) }
@@ -164,20 +164,26 @@ pub fn Screener.start_lookup(edit self) -> Lookup? {
 
 pub fn Screener.is_wanted(self, lookup: Lookup) -> Bool { @requests.is_wanted(lookup) }
 
-// `value` is none if the lookup brought nothing, and then it's started again while it's wanted.
-pub fn Screener.finish_lookup(edit self, lookup: Lookup, value: Int?) {
+pub fn Screener.finish_lookup(edit self, lookup: Lookup, value: Int) {
   // Nothing is learned but what this lookup brought.
   claim every fact in @ledger.found {
     (old @ledger).found.has(fact) or (fact.0 == lookup and value == fact.1)
   }
 
-  askers = @requests.finish(lookup)
-  found = value else return
-  for number in askers {
-    @ledger.learn(number, lookup, found)
+  for number in @requests.finish(lookup) {
+    @ledger.learn(number, lookup, value)
     @mark_stale(number)
   }
 }
+
+// If it's still wanted, it can be started again once `allow_retries` has been given this time.
+pub fn Screener.fail_lookup(edit self, lookup: Lookup, retry_at: MonotonicTime) {
+  @requests.put_off(lookup, retry_at)
+}
+
+pub fn Screener.next_retry(self) -> MonotonicTime? { @requests.next_retry() }
+
+pub fn Screener.allow_retries(edit self, now: MonotonicTime) { @requests.end_rests(now) }
 
 // Notes how long the last call of `receive`, `start_lookup` or `step` took. That depends on the
 // rules, the card and the machine, and shows how much time to keep for the purchase's last look.

@@ -187,7 +187,10 @@ fn Trial.start(edit self, lookup: Lookup) {
 }
 
 fn Trial.finish(edit self, lookup: Lookup) {
-  if @rng.chance(0.2) { return @screener.finish_lookup(lookup, none) }
+  if @rng.chance(0.2) {
+    @screener.fail_lookup(lookup, retry_at: @now + 1ms * @rng.below(25))
+    return @screener.allow_retries(@now)
+  }
 
   @screener.finish_lookup(lookup, model.true_fact(lookup))
   for this in @waiting() {
@@ -219,6 +222,7 @@ fn Trial.check_decision(self, view: model.View, decision: Decision, waited: Dura
 // Once the screener has nothing to do, no purchase is waiting in vain, and the lookups that are
 // wanted are just those that could change an answer.
 fn Trial.check_at_rest(edit self) {
+  @screener.allow_retries(@now + 25ms)
   while @screener.has_work(@now) or @screener.has_asker() {
     if @screener.has_work(@now) {
       @screener.step(@now)

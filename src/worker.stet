@@ -145,38 +145,44 @@ fn make_decisions() {
 }
 
 fn run_lookups(deadline: Duration, max_lookups: Int) {
-  tasks.workers(
-    max_tasks: max_lookups,
-    next_lookup,
-    lookup => Desk.finish_lookup(lookup, ask_while_wanted(lookup, deadline)),
-  )
+  tasks.workers(max_tasks: max_lookups, next_lookup, lookup => look_up(lookup, deadline))
 }
 
 fn next_lookup() -> tasks.Next<Lookup> {
-  while tasks.yield_now() and changed.wait_until(forever, () => Desk.has_asker()) {
-    if Desk.start_lookup() is some(lookup) { return :ok(lookup) }
+  while tasks.yield_now() {
+    now = Clock.monotonic()
+    Desk.allow_retries(now)
+    if Desk.has_asker() { return :ok(Desk.start_lookup() else continue) }
+
+    retry = Desk.next_retry()
+    time_left = if retry is some(time) { time - now } else { forever }
+    _ = changed.wait_until(time_left, () => Desk.has_asker() or Desk.next_retry() != retry)
   }
 
   :done
 }
 
-fn ask_while_wanted(lookup: Lookup, deadline: Duration) -> Int? {
+// The pause after a failure is left to the desk, so that it takes up no place in the pool.
+fn look_up(lookup: Lookup, deadline: Duration) {
+  start = Clock.monotonic()
+  match ask_while_wanted(lookup, deadline) {
+    :found(value) => Desk.finish_lookup(lookup, value)
+    else =>
+      Desk.fail_lookup(lookup, retry_at: min(Clock.monotonic() + deadline / 4, start + deadline))
+  }
+}
+
+fn ask_while_wanted(lookup: Lookup, deadline: Duration) -> Lookups.ask {
   // Without a limit, a stuck lookup would last for as long as new purchases kept joining it.
   tasks.limit_waits(
     deadline,
     () => tasks.cancel_when(
-      () => ask(lookup, pause_after_failure: deadline / 4),
+      () => Lookups.ask(lookup),
       () => {
         _ = changed.wait_until(forever, () => not Desk.is_wanted(lookup))
       },
     ),
   )
-}
-
-fn ask(lookup: Lookup, pause_after_failure: Duration) -> Int? {
-  if Lookups.ask(lookup) is :found(value) { return value }
-  _ = tasks.sleep(pause_after_failure)
-  none
 }
 
 fn send_replies(save: fn([Answer]) fails SaveFailed) {
