@@ -10,7 +10,13 @@ import ./requests { Lookup }
 import ./samples { purchase }
 
 // A window is in minutes.
-type Quantity = amount | spend(Int) | purchases(Int) | towns(Int) | fact(Fact)
+type Quantity =
+  | amount
+  | spend(Int)
+  | purchases(Int)
+  | towns(Int)
+  | fact(Fact)
+  | together(List<Check>)  // 1 if a single window meets all of these, and 0 if not
 
 table Sign | text: Str {
   below    | "<"
@@ -24,7 +30,13 @@ table Sign | text: Str {
 type Check = (Quantity, Sign, Int)
 type PlainRule = (Outcome, List<Check>)
 
-pub type Rulebook { fallback: Outcome, rules: List<PlainRule> }
+// `judged` has the same rules, with the checks that one window meets them.
+pub type Rulebook { fallback: Outcome, rules: List<PlainRule>, judged: List<PlainRule> }
+
+fn Rulebook.new(fallback: Outcome, take rules: List<PlainRule>) -> Rulebook {
+  judged = rules.map(((outcome, checks)) => (outcome, with_windows(checks)))
+  Rulebook { fallback, rules, judged }
+}
 
 pub fn usual_rules(fallback: Outcome) -> Rulebook {
   rules: List<PlainRule> = [
@@ -34,7 +46,7 @@ pub fn usual_rules(fallback: Outcome) -> Rulebook {
     (:review, [(:purchases(10), :at_least, 3), (:fact(:device_age), :below, 2)]),
     (:review, [(:amount, :above, 50_00), (:fact(:merchant_risk), :at_least, 70)]),
   ]
-  Rulebook { fallback, rules }
+  Rulebook.new(fallback, rules)
 }
 
 // Draws rules about a few quantities, so that they often overlap.
@@ -49,7 +61,16 @@ pub fn draw_rules(edit rng: Rng, fallback: Outcome) -> Rulebook {
     :towns(60),
   ]
   quantities = rng.sample(own, 2) + rng.sample(Fact.all, 2).map(fact => Quantity.fact(fact))
+  draw_rules_about(edit rng, quantities, fallback)
+}
 
+// Most of these rules have several totals of one length.
+pub fn draw_window_rules(edit rng: Rng, facts: [Fact], fallback: Outcome) -> Rulebook {
+  totals: List<Quantity> = [:spend(60), :purchases(60), :towns(60), :towns(30)]
+  draw_rules_about(edit rng, totals + facts.map(fact => Quantity.fact(fact)), fallback)
+}
+
+fn draw_rules_about(edit rng: Rng, quantities: [Quantity], fallback: Outcome) -> Rulebook {
   var rules = List<PlainRule>()
   for _ in 0..rng.between(1, 5) {
     var checks = List<Check>()
@@ -61,7 +82,7 @@ pub fn draw_rules(edit rng: Rng, fallback: Outcome) -> Rulebook {
     rules.push((if rng.chance(0.5) { :decline } else { :review }, checks))
   }
 
-  Rulebook { fallback, rules }
+  Rulebook.new(fallback, rules)
 }
 
 // The numbers that the drawn purchases can land on.
@@ -72,6 +93,7 @@ fn Quantity.edges(self) -> List<Int> {
     :purchases(_) | :towns(_) => [2, 3]
     :fact(:merchant_risk) => [69, 70, 90]
     :fact(_) => [1, 2, 3]
+    :together(_) => panic("a rule doesn't name this")
   }
 }
 
@@ -86,13 +108,27 @@ pub fn Rulebook.text(self) -> Text {
 
 fn check_text(check: Check) -> Text {
   (quantity, sign, number) = check
-  match quantity {
-    :amount => "amount {sign.text} {Money.units(number)}"
-    :spend(minutes) => "spend {minutes}m {sign.text} {Money.units(number)}"
-    :purchases(minutes) => "purchases {minutes}m {sign.text} {number}"
-    :towns(minutes) => "towns {minutes}m {sign.text} {number}"
-    :fact(fact) => "{fact.label} {sign.text} {number}"
+  "{quantity.text()} {sign.text} {quantity.number_text(number)}"
+}
+
+fn Quantity.text(self) -> Text {
+  length = if @minutes() == 60 { "1h" } else { "{@minutes() else 0}m" }
+  match self {
+    :amount => "amount"
+    :spend(_) => "spend {length}"
+    :purchases(_) => "purchases {length}"
+    :towns(_) => "towns {length}"
+    :fact(fact) => fact.label
+    :together(_) => panic("a rule doesn't name this")
   }
+}
+
+fn Quantity.number_text(self, number: Int) -> Text {
+  if self is :amount | :spend(_) { "{Money.units(number)}" } else { "{number}" }
+}
+
+fn Quantity.minutes(self) -> Int? {
+  if self is :spend(minutes) | :purchases(minutes) | :towns(minutes) { minutes } else { none }
 }
 
 // A merchant's name is its risk, and a device's name is its age. Their other facts differ from
@@ -141,32 +177,98 @@ fn View.bounds(self, quantity: Quantity) -> (Int, Int) {
     return (0, if fact is :merchant_risk { 100 } else { 1_000_000 })
   }
 
+  // If one window holds all that the others do, the totals can't come from different ones.
+  if quantity is :together(checks) {
+    all = windows(checks[0].0, @this, @through + @undecided)
+    if all.any(outer => all.all(inner => inner.all(held => outer.has(held)))) { return (1, 1) }
+  }
+
   (value_of(quantity, @this, @through), value_of(quantity, @this, @through + @undecided))
 }
 
 fn value_of(quantity: Quantity, this: Purchase, earlier: [Purchase]) -> Int {
   match quantity {
     :amount => this.amount.units
-    :spend(minutes) =>
-      busiest(this, earlier, minutes, near => near.sum(other => other.amount.units))
-    :purchases(minutes) => busiest(this, earlier, minutes, near => near.size)
-    :towns(minutes) =>
-      busiest(this, earlier, minutes, near => Set.of(near.map(other => other.town)).size)
+    :spend(_) | :purchases(_) | :towns(_) =>
+      windows(quantity, this, earlier).map(held => total_in(quantity, held)).max() else 0
     :fact(fact) => true_fact(lookup_for(this, fact))
+    :together(checks) => if windows_meeting(checks, this, earlier).is_empty() { 0 } else { 1 }
   }
 }
 
-// Slides a window over the purchase, and returns the highest total that it has. Times and windows
-// are drawn in steps of ten minutes.
-fn busiest(this: Purchase, earlier: [Purchase], minutes: Int, total: fn([Purchase]) -> Int) -> Int {
+// Slides a total's window over the purchase, and returns what it holds at each step. Times and
+// windows are drawn in steps of ten minutes.
+fn windows(total: Quantity, this: Purchase, earlier: [Purchase]) -> List<List<Purchase>> {
+  minutes = total.minutes() else panic("it's a total")
   on_card = earlier.filter(other => other.card == this.card) + [this]
-  var highest = 0
-  for back in 0..minutes by 10 {
-    from = this.at - 1m * back
-    highest = max(highest, total(on_card.filter(other => from <= other.at < from + 1m * minutes)))
+  List.filled_by(minutes / 10, back => {
+    from = this.at - 10m * back
+    on_card.filter(other => from <= other.at < from + 1m * minutes)
+  })
+}
+
+fn total_in(total: Quantity, held: [Purchase]) -> Int {
+  match total {
+    :spend(_) => held.sum(other => other.amount.units)
+    :purchases(_) => held.size
+    else => Set.of(held.map(other => other.town)).size
+  }
+}
+
+// The checks are on totals of one length.
+fn windows_meeting(checks: [Check], this: Purchase, earlier: [Purchase]) -> List<List<Purchase>> {
+  windows(checks[0].0, this, earlier).filter(held => {
+    checks.all(check => holds(check, changed(Map(), check.0, total_in(check.0, held))))
+  })
+}
+
+// Returns the least that a check allows. If the busiest window is under an upper bound, all are.
+fn lower_bound(check: Check) -> Check {
+  (quantity, sign, number) = check
+  (quantity, :at_least, match sign {
+    :below | :at_most => 0
+    :equal | :at_least => number
+    :above => number + 1
+  })
+}
+
+// Adds a check that one window meets the lower bounds of each length, if there are several.
+fn with_windows(checks: [Check]) -> List<Check> {
+  var all = copy checks
+  for minutes in Set.of(checks.filter_map(check => check.0.minutes())) {
+    bounds = checks.filter(check => check.0.minutes() == minutes).map(lower_bound)
+    if bounds.count(bound => bound.2 > 0) > 1 { all.push((:together(bounds), :at_least, 1)) }
   }
 
-  highest
+  all
+}
+
+// Returns the rules that match and why, strictest first, once everything is known.
+pub fn Rulebook.reasons(self, this: Purchase, through: [Purchase]) -> List<Text> {
+  var reasons = List<(Outcome, Text)>()
+  for index, (outcome, checks) in @rules {
+    findings = checks.filter_map(check => finding(check, checks, this, through))
+    if findings.size == checks.size {
+      reasons.push((outcome, "Rule {index}: {findings.join(", ")}"))
+    }
+  }
+
+  reasons.sorted_by(reason => -reason.0.severity).map(reason => reason.1)
+}
+
+// Returns what the reason says of one of a rule's checks, or none if it isn't met.
+fn finding(check: Check, rule: [Check], this: Purchase, through: [Purchase]) -> Text? {
+  quantity = check.0
+  var value = value_of(quantity, this, through)
+  if not holds(check, changed(Map(), quantity, value)) { return none }
+
+  if quantity.minutes() is some(minutes) {
+    alike = rule.filter(other => other.0.minutes() == minutes)
+    meeting = windows_meeting(alike, this, through)
+    value = total_in(quantity, try meeting.max_by(held => alike.map(one => total_in(one.0, held))))
+  }
+
+  "{quantity.text()} is {quantity.number_text(value)}"
 }
 
 // One way that things could turn out.
@@ -174,7 +276,7 @@ type World = Map<Quantity, Int>
 
 // A comparison can only change at its number or just above it, so other values add nothing.
 fn Rulebook.worlds(self, view: View) -> List<World> {
-  checks = @rules.flat_map(rule => rule.1)
+  checks = @judged.flat_map(rule => rule.1)
   var worlds: List<World> = [Map()]
   for quantity in Set.of(checks.map(check => check.0)) {
     (low, high) = view.bounds(quantity)
@@ -196,7 +298,7 @@ fn changed(take world: World, quantity: Quantity, value: Int) -> World {
 }
 
 fn Rulebook.outcome(self, world: World) -> Outcome {
-  matched = @rules.filter_map(((outcome, checks)) => {
+  matched = @judged.filter_map(((outcome, checks)) => {
     if checks.all(check => holds(check, world)) { outcome } else { none }
   })
 
@@ -264,12 +366,15 @@ fn fact_subsets() -> List<List<Fact>> {
 // However the decisions were worked out, no stretch of time on any card is over a limit.
 fn Rulebook.check_limits(self, through: [Purchase]) {
   for rule in @rules {
-    (:decline, [check]) = rule else continue
-    (quantity, :above | :at_least, _) = check else continue
-    if quantity is :amount | :fact(_) { continue }
+    (:decline, checks) = rule else continue
+    minutes = checks[0].0.minutes() else continue
+    if not checks.all(check => check.0.minutes() == minutes and check.1 is :above | :at_least) {
+      continue
+    }
+
     for index, first in through {
       others = (through[..index] + through[index + 1..]).filter(other => other.at >= first.at)
-      expect not holds(check, changed(Map(), quantity, value_of(quantity, first, others)))
+      expect windows_meeting(checks, first, others).is_empty()
     }
   }
 }

@@ -290,6 +290,26 @@ test "whatever the rules, the answers are the model's" (seed: u32, fallback: Out
   run_trial(book, rng)
 }
 
+test "so they are when a rule has several totals of one length" (seed: u32, fallback: Outcome) {
+  var rng = random.new(seed)
+  book = model.draw_window_rules(edit rng, [:merchant_risk], fallback)
+  run_trial(book, rng)
+}
+
+test "a rule only matches if one window meets it, and its reason is the busiest such" (seed: u32) {
+  var rng = random.new(seed), through = List<Purchase>(), now = Clock.monotonic()
+  book = model.draw_window_rules(edit rng, [], :review)
+  var screener = Screener.new(policy.parse(book.text()))
+  for number in 0..16 {
+    this = model.draw_purchase(edit rng, "p{number}")
+    screener.receive(this, now)
+    decision = screener.take_answers()[0].decision
+    expect decision.reasons.filter(reason => reason != "no rule matches")
+      == book.reasons(this, through)
+    if decision.outcome is not :decline { through.push(this) }
+  }
+}
+
 test "however often it's restarted, the answers are the model's" (seed: u32, fallback: Outcome) {
   var rng = random.new(seed)
   book = if rng.chance(0.5) {
