@@ -4,7 +4,7 @@ import ./measures { Total }
 import ./money { Amount }
 import ./totals
 import ./towns { Towns }
-import ./windows { Sliding, Window }
+import ./windows { Sliding, Span, Window }
 
 pub data Entry {
   number: Int,  // Purchases are numbered in the order that they arrive.
@@ -80,6 +80,10 @@ pub fn Archive.spend(self, window: Window) -> Int {
 
   (start, end) = @span(window)
   @spent_before[end] - @spent_before[start]
+}
+
+pub fn Archive.spend_in(self, span: Span) -> Int {
+  @spent_before[span.end] - @spent_before[span.start]
 }
 
 pub fn Archive.purchases(self, window: Window) -> Int {

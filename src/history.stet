@@ -9,6 +9,7 @@ import ./archive { Archive, Entry }
 import ./measures { Total }
 import ./purchases { Purchase }
 import ./ranges { Range }
+import ./tallies { Mark, Tally, Totals }
 import ./totals { total_of }
 import ./towns { Towns, counts_each_once }
 import ./windows { Sliding, Window }
@@ -248,6 +249,41 @@ pub fn History.total(self, total: Total, sliding: Sliding) -> Range {
     }
 
     proof holding_less(self, busiest, total, sliding, window.from)
+  }
+}
+
+// Returns the tallies of some of a purchase's windows, which between them cover all the others.
+// It's none if one window has all the purchases that any does, as it has unless the purchase is
+// late.
+pub fn History.tallies(self, sliding: Sliding) -> List<Tally>? {
+  require @recent.first() is some(oldest) and oldest.number <= sliding.number
+
+  next = try @first_time(sliding.number, @start_for(sliding, sliding.at), sliding.length)
+  if next - sliding.at >= sliding.length { return none }
+
+  tallies.busiest(@archive, @marks(sliding), sliding)
+}
+
+// Returns what the recent purchases and all the towns add to a window, in order of time.
+fn History.marks(self, sliding: Sliding) -> List<Mark> {
+  recent = @recent_up_to(sliding.number)
+  var marks = recent.map(entry => mark_for(entry, sliding.number))
+
+  var towns = @archive.towns(sliding)
+  add_towns(edit towns, recent, in_doubt: false)
+  marks.append(towns.marks().map(at => Mark { at, adds: Tally { least: Totals { towns: 1 } } }))
+  add_towns(edit towns, recent, in_doubt: true)
+  marks.append(towns.marks().map(at => Mark { at, adds: Tally { most: Totals { towns: 1 } } }))
+
+  marks.sort_by_int(mark => mark.at.micros())
+  marks
+}
+
+fn mark_for(entry: Entry, number: Int) -> Mark {
+  most = Totals { spend: entry.amount.units, purchases: 1 }
+  Mark {
+    at: entry.at,
+    adds: Tally { least: if is_in_doubt(entry, number) { Totals {} } else { most }, most },
   }
 }
 

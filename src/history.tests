@@ -88,6 +88,51 @@ test "so it is for a late purchase, with many in the archive and a few in progre
     == Range { low: busiest(total, sure, sliding), high: busiest(total, all, sliding) }
 }
 
+test "the tallies are those of real windows, and cover all the others" (seed: u32) {
+  var rng = random.new(seed), history = History.new()
+  var all = List<Purchase>(), sure = List<Purchase>()
+  archived = rng.below(80)
+  last = archived + rng.below(8)
+  (ticks, towns) = (rng.between(1, 60), rng.between(1, 20))
+
+  // Those that arrive after the last one don't count.
+  for number in 0..=last + rng.below(3) {
+    amount = Amount.units(rng.below(100))
+    next = purchase("p", amount, 1us * rng.below(ticks), town: "town {rng.below(towns)}")
+    history.tidy()
+    history.add(number, next)
+    is_settled = number < archived or (number != last and rng.chance(0.5))
+    if is_settled { history.settle(number, went_through: true) }
+    if number <= last { all.push(next) }
+    if (is_settled and number < last) or number == last { sure.push(next) }
+  }
+
+  sliding = Sliding { number: last, at: all[last].at, length: 1us * rng.between(1, 30) }
+  plain = List.filled_by(sliding.length.micros(), back => {
+    window = sliding.window(sliding.at - 1us * back)
+    Tally { least: totals_in(window, sure), most: totals_in(window, all) }
+  })
+
+  in_reach = all.count(other => sliding.reaches(other.at))
+  has_all = plain.any(tally => tally.most.purchases == in_reach)
+  found = history.tallies(sliding) else {
+    expect has_all
+    return
+  }
+
+  expect not has_all and found.all(tally => plain.has(tally))
+  expect plain.all(tally => found.any(other => other.covers(tally)))
+}
+
+fn totals_in(window: Window, purchases: [Purchase]) -> Totals {
+  held = purchases.filter(other => window.from <= other.at < window.from + window.length)
+  Totals {
+    spend: held.sum(other => other.amount.units),
+    purchases: held.size,
+    towns: Set.of(held.map(other => other.town)).size,
+  }
+}
+
 fn busiest(total: Total, purchases: [Purchase], sliding: Sliding) -> Int {
   var highest = 0
   for back in 0..sliding.length.micros() {

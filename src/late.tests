@@ -3,7 +3,6 @@ import json
 import server/scenarios { run_command, write_file }
 import ./main
 import ./money { Amount }
-import ./purchases { Purchase }
 import ./samples { lines, purchase }
 
 const spree = `decline "Spree" score 80 if spend 1h > 500 and towns 1h >= 3`

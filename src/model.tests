@@ -225,11 +225,15 @@ fn windows_meeting(checks: [Check], this: Purchase, earlier: [Purchase]) -> List
 // Returns the least that a check allows. If the busiest window is under an upper bound, all are.
 fn lower_bound(check: Check) -> Check {
   (quantity, sign, number) = check
-  (quantity, :at_least, match sign {
-    :below | :at_most => 0
-    :equal | :at_least => number
-    :above => number + 1
-  })
+  (
+    quantity,
+    :at_least,
+    match sign {
+      :below | :at_most => 0
+      :equal | :at_least => number
+      :above => number + 1
+    },
+  )
 }
 
 // Adds a check that one window meets the lower bounds of each length, if there are several.

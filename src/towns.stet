@@ -100,7 +100,7 @@ proof fn counting_in_order(marks: [Moment], window: Window) {
 }
 
 // Returns times of which each window has just one for each of its towns.
-fn Towns.marks(self) -> List<Moment> {
+pub fn Towns.marks(self) -> List<Moment> {
   claim every from: Moment {
     if @sliding.can_start(from) {
       result.count(mark => @sliding.window(from).has(mark)) == @count(from)

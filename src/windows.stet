@@ -106,6 +106,17 @@ pub fn busiest_start<T>(
   best
 }
 
+// The positions where a window starts and ends, among items that are in order of time.
+pub data Span { start: Size = 0, end: Size = 0 }
+
+// Moves on to a window that's no earlier.
+pub fn Span.slide<T>(self, items: [T], time: fn(T) -> Moment, window: Window) -> Span {
+  Span {
+    start: skip(items, @start, item => time(item) < window.from),
+    end: skip(items, @end, item => time(item) - window.from < window.length),
+  }
+}
+
 // Like `partition_point`, but quicker if the answer is just after `start`, as it usually is.
 fn skip<T>(items: [T], start: Size, is_gone: fn(T) -> Bool) -> Size {
   proved require start <= items.size and items.is_partitioned(is_gone)
