@@ -29,12 +29,14 @@ None.
 10. Stopping a worker never silently loses a purchase or an answer.
 11. No purchase falls back because of a long-past save, or because another's lookup is waiting for a
     retry.
+12. A rule's totals of one length come from one window.
 
 ## Other rules
 - Windows follow the purchase's own `at`, which is trusted. Only the deadline follows the worker's
   clock.
 - While earlier purchases are in progress, a total is taken to be any number in its range. So if it
-  can only be 20 or 220, a fact that matters between 100 and 150 is still looked up.
+  can only be 20 or 220, a fact that matters between 100 and 150 is still looked up. Likewise, if it's
+  up to them whether one window meets a rule, that's taken to be open for each rule by itself.
 - The worker never gives up on rules that are too hard to judge in time.
 - If nobody reads the answers, it goes on reading, and holds them.
 - When a stopping run gives up on its reader, what it has decided is still saved and listed, and the
@@ -66,8 +68,9 @@ None.
   `amount > 100 and spend 1h < 50`, are accepted.
 - Towns are compared without regard to case or outer spaces. Ids, cards, merchants and devices are
   compared exactly.
-- A purchase that arrives out of order is in several windows, some of which end after it. Each of its
-  totals is that of the busiest one, so `spend` and `towns` may come from different windows.
+- A total that a rule names twice ranks its windows from where it's first named.
+- While purchases are in progress, a reason with several totals of one length gives the busiest window
+  that's sure to meet the rule.
 - Time is up when a tenth of the deadline is left, which is kept for answering. Up to half is kept if
   that's too little for the backlog: 20 microseconds for each answer that's owed, one more per rule
   if it's a resend, and four times the longest that each purchase has taken to judge so far. With

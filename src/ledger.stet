@@ -6,7 +6,8 @@
 part ledger_proofs
 
 import sorted { SortedMap }
-import ./decisions { Decision }
+import ./decisions { Decision, Windows }
+import ./goals { Goal }
 import ./history { History }
 import ./judge { Outcome, Rule }
 import ./limits
@@ -16,11 +17,17 @@ import ./purchases { Purchase }
 import ./ranges { Range }
 import ./register { Arrival, Register }
 import ./requests { Lookup }
+import ./tallies { Tally }
 import ./totals
 import ./windows { Sliding, Window }
 
 // A purchase that's in progress. Its evidence has a range for each of the policy's measures.
-pub data Case { purchase: Purchase, arrived: MonotonicTime, evidence: List<Range> }
+pub data Case {
+  purchase: Purchase,
+  arrived: MonotonicTime,
+  evidence: List<Range>,
+  windows: Windows = Map(),
+}
 
 // A case that was just decided, and how many resends were waiting for that.
 pub data Settled { case: Case, decision: Decision, resends: Size }
@@ -108,7 +115,7 @@ pub spec fn has_own_facts(case: Case, measures: [Measure], found: [(Lookup, Int)
   case.evidence.size == measures.size and every position, known in case.evidence {
     match measures[position] {
       :amount => known.low == case.purchase.amount.units and known.high == known.low
-      :total(_, _) => true
+      :total(_, _) | :one_window(_) => true
       :fact(fact) => (known.low == 0 and known.high == fact.highest)
         or any (lookup, value) in found {
           lookup.fact == fact
@@ -351,7 +358,7 @@ pub fn Ledger.consider(edit self, number: Int, is_time_up: Bool) -> Settled? {
   // The decision is the one for this purchase's current evidence, and it's recorded.
   claim if result is some(Settled { case, decision, .. }) {
     (old self).is_current(number, case)
-      and decisions.decide(@policy, case.evidence, is_time_up) == decision
+      and decisions.decide(@policy, case.evidence, is_time_up, case.windows) == decision
   }
 
   claim if result is some(Settled { case, decision, .. }) {
@@ -380,7 +387,7 @@ pub fn Ledger.consider(edit self, number: Int, is_time_up: Bool) -> Settled? {
 
   @recount(number)
   case = @case(number)
-  decision = try decisions.decide(@policy, case.evidence, is_time_up)
+  decision = try decisions.decide(@policy, case.evidence, is_time_up, case.windows)
 
   proof if is_time_up { oldest_has_exact_totals(self, number, case) }
   prove judge.fits(case.evidence.map(known => known.high), case.evidence)
@@ -404,6 +411,8 @@ fn Ledger.recount(edit self, number: Int) {
   edit case = @cases.get(number) else panic("the purchase is in progress")
   card = @cards.get(case.purchase.card) else panic("every purchase has its card")
   count_totals(edit case.evidence, @policy.measures, card.history, number, case.purchase.at)
+  case.windows =
+    find_windows(edit case.evidence, @policy.measures, card.history, number, case.purchase.at)
 }
 
 fn count_totals(
@@ -424,6 +433,47 @@ fn count_totals(
     :total(total, length) = measure else continue
     evidence[position] = past.total(total, Sliding { number, at, length })
   }
+}
+
+// Works out whether one window meets each goal, once the totals have been counted.
+fn find_windows(
+  edit evidence: [Range],
+  measures: [Measure],
+  past: History,
+  number: Int,
+  at: Moment,
+) -> Windows {
+  var windows = Map<Size, Tally>(), by_length = Map<Duration, List<Tally>?>()
+  for position, measure in measures {
+    :one_window(goal) = measure else continue
+    if is_out_of_reach(goal, evidence, measures) {
+      evidence[position] = Range.exactly(0)
+      continue
+    }
+
+    sliding = Sliding { number, at, length: goal.length }
+    if not by_length.has(goal.length) { by_length[goal.length] = past.tallies(sliding) }
+
+    // If all the totals come from one window anyway, the rule's other conditions say all there is.
+    // Leaving this in doubt as well would hide what several rules settle between them.
+    tallies = by_length[goal.length] else {
+      evidence[position] = Range.exactly(1)
+      continue
+    }
+
+    evidence[position] = goal.evidence(tallies)
+    if goal.busiest(tallies) is some(tally) { windows[position] = tally }
+  }
+
+  windows
+}
+
+// Whether some total is too low even in its own busiest window, which saves looking at the others.
+fn is_out_of_reach(goal: Goal, evidence: [Range], measures: [Measure]) -> Bool {
+  goal.floors.any(floor => {
+    measures.find(:total(floor.total, goal.length)) is some(position)
+      and evidence[position].high < floor.least
+  })
 }
 
 fn Ledger.settle(edit self, number: Int, take decision: Decision) -> Settled {

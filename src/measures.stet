@@ -1,8 +1,14 @@
 // The things that a rule can ask about a purchase. Each is a whole number, and money is in cents.
+import ./goals { Goal }
 import ./money { Money }
 import ./ranges { Range }
 
-pub type Measure = amount | total(Total, window: Duration) | fact(Fact)
+pub type Measure =
+  | amount
+  | total(Total, window: Duration)
+  | fact(Fact)
+  // 1 if a single window meets this, for a rule with several totals of one length
+  | one_window(Goal)
 
 // What's added up over a card's purchases in a window of time.
 pub type Total = spend | purchases | towns
@@ -34,6 +40,7 @@ pub fn Measure.domain(self) -> Range {
     :amount | :total(:spend, _) => Range { low: 0, high: Int.max_value() }
     :total(:purchases | :towns, _) => Range { low: 1, high: Int.max_value() }
     :fact(fact) => Range { low: 0, high: fact.highest }
+    :one_window(_) => Range { low: 0, high: 1 }
   }
 }
 
@@ -45,6 +52,7 @@ pub fn Measure.label(self) -> Text {
     :amount => "amount"
     :total(total, window) => "{total.name} {duration_text(window)}"
     :fact(fact) => fact.label
+    :one_window(goal) => "one window of {duration_text(goal.length)}"
   }
 }
 

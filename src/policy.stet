@@ -1,5 +1,6 @@
 // Reads the analyst's rule file. README.md describes its language.
 import scan { Scanner }
+import ./goals { Floor, Goal }
 import ./judge { Condition, Outcome, Rule, Score }
 import ./measures { Fact, Measure, TimeUnit, Total }
 import ./money { Money }
@@ -77,10 +78,38 @@ fn Parser.add_rule(edit self, outcome: Outcome) {
   score: Score = if @input.eat_keyword("score", word_bytes) { @score() } else { 0 }
   if not @input.eat_keyword("if", word_bytes) { fail @input.error("expected 'if'") }
 
-  var conditions = List<Condition>()
-  @add_condition(edit conditions)
-  while @input.eat_keyword("and", word_bytes) { @add_condition(edit conditions) }
+  var conditions = List<Condition>(), floors = Map<Duration, Map<Total, Int>>()
+  loop {
+    Condition { measure, allowed } = @add_condition(edit conditions)
+    if @measures[measure] is :total(total, length) {
+      floors.get_or_insert(length, Map()).put(total, allowed.low)
+    }
+
+    if not @input.eat_keyword("and", word_bytes) { break }
+  }
+
+  for length, by_total in floors {
+    if by_total.size < 2 { continue }
+    goal = Goal { length, floors: by_total.map((total, least) => Floor { total, least }) }
+    conditions.push(@one_window(goal))
+  }
+
   @rules.push(Rule { name, outcome, conditions, score })
+}
+
+// With just one lower bound, that total's busiest window is enough. The condition then always
+// holds, and only serves to find the window for the rule's reason.
+fn Parser.one_window(edit self, goal: Goal) -> Condition {
+  bounds =
+    goal.floors.count(floor => floor.least > Measure.total(floor.total, goal.length).domain().low)
+  allowed = Range { low: if bounds > 1 { 1 } else { 0 }, high: Int.max_value() }
+  Condition { measure: @position_of(:one_window(goal)), allowed }
+}
+
+fn Parser.position_of(edit self, measure: Measure) -> Size {
+  if @measures.find(measure) is some(position) { return position }
+  @measures.push(measure)
+  @measures.size - 1
 }
 
 fn Parser.rule_name(edit self) -> Text {
@@ -107,18 +136,19 @@ fn Parser.score(edit self) -> Score {
   fail @input.error_at(start, "expected a score from 0 to 100")
 }
 
-// Two comparisons of one measure become one condition, as the judge expects.
-fn Parser.add_condition(edit self, edit conditions: List<Condition>) {
+// Two comparisons of one measure become one condition, as the judge expects. Returns it.
+fn Parser.add_condition(edit self, edit conditions: List<Condition>) -> Condition {
   start = @token_start()
   measure = @measure()
-  _ = @measures.push_unique(measure)
-  position = @measures.find(measure) else panic("the measure was just added")
+  position = @position_of(measure)
 
   earlier = conditions.find_where(condition => condition.measure == position)
   so_far = if earlier is some(at) { conditions.remove(at).allowed } else { measure.domain() }
   allowed = @comparison(measure, so_far)
     else fail @input.error_at(start, "with this condition, the rule can never match")
-  conditions.push(Condition { measure: position, allowed })
+  condition = Condition { measure: position, allowed }
+  conditions.push(condition)
+  condition
 }
 
 fn Parser.measure(edit self) -> Measure {

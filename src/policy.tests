@@ -21,13 +21,19 @@ test "a rule file is read, and its rules share their measures" {
     fallback approve
     """)
   expect policy.deadline == 2s and policy.fallback == :approve
-  expect policy.measures == [:total(:spend, 1h), :total(:towns, 1h), :fact(:merchant_risk)]
+  floors: List<Floor> = [Floor { total: :spend, least: 50051 }, Floor { total: :towns, least: 3 }]
+  expect policy.measures == [
+    :total(:spend, 1h),
+    :total(:towns, 1h),
+    :one_window(Goal { length: 1h, floors }),
+    :fact(:merchant_risk),
+  ]
   expect policy.rules.map(rule => "{rule.outcome.name} {rule.name}")
     == ["decline Spree", "review Risky"]
   expect policy.rules.map(rule => rule.score) == [80, 0]
   expect policy.rules[0].conditions[0].allowed.low == 50051
   expect policy.rules[1].conditions == [
-    Condition { measure: 2, allowed: Range { low: 81, high: 100 } },
+    Condition { measure: 3, allowed: Range { low: 81, high: 100 } },
     Condition { measure: 0, allowed: Range { low: 0, high: 2000 } },
   ]
 }
@@ -45,6 +51,12 @@ test "each comparison has the right edge" {
 test "a lower bound on a total is read as a limit" {
   condition = "{each(Total.all).name} 1h {each(">", ">=")} 3"
   expect allowed_by(condition).high == Int.max_value()
+}
+
+// Nor do they cover one whose window has an upper end, or a lower one above 1.
+test "so are several, with a condition that one window meets them" {
+  rule = parse(settings + `decline "r" if spend 1h > 5 and towns 1h >= 3`).rules[0]
+  expect rule.conditions.last()?.allowed == Range { low: 1, high: Int.max_value() }
 }
 
 test "a mistake is reported where it is" {

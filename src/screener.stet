@@ -298,12 +298,14 @@ fn add_answers(edit answers: List<Answer>, settled: Settled) {
 fn needed_lookups(policy: Policy, case: Case) -> List<Lookup> {
   claim every lookup in result { is_needed(policy, case, lookup) }
 
-  decisions.missing_measures(policy, case.evidence)
-    .filter_map(measure => if measure is :fact(fact) {
-      Lookup.about(case.purchase, fact)
-    } else {
-      none
-    })
+  var needed = List<Lookup>()
+  for position, measure in policy.measures {
+    if measure is :fact(fact) and judge.matters(policy.rules, case.evidence, position) {
+      needed.push(Lookup.about(case.purchase, fact))
+    }
+  }
+
+  needed
 }
 
 // A decision changes the totals of all the card's later purchases. Only the next is marked here,

@@ -110,6 +110,29 @@ test "a purchase that's a little late isn't charged for more than an hour's spen
   expect screener.settled(now + 1s).has("late approve early")
 }
 
+test "a late purchase waits if one in progress decides whether a window meets a rule" {
+  spree = """
+    deadline 100ms
+    fallback approve
+    decline "Spree" if spend 1h > 500 and towns 1h >= 3
+    decline "Bad merchant" if amount = 550 and merchant.risk >= 90
+    """
+  var screener = Screener.new(policy.parse(spree)), now = Clock.monotonic()
+  screener.receive(purchase("early hour", 600, -50m), now)
+  screener.receive(purchase("in doubt", 550, 40m, town: "Brill"), now)
+  screener.receive(purchase("Brill", 1, 45m, town: "Brill"), now)
+  screener.receive(purchase("Colne", 1, 50m, town: "Colne"), now)
+  expect screener.settled(now).size == 3
+
+  // Each total's busiest window is already known: 601 in one hour, and three towns in the other.
+  screener.receive(purchase("late", 1), now)
+  expect screener.settled(now).is_empty() and screener.start_lookups() == [cafe_risk]
+
+  (risk, answer) = each((5, "late decline early"), (95, "late approve early"))
+  screener.finish_lookup(cafe_risk, risk)
+  expect screener.settled(now).last() == answer
+}
+
 test "remembered decisions stand and count, even over a limit, unless they're declines" {
   var screener = Screener.new(policy.parse(rules)), now = Clock.monotonic()
   passed = Decision { outcome: :review, basis: :fallback, reasons: [] }

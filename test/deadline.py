@@ -115,6 +115,14 @@ def check_late_on_busy_card(deadline_ms, count):
     check("late on a busy card", deadline_ms, rules, lines + [purchase("late", seconds=3600)], count + 1)
 
 
+def check_one_window_on_busy_card(deadline_ms, count):
+    """The late purchase's rules match, so each has to find its own window among all of those."""
+    lines = [purchase(i, amount=1 + i % 7, town=f"town {i % 3}", seconds=7200 * i / count) for i in range(count)]
+    rules = "".join(f'review "{m}" if amount > 9 and spend {m}m > 1 and purchases {m}m > 1 and towns {m}m > 1\n'
+                    for m in range(57, 60))
+    check("one window on a busy card", deadline_ms, rules, lines + [purchase("late", seconds=3600)], count + 1)
+
+
 def check_busy_card(deadline_ms, count):
     """Purchases that need no lookup pile up on a card, behind one that's stuck."""
     small = [purchase(i, amount=1, seconds=i) for i in range(count)]
@@ -150,6 +158,7 @@ if "--tight" in sys.argv:
     check_towns(200, 6000)
     check_late_among_towns(200, 6000)
     check_late_on_busy_card(200, 1_000_000)
+    check_one_window_on_busy_card(200, 1_000_000)
     check_busy_card(200, 100_000)
     check_many_cards(50, 2_200_000)
 elif "--slow" in sys.argv:
@@ -157,6 +166,7 @@ elif "--slow" in sys.argv:
 elif "--late" in sys.argv:
     check_late_among_towns(500, 12_000)
     check_late_on_busy_card(500, 400_000)
+    check_one_window_on_busy_card(500, 400_000)
 else:
     check_overlapping_rules(2000, 600)
     check("600 rules", 2000, draw_rules(600), on_different_cards(10_000))

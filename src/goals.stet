@@ -1,0 +1,45 @@
+// Whether one window meets all of a rule's conditions on totals of one length.
+//
+// Only the lower bounds are looked at. Each total's busiest window has to meet its condition too,
+// and if that one is under an upper bound, they all are.
+import ./measures { Total }
+import ./ranges { Range }
+import ./tallies { Tally, Totals }
+
+pub data Floor { total: Total, least: Int }
+
+// The floors are in the order that the rule names their totals.
+pub data Goal { length: Duration, floors: List<Floor> }
+
+pub fn Goal.is_met(self, totals: Totals) -> Bool {
+  @floors.all(floor => totals.of(floor.total) >= floor.least)
+}
+
+// Returns 1 if one of these windows meets the goal and 0 if none does, or both if that depends on
+// purchases in progress.
+pub fn Goal.evidence(self, tallies: [Tally]) -> Range {
+  if tallies.any(tally => @is_met(tally.least)) { return Range.exactly(1) }
+  Range { low: 0, high: if tallies.any(tally => @is_met(tally.most)) { 1 } else { 0 } }
+}
+
+// Returns the busiest of the windows that are sure to meet the goal.
+pub fn Goal.busiest(self, tallies: [Tally]) -> Tally? {
+  var best: Tally? = none
+  for tally in tallies {
+    if @is_met(tally.least) and not (best is some(other) and @is_as_busy(other, tally)) {
+      best = tally
+    }
+  }
+
+  best
+}
+
+fn Goal.is_as_busy(self, one: Tally, other: Tally) -> Bool {
+  for (mine, theirs) in [(one.least, other.least), (one.most, other.most)] {
+    for Floor { total, .. } in @floors {
+      if mine.of(total) != theirs.of(total) { return mine.of(total) > theirs.of(total) }
+    }
+  }
+
+  true
+}
