@@ -83,6 +83,10 @@ pub fn Archive.spend(self, window: Window) -> Int {
 }
 
 pub fn Archive.spend_in(self, span: Span) -> Int {
+  proved require span.start <= span.end <= @entries.size
+
+  claim result == @entries[span.start..span.end].sum(entry => entry.amount.units)
+
   @spent_before[span.end] - @spent_before[span.start]
 }
 

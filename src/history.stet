@@ -80,6 +80,41 @@ spec fn History.is_at_most(self, known: Range, total: Total, window: Window) -> 
   @least(total, window) <= known.low and @most(total, window) <= known.high
 }
 
+pub spec fn History.is_tally(self, tally: Tally, window: Window) -> Bool {
+  every total: Total {
+    tally.least.of(total) == @least(total, window) and tally.most.of(total) == @most(total, window)
+  }
+}
+
+pub spec fn History.is_bound(self, tally: Tally, window: Window) -> Bool {
+  every total: Total {
+    tally.least.of(total) >= @least(total, window) and tally.most.of(total) >= @most(total, window)
+  }
+}
+
+// Each is the tally of one of the purchase's windows, and no window is busier than all of them.
+pub spec fn History.are_tallies(self, found: [Tally], sliding: Sliding) -> Bool {
+  (every tally in found {
+    any from: Moment {
+      sliding.can_start(from) and @is_tally(tally, sliding.window(from))
+    }
+  })
+    and every from: Moment {
+      if sliding.can_start(from) {
+        any tally in found { @is_bound(tally, sliding.window(from)) }
+      }
+    }
+}
+
+// One of the purchase's windows has all the purchases that any of them does.
+pub spec fn History.has_one_window(self, sliding: Sliding) -> Bool {
+  any from: Moment {
+    sliding.can_start(from) and every other: Moment {
+      if sliding.can_start(other) { is_within(self, sliding.window(other), sliding.window(from)) }
+    }
+  }
+}
+
 pub fn History.new() -> History { History {} }
 
 pub fn History.size(self) -> Size { @archive.entries.size + @recent.size }
@@ -258,25 +293,90 @@ pub fn History.total(self, total: Total, sliding: Sliding) -> Range {
 pub fn History.tallies(self, sliding: Sliding) -> List<Tally>? {
   require @recent.first() is some(oldest) and oldest.number <= sliding.number
 
-  next = try @first_time(sliding.number, @start_for(sliding, sliding.at), sliding.length)
-  if next - sliding.at >= sliding.length { return none }
+  claim if result is some(found) { @are_tallies(found, sliding) } else { @has_one_window(sliding) }
 
-  tallies.busiest(@archive, @marks(sliding), sliding)
+  from = @start_for(sliding, sliding.at)
+  next = @first_time(sliding.number, from, sliding.length)
+  if not (next is some(time) and time - sliding.at < sliding.length) {
+    prove sliding.can_start(from) and every other: Moment {
+      if sliding.can_start(other) { is_within(self, sliding.window(other), sliding.window(from)) }
+    }
+
+    return none
+  }
+
+  marks = @marks(sliding)
+  found = tallies.busiest(@archive, marks, sliding)
+  proof tallying(self, marks, found, sliding)
+  found
 }
 
 // Returns what the recent purchases and all the towns add to a window, in order of time.
 fn History.marks(self, sliding: Sliding) -> List<Mark> {
-  recent = @recent_up_to(sliding.number)
-  var marks = recent.map(entry => mark_for(entry, sliding.number))
+  require @recent.first() is some(oldest) and oldest.number <= sliding.number
 
+  claim every i in 0..result.size {
+    every j in 0..i { result[j].at <= result[i].at }
+  }
+
+  claim are_marks(self, result, sliding)
+
+  recent = @recent_up_to(sliding.number)
   var towns = @archive.towns(sliding)
   add_towns(edit towns, recent, in_doubt: false)
-  marks.append(towns.marks().map(at => Mark { at, adds: Tally { least: Totals { towns: 1 } } }))
-  add_towns(edit towns, recent, in_doubt: true)
-  marks.append(towns.marks().map(at => Mark { at, adds: Tally { most: Totals { towns: 1 } } }))
+  sure = towns.marks()
+  proof marking_towns(self, towns, sure, with_doubts: false)
 
-  marks.sort_by_int(mark => mark.at.micros())
+  add_towns(edit towns, recent, in_doubt: true)
+  all = towns.marks()
+  proof marking_towns(self, towns, all, with_doubts: true)
+
+  marks = merge_marks(recent, sliding.number, sure, all)
+  prove are_marks(self, marks, sliding) by {
+    prove every from: Moment {
+      if sliding.can_start(from) { has_totals(self, marks, sliding.window(from)) }
+    } by {
+      if sliding.can_start(from) {
+        adding_marks(self, recent, sure, all, marks, sliding.window(from))
+      }
+    }
+  }
+
   marks
+}
+
+// `sure` has the marks of the towns that are sure to count, and `all` of those that may.
+fn merge_marks(recent: [Entry], number: Int, sure: [Moment], all: [Moment]) -> List<Mark> {
+  claim every i in 0..result.size {
+    every j in 0..i { result[j].at <= result[i].at }
+  }
+
+  claim every window: Window {
+    if window.number == number { is_merged(result, recent, sure, all, window) }
+  }
+
+  own = recent.map(entry => mark_for(entry, number))
+  fewest = sure.map(at => Mark { at, adds: Tally { least: Totals { towns: 1 } } })
+  most = all.map(at => Mark { at, adds: Tally { most: Totals { towns: 1 } } })
+  prove every window: Window {
+    if window.number == number { is_merged(own + fewest + most, recent, sure, all, window) }
+  } by {
+    if window.number == number {
+      prove is_merged(own, recent, [], [], window)
+      prove is_merged(fewest, [], sure, [], window)
+      prove is_merged(most, [], [], all, window)
+      prove every total: Total {
+        every with_doubts: Bool {
+          tallies.marked(own + fewest + most, window, total, with_doubts)
+            == tallies.marked(own, window, total, with_doubts)
+              + tallies.marked(fewest, window, total, with_doubts)
+              + tallies.marked(most, window, total, with_doubts)
+        }
+      }
+    }
+  }
+
+  tallies.in_order(own + fewest + most)
 }
 
 fn mark_for(entry: Entry, number: Int) -> Mark {

@@ -42,6 +42,19 @@ proof fn counting_less(past: History, total: Total, inner: Window, outer: Window
   )
 }
 
+pub proof fn least_is_at_most_most(past: History) {
+  claim every total: Total {
+    every window: Window { past.least(total, window) <= past.most(total, window) }
+  } by {
+    totals.counting_more(
+      total,
+      past.entries(),
+      entry => must_count(entry, window),
+      entry => may_count(entry, window),
+    )
+  }
+}
+
 // Settling one purchase can only narrow the totals of the others.
 proof fn settling_narrows(
   total: Total,
@@ -111,13 +124,10 @@ spec fn town_count(past: History, window: Window, with_doubts: Bool) -> Int {
   if with_doubts { past.most(:towns, window) } else { past.least(:towns, window) }
 }
 
-// If each window has the towns of the entries that count in it, the busiest has their highest
-// total.
-proof fn counting_towns(past: History, towns: Towns, most: Int, with_doubts: Bool) {
-  spec sliding = towns.sliding
-
-  require towns.is_busiest(most)
-  require every town: Text {
+// Each window has the towns of the entries that count in it.
+spec fn has_towns(past: History, towns: Towns, with_doubts: Bool) -> Bool {
+  sliding = towns.sliding
+  every town: Text {
     every from: Moment {
       if sliding.can_start(from) {
         towns.has(town, from) == any entry in past.entries() {
@@ -131,16 +141,14 @@ proof fn counting_towns(past: History, towns: Towns, most: Int, with_doubts: Boo
       }
     }
   }
+}
 
-  claim any from: Moment {
-    sliding.can_start(from) and most == town_count(past, sliding.window(from), with_doubts)
-  }
+proof fn counting_each_window(past: History, towns: Towns, with_doubts: Bool) {
+  spec sliding = towns.sliding
+
+  require has_towns(past, towns, with_doubts)
 
   claim every from: Moment {
-    if sliding.can_start(from) { town_count(past, sliding.window(from), with_doubts) <= most }
-  }
-
-  prove every from: Moment {
     if sliding.can_start(from) {
       towns.count(from) == town_count(past, sliding.window(from), with_doubts)
     }
@@ -159,6 +167,162 @@ proof fn counting_towns(past: History, towns: Towns, most: Int, with_doubts: Boo
           from,
           totals.towns_of(past.entries(), entry => must_count(entry, window)),
         )
+      }
+    }
+  }
+}
+
+// So the busiest has their highest total.
+proof fn counting_towns(past: History, towns: Towns, most: Int, with_doubts: Bool) {
+  spec sliding = towns.sliding
+
+  require towns.is_busiest(most), has_towns(past, towns, with_doubts)
+
+  claim any from: Moment {
+    sliding.can_start(from) and most == town_count(past, sliding.window(from), with_doubts)
+  }
+
+  claim every from: Moment {
+    if sliding.can_start(from) { town_count(past, sliding.window(from), with_doubts) <= most }
+  }
+
+  counting_each_window(past, towns, with_doubts)
+}
+
+// And each has a mark for each of them.
+proof fn marking_towns(past: History, towns: Towns, marks: [Moment], with_doubts: Bool) {
+  spec sliding = towns.sliding
+
+  require has_towns(past, towns, with_doubts)
+  require every from: Moment {
+    if sliding.can_start(from) {
+      marks.count(mark => sliding.window(from).has(mark)) == towns.count(from)
+    }
+  }
+
+  claim every from: Moment {
+    if sliding.can_start(from) {
+      marks.count(mark => sliding.window(from).has(mark))
+        == town_count(past, sliding.window(from), with_doubts)
+    }
+  }
+
+  counting_each_window(past, towns, with_doubts)
+}
+
+spec fn is_merged(
+  marks: [Mark],
+  recent: [Entry],
+  sure: [Moment],
+  all: [Moment],
+  window: Window,
+) -> Bool {
+  tallies.marked(marks, window, :spend, false)
+      == recent.sum(entry => if is_sure(entry, window) { entry.amount.units } else { 0 })
+    and tallies.marked(marks, window, :spend, true)
+      == recent.sum(entry => if window.has(entry.at) { entry.amount.units } else { 0 })
+    and tallies.marked(marks, window, :purchases, false)
+      == recent.count(entry => is_sure(entry, window))
+    and tallies.marked(marks, window, :purchases, true)
+      == recent.count(entry => window.has(entry.at))
+    and tallies.marked(marks, window, :towns, false) == sure.count(mark => window.has(mark))
+    and tallies.marked(marks, window, :towns, true) == all.count(mark => window.has(mark))
+}
+
+// The archive and the marks add up to the window's totals.
+spec fn has_totals(past: History, marks: [Mark], window: Window) -> Bool {
+  every total: Total {
+    tallies.total_in(past.archive, marks, window, total, false) == past.least(total, window)
+      and tallies.total_in(past.archive, marks, window, total, true) == past.most(total, window)
+  }
+}
+
+spec fn are_marks(past: History, marks: [Mark], sliding: Sliding) -> Bool {
+  every from: Moment {
+    if sliding.can_start(from) { has_totals(past, marks, sliding.window(from)) }
+  }
+}
+
+proof fn adding_marks(
+  past: History,
+  recent: [Entry],
+  sure: [Moment],
+  all: [Moment],
+  marks: [Mark],
+  window: Window,
+) {
+  require past.recent.first() is some(oldest) and oldest.number <= window.number
+  require recent.is_prefix_of(past.recent)
+  require every i in 0..past.recent.size {
+    (past.recent[i].number <= window.number) == (i < recent.size)
+  }
+
+  require is_merged(marks, recent, sure, all, window)
+  require sure.count(mark => window.has(mark)) == past.least(:towns, window)
+  require all.count(mark => window.has(mark)) == past.most(:towns, window)
+
+  claim has_totals(past, marks, window)
+
+  prove every entry in past.archive.entries {
+    entry.number < window.number and not entry.is_in_progress
+  }
+
+  prove past.recent.sum(entry => if must_count(entry, window) { entry.amount.units } else { 0 })
+    == recent.sum(entry => if is_sure(entry, window) { entry.amount.units } else { 0 })
+  prove past.recent.sum(entry => if may_count(entry, window) { entry.amount.units } else { 0 })
+    == recent.sum(entry => if window.has(entry.at) { entry.amount.units } else { 0 })
+  prove past.recent.count(entry => must_count(entry, window))
+    == recent.count(entry => is_sure(entry, window))
+  prove past.recent.count(entry => may_count(entry, window))
+    == recent.count(entry => window.has(entry.at))
+
+  adding_archive(past, window)
+}
+
+proof fn adding_archive(past: History, window: Window) {
+  require every entry in past.archive.entries {
+    entry.number < window.number and not entry.is_in_progress
+  }
+
+  claim past.least(:spend, window)
+    == past.archive.total(:spend, window)
+      + past.recent.sum(entry => if must_count(entry, window) { entry.amount.units } else { 0 })
+  claim past.most(:spend, window)
+    == past.archive.total(:spend, window)
+      + past.recent.sum(entry => if may_count(entry, window) { entry.amount.units } else { 0 })
+  claim past.least(:purchases, window)
+    == past.archive.total(:purchases, window)
+      + past.recent.count(entry => must_count(entry, window))
+  claim past.most(:purchases, window)
+    == past.archive.total(:purchases, window) + past.recent.count(entry => may_count(entry, window))
+}
+
+proof fn tallying(past: History, marks: [Mark], found: [Tally], sliding: Sliding) {
+  require are_marks(past, marks, sliding)
+  require every tally in found {
+    any from: Moment {
+      sliding.can_start(from) and tallies.is_tally(tally, past.archive, marks, sliding.window(from))
+    }
+  }
+
+  require every from: Moment {
+    if sliding.can_start(from) {
+      any tally in found {
+        tallies.is_bound(tally, past.archive, marks, sliding.window(from))
+      }
+    }
+  }
+
+  claim past.are_tallies(found, sliding)
+
+  prove every tally: Tally {
+    every from: Moment {
+      window = sliding.window(from)
+      if sliding.can_start(from) {
+        (if tallies.is_tally(tally, past.archive, marks, window) { past.is_tally(tally, window) })
+          and if tallies.is_bound(tally, past.archive, marks, window) {
+            past.is_bound(tally, window)
+          }
       }
     }
   }

@@ -141,12 +141,33 @@ spec fn has_totals(
   }
 }
 
+// A goal's measure says whether one window meets it. Or else it's 1, and so leaves the rule to its
+// other conditions, because the totals all come from one window anyway.
+spec fn has_window(known: Range, goal: Goal, past: History, number: Int, at: Moment) -> Bool {
+  sliding = Sliding { number, at, length: goal.length }
+  goal.is_evidence(known, past, sliding)
+    or (known.low == 1 and known.high == 1 and past.has_one_window(sliding))
+}
+
+spec fn has_windows(
+  evidence: [Range],
+  measures: [Measure],
+  past: History,
+  number: Int,
+  at: Moment,
+) -> Bool {
+  evidence.size == measures.size and every position, known in evidence {
+    if measures[position] is :one_window(goal) { has_window(known, goal, past, number, at) }
+  }
+}
+
 // The case is this purchase's, with its own facts and with the totals that its card has now.
 pub spec fn Ledger.is_current(self, number: Int, case: Case) -> Bool {
   @admitted.get(number) == case.purchase
     and has_own_facts(case, @policy.measures, @found)
     and @cards.get(case.purchase.card) is some(card)
     and has_totals(case.evidence, @policy.measures, card.history, number, case.purchase.at)
+    and has_windows(case.evidence, @policy.measures, card.history, number, case.purchase.at)
 }
 
 pub spec fn Ledger.is_declined(self, purchase: Purchase) -> Bool {
@@ -382,7 +403,7 @@ pub fn Ledger.consider(edit self, number: Int, is_time_up: Bool) -> Settled? {
   }
 
   claim every other: Int {
-    other == number or @cases.get(other) == (old @cases).get(other)
+    other == number or identical(@cases.get(other), (old @cases).get(other))
   }
 
   @recount(number)
@@ -403,7 +424,7 @@ fn Ledger.recount(edit self, number: Int) {
   claim @cases.get(number) is some(case) and @is_current(number, case)
   claim @has_same_cards(old self) and @found == old @found
   claim every other: Int {
-    other == number or @cases.get(other) == (old @cases).get(other)
+    other == number or identical(@cases.get(other), (old @cases).get(other))
   }
 
   claim (old @cases).has(number)
@@ -443,15 +464,35 @@ fn find_windows(
   number: Int,
   at: Moment,
 ) -> Windows {
+  proved require has_totals(evidence, measures, past, number, at)
+
+  claim has_windows(evidence, measures, past, number, at)
+  claim every position, measure in measures {
+    measure is :one_window(_) or evidence[position] == (old evidence)[position]
+  }
+
   var windows = Map<Size, Tally>(), by_length = Map<Duration, List<Tally>?>()
   for position, measure in measures {
+    invariant every length, found in by_length {
+      length > 0s and is_found(found, past, Sliding { number, at, length })
+    }
+
+    invariant every other, kind in measures {
+      if kind is :one_window(goal) {
+        other >= position or has_window(evidence[other], goal, past, number, at)
+      } else {
+        evidence[other] == (old evidence)[other]
+      }
+    }
+
     :one_window(goal) = measure else continue
+    sliding = Sliding { number, at, length: goal.length }
     if is_out_of_reach(goal, evidence, measures) {
+      proof out_of_reach(goal, past, sliding)
       evidence[position] = Range.exactly(0)
       continue
     }
 
-    sliding = Sliding { number, at, length: goal.length }
     if not by_length.has(goal.length) { by_length[goal.length] = past.tallies(sliding) }
 
     // If all the totals come from one window anyway, the rule's other conditions say all there is.
@@ -468,6 +509,14 @@ fn find_windows(
   windows
 }
 
+spec fn is_found(found: List<Tally>?, past: History, sliding: Sliding) -> Bool {
+  if found is some(tallies) {
+    past.are_tallies(tallies, sliding)
+  } else {
+    past.has_one_window(sliding)
+  }
+}
+
 // Whether some total is too low even in its own busiest window, which saves looking at the others.
 fn is_out_of_reach(goal: Goal, evidence: [Range], measures: [Measure]) -> Bool {
   goal.floors.any(floor => {
@@ -481,14 +530,16 @@ fn Ledger.settle(edit self, number: Int, take decision: Decision) -> Settled {
     or decision.outcome is :decline
     or (@admitted.get(number) is some(purchase) and @is_under_limits(number, purchase))
 
-  claim (old @cases).get(number) == result.case and result.decision == old decision
+  claim (old @cases).get(number) is some(case)
+    and identical(case, result.case)
+    and result.decision == old decision
   claim @register.decision(result.case.purchase.id) == result.decision
   claim every id: Text {
     id == result.case.purchase.id or @register.decision(id) == (old @register).decision(id)
   }
 
   claim every other: Int {
-    other == number or @cases.get(other) == (old @cases).get(other)
+    other == number or identical(@cases.get(other), (old @cases).get(other))
   }
 
   case = @cases.remove(number) else panic("the purchase is in progress")

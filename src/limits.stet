@@ -7,15 +7,18 @@ import ./totals { total_of }
 import ./windows { Window }
 
 // A limit declines a purchase once some totals are high enough, as "spend 1h > 1500" and
-// "spend 1h > 500 and towns 1h >= 3" do.
+// "spend 1h > 500 and towns 1h >= 3" do. The second also needs one window to have both.
 pub spec fn is_limit(rule: Rule, measures: [Measure]) -> Bool {
   rule.outcome is :decline and every condition in rule.conditions {
-    measures.get(condition.measure) is some(:total(_, _))
-      and condition.allowed.high == Int.max_value()
+    condition.allowed.high == Int.max_value() and match measures.get(condition.measure) {
+      some(:total(_, _)) => true
+      some(:one_window(_)) => condition.allowed.low <= 1
+      else => false
+    }
   }
 }
 
-// One of the rule's totals is too low in every window that has this purchase, even if all before it
+// One of the rule's conditions fails in every window that has this purchase, even if all before it
 // go through.
 pub spec fn is_under(
   past: History,
@@ -25,13 +28,34 @@ pub spec fn is_under(
   at: Moment,
 ) -> Bool {
   any condition in rule.conditions {
-    measures.get(condition.measure) is some(:total(total, length))
-      and length > 0s
+    measures.get(condition.measure) is some(measure)
+      and length_of(measure) > 0s
       and every from: Moment {
-        if from <= at and at - from < length {
-          past.most(total, Window { number, from, length }) < condition.allowed.low
+        if from <= at and at - from < length_of(measure) {
+          falls_short(condition, measure, total => past.most(total, Window {
+            number,
+            from,
+            length: length_of(measure),
+          }))
         }
       }
+  }
+}
+
+spec fn length_of(measure: Measure) -> Duration {
+  match measure {
+    :total(_, length) => length
+    :one_window(goal) => goal.length
+    :amount | :fact(_) => 0s
+  }
+}
+
+// These totals are too low for the condition.
+spec fn falls_short(condition: Condition, measure: Measure, value: fn(Total) -> Int) -> Bool {
+  match measure {
+    :total(total, _) => value(total) < condition.allowed.low
+    :one_window(goal) => any floor in goal.floors { value(floor.total) < floor.least }
+    :amount | :fact(_) => false
   }
 }
 
@@ -105,12 +129,15 @@ pub spec fn holds_in_stretch(
 ) -> Bool {
   if (any entry in past.entries() { entry.number >= first and went_through_in(entry, from, span) })
       and every condition in rule.conditions {
-        measures.get(condition.measure) is some(:total(_, length)) and span <= length
+        measures.get(condition.measure) is some(measure) and span <= length_of(measure)
       } {
     any condition in rule.conditions {
-      measures.get(condition.measure) is some(:total(total, _))
-        and total_of(total, past.entries(), entry => went_through_in(entry, from, span))
-          < condition.allowed.low
+      measures.get(condition.measure) is some(measure)
+        and falls_short(
+          condition,
+          measure,
+          total => total_of(total, past.entries(), entry => went_through_in(entry, from, span)),
+        )
     }
   } else {
     true
@@ -131,13 +158,15 @@ pub proof fn last_arrival_saw_all(
 
   entries = past.entries()
   if last_to_arrive(entries, from, span) is some(last) {
-    prove every condition in rule.conditions {
-      if measures.get(condition.measure) is some(:total(total, length)) and span <= length {
-        total_of(total, entries, entry => went_through_in(entry, from, span))
-          <= past.most(total, Window { number: last.number, from, length })
+    prove every total: Total {
+      every length: Duration {
+        if span <= length and length > 0s {
+          total_of(total, entries, entry => went_through_in(entry, from, span))
+            <= past.most(total, Window { number: last.number, from, length })
+        }
       }
     } by {
-      if measures.get(condition.measure) is some(:total(total, length)) and span <= length {
+      if span <= length and length > 0s {
         window = Window { number: last.number, from, length }
         totals.counting_more(
           total,

@@ -54,41 +54,267 @@ pub fn Tally.covers(self, other: Tally) -> Bool {
   @least.covers(other.least) and @most.covers(other.most)
 }
 
+pub spec fn Tally.of(self, total: Total, with_doubts: Bool) -> Int {
+  if with_doubts { @most.of(total) } else { @least.of(total) }
+}
+
 // What's added to each window that has this time.
 pub data Mark { at: Moment, adds: Tally } where adds.covers(Tally {})
 
-// Returns the tallies of some of the windows, which between them cover all the others. Each has the
-// spending and the purchases in the archive, and the marks, which are in order of time.
+pub spec fn marked(marks: [Mark], window: Window, total: Total, with_doubts: Bool) -> Int {
+  marks.sum(mark => if window.has(mark.at) { mark.adds.of(total, with_doubts) } else { 0 })
+}
+
+pub fn in_order(take marks: List<Mark>) -> List<Mark> {
+  claim every i in 0..result.size {
+    every j in 0..i { result[j].at <= result[i].at }
+  }
+
+  claim every window: Window {
+    every total: Total {
+      every with_doubts: Bool {
+        marked(result, window, total, with_doubts) == marked(old marks, window, total, with_doubts)
+      }
+    }
+  }
+
+  marks.sort_by_int(mark => mark.at.micros())
+  marks
+}
+
+// A window has its marks, and the spending and the purchases in the archive.
+pub spec fn total_in(
+  archive: Archive,
+  marks: [Mark],
+  window: Window,
+  total: Total,
+  with_doubts: Bool,
+) -> Int {
+  marked(marks, window, total, with_doubts)
+    + if total is :towns { 0 } else { archive.total(total, window) }
+}
+
+pub spec fn is_tally(tally: Tally, archive: Archive, marks: [Mark], window: Window) -> Bool {
+  every total: Total {
+    every with_doubts: Bool {
+      tally.of(total, with_doubts) == total_in(archive, marks, window, total, with_doubts)
+    }
+  }
+}
+
+pub spec fn is_bound(tally: Tally, archive: Archive, marks: [Mark], window: Window) -> Bool {
+  every total: Total {
+    every with_doubts: Bool {
+      tally.of(total, with_doubts) >= total_in(archive, marks, window, total, with_doubts)
+    }
+  }
+}
+
+// Returns the tallies of some of the windows, which between them cover all the others.
 pub fn busiest(archive: Archive, marks: [Mark], sliding: Sliding) -> List<Tally> {
+  proved require every i in 0..marks.size {
+    every j in 0..i { marks[j].at <= marks[i].at }
+  }
+
+  claim every tally in result {
+    any from: Moment {
+      sliding.can_start(from) and is_tally(tally, archive, marks, sliding.window(from))
+    }
+  }
+
+  claim every from: Moment {
+    if sliding.can_start(from) {
+      any tally in result { is_bound(tally, archive, marks, sliding.window(from)) }
+    }
+  }
+
   before = running_tallies(marks)
-  var found = List<Tally>(), from = sliding.first_start(), archived = Span {}, marked = Span {}
+  var found = List<Tally>(), from = sliding.first_start()
+  var in_archive = Span {}, in_marks = Span {}
   loop {
+    invariant sliding.can_start(from)
+    invariant in_archive.can_reach(archive.entries, entry => entry.at, sliding.window(from))
+    invariant in_marks.can_reach(marks, mark => mark.at, sliding.window(from))
+    invariant every tally in found {
+      any start: Moment {
+        sliding.can_start(start) and is_tally(tally, archive, marks, sliding.window(start))
+      }
+    }
+
+    invariant every start: Moment {
+      if sliding.can_start(start) and start < from {
+        any tally in found { is_bound(tally, archive, marks, sliding.window(start)) }
+      }
+    }
+
     window = sliding.window(from)
-    archived = archived.slide(archive.entries, entry => entry.at, window)
-    marked = marked.slide(marks, mark => mark.at, window)
-    past = Totals { spend: archive.spend_in(archived), purchases: archived.end - archived.start }
-    keep(edit found, before[marked.end].minus(before[marked.start])
-      .plus(Tally { least: past, most: past }))
+    in_archive = in_archive.slide(archive.entries, entry => entry.at, window)
+    in_marks = in_marks.slide(marks, mark => mark.at, window)
+    past = Totals {
+      spend: archive.spend_in(in_archive),
+      purchases: in_archive.end - in_archive.start,
+    }
+
+    tally =
+      before[in_marks.end].minus(before[in_marks.start]).plus(Tally { least: past, most: past })
+    prove is_tally(tally, archive, marks, window) by {
+      adding_up(archive, marks, before, window, in_archive, in_marks, tally)
+    }
+
+    keep(edit found, tally)
 
     // Sliding on can't raise a total until something else comes into the window.
-    next =
-      earlier(archive.entries.get(archived.end)?.at, marks.get(marked.end)?.at) else return found
-    if next - sliding.at >= sliding.length { return found }
-    from = next - (sliding.length - 1us)
+    next = earlier(archive.entries.get(in_archive.end)?.at, marks.get(in_marks.end)?.at)
+    prove every start: Moment {
+      if from <= start and (next is none or next is some(time) and time - start >= sliding.length) {
+        is_bound(tally, archive, marks, sliding.window(start))
+      }
+    } by {
+      if from <= start and (next is none or next is some(time) and time - start >= sliding.length) {
+        holding_less(tally, archive, marks, sliding.window(start), window)
+      }
+    }
+
+    prove every start: Moment {
+      if sliding.can_start(start)
+          and (next is none or next is some(time) and time - start >= sliding.length) {
+        any kept in found { is_bound(kept, archive, marks, sliding.window(start)) }
+      }
+    } by {
+      cases start < from
+    }
+
+    time = next else return found
+    if time - sliding.at >= sliding.length { return found }
+    from = time - (sliding.length - 1us)
   }
+}
+
+spec fn are_running(before: [Tally], marks: [Mark]) -> Bool {
+  before.size == marks.size + 1 and every i in 0..=marks.size {
+    every total: Total {
+      every with_doubts: Bool {
+        before[i].of(total, with_doubts) == marks[..i].sum(mark => mark.adds.of(total, with_doubts))
+      }
+    }
+  }
+}
+
+proof fn adding_up(
+  archive: Archive,
+  marks: [Mark],
+  before: [Tally],
+  window: Window,
+  in_archive: Span,
+  in_marks: Span,
+  tally: Tally,
+) {
+  require are_running(before, marks)
+  require in_archive.is_for(archive.entries, entry => entry.at, window)
+  require in_marks.is_for(marks, mark => mark.at, window)
+  require every total: Total {
+    every with_doubts: Bool {
+      tally.of(total, with_doubts)
+        == before[in_marks.end].of(total, with_doubts)
+          - before[in_marks.start].of(total, with_doubts)
+          + match total {
+            :spend =>
+              archive.entries[in_archive.start..in_archive.end].sum(entry => entry.amount.units)
+            :purchases => in_archive.end - in_archive.start
+            :towns => 0
+          }
+    }
+  }
+
+  claim is_tally(tally, archive, marks, window)
+
+  prove every i in 0..marks.size {
+    window.has(marks[i].at) == (in_marks.start <= i < in_marks.end)
+  }
+
+  prove every i in 0..archive.entries.size {
+    window.has(archive.entries[i].at) == (in_archive.start <= i < in_archive.end)
+  }
+
+  prove archive.total(:purchases, window) == in_archive.end - in_archive.start
+  prove archive.total(:spend, window)
+    == archive.entries[in_archive.start..in_archive.end].sum(entry => entry.amount.units)
+  prove every total: Total {
+    every with_doubts: Bool {
+      marked(marks, window, total, with_doubts)
+        == before[in_marks.end].of(total, with_doubts)
+          - before[in_marks.start].of(total, with_doubts)
+    }
+  } by {
+    adding_marks(marks, window, in_marks, total, with_doubts)
+  }
+}
+
+proof fn adding_marks(marks: [Mark], window: Window, span: Span, total: Total, with_doubts: Bool) {
+  require span.start <= span.end <= marks.size
+  require every i in 0..marks.size { window.has(marks[i].at) == (span.start <= i < span.end) }
+
+  claim marked(marks, window, total, with_doubts)
+    == marks[..span.end].sum(mark => mark.adds.of(total, with_doubts))
+      - marks[..span.start].sum(mark => mark.adds.of(total, with_doubts))
+
+  prove marked(marks, window, total, with_doubts)
+    == marks[span.start..span.end].sum(mark => mark.adds.of(total, with_doubts))
+}
+
+// A window is no busier than one that has all that it has.
+proof fn holding_less(tally: Tally, archive: Archive, marks: [Mark], inner: Window, outer: Window) {
+  require is_tally(tally, archive, marks, outer)
+  require every entry in archive.entries {
+    if inner.has(entry.at) { outer.has(entry.at) }
+  }
+
+  require every mark in marks {
+    if inner.has(mark.at) { outer.has(mark.at) }
+  }
+
+  claim is_bound(tally, archive, marks, inner)
+
+  prove every total: Total {
+    every with_doubts: Bool {
+      marked(marks, inner, total, with_doubts) <= marked(marks, outer, total, with_doubts)
+    }
+  }
+
+  prove archive.total(:spend, inner) <= archive.total(:spend, outer)
+  prove archive.total(:purchases, inner) <= archive.total(:purchases, outer)
 }
 
 // Returns what the marks before each position add up to.
 fn running_tallies(marks: [Mark]) -> List<Tally> {
+  claim are_running(result, marks)
+
   var before: List<Tally> = [Tally {}]
-  for done, mark in marks { before.push(before[done].plus(mark.adds)) }
+  for done, mark in marks {
+    invariant are_running(before, marks[..done])
+
+    before.push(before[done].plus(mark.adds))
+  }
+
   before
 }
 
 // Adds a tally. Dropping those that a neighbor covers usually keeps the list short.
 fn keep(edit found: List<Tally>, tally: Tally) {
+  claim every kept in found { kept == tally or (old found).has(kept) }
+  claim any kept in found { kept.covers(tally) }
+  claim every other in old found {
+    any kept in found { kept.covers(other) }
+  }
+
   if found.last() is some(last) and last.covers(tally) { return }
-  while found.last() is some(last) and tally.covers(last) { found.pop() }
+  while found.last() is some(last) and tally.covers(last) {
+    invariant found.is_prefix_of(old found)
+    invariant every i in found.size..(old found).size { tally.covers((old found)[i]) }
+
+    found.pop()
+  }
+
   found.push(tally)
 }
 

@@ -109,8 +109,34 @@ pub fn busiest_start<T>(
 // The positions where a window starts and ends, among items that are in order of time.
 pub data Span { start: Size = 0, end: Size = 0 }
 
-// Moves on to a window that's no earlier.
+pub spec fn Span.is_for<T: Exact>(self, items: [T], time: fn(T) -> Moment, window: Window) -> Bool {
+  @start <= @end <= items.size and every i in 0..items.size {
+    (time(items[i]) < window.from) == (i < @start)
+      and (time(items[i]) - window.from < window.length) == (i < @end)
+  }
+}
+
+// The span hasn't gone past this window's.
+pub spec fn Span.can_reach<T: Exact>(
+  self,
+  items: [T],
+  time: fn(T) -> Moment,
+  window: Window,
+) -> Bool {
+  @start <= items.size
+    and @end <= items.size
+    and (every i in 0..@start { time(items[i]) < window.from })
+    and every i in 0..@end { time(items[i]) - window.from < window.length }
+}
+
 pub fn Span.slide<T>(self, items: [T], time: fn(T) -> Moment, window: Window) -> Span {
+  proved require @can_reach(items, time, window)
+  proved require every i in 0..items.size {
+    every j in 0..i { time(items[j]) <= time(items[i]) }
+  }
+
+  claim result.is_for(items, time, window)
+
   Span {
     start: skip(items, @start, item => time(item) < window.from),
     end: skip(items, @end, item => time(item) - window.from < window.length),
