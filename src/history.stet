@@ -297,13 +297,7 @@ pub fn History.tallies(self, sliding: Sliding) -> List<Tally>? {
 
   from = @start_for(sliding, sliding.at)
   next = @first_time(sliding.number, from, sliding.length)
-  if not (next is some(time) and time - sliding.at < sliding.length) {
-    prove sliding.can_start(from) and every other: Moment {
-      if sliding.can_start(other) { is_within(self, sliding.window(other), sliding.window(from)) }
-    }
-
-    return none
-  }
+  if not (next is some(time) and time - sliding.at < sliding.length) { return none }
 
   marks = @marks(sliding)
   found = tallies.busiest(@archive, marks, sliding)

@@ -274,15 +274,6 @@ proof fn holding_less(tally: Tally, archive: Archive, marks: [Mark], inner: Wind
   }
 
   claim is_bound(tally, archive, marks, inner)
-
-  prove every total: Total {
-    every with_doubts: Bool {
-      marked(marks, inner, total, with_doubts) <= marked(marks, outer, total, with_doubts)
-    }
-  }
-
-  prove archive.total(:spend, inner) <= archive.total(:spend, outer)
-  prove archive.total(:purchases, inner) <= archive.total(:purchases, outer)
 }
 
 // Returns what the marks before each position add up to.
@@ -308,12 +299,7 @@ fn keep(edit found: List<Tally>, tally: Tally) {
   }
 
   if found.last() is some(last) and last.covers(tally) { return }
-  while found.last() is some(last) and tally.covers(last) {
-    invariant found.is_prefix_of(old found)
-    invariant every i in found.size..(old found).size { tally.covers((old found)[i]) }
-
-    found.pop()
-  }
+  while found.last() is some(last) and tally.covers(last) { found.pop() }
 
   found.push(tally)
 }

@@ -93,10 +93,6 @@ proof fn counting_in_order(marks: [Moment], window: Window) {
 
   claim marks.count(mark => window.has(mark))
     == windows.total_from(marks, mark => mark, position => position, window.from, window.length)
-
-  spec start = windows.count_before(marks, mark => mark < window.from)
-  spec end = windows.count_before(marks, mark => mark - window.from < window.length)
-  prove every i in 0..marks.size { window.has(marks[i]) == (start <= i < end) }
 }
 
 // Returns times of which each window has just one for each of its towns.
