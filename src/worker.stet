@@ -211,6 +211,8 @@ fn send(replies: Replies, save: fn([Answer]) fails SaveFailed) {
     save_answers(replies, _) returned _ and Desk.offer_for_review(replies) called
   }
 
+  claim before Desk.offer_for_review(_) { save_answers(replies, _) returned _ }
+
   record(replies, save)
   lines = reply_lines(replies).bytes
   written = outlet.write(lines) catch e { fail OutputLost { cause: e } }
