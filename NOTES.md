@@ -1,7 +1,9 @@
 # Notes
 
 ## Open questions about the spec
-None.
+- Finding a rule's one window is always done in full. On a card with a million purchases in two hours,
+  that can make a late one miss the deadline (see README.md). Should rule 4 allow that, as it does for a
+  million towns?
 
 ## Rules that must always hold
 1. Purchases on one card never slip under a limit that they exceed together, however they overlap
