@@ -12,12 +12,21 @@ const piece_bytes = 4096
 // A socket can have room again long before it says so.
 const retry_interval = 250ms
 
+// Other tasks run between pieces. A file has no reader to wait for, so it's written in one go,
+// which keeps the input from being read faster than a slow disk takes the answers.
+pub type Outlet { is_file: Bool }
+
+pub fn Outlet.new() -> Outlet {
+  // Pieces will do for an output that can't be looked at.
+  Outlet { is_file: (io.stat("/dev/stdout") catch _ { none })?.kind is some(:file) }
+}
+
 // Returns how many bytes were written. That's all of them, unless the reader has taken nothing for
 // too long of a stop.
-pub fn write(lines: [u8]) -> Size {
+pub fn Outlet.write(self, lines: [u8]) -> Size {
   var written: Size = 0, idle_since = Clock.monotonic()
   while written < lines.size {
-    piece = first_piece(lines[written..])
+    piece = if @is_file { lines[written..] } else { first_piece(lines[written..]) }
     is_stopping = Desk.is_stopping()
     taken = if is_stopping {
       tasks.limit_waits(retry_interval, () => write_some(piece))

@@ -9,7 +9,7 @@ import ./decisions { Decision }
 import ./desk { Desk, Refusal, Replies, changed, stopped }
 import ./intake { Intake, LineCutOff, max_line_bytes }
 import ./lookups { Lookups }
-import ./outlet
+import ./outlet { Outlet }
 import ./policy { Policy }
 import ./purchases { Purchase }
 import ./requests { Lookup }
@@ -186,6 +186,7 @@ fn ask_while_wanted(lookup: Lookup, deadline: Duration) -> Lookups.ask {
 }
 
 fn send_replies(save: fn([Answer]) fails SaveFailed) {
+  output = Outlet.new()
   loop {
     var next: tasks.Next<Replies> = :not_yet
 
@@ -198,7 +199,7 @@ fn send_replies(save: fn([Answer]) fails SaveFailed) {
     if next is :not_yet and not tasks.is_canceled() { continue }
     :ok(replies) = next else return
 
-    send(replies, save) catch ReaderStalled(stalled) {
+    send(replies, save, output) catch ReaderStalled(stalled) {
       // What was decided meanwhile still belongs on the list, and can be had by resending.
       if Desk.take_replies() is :ok(unsent) { record(unsent, save) }
       fail stalled
@@ -206,7 +207,7 @@ fn send_replies(save: fn([Answer]) fails SaveFailed) {
   }
 }
 
-fn send(replies: Replies, save: fn([Answer]) fails SaveFailed) {
+fn send(replies: Replies, save: fn([Answer]) fails SaveFailed, output: Outlet) {
   claim before Stdout.write_unbuffered(_, _) {
     save_answers(replies, _) returned _ and Desk.offer_for_review(replies) called
   }
@@ -215,7 +216,7 @@ fn send(replies: Replies, save: fn([Answer]) fails SaveFailed) {
 
   record(replies, save)
   lines = reply_lines(replies).bytes
-  written = outlet.write(lines) catch e { fail OutputLost { cause: e } }
+  written = output.write(lines) catch e { fail OutputLost { cause: e } }
   if written < lines.size {
     Desk.note_sent(replies.first(lines[..written].count(byte => byte == '\n')), Clock.monotonic())
     fail ReaderStalled {}

@@ -1,7 +1,7 @@
 // These tests run the worker's tasks together, against fake streams and a fake lookup service.
 import random
 import sim
-import system { FakeStdin, FakeStdout }
+import system { FakeDisk, FakeStdin, FakeStdout }
 import ./judge { Outcome }
 import ./model
 import ./samples { lines, purchase }
@@ -33,7 +33,10 @@ FakeLookups is Lookups {
   }
 }
 
-with Lookups = FakeLookups {}, Stdin = FakeStdin.new([]), Stdout = FakeStdout.new()
+with Lookups = FakeLookups {},
+  Stdin = FakeStdin.new([]),
+  Stdout = FakeStdout.new(),
+  Fs, Disk, FileInfo, FileControl = FakeDisk.new()
 
 // A purchase that needs just the risk of its merchant, whose name is also that risk.
 fn needs_risk(id: Str, risk: Int) -> Purchase {
