@@ -2,10 +2,10 @@
 import random
 import tasks
 import server/scenarios { CommandResult, read_file, run_command, start_command, wait, write_file }
-import ./main
 import ./money { Amount }
 import ./purchases { Purchase }
 import ./samples { lines, purchase }
+import ./tool { disk_contents, no_facts, with_tool }
 
 const rules = """
   deadline 400ms
@@ -19,15 +19,7 @@ const list = "list --state kept"
 const cleared = CommandResult { stdout: "Cleared.\n" }
 const nothing_to_clear = CommandResult { exit_code: 1, stdout: "Nothing to clear.\n" }
 
-// Every lookup fails.
-fn with_tool(scene: fn()) {
-  scenarios.run(
-    main.main,
-    autostart: false,
-    files: [("rules", rules), ("facts", "fact,subject,value,delay_ms\n")],
-    scene,
-  )
-}
+const files: [(Str, [u8])] = [("rules", rules), ("facts", no_facts)]
 
 fn clear(card: Str) -> CommandResult { run_command("clear --state kept {card}") }
 
@@ -49,7 +41,7 @@ fn flagged() -> Text {
 
 test "a cleared card leaves the list, comes back by later decisions alone, and keeps its totals"
     with scenarios {
-  with_tool(() => {
+  with_tool(files, () => {
     a2 = purchase("a2", 600, -30m)
     to_a2 = `{"id":"a2","decision":"decline","basis":"complete","reasons":`
       + `["Limit: spend 1h is 1200.00","Large: amount is 600.00"]}`
@@ -98,12 +90,8 @@ test "a cleared card leaves the list, comes back by later decisions alone, and k
   })
 }
 
-fn disk_contents() -> Map<Text, List<u8>> {
-  scenarios.main_host().edit_disk(disk => copy disk.files)
-}
-
 test "with nothing to clear, no file changes, and no later decision is hidden" with scenarios {
-  with_tool(() => {
+  with_tool(files, () => {
     write_file("kept/notes", "Nothing has run here yet.")
     if each(false, true) {
       _ = run_command(run, input: flagged() + lines([purchase("d", 5, card: "dee")]))
@@ -123,7 +111,7 @@ test "with nothing to clear, no file changes, and no later decision is hidden" w
 
 test "a fallback's approval can be cleared, and so can a card that looks like an option"
     with scenarios {
-  with_tool(() => {
+  with_tool(files, () => {
     write_file("rules", "deadline 400ms\nfallback approve\nreview \"Risky\" if merchant.risk > 70")
     _ = run_command(run, input: lines([purchase("a", 5, card: "--help")]))
     expect listed() == ["a"]
@@ -134,7 +122,7 @@ test "a fallback's approval can be cleared, and so can a card that looks like an
 
 test "damaged clearings, or a log that has lost their run, are reported by every command"
     with scenarios {
-  with_tool(() => {
+  with_tool(files, () => {
     _ = run_command(run)
     earlier = disk_contents()
     _ = run_command(run, input: flagged())
@@ -162,7 +150,7 @@ fn in_review_file() -> List<Text> { ids(read_file("page") else panic("a run has 
 
 test "a run's review file drops a cleared card, and takes in those that it had left off"
     with scenarios {
-  with_tool(() => {
+  with_tool(files, () => {
     is_remembered = each(false, true)
     if is_remembered { _ = run_command(run, input: flagged()) }
     process = start_command("{run} --review page --top 1")
@@ -188,7 +176,7 @@ test "a run's review file drops a cleared card, and takes in those that it had l
 }
 
 test "a run's last list has a clearing that came just before its end" with scenarios {
-  with_tool(() => {
+  with_tool(files, () => {
     has_file = each(false, true)
     process = start_command(if has_file { "{run} --top 2 --review page" } else { "{run} --top 2" })
     process.type_text(flagged())
@@ -206,7 +194,7 @@ test "a run's last list has a clearing that came just before its end" with scena
 }
 
 test "a purchase that's in progress when its card is cleared puts the card back" with scenarios {
-  with_tool(() => {
+  with_tool(files, () => {
     write_file("rules", "{rules}\ndecline \"Risky\" if amount < 100 and merchant.risk > 70")
     process = start_command(run)
     process.type_text(lines([purchase("a", 900), purchase("slow", 50)]))
@@ -220,7 +208,7 @@ test "a purchase that's in progress when its card is cleared puts the card back"
 
 test "a run and a clear agree on what's later, however often the disk has been timed"
     with scenarios {
-  with_tool(() => {
+  with_tool(files, () => {
     write_file("rules", "{rules}\ndecline \"Risky\" if amount < 100 and merchant.risk > 70")
     process = start_command("{run} --review page")
     for id in ["first", "second"] {
@@ -239,7 +227,7 @@ test "a run and a clear agree on what's later, however often the disk has been t
 }
 
 test "a run that can't read the clearings says so, and goes on answering" with scenarios {
-  with_tool(() => {
+  with_tool(files, () => {
     process = start_command("{run} --review page")
     process.type_text(lines([purchase("a", 900)]))
     wait(100ms)
@@ -264,7 +252,7 @@ test "a run that can't read the clearings says so, and goes on answering" with s
 
 test "clearing changes no answer, and every list is that of the decisions since" (seed: u32)
     with scenarios {
-  with_tool(() => {
+  with_tool(files, () => {
     var rng = random.new(seed), sent = List<Purchase>(), answers = ""
 
     // The score, amount, id and card of each flagged decision that hasn't been cleared.
@@ -317,7 +305,7 @@ test "clearing changes no answer, and every list is that of the decisions since"
 
 test "whatever fails during a clear, it's whole or not at all, and it lasts once it's printed"
     with scenarios {
-  with_tool(() => {
+  with_tool(files, () => {
     _ = run_command(run, input: flagged())
     has_earlier = each(false, true)
     if has_earlier { expect clear("cy") == cleared }
@@ -343,7 +331,7 @@ test "whatever fails during a clear, it's whole or not at all, and it lasts once
 }
 
 test "if a clearing can't be saved, the command says so, and the card stays" with scenarios {
-  with_tool(() => {
+  with_tool(files, () => {
     _ = run_command(run, input: flagged())
     scenarios.set_disk_fault(:full)
     result = clear("ann")
@@ -356,7 +344,7 @@ test "if a clearing can't be saved, the command says so, and the card stays" wit
 
 test "of clears at the same time as each other and a run's start, each card is cleared once"
     with scenarios {
-  with_tool(() => {
+  with_tool(files, () => {
     _ = run_command(run, input: flagged())
     commands = ["ann", "ann", "bob"].map(card => "clear --state kept {card}") + [run]
     input = lines([purchase("d", 400, card: "dee")])
@@ -370,7 +358,7 @@ test "of clears at the same time as each other and a run's start, each card is c
 
 test "a clearing of decisions that a power cut loses doesn't hide those made afterward"
     with scenarios {
-  with_tool(() => {
+  with_tool(files, () => {
     // They're in the log, but are neither synced nor answered.
     process = start_command(run)
     wait(1s)
@@ -389,7 +377,7 @@ test "a clearing of decisions that a power cut loses doesn't hide those made aft
 }
 
 test "a run hears of a clearing before it lists the decision that it covers" with scenarios {
-  with_tool(() => {
+  with_tool(files, () => {
     process = start_command("{run} --review page")
     wait(1s)
     scenarios.set_disk_fault(:slow(5s))

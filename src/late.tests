@@ -1,9 +1,9 @@
 // These tests run the real main on purchases that arrive out of order.
 import json
 import server/scenarios { run_command, write_file }
-import ./main
 import ./money { Amount }
 import ./samples { lines, purchase }
+import ./tool { no_facts, with_tool }
 
 const spree = `decline "Spree" score 80 if spend 1h > 500 and towns 1h >= 3`
 const approved = "approve complete: no rule matches"
@@ -25,14 +25,7 @@ fn screen(rules: Str, sent: [(Int, Amount, Str)]) -> List<Text> {
   })
 }
 
-fn with_tool(scene: fn()) {
-  scenarios.run(
-    main.main,
-    autostart: false,
-    files: [("facts", "fact,subject,value,delay_ms\n")],
-    scene,
-  )
-}
+const files: [(Str, [u8])] = [("facts", no_facts)]
 
 // The hour with 601 has one town, and the hour with three towns has 3.
 const two_hours: List<(Int, Amount, Str)> = [
@@ -44,7 +37,7 @@ const two_hours: List<(Int, Amount, Str)> = [
 
 test "a rule that no one hour meets doesn't match, and one that an hour does still holds"
     with scenarios {
-  with_tool(() => {
+  with_tool(files, () => {
     declined = "decline complete: Spree: spend 1h is 500.01, towns 1h is 3"
     expect screen(spree, two_hours + [(55, 497.01, "Colne")])
       == [approved, approved, approved, approved, declined]
@@ -53,7 +46,7 @@ test "a rule that no one hour meets doesn't match, and one that an hour does sti
 }
 
 test "each rule's reason has the totals of its own window" with scenarios {
-  with_tool(() => {
+  with_tool(files, () => {
     rules = "{spree}\nreview \"Busy hour\" score 10 if spend 1h > 905"
     expect screen(rules, [
       (-50, 900, "Ashby"),
@@ -72,7 +65,7 @@ test "each rule's reason has the totals of its own window" with scenarios {
 
 test "the busiest window goes by the order in which the rule first names its totals"
     with scenarios {
-  with_tool(() => {
+  with_tool(files, () => {
     (conditions, reason) = each(
       ("spend 1h > 100 and purchases 1h >= 2", "spend 1h is 360.00, purchases 1h is 2"),
       ("purchases 1h >= 2 and spend 1h > 100", "purchases 1h is 3, spend 1h is 110.00"),
@@ -96,13 +89,13 @@ test "the busiest window goes by the order in which the rule first names its tot
 }
 
 test "an upper bound still has to hold in the busiest window" with scenarios {
-  with_tool(() => {
+  with_tool(files, () => {
     expect screen(`review "R" if spend 1h > 600 and towns 1h < 3`, two_hours).last() == approved
   })
 }
 
 test "totals of one length go together however it's spelled, and others don't" with scenarios {
-  with_tool(() => {
+  with_tool(files, () => {
     rules = """
       decline "Same length" if spend 60m > 500 and towns 1h = 3
       review "Two lengths" if spend 1h > 500 and towns 55m >= 3

@@ -4,22 +4,16 @@ import server/scenarios {
   CommandResult, read_file, remove_file, run_command, start_command, wait, write_file,
 }
 import ./samples { lines, purchase }
+import ./tool { with_tool }
 
 const example_rules: [u8] = embed "../examples/rules.txt"
 const example_facts: [u8] = embed "../examples/facts.csv"
 const run_example = "run rules --facts facts"
 
-fn with_tool(scene: fn()) {
-  scenarios.run(
-    main,
-    autostart: false,
-    files: [("rules", example_rules), ("facts", example_facts)],
-    scene,
-  )
-}
+const files: [(Str, [u8])] = [("rules", example_rules), ("facts", example_facts)]
 
 test "check accepts the example, and says where a mistake is" with scenarios {
-  with_tool(() => {
+  with_tool(files, () => {
     expect run_command("check rules")
       == CommandResult { stdout: "8 rules, deadline 200ms, fallback review\n" }
 
@@ -35,7 +29,7 @@ test "check accepts the example, and says where a mistake is" with scenarios {
 }
 
 test "each purchase is answered as soon as it can be" with scenarios {
-  with_tool(() => {
+  with_tool(files, () => {
     input = lines([
       purchase("slow", 80, card: "a", merchant: "offshore-games"),
       purchase("bad", 150, card: "b", merchant: "coin-swap"),
@@ -68,7 +62,7 @@ fn screen_among_failures(deadline: Str, before: Int, after: Int, options: Str = 
 }
 
 test "lookups that fail don't crowd out one that works" with scenarios {
-  with_tool(() => {
+  with_tool(files, () => {
     sim.set_max_delay(0ms)
     (deadline, before, after, options, others) = each(
       ("200ms", 300, 300, "", ""),
@@ -87,7 +81,7 @@ test "lookups that fail don't crowd out one that works" with scenarios {
 }
 
 test "a bad line is refused, and the rest are screened" with scenarios {
-  with_tool(() => {
+  with_tool(files, () => {
     input = "nonsense\n\n" + lines([purchase("a", 5), purchase("a", 6)]) + `{"id":"b"}`
     result = run_command(run_example, input: input)
     expect result.exit_code == 1
@@ -101,7 +95,7 @@ test "a bad line is refused, and the rest are screened" with scenarios {
 }
 
 test "a line of more than 64 KB is refused, and the rest are screened" with scenarios {
-  with_tool(() => {
+  with_tool(files, () => {
     input =
       lines([purchase("long", 5, town: "X"), purchase("a", 5)]).replace("X", "É".repeat(40_000))
     result = run_command(run_example, input: input)
@@ -114,7 +108,7 @@ test "a line of more than 64 KB is refused, and the rest are screened" with scen
 }
 
 test "a bad facts file stops the run from starting" with scenarios {
-  with_tool(() => {
+  with_tool(files, () => {
     write_file("facts", "fact,subject,value,delay_ms\nrisk,cafe,1,1\n")
     expect run_command(run_example)
       == CommandResult { exit_code: 2, stderr: "screen: facts: line 2: there's no such fact\n" }
@@ -122,7 +116,7 @@ test "a bad facts file stops the run from starting" with scenarios {
 }
 
 test "at a signal, the purchases in progress are still answered" with scenarios {
-  with_tool(() => {
+  with_tool(files, () => {
     process = start_command(run_example)
     process.type_text(lines([purchase("slow", 80, merchant: "offshore-games")]))
     wait(100ms)
@@ -135,7 +129,7 @@ test "at a signal, the purchases in progress are still answered" with scenarios 
 }
 
 test "at a signal, a line that's half read is finished, and the next is left" with scenarios {
-  with_tool(() => {
+  with_tool(files, () => {
     process = start_command(run_example)
     input = lines([purchase("begun", 5), purchase("later", 5)])
     process.type_text(input[..20])
@@ -151,7 +145,7 @@ test "at a signal, a line that's half read is finished, and the next is left" wi
 }
 
 test "if its rest doesn't come within a second, that line is refused" with scenarios {
-  with_tool(() => {
+  with_tool(files, () => {
     process = start_command(run_example)
     process.type_text("\n\n" + each(`{"id":"begun"`, "x".repeat(70_000)))
     wait(10s)
@@ -165,7 +159,7 @@ test "if its rest doesn't come within a second, that line is refused" with scena
 }
 
 test "a line that drips in gets one second in all" with scenarios {
-  with_tool(() => {
+  with_tool(files, () => {
     process = start_command(run_example)
     for drip in 0..22 {
       process.type_text(" ")
@@ -178,7 +172,7 @@ test "a line that drips in gets one second in all" with scenarios {
 }
 
 test "the run stops if nobody is reading its answers" with scenarios {
-  with_tool(() => {
+  with_tool(files, () => {
     process = start_command(run_example)
     process.close_output()
     process.type_text(lines([purchase("a", 5)]))
@@ -188,7 +182,7 @@ test "the run stops if nobody is reading its answers" with scenarios {
 }
 
 test "a flagged purchase is listed even if its answer may not have got through" with scenarios {
-  with_tool(() => {
+  with_tool(files, () => {
     process = start_command("{run_example} --review list")
     process.close_output()
     process.type_text(lines([purchase("large", 1600)]))
@@ -198,7 +192,7 @@ test "a flagged purchase is listed even if its answer may not have got through" 
 }
 
 test "the review list is printed at the end, ranked and cut to size" with scenarios {
-  with_tool(() => {
+  with_tool(files, () => {
     input = lines([
       purchase("risky", 60, card: "a", merchant: "gift-card-hut"),
       purchase("fine", 1000, card: "b"),
@@ -212,14 +206,14 @@ test "the review list is printed at the end, ranked and cut to size" with scenar
 }
 
 test "the review list can have up to 1,000 cards" with scenarios {
-  with_tool(() => {
+  with_tool(files, () => {
     expect run_command("{run_example} --top 1000").exit_code == 0
     expect run_command("{run_example} --top 1001").exit_code == 2
   })
 }
 
 test "the review file is kept current while the run goes on, and at its end" with scenarios {
-  with_tool(() => {
+  with_tool(files, () => {
     process = start_command("{run_example} --review list")
     process.type_text(lines([purchase("first", 1600)]))
     wait(2s)
@@ -234,7 +228,7 @@ test "the review file is kept current while the run goes on, and at its end" wit
 }
 
 test "a review file that can't be saved stops no answer, and the list is printed" with scenarios {
-  with_tool(() => {
+  with_tool(files, () => {
     process = start_command("{run_example} --review list")
     wait(1s)
     remove_file("list")
@@ -251,14 +245,14 @@ test "a review file that can't be saved stops no answer, and the list is printed
 }
 
 test "the review file can't replace an input" with scenarios {
-  with_tool(() => {
+  with_tool(files, () => {
     expect run_command("{run_example} --review ./rules")
       == CommandResult { exit_code: 2, stderr: "screen: --review names one of the inputs\n" }
   })
 }
 
 test "made-up purchases come in bursts, and repeat for a seed" with scenarios {
-  with_tool(() => {
+  with_tool(files, () => {
     process = start_command("make-up --count 25 --burst 10 --pause 10s")
     wait(15s)
     expect process.stdout().lines().size == 20
@@ -269,7 +263,7 @@ test "made-up purchases come in bursts, and repeat for a seed" with scenarios {
 }
 
 test "the made-up purchases set off each kind of example rule" with scenarios {
-  with_tool(() => {
+  with_tool(files, () => {
     result = run_command(run_example, input: run_command("make-up").stdout)
     expect result.exit_code == 0 and result.stdout.lines().size == 1000
     for reason in [

@@ -1,14 +1,7 @@
 import ./money { Amount }
-import ./samples { purchase }
+import ./samples { item }
 
 type Few = Int where 1 <= it <= 4
-
-fn item(id: Str, card: Str, score: Int, amount: Amount) -> Item {
-  Item {
-    purchase: purchase(id, amount, card: card),
-    decision: Decision { outcome: :review, basis: :early, score, reasons: ["Odd: amount is odd"] },
-  }
-}
 
 test "the list is the top of a full sort, with each card once" (
   offers: List<(Few, Few, Few)>,

@@ -1,19 +1,11 @@
-import ./decisions { Decision }
 import ./money { Amount }
-import ./samples { purchase }
+import ./samples { item }
 
 type Few = Int where 1 <= it <= 4
 
 // A clearing is for the decision that many places back, which may not have been offered yet.
 type Event = decide(card: Few, score: Few, cents: Few) | clear(card: Few, back: Lag)
 type Lag = Int where -2 <= it <= 6
-
-fn item(id: Str, card: Str, score: Int, amount: Amount) -> Item {
-  Item {
-    purchase: purchase(id, amount, card: card),
-    decision: Decision { outcome: :review, basis: :early, score, reasons: [] },
-  }
-}
 
 fn nth(decision: Int) -> Place { Place { run: 1, decision } }
 

@@ -2,9 +2,9 @@
 import random
 import tasks
 import server/scenarios { CommandResult, read_file, run_command, start_command, wait, write_file }
-import ./main
 import ./money { Amount }
 import ./samples { lines, purchase }
+import ./tool { disk_contents, no_facts, with_tool }
 
 const old_rules = """
   deadline 400ms
@@ -24,15 +24,7 @@ const new_rules = """
 const run_old = "run old --facts facts --state kept"
 const run_new = "run new --facts facts --state kept"
 
-// Every lookup fails.
-fn with_tool(scene: fn()) {
-  scenarios.run(
-    main.main,
-    autostart: false,
-    files: [("old", old_rules), ("new", new_rules), ("facts", "fact,subject,value,delay_ms\n")],
-    scene,
-  )
-}
+const files: [(Str, [u8])] = [("old", old_rules), ("new", new_rules), ("facts", no_facts)]
 
 fn answer(id: Str, decision: Str, basis: Str, reasons: [Text]) -> Text {
   `{"id":"`
@@ -47,7 +39,7 @@ fn answer(id: Str, decision: Str, basis: Str, reasons: [Text]) -> Text {
 }
 
 test "each run goes on from the earlier ones, whatever its rules" with scenarios {
-  with_tool(() => {
+  with_tool(files, () => {
     a1 = purchase("a1", 600, -50m)
     a2 = purchase("a2", 600, -30m, town: "Brill")
     a4 = purchase("a4", 400, -5m)
@@ -142,7 +134,7 @@ test "each run goes on from the earlier ones, whatever its rules" with scenarios
 }
 
 test "the review file has the remembered list from the start, at this run's size" with scenarios {
-  with_tool(() => {
+  with_tool(files, () => {
     input = lines([purchase("first", 400), purchase("second", 500, card: "bob")])
     expect not run_command("{run_old} --top 1", input: input).stderr.contains("purchase first")
 
@@ -157,14 +149,14 @@ test "the review file has the remembered list from the start, at this run's size
 }
 
 test "a first run makes the folder, and those above it" with scenarios {
-  with_tool(() => {
+  with_tool(files, () => {
     expect run_command("run old --facts facts --state made/below/kept").exit_code == 0
     expect run_command("list --state made/below/kept").exit_code == 0
   })
 }
 
 test "a refused line isn't remembered, and doesn't affect a later exit code" with scenarios {
-  with_tool(() => {
+  with_tool(files, () => {
     expect run_command(run_old, input: `{"id":"a"}`).exit_code == 1
     result = run_command(run_old, input: lines([purchase("a", 5)]))
     expect result.exit_code == 0
@@ -173,20 +165,15 @@ test "a refused line isn't remembered, and doesn't affect a later exit code" wit
 }
 
 test "a folder that can't be made stops the run from starting" with scenarios {
-  with_tool(() => {
+  with_tool(files, () => {
     write_file("kept", "This is a file, and not a folder.\n")
     expect run_command(run_old, input: lines([purchase("a1", 600)]))
       == CommandResult { exit_code: 2, stderr: "screen: kept: it isn't a folder\n" }
   })
 }
 
-// Returns each file's name and bytes.
-fn disk_contents() -> Map<Text, List<u8>> {
-  scenarios.main_host().edit_disk(disk => copy disk.files)
-}
-
 test "the list has each answer as soon as it's written, and changes nothing" with scenarios {
-  with_tool(() => {
+  with_tool(files, () => {
     process = start_command(run_old)
     wait(1s)
     expect run_command("list --state kept") == CommandResult { stdout: "Nothing to review.\n" }
@@ -204,7 +191,7 @@ test "the list has each answer as soon as it's written, and changes nothing" wit
 }
 
 test "list needs its folder, though that may be empty" with scenarios {
-  with_tool(() => {
+  with_tool(files, () => {
     expect run_command("list --state nowhere")
       == CommandResult { exit_code: 2, stderr: "screen: nowhere: no such file or folder\n" }
     expect run_command("list --state old")
@@ -218,7 +205,7 @@ test "list needs its folder, though that may be empty" with scenarios {
 
 test "several runs give the answers and the list that one run does, ties and all" (seed: u32)
     with scenarios {
-  with_tool(() => {
+  with_tool(files, () => {
     var rng = random.new(seed)
     sent = List.filled_by(
       24,
@@ -252,7 +239,7 @@ fn expect_refusal(command: Str, message: Str) {
 
 test "a second run is kept out of the folder, and leaves the first one's list alone"
     with scenarios {
-  with_tool(() => {
+  with_tool(files, () => {
     first = start_command("{run_old} --review page")
     first.type_text(lines([purchase("a", 600)]))
     wait(2s)
@@ -265,7 +252,7 @@ test "a second run is kept out of the folder, and leaves the first one's list al
 }
 
 test "of two runs that start together, each answer is remembered" with scenarios {
-  with_tool(() => {
+  with_tool(files, () => {
     sent = [lines([purchase("a", 600)]), lines([purchase("b", 600)])]
     results = simulate(only: [], () => tasks.map(sent, line => run_command(run_old, input: line)))
     expect results.all(result => result.exit_code is 0 | 2)
@@ -279,7 +266,7 @@ test "of two runs that start together, each answer is remembered" with scenarios
 }
 
 test "the review file can't be in the folder, even before that's made" with scenarios {
-  with_tool(() => {
+  with_tool(files, () => {
     if each(false, true) { _ = run_command(run_old, input: lines([purchase("a", 600)])) }
     name = each("kept/page", "./kept/decisions.0", "kept/below/page", "kept")
     expect_refusal("{run_old} --review {name}", "kept: --review names a file inside it")
@@ -288,7 +275,7 @@ test "the review file can't be in the folder, even before that's made" with scen
 }
 
 test "damage is reported by every command, and left as it is" with scenarios {
-  with_tool(() => {
+  with_tool(files, () => {
     input = lines([purchase("first", 600), purchase("last", 400, card: "bob")])
     expect run_command("{run_old} --review page", input: input).exit_code == 0
 
@@ -336,7 +323,7 @@ fn expect_nothing_forgotten(written: Str) {
 test "whatever fails during a run, what it answered is remembered, and the next one starts"
     with scenarios {
   set_time_limit(120s)
-  with_tool(() => {
+  with_tool(files, () => {
     var written = ""
     match each("first", "after a clean end", "after a kill") {
       "first" => {}
@@ -358,7 +345,7 @@ test "whatever fails during a run, what it answered is remembered, and the next 
 }
 
 test "a resend is only answered once its decision would outlast a power cut" with scenarios {
-  with_tool(() => {
+  with_tool(files, () => {
     // The first run is killed after its write, and before its sync.
     first = start_command(run_old)
     wait(1s)
@@ -379,7 +366,7 @@ test "a resend is only answered once its decision would outlast a power cut" wit
 }
 
 test "if saving fails, the run says so, and neither answers nor lists the purchase" with scenarios {
-  with_tool(() => {
+  with_tool(files, () => {
     process = start_command("{run_old} --review page")
     process.type_text(contenders()[0])
     wait(1s)
@@ -397,7 +384,7 @@ test "if saving fails, the run says so, and neither answers nor lists the purcha
 }
 
 test "with a very slow disk, the answer is late, and the run goes on" with scenarios {
-  with_tool(() => {
+  with_tool(files, () => {
     process = start_command(run_old)
     wait(1s)
     delay = each(20s, 100s)
@@ -417,7 +404,7 @@ test "with a very slow disk, the answer is late, and the run goes on" with scena
 }
 
 test "the deadline includes saving, from the first answer on" with scenarios {
-  with_tool(() => {
+  with_tool(files, () => {
     scenarios.set_disk_fault(:slow(each(30ms, 90ms)))
     process = start_command(run_old)
     wait(10s)
@@ -454,7 +441,7 @@ fn start_risk_check() -> scenarios.HostProcess {
 }
 
 test "a slow save doesn't count after an idle minute" with scenarios {
-  with_tool(() => {
+  with_tool(files, () => {
     scenarios.set_disk_fault(:slow(60ms))
     process = start_risk_check()
     wait(3s)
@@ -471,7 +458,7 @@ test "a slow save doesn't count after an idle minute" with scenarios {
 // The disk's speed changes now and then, and each change is left for a while before a purchase.
 test "time is kept for the disk as it is, and not as it was long ago" (seed: u32) with scenarios {
   set_time_limit(120s)
-  with_tool(() => {
+  with_tool(files, () => {
     var rng = random.new(seed), is_slow = rng.chance(0.5)
     if is_slow { scenarios.set_disk_fault(:slow(40ms)) }
     process = start_risk_check()

@@ -1,0 +1,16 @@
+// Helpers for the tests that run the real main on a simulated machine.
+import server/scenarios
+import ./main
+
+// With these facts, every lookup fails.
+pub const no_facts = "fact,subject,value,delay_ms\n"
+
+// The machine starts with these files, each a name and its contents.
+pub fn with_tool(files: [(Str, [u8])], scene: fn()) {
+  scenarios.run(main.main, autostart: false, files: files, scene)
+}
+
+// Returns each file's name and bytes.
+pub fn disk_contents() -> Map<Text, List<u8>> {
+  scenarios.main_host().edit_disk(disk => copy disk.files)
+}
