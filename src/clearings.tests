@@ -5,7 +5,7 @@ import server/scenarios { CommandResult, read_file, run_command, start_command, 
 import ./money { Amount }
 import ./purchases { Purchase }
 import ./samples { lines, purchase }
-import ./tool { disk_contents, no_facts, with_tool }
+import ./tool { answer, approval, disk_contents, no_facts, with_tool }
 
 const rules = """
   deadline 400ms
@@ -43,8 +43,8 @@ test "a cleared card leaves the list, comes back by later decisions alone, and k
     with scenarios {
   with_tool(files, () => {
     a2 = purchase("a2", 600, -30m)
-    to_a2 = `{"id":"a2","decision":"decline","basis":"complete","reasons":`
-      + `["Limit: spend 1h is 1200.00","Large: amount is 600.00"]}`
+    to_a2 =
+      answer("a2", "decline", "complete", ["Limit: spend 1h is 1200.00", "Large: amount is 600.00"])
     first = run_command(run, input: lines([
       purchase("b1", 400, -1h, card: "bob"),
       purchase("a1", 600, -50m),
@@ -52,12 +52,11 @@ test "a cleared card leaves the list, comes back by later decisions alone, and k
       purchase("c1", 20, -20m, card: "cy"),
     ]))
     expect first.exit_code == 0
-    expect first.stdout.lines() == [
-      `{"id":"b1","decision":"review","basis":"complete","reasons":["Large: amount is 400.00"]}`,
-      `{"id":"a1","decision":"review","basis":"complete","reasons":["Large: amount is 600.00"]}`,
-      to_a2,
-      `{"id":"c1","decision":"approve","basis":"complete","reasons":["no rule matches"]}`,
-    ]
+    expect first.stdout
+      == answer("b1", "review", "complete", ["Large: amount is 400.00"])
+        + answer("a1", "review", "complete", ["Large: amount is 600.00"])
+        + to_a2
+        + approval("c1", "complete")
 
     bob = """
       Card bob, score 10: review
@@ -71,11 +70,10 @@ test "a cleared card leaves the list, comes back by later decisions alone, and k
     second =
       run_command(run, input: lines([a2, purchase("a3", 350, -55m), purchase("a4", 60, -15m)]))
     expect second.exit_code == 0
-    expect second.stdout.lines() == [
-      to_a2,
-      `{"id":"a3","decision":"review","basis":"complete","reasons":["Large: amount is 350.00"]}`,
-      `{"id":"a4","decision":"decline","basis":"complete","reasons":["Limit: spend 1h is 1010.00"]}`,
-    ]
+    expect second.stdout
+      == to_a2
+        + answer("a3", "review", "complete", ["Large: amount is 350.00"])
+        + answer("a4", "decline", "complete", ["Limit: spend 1h is 1010.00"])
 
     ann = """
       Card ann, score 40: decline

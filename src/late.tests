@@ -1,29 +1,23 @@
 // These tests run the real main on purchases that arrive out of order.
-import json
 import server/scenarios { run_command, write_file }
 import ./money { Amount }
 import ./samples { lines, purchase }
-import ./tool { no_facts, with_tool }
+import ./tool { answer, approval, no_facts, with_tool }
 
 const spree = `decline "Spree" score 80 if spend 1h > 500 and towns 1h >= 3`
-const approved = "approve complete: no rule matches"
 
-data Reply { decision: Text, basis: Text, reasons: List<Text> }
-
-Reply is json.Json
-
-// Each purchase is its minutes after noon, its amount and its town. The folder remembers them.
-fn screen(rules: Str, sent: [(Int, Amount, Str)]) -> List<Text> {
+// Each purchase is its minutes after noon, which are also its id, its amount and its town. The
+// folder remembers them.
+fn screen(rules: Str, sent: [(Int, Amount, Str)]) -> Text {
   write_file("rules", "deadline 400ms\nfallback review\n{rules}")
   input =
     lines(sent.map(((minutes, amount, town)) => purchase("{minutes}", amount, 1m * minutes, town)))
   result = run_command("run rules --facts facts --state kept", input: input)
   expect result.exit_code == 0
-  result.stdout.lines().map(line => {
-    Reply { decision, basis, reasons } = json.decode<Reply>(line) catch e { panic("{e}") }
-    "{decision} {basis}: {reasons.join("; ")}"
-  })
+  result.stdout
 }
+
+fn approvals(minutes: [Int]) -> Text { minutes.map(id => approval("{id}", "complete")).join("") }
 
 const files: [(Str, [u8])] = [("facts", no_facts)]
 
@@ -38,10 +32,11 @@ const two_hours: List<(Int, Amount, Str)> = [
 test "a rule that no one hour meets doesn't match, and one that an hour does still holds"
     with scenarios {
   with_tool(files, () => {
-    declined = "decline complete: Spree: spend 1h is 500.01, towns 1h is 3"
+    reason = "Spree: spend 1h is 500.01, towns 1h is 3"
     expect screen(spree, two_hours + [(55, 497.01, "Colne")])
-      == [approved, approved, approved, approved, declined]
-    expect screen(spree, [(5, 497, "Ashby"), (6, 0.01, "Ashby")]) == [approved, declined]
+      == approvals([-50, 40, 50, 0]) + answer("55", "decline", "complete", [reason])
+    expect screen(spree, [(5, 497, "Ashby"), (6, 0.01, "Ashby")])
+      == approvals([5]) + answer("6", "decline", "complete", [reason])
   })
 }
 
@@ -54,12 +49,10 @@ test "each rule's reason has the totals of its own window" with scenarios {
       (50, 1, "Colne"),
       (0, 10, "Ashby"),
     ])
-      == [
-        approved,
-        approved,
-        approved,
-        "decline complete: Spree: spend 1h is 511.00, towns 1h is 3; Busy hour: spend 1h is 910.00",
-      ]
+      == approvals([-50, 30, 50]) + answer("0", "decline", "complete", [
+        "Spree: spend 1h is 511.00, towns 1h is 3",
+        "Busy hour: spend 1h is 910.00",
+      ])
   })
 }
 
@@ -84,13 +77,15 @@ test "the busiest window goes by the order in which the rule first names its tot
       (50, 30, "Ashby"),
       (0, 60, "Ashby"),
     ]
-    expect screen("review \"R\" if {conditions}", sent).last() == "review complete: R: {reason}"
+    expect screen("review \"R\" if {conditions}", sent)
+      .ends_with(answer("0", "review", "complete", ["R: {reason}"]))
   })
 }
 
 test "an upper bound still has to hold in the busiest window" with scenarios {
   with_tool(files, () => {
-    expect screen(`review "R" if spend 1h > 600 and towns 1h < 3`, two_hours).last() == approved
+    expect screen(`review "R" if spend 1h > 600 and towns 1h < 3`, two_hours)
+      == approvals([-50, 40, 50, 0])
   })
 }
 
@@ -100,11 +95,8 @@ test "totals of one length go together however it's spelled, and others don't" w
       decline "Same length" if spend 60m > 500 and towns 1h = 3
       review "Two lengths" if spend 1h > 500 and towns 55m >= 3
       """
-    expect screen(rules, two_hours) == [
-      approved,
-      approved,
-      approved,
-      "review complete: Two lengths: spend 1h is 601.00, towns 55m is 3",
-    ]
+    expect screen(rules, two_hours)
+      == approvals([-50, 40, 50])
+        + answer("0", "review", "complete", ["Two lengths: spend 1h is 601.00, towns 55m is 3"])
   })
 }

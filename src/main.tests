@@ -4,7 +4,7 @@ import server/scenarios {
   CommandResult, read_file, remove_file, run_command, start_command, wait, write_file,
 }
 import ./samples { lines, purchase }
-import ./tool { with_tool }
+import ./tool { answer, approval, with_tool }
 
 const example_rules: [u8] = embed "../examples/rules.txt"
 const example_facts: [u8] = embed "../examples/facts.csv"
@@ -37,14 +37,15 @@ test "each purchase is answered as soon as it can be" with scenarios {
     ])
     result = run_command(run_example, input: input)
     expect result.exit_code == 0
-    expect result.stdout.lines() == [
-      `{"id":"coffee","decision":"approve","basis":"early","reasons":["no rule matches"]}`,
-      `{"id":"bad","decision":"decline","basis":"early","reasons":[`
-        + `"Bad merchant: amount is 150.00, merchant.risk is 95",`
-        + `"Risky merchant: amount is 150.00, merchant.risk is 95"]}`,
-      `{"id":"slow","decision":"review","basis":"fallback","reasons":[`
-        + `"time ran out waiting for merchant.risk, to check Risky merchant"]}`,
-    ]
+    expect result.stdout
+      == approval("coffee", "early")
+        + answer("bad", "decline", "early", [
+          "Bad merchant: amount is 150.00, merchant.risk is 95",
+          "Risky merchant: amount is 150.00, merchant.risk is 95",
+        ])
+        + answer("slow", "review", "fallback", [
+          "time ran out waiting for merchant.risk, to check Risky merchant",
+        ])
     expect result.stderr.contains(
       "screen: 1 approved, 1 for review, 1 declined; 1 by fallback, 0 resent, 0 refused; slowest answer 18"
     )
@@ -52,13 +53,13 @@ test "each purchase is answered as soon as it can be" with scenarios {
 }
 
 // Returns the answers to a burst in which only the merchant of the purchase "x" has a risk to find.
-fn screen_among_failures(deadline: Str, before: Int, after: Int, options: Str = "") -> List<Text> {
+fn screen_among_failures(deadline: Str, before: Int, after: Int, options: Str = "") -> Text {
   write_file("rules", "deadline {deadline} fallback approve decline \"Bad\" if merchant.risk > 90")
   failing = List.filled_by(before + after, i => purchase("f{i}", 5, card: "{i}", merchant: "{i}"))
   input = lines(failing[..before] + [purchase("x", 5, merchant: "coin-swap")] + failing[before..])
   result = run_command(run_example + options, input: input)
   expect result.exit_code == 0
-  result.stdout.lines().map(line => Text(line))
+  result.stdout
 }
 
 test "lookups that fail don't crowd out one that works" with scenarios {
@@ -71,12 +72,14 @@ test "lookups that fail don't crowd out one that works" with scenarios {
     )
     write_file("facts", "fact,subject,value,delay_ms\nmerchant.risk,coin-swap,95,30\n{others}")
 
-    declined =
-      `{"id":"x","decision":"decline","basis":"complete","reasons":["Bad: merchant.risk is 95"]}`
-    fallback = `"decision":"approve","basis":"fallback","reasons":[`
-      + `"time ran out waiting for merchant.risk, to check Bad"]}`
-    expect screen_among_failures(deadline, before, after, options)
-      == [Text(declined)] + List.filled_by(before + after, i => "\{\"id\":\"f{i}\",{fallback}")
+    declined = answer("x", "decline", "complete", ["Bad: merchant.risk is 95"])
+    fallbacks = List.filled_by(before + after, i => {
+      answer("f{i}", "approve", "fallback", [
+        "time ran out waiting for merchant.risk, to check Bad",
+      ])
+    })
+
+    expect screen_among_failures(deadline, before, after, options) == declined + fallbacks.join("")
   })
 }
 
@@ -86,7 +89,7 @@ test "a bad line is refused, and the rest are screened" with scenarios {
     result = run_command(run_example, input: input)
     expect result.exit_code == 1
     expect result.stdout.lines().sorted() == [
-      `{"id":"a","decision":"approve","basis":"early","reasons":["no rule matches"]}`,
+      approval("a", "early").trim_end(),
       `{"line":1,"error":"must be JSON, but has a syntax error at byte 0"}`,
       `{"line":4,"id":"a","error":"a different purchase has this id"}`,
       `{"line":5,"id":"b","error":"\"card\": is needed"}`,
@@ -101,7 +104,7 @@ test "a line of more than 64 KB is refused, and the rest are screened" with scen
     result = run_command(run_example, input: input)
     expect result.exit_code == 1
     expect result.stdout.lines().sorted() == [
-      `{"id":"a","decision":"approve","basis":"early","reasons":["no rule matches"]}`,
+      approval("a", "early").trim_end(),
       `{"line":1,"error":"a line can be at most 65536 bytes"}`,
     ]
   })
@@ -124,7 +127,9 @@ test "at a signal, the purchases in progress are still answered" with scenarios 
 
     process.signal(:term)
     expect process.wait_for_exit(1s) == 143
-    expect process.stdout().starts_with(`{"id":"slow","decision":"review","basis":"fallback"`)
+    expect process.stdout() == answer("slow", "review", "fallback", [
+      "time ran out waiting for merchant.risk, to check Risky merchant",
+    ])
   })
 }
 
@@ -139,8 +144,7 @@ test "at a signal, a line that's half read is finished, and the next is left" wi
     process.type_text(input[20..])
 
     expect process.wait_for_exit(1s) == 143
-    expect process.stdout().lines()
-      == [`{"id":"begun","decision":"approve","basis":"early","reasons":["no rule matches"]}`]
+    expect process.stdout() == approval("begun", "early")
   })
 }
 

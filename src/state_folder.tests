@@ -4,7 +4,7 @@ import tasks
 import server/scenarios { CommandResult, read_file, run_command, start_command, wait, write_file }
 import ./money { Amount }
 import ./samples { lines, purchase }
-import ./tool { disk_contents, no_facts, with_tool }
+import ./tool { answer, approval, disk_contents, no_facts, with_tool }
 
 const old_rules = """
   deadline 400ms
@@ -25,18 +25,6 @@ const run_old = "run old --facts facts --state kept"
 const run_new = "run new --facts facts --state kept"
 
 const files: [(Str, [u8])] = [("old", old_rules), ("new", new_rules), ("facts", no_facts)]
-
-fn answer(id: Str, decision: Str, basis: Str, reasons: [Text]) -> Text {
-  `{"id":"`
-    + id
-    + `","decision":"`
-    + decision
-    + `","basis":"`
-    + basis
-    + `","reasons":["`
-    + reasons.join(`","`)
-    + "\"]}\n"
-}
 
 test "each run goes on from the earlier ones, whatever its rules" with scenarios {
   with_tool(files, () => {
@@ -62,7 +50,7 @@ test "each run goes on from the earlier ones, whatever its rules" with scenarios
     ]))
     expect first.exit_code == 0
     expect first.stdout
-      == answer("b1", "approve", "early", ["no rule matches"])
+      == approval("b1", "early")
         + answer("d1", "review", "early", ["Large: amount is 400.00"])
         + to_a1
         + to_a2
@@ -99,7 +87,7 @@ test "each run goes on from the earlier ones, whatever its rules" with scenarios
         + to_a4
         + to_e1
         + answer("a5", "decline", "complete", ["Weekly: spend 7d is 1001.00"])
-        + answer("b2", "approve", "complete", ["no rule matches"])
+        + approval("b2", "complete")
         + answer("b3", "review", "complete", ["Travel: towns 1d is 2"])
 
     other = run_command(run_new, input: lines([purchase("a1", 601, -50m)]))
@@ -108,7 +96,7 @@ test "each run goes on from the earlier ones, whatever its rules" with scenarios
 
     afresh = run_command("run new --facts facts", input: lines([a1]))
     expect afresh.exit_code == 0
-    expect afresh.stdout == answer("a1", "approve", "complete", ["no rule matches"])
+    expect afresh.stdout == approval("a1", "complete")
 
     page = """
       1. Card ann, score 60: decline
@@ -160,7 +148,7 @@ test "a refused line isn't remembered, and doesn't affect a later exit code" wit
     expect run_command(run_old, input: `{"id":"a"}`).exit_code == 1
     result = run_command(run_old, input: lines([purchase("a", 5)]))
     expect result.exit_code == 0
-    expect result.stdout == answer("a", "approve", "early", ["no rule matches"])
+    expect result.stdout == approval("a", "early")
   })
 }
 

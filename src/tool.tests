@@ -14,3 +14,16 @@ pub fn with_tool(files: [(Str, [u8])], scene: fn()) {
 pub fn disk_contents() -> Map<Text, List<u8>> {
   scenarios.main_host().edit_disk(disk => copy disk.files)
 }
+
+// Returns the line that's expected for a purchase. It's spelled out here, so that it doesn't depend
+// on how the program writes JSON.
+pub fn answer(id: Str, decision: Str, basis: Str, reasons: [Text]) -> Text {
+  quoted = reasons.map(reason => "\"{reason}\"").join(",")
+  "\{\"id\":\"{id}\",\"decision\":\"{decision}\",\"basis\":\"{basis}\",\"reasons\":[{quoted}]}\n"
+}
+
+// The same for one that no rule matches.
+pub fn approval(id: Str, basis: Str) -> Text { answer(id, "approve", basis, ["no rule matches"]) }
+
+expect approval("a", "early")
+  == `{"id":"a","decision":"approve","basis":"early","reasons":["no rule matches"]}` + "\n"
