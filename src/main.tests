@@ -4,7 +4,7 @@ import server/scenarios {
   CommandResult, read_file, remove_file, run_command, start_command, wait, write_file,
 }
 import ./samples { lines, purchase }
-import ./tool { answer, approval, with_tool }
+import ./tool { answer, approval, no_facts, with_tool }
 
 const example_rules: [u8] = embed "../examples/rules.txt"
 const example_facts: [u8] = embed "../examples/facts.csv"
@@ -25,6 +25,29 @@ test "check accepts the example, and says where a mistake is" with scenarios {
 
     expect run_command("check gone")
       == CommandResult { exit_code: 2, stderr: "screen: gone: no such file or folder\n" }
+  })
+}
+
+test "check takes the settings last, and refuses a rule that can never match" with scenarios {
+  with_tool(files, () => {
+    write_file(
+      "rules",
+      """
+        # The settings can come last.
+        review "Middling" score 5 if amount > 100
+          and amount <= 200
+        fallback decline
+        deadline 120s
+        """,
+    )
+    expect run_command("check rules")
+      == CommandResult { stdout: "1 rule, deadline 2m, fallback decline\n" }
+
+    write_file("rules", `deadline 200ms fallback review decline "Too risky" if merchant.risk > 100`)
+    expect run_command("check rules") == CommandResult {
+      exit_code: 2,
+      stderr: "screen: rules:1:55: with this condition, the rule can never match\n",
+    }
   })
 }
 
@@ -52,6 +75,91 @@ test "each purchase is answered as soon as it can be" with scenarios {
   })
 }
 
+test "a purchase that some rule has to match overtakes one that waits, and its resend"
+    with scenarios {
+  with_tool(files, () => {
+    write_file("facts", no_facts)
+    write_file(
+      "rules",
+      """
+        deadline 1s
+        fallback decline
+        review "New" if amount > 100 and device.age < 30
+        review "Old" if amount > 100 and device.age >= 30
+        review "Risky" if amount < 50 and merchant.risk >= 70
+        """,
+    )
+    input = lines([purchase("small", 20), purchase("small", 20), purchase("large", 200)])
+    result = run_command(run_example, input: input)
+    to_small = answer("small", "review", "fallback", [
+      "time ran out waiting for merchant.risk, to check Risky",
+    ])
+    expect result.exit_code == 0
+    expect result.stdout
+      == answer("large", "review", "early", ["one of these has to match: New, Old"])
+        + to_small
+        + to_small
+  })
+}
+
+test "a purchase only waits for one in progress if that decides its limit" with scenarios {
+  with_tool(files, () => {
+    write_file("facts", "{no_facts}merchant.risk,coin-swap,95,600\nmerchant.risk,*,10,1500\n")
+    write_file(
+      "rules",
+      """
+        deadline 5s
+        fallback approve
+        decline "Limit" if spend 1h > 500
+        decline "Bad" if amount > 400 and merchant.risk >= 90
+        """,
+    )
+    result = run_command(run_example, input: lines([
+      purchase("a1", 450, merchant: "coin-swap"),
+      purchase("a2", 60),
+      purchase("b1", 450, card: "bob"),
+      purchase("b2", 60, card: "bob"),
+      purchase("b3", 600, card: "bob"),
+    ]))
+    expect result.exit_code == 0
+    expect result.stdout
+      == answer("b3", "decline", "early", [
+        "Limit: spend 1h is 600.00 to 1110.00 with purchases in progress",
+      ])
+        + answer("a1", "decline", "complete", ["Bad: amount is 450.00, merchant.risk is 95"])
+        + approval("a2", "early")
+        + approval("b1", "complete")
+        + answer("b2", "decline", "early", ["Limit: spend 1h is 510.00"])
+  })
+}
+
+const hourly_limit = `deadline 2s fallback review decline "Limit" if spend 1h > 500`
+
+test "a window's edges are exact, and cards too, however the lines are laid out" with scenarios {
+  with_tool(files, () => {
+    write_file("rules", hourly_limit)
+    input = "\u{feff}"
+      + lines([purchase("p1", 500)]).replace("\n", "\r\n\r\n")
+      + lines([purchase("p2", 0.01, 1h - 1ms)]).replace("}\n", `,"note":"ignored"}` + "\r\n")
+      + lines([purchase("p3", 500, 1h)])
+      + "  \n"
+      + lines([
+        purchase("p4", 0.01, 1ms - 1h),
+        purchase("p5", 500, -1h),
+        purchase("p6", 500, card: "Ann"),
+      ]).trim_end()
+    result = run_command(run_example, input: input)
+    expect result.exit_code == 0
+    expect result.stdout
+      == approval("p1", "complete")
+        + answer("p2", "decline", "complete", ["Limit: spend 1h is 500.01"])
+        + approval("p3", "complete")
+        + answer("p4", "decline", "complete", ["Limit: spend 1h is 500.01"])
+        + approval("p5", "complete")
+        + approval("p6", "complete")
+  })
+}
+
 // Returns the answers to a burst in which only the merchant of the purchase "x" has a risk to find.
 fn screen_among_failures(deadline: Str, before: Int, after: Int, options: Str = "") -> Text {
   write_file("rules", "deadline {deadline} fallback approve decline \"Bad\" if merchant.risk > 90")
@@ -70,7 +178,7 @@ test "lookups that fail don't crowd out one that works" with scenarios {
       ("2s", 5, 5, " --lookups 1", ""),
       ("2s", 1, 5, " --lookups 1", "merchant.risk,*,,150\n"),
     )
-    write_file("facts", "fact,subject,value,delay_ms\nmerchant.risk,coin-swap,95,30\n{others}")
+    write_file("facts", "{no_facts}merchant.risk,coin-swap,95,30\n{others}")
 
     declined = answer("x", "decline", "complete", ["Bad: merchant.risk is 95"])
     fallbacks = List.filled_by(before + after, i => {
@@ -97,6 +205,20 @@ test "a bad line is refused, and the rest are screened" with scenarios {
   })
 }
 
+test "a refused line's id can still be used" with scenarios {
+  with_tool(files, () => {
+    write_file("rules", hourly_limit)
+    input = "nonsense\n\n" + `{"id":"b"}` + "\n" + lines([purchase("b", 500)])
+    result = run_command(run_example, input: input)
+    expect result.exit_code == 1
+    expect result.stdout.lines() == [
+      `{"line":1,"error":"must be JSON, but has a syntax error at byte 0"}`,
+      `{"line":3,"id":"b","error":"\"card\": is needed"}`,
+      approval("b", "complete").trim_end(),
+    ]
+  })
+}
+
 test "a line of more than 64 KB is refused, and the rest are screened" with scenarios {
   with_tool(files, () => {
     input =
@@ -112,9 +234,15 @@ test "a line of more than 64 KB is refused, and the rest are screened" with scen
 
 test "a bad facts file stops the run from starting" with scenarios {
   with_tool(files, () => {
-    write_file("facts", "fact,subject,value,delay_ms\nrisk,cafe,1,1\n")
+    write_file("facts", "{no_facts}risk,cafe,1,1\n")
     expect run_command(run_example)
       == CommandResult { exit_code: 2, stderr: "screen: facts: line 2: there's no such fact\n" }
+
+    write_file("facts", "{no_facts}merchant.risk,cafe,101,5\n")
+    expect run_command(run_example, input: lines([purchase("p1", 5)])) == CommandResult {
+      exit_code: 2,
+      stderr: "screen: facts: line 2: merchant.risk is at most 100\n",
+    }
   })
 }
 
@@ -250,7 +378,7 @@ test "a review file that can't be saved stops no answer, and the list is printed
 
 test "the review file can't replace an input" with scenarios {
   with_tool(files, () => {
-    expect run_command("{run_example} --review ./rules")
+    expect run_command("{run_example} --review ./rules", input: lines([purchase("p1", 5)]))
       == CommandResult { exit_code: 2, stderr: "screen: --review names one of the inputs\n" }
   })
 }

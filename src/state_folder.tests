@@ -424,7 +424,7 @@ test "the deadline includes saving, from the first answer on" with scenarios {
 // The risk of the merchant "cafe" takes 120 ms to find, and any other's can't be found.
 fn start_risk_check() -> scenarios.HostProcess {
   write_file("risk", `deadline 200ms fallback approve decline "Bad" if merchant.risk > 90`)
-  write_file("facts", "fact,subject,value,delay_ms\nmerchant.risk,cafe,95,120\n")
+  write_file("facts", "{no_facts}merchant.risk,cafe,95,120\n")
   start_command("run risk --facts facts --state kept")
 }
 
