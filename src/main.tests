@@ -4,16 +4,10 @@ import server/scenarios {
   CommandResult, read_file, remove_file, run_command, start_command, wait, write_file,
 }
 import ./samples { lines, purchase }
-import ./tool { answer, approval, no_facts, with_tool }
-
-const example_rules: [u8] = embed "../examples/rules.txt"
-const example_facts: [u8] = embed "../examples/facts.csv"
-const run_example = "run rules --facts facts"
-
-const files: [(Str, [u8])] = [("rules", example_rules), ("facts", example_facts)]
+import ./tool { answer, approval, examples, no_facts, run_example, with_tool }
 
 test "check accepts the example, and says where a mistake is" with scenarios {
-  with_tool(files, () => {
+  with_tool(examples, () => {
     expect run_command("check rules")
       == CommandResult { stdout: "8 rules, deadline 200ms, fallback review\n" }
 
@@ -29,7 +23,7 @@ test "check accepts the example, and says where a mistake is" with scenarios {
 }
 
 test "check takes the settings last, and refuses a rule that can never match" with scenarios {
-  with_tool(files, () => {
+  with_tool(examples, () => {
     write_file(
       "rules",
       """
@@ -52,7 +46,7 @@ test "check takes the settings last, and refuses a rule that can never match" wi
 }
 
 test "each purchase is answered as soon as it can be" with scenarios {
-  with_tool(files, () => {
+  with_tool(examples, () => {
     input = lines([
       purchase("slow", 80, card: "a", merchant: "offshore-games"),
       purchase("bad", 150, card: "b", merchant: "coin-swap"),
@@ -77,7 +71,7 @@ test "each purchase is answered as soon as it can be" with scenarios {
 
 test "a purchase that some rule has to match overtakes one that waits, and its resend"
     with scenarios {
-  with_tool(files, () => {
+  with_tool(examples, () => {
     write_file("facts", no_facts)
     write_file(
       "rules",
@@ -103,7 +97,7 @@ test "a purchase that some rule has to match overtakes one that waits, and its r
 }
 
 test "a purchase only waits for one in progress if that decides its limit" with scenarios {
-  with_tool(files, () => {
+  with_tool(examples, () => {
     write_file("facts", "{no_facts}merchant.risk,coin-swap,95,600\nmerchant.risk,*,10,1500\n")
     write_file(
       "rules",
@@ -136,7 +130,7 @@ test "a purchase only waits for one in progress if that decides its limit" with 
 const hourly_limit = `deadline 2s fallback review decline "Limit" if spend 1h > 500`
 
 test "a window's edges are exact, and cards too, however the lines are laid out" with scenarios {
-  with_tool(files, () => {
+  with_tool(examples, () => {
     write_file("rules", hourly_limit)
     input = "\u{feff}"
       + lines([purchase("p1", 500)]).replace("\n", "\r\n\r\n")
@@ -171,7 +165,7 @@ fn screen_among_failures(deadline: Str, before: Int, after: Int, options: Str = 
 }
 
 test "lookups that fail don't crowd out one that works" with scenarios {
-  with_tool(files, () => {
+  with_tool(examples, () => {
     sim.set_max_delay(0ms)
     (deadline, before, after, options, others) = each(
       ("200ms", 300, 300, "", ""),
@@ -192,7 +186,7 @@ test "lookups that fail don't crowd out one that works" with scenarios {
 }
 
 test "a bad line is refused, and the rest are screened" with scenarios {
-  with_tool(files, () => {
+  with_tool(examples, () => {
     input = "nonsense\n\n" + lines([purchase("a", 5), purchase("a", 6)]) + `{"id":"b"}`
     result = run_command(run_example, input: input)
     expect result.exit_code == 1
@@ -206,7 +200,7 @@ test "a bad line is refused, and the rest are screened" with scenarios {
 }
 
 test "a refused line's id can still be used" with scenarios {
-  with_tool(files, () => {
+  with_tool(examples, () => {
     write_file("rules", hourly_limit)
     input = "nonsense\n\n" + `{"id":"b"}` + "\n" + lines([purchase("b", 500)])
     result = run_command(run_example, input: input)
@@ -220,7 +214,7 @@ test "a refused line's id can still be used" with scenarios {
 }
 
 test "a line of more than 64 KB is refused, and the rest are screened" with scenarios {
-  with_tool(files, () => {
+  with_tool(examples, () => {
     input =
       lines([purchase("long", 5, town: "X"), purchase("a", 5)]).replace("X", "É".repeat(40_000))
     result = run_command(run_example, input: input)
@@ -233,7 +227,7 @@ test "a line of more than 64 KB is refused, and the rest are screened" with scen
 }
 
 test "a bad facts file stops the run from starting" with scenarios {
-  with_tool(files, () => {
+  with_tool(examples, () => {
     write_file("facts", "{no_facts}risk,cafe,1,1\n")
     expect run_command(run_example)
       == CommandResult { exit_code: 2, stderr: "screen: facts: line 2: there's no such fact\n" }
@@ -246,65 +240,8 @@ test "a bad facts file stops the run from starting" with scenarios {
   })
 }
 
-test "at a signal, the purchases in progress are still answered" with scenarios {
-  with_tool(files, () => {
-    process = start_command(run_example)
-    process.type_text(lines([purchase("slow", 80, merchant: "offshore-games")]))
-    wait(100ms)
-    expect process.stdout() == ""
-
-    process.signal(:term)
-    expect process.wait_for_exit(1s) == 143
-    expect process.stdout() == answer("slow", "review", "fallback", [
-      "time ran out waiting for merchant.risk, to check Risky merchant",
-    ])
-  })
-}
-
-test "at a signal, a line that's half read is finished, and the next is left" with scenarios {
-  with_tool(files, () => {
-    process = start_command(run_example)
-    input = lines([purchase("begun", 5), purchase("later", 5)])
-    process.type_text(input[..20])
-    wait(100ms)
-    process.signal(:term)
-    wait(900ms)
-    process.type_text(input[20..])
-
-    expect process.wait_for_exit(1s) == 143
-    expect process.stdout() == approval("begun", "early")
-  })
-}
-
-test "if its rest doesn't come within a second, that line is refused" with scenarios {
-  with_tool(files, () => {
-    process = start_command(run_example)
-    process.type_text("\n\n" + each(`{"id":"begun"`, "x".repeat(70_000)))
-    wait(10s)
-    process.signal(:term)
-
-    expect process.wait_for_exit(1100ms) == 143
-    expect process.stdout().lines()
-      == [`{"line":3,"error":"the run was stopped before the rest of this line came"}`]
-    expect process.stderr().contains("1 refused")
-  })
-}
-
-test "a line that drips in gets one second in all" with scenarios {
-  with_tool(files, () => {
-    process = start_command(run_example)
-    for drip in 0..22 {
-      process.type_text(" ")
-      wait(100ms)
-      if drip == 10 { process.signal(:term) }
-    }
-
-    expect process.exit_code() == 143 and process.stdout().starts_with(`{"line":1,"error"`)
-  })
-}
-
 test "the run stops if nobody is reading its answers" with scenarios {
-  with_tool(files, () => {
+  with_tool(examples, () => {
     process = start_command(run_example)
     process.close_output()
     process.type_text(lines([purchase("a", 5)]))
@@ -314,7 +251,7 @@ test "the run stops if nobody is reading its answers" with scenarios {
 }
 
 test "a flagged purchase is listed even if its answer may not have got through" with scenarios {
-  with_tool(files, () => {
+  with_tool(examples, () => {
     process = start_command("{run_example} --review list")
     process.close_output()
     process.type_text(lines([purchase("large", 1600)]))
@@ -324,7 +261,7 @@ test "a flagged purchase is listed even if its answer may not have got through" 
 }
 
 test "the review list is printed at the end, ranked and cut to size" with scenarios {
-  with_tool(files, () => {
+  with_tool(examples, () => {
     input = lines([
       purchase("risky", 60, card: "a", merchant: "gift-card-hut"),
       purchase("fine", 1000, card: "b"),
@@ -338,14 +275,14 @@ test "the review list is printed at the end, ranked and cut to size" with scenar
 }
 
 test "the review list can have up to 1,000 cards" with scenarios {
-  with_tool(files, () => {
+  with_tool(examples, () => {
     expect run_command("{run_example} --top 1000").exit_code == 0
     expect run_command("{run_example} --top 1001").exit_code == 2
   })
 }
 
 test "the review file is kept current while the run goes on, and at its end" with scenarios {
-  with_tool(files, () => {
+  with_tool(examples, () => {
     process = start_command("{run_example} --review list")
     process.type_text(lines([purchase("first", 1600)]))
     wait(2s)
@@ -360,7 +297,7 @@ test "the review file is kept current while the run goes on, and at its end" wit
 }
 
 test "a review file that can't be saved stops no answer, and the list is printed" with scenarios {
-  with_tool(files, () => {
+  with_tool(examples, () => {
     process = start_command("{run_example} --review list")
     wait(1s)
     remove_file("list")
@@ -377,14 +314,14 @@ test "a review file that can't be saved stops no answer, and the list is printed
 }
 
 test "the review file can't replace an input" with scenarios {
-  with_tool(files, () => {
+  with_tool(examples, () => {
     expect run_command("{run_example} --review ./rules", input: lines([purchase("p1", 5)]))
       == CommandResult { exit_code: 2, stderr: "screen: --review names one of the inputs\n" }
   })
 }
 
 test "made-up purchases come in bursts, and repeat for a seed" with scenarios {
-  with_tool(files, () => {
+  with_tool(examples, () => {
     process = start_command("make-up --count 25 --burst 10 --pause 10s")
     wait(15s)
     expect process.stdout().lines().size == 20
@@ -395,7 +332,7 @@ test "made-up purchases come in bursts, and repeat for a seed" with scenarios {
 }
 
 test "the made-up purchases set off each kind of example rule" with scenarios {
-  with_tool(files, () => {
+  with_tool(examples, () => {
     result = run_command(run_example, input: run_command("make-up").stdout)
     expect result.exit_code == 0 and result.stdout.lines().size == 1000
     for reason in [

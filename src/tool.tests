@@ -2,6 +2,12 @@
 import server/scenarios
 import ./main
 
+const example_rules: [u8] = embed "../examples/rules.txt"
+const example_facts: [u8] = embed "../examples/facts.csv"
+
+pub const examples: [(Str, [u8])] = [("rules", example_rules), ("facts", example_facts)]
+pub const run_example = "run rules --facts facts"
+
 // With these facts, every lookup fails.
 pub const no_facts = "fact,subject,value,delay_ms\n"
 

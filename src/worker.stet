@@ -22,9 +22,9 @@ pub data OutputLost { cause: io.Error }
 // The run was stopping, and gave up on answers that nobody was reading.
 pub data ReaderStalled {}
 
-data AnswerLine { id: Text, decision: format.Flat<Decision> }
+pub data AnswerLine { id: Text, decision: format.Flat<Decision> }
 
-AnswerLine is Json
+pub AnswerLine is Json
 
 // Runs until the input ends or the desk is stopped, and then until all that was read is answered.
 // No answer is written until `save` has returned for it. `alongside` runs for the same time, and is

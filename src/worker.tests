@@ -2,36 +2,11 @@
 import random
 import sim
 import system { FakeDisk, FakeStdin, FakeStdout }
+import ./fake_run { FakeLookups, screen }
 import ./judge { Outcome }
 import ./model
 import ./samples { lines, purchase }
 import ./summary { Summary }
-
-type Behavior = answers_after(Duration) | breaks_after(Duration) | hangs | breaks
-
-// The first calls behave as `script` says, and the rest as `usual`.
-shared type FakeLookups {
-  usual: Behavior = :answers_after(20ms),
-  script: Deque<Behavior> = Deque(),
-  started: List<(Lookup, MonotonicTime)> = [],
-}
-
-FakeLookups is Lookups {
-  fn ask(edit self, lookup: Lookup) -> Lookups.ask {
-    @started.push((lookup, Clock.monotonic()))
-    match @script.pop_front() else @usual {
-      :answers_after(time) => Sim.delay(time.ms())
-      :breaks_after(time) => {
-        Sim.delay(time.ms())
-        return :failed
-      }
-      :hangs => Sim.delay(3_600_000)
-      :breaks => return :failed
-    }
-
-    :found(model.true_fact(lookup))
-  }
-}
 
 with Lookups = FakeLookups {},
   Stdin = FakeStdin.new([]),
@@ -41,18 +16,6 @@ with Lookups = FakeLookups {},
 // A purchase that needs just the risk of its merchant, whose name is also that risk.
 fn needs_risk(id: Str, risk: Int) -> Purchase {
   purchase(id, 200, card: id, merchant: "{risk}", device: "2")
-}
-
-// The run is stopped after `stop`, as if by a signal.
-fn screen(fallback: Outcome = :review, max_lookups: Int = 8, stop: Duration = forever) -> Summary {
-  rules = policy.parse(model.usual_rules(fallback).text())
-  with Desk = desk.State.new(rules, review_size: 1) {
-    run(rules, max_lookups, save: _ => {}, alongside: () => {
-      if stop < forever and tasks.sleep(stop) is :woke { Desk.stop() }
-    })
-
-    Desk.summary()
-  }
 }
 
 fn answers() -> List<AnswerLine> {
@@ -235,45 +198,4 @@ test "a byte-order mark, CR LF and an unfinished last line are all read" {
   )
   expect screen().refusals == 0
   expect outcomes() == ["a approve early", "b approve early"]
-}
-
-// Returns the id that each line of output answers, or else the number of the line that it refuses.
-fn replied_to() -> List<Text> {
-  Stdout.out.utf8_lossy().lines().map(line => {
-    if json.try_decode<Refusal>(line) is some(refusal) { return "line {refusal.line}" }
-    json.decode<AnswerLine>(line).id
-  })
-}
-
-test "whenever a run is stopped, each line gets one reply or is left whole" (seed: u32) {
-  sim.set_max_delay(0ms)
-  var rng = random.new(seed)
-  sent = List.filled_by(8, i => model.draw_purchase(edit rng, "p{i}"))
-  input = lines(sent).replace("\n", if rng.chance(0.5) { "\n" } else { "\r\n" })
-
-  // The input comes in pieces, which are cut anywhere. `times` has each byte's.
-  var times = List<Duration>()
-  while times.size < input.size {
-    time = (times.last() else 0s) + [0ms, 30ms, 400ms, 1200ms][rng.below(4)]
-    end = min(times.size + rng.between(1, 300), input.size)
-    Stdin.after(time, input[times.size..end])
-    times.grow_to(end, time)
-  }
-
-  stop = times[rng.below(times.size)] + [5ms, 255ms][rng.below(2)]
-  _ = screen(stop: stop)
-
-  taken = input.size - Stdin.input.size - Stdin.scheduled.sum(piece => piece.1.size)
-  whole = input[..taken].count("\n")
-  var expected: List<Text> = sent[..whole].map(one => one.id)
-  if taken > 0 and input[taken - 1] != '\n' {
-    expect times[taken + input[taken..].find_or_end('\n')] > stop + 1s
-    expected.push("line {whole + 1}")
-  }
-
-  expect replied_to().sorted() == expected.sorted()
-
-  // No line is begun after the stop.
-  last_start = (input[..max(taken - 1, 0)].find_last('\n') else -1) + 1
-  expect times[last_start] < stop
 }
