@@ -63,40 +63,20 @@ test "a total is that of the busiest window, to the microsecond" (
     == Range { low: busiest(total, sure, sliding), high: busiest(total, all, sliding) }
 }
 
-test "so it is for a late purchase, with many in the archive and a few in progress" (
-  seed: u32,
-  total: Total,
-) {
+// A history, and the purchase in it that's being looked at. `all` has the purchases that may count
+// for that one, and `sure` those that have to.
+data Drawn { history: History, sliding: Sliding, all: List<Purchase>, sure: List<Purchase> }
+
+// Many purchases are settled, and then a few may be in progress. Their times are in no order.
+fn draw_history(seed: u32, most_archived: Int, most_towns: Int, most_later: Int) -> Drawn {
   var rng = random.new(seed), history = History.new()
   var all = List<Purchase>(), sure = List<Purchase>()
-  archived = rng.below(150)
+  archived = rng.below(most_archived)
   last = archived + rng.below(8)
-  (ticks, towns) = (rng.between(1, 60), rng.between(1, 60))
-  for number in 0..=last {
-    amount = Amount.units(rng.below(100))
-    next = purchase("p", amount, 1us * rng.below(ticks), town: "town {rng.below(towns)}")
-    history.tidy()
-    history.add(number, next)
-    all.push(next)
-    is_settled = number < archived or (number < last and rng.chance(0.5))
-    if is_settled { history.settle(number, went_through: true) }
-    if is_settled or number == last { sure.push(next) }
-  }
-
-  sliding = Sliding { number: last, at: all[last].at, length: 1us * rng.between(1, 30) }
-  expect history.total(total, sliding)
-    == Range { low: busiest(total, sure, sliding), high: busiest(total, all, sliding) }
-}
-
-test "the tallies are those of real windows, and cover all the others" (seed: u32) {
-  var rng = random.new(seed), history = History.new()
-  var all = List<Purchase>(), sure = List<Purchase>()
-  archived = rng.below(80)
-  last = archived + rng.below(8)
-  (ticks, towns) = (rng.between(1, 60), rng.between(1, 20))
+  (ticks, towns) = (rng.between(1, 60), rng.between(1, most_towns))
 
   // Those that arrive after the last one don't count.
-  for number in 0..=last + rng.below(3) {
+  for number in 0..=last + rng.between(0, most_later) {
     amount = Amount.units(rng.below(100))
     next = purchase("p", amount, 1us * rng.below(ticks), town: "town {rng.below(towns)}")
     history.tidy()
@@ -108,6 +88,22 @@ test "the tallies are those of real windows, and cover all the others" (seed: u3
   }
 
   sliding = Sliding { number: last, at: all[last].at, length: 1us * rng.between(1, 30) }
+  Drawn { history, sliding, all, sure }
+}
+
+test "so it is for a late purchase, with many in the archive and a few in progress" (
+  seed: u32,
+  total: Total,
+) {
+  Drawn { history, sliding, all, sure } =
+    draw_history(seed, most_archived: 150, most_towns: 60, most_later: 0)
+  expect history.total(total, sliding)
+    == Range { low: busiest(total, sure, sliding), high: busiest(total, all, sliding) }
+}
+
+test "the tallies are those of real windows, and cover all the others" (seed: u32) {
+  Drawn { history, sliding, all, sure } =
+    draw_history(seed, most_archived: 80, most_towns: 20, most_later: 2)
   plain = List.filled_by(sliding.length.micros(), back => {
     window = sliding.window(sliding.at - 1us * back)
     Tally { least: totals_in(window, sure), most: totals_in(window, all) }
