@@ -4,34 +4,31 @@
 About one run in a hundred hits that moment. Run it in an empty folder, with PROGRAM set.
 """
 import concurrent.futures
-import json
 import os
 import pathlib
 import subprocess
+import sys
 import time
 
-PROGRAM = os.environ["PROGRAM"]
-EXAMPLES = pathlib.Path(__file__).parent.parent / "examples"
+sys.path.append(str(pathlib.Path(__file__).parent.parent / "test"))
+from common import EXAMPLES, PROGRAM, purchase
+
 RUNS = 1200
 
 
-def declined(id):
-    return json.dumps(dict(id=id, card=id, at="2027-01-09T12:00:00Z", amount=1600, town="Ashby",
-                           merchant="cafe", device="till")) + "\n"
-
-
 def end_during_save(index):
+    """Both purchases are declined, so each changes the list."""
     folder = pathlib.Path(f"run-{index}")
     folder.mkdir()
     run = [PROGRAM, "run", EXAMPLES / "rules.txt", "--facts", EXAMPLES / "facts.csv",
            "--review", folder / "list"]
     pipe = subprocess.PIPE
-    with subprocess.Popen(run, stdin=pipe, stdout=pipe, stderr=pipe, text=True) as worker:
-        worker.stdin.write(declined("first"))
+    with subprocess.Popen(run, stdin=pipe, stdout=pipe, stderr=pipe) as worker:
+        worker.stdin.write(purchase("first", 1600, "first"))
         worker.stdin.flush()
         worker.stdout.readline()
         time.sleep(0.9975 + 0.003 * index / RUNS)
-        _, log = worker.communicate(declined("last"))
+        _, log = worker.communicate(purchase("last", 1600, "last"))
 
     assert worker.returncode == 0 and len(log.splitlines()) == 1, log
     assert os.listdir(folder) == ["list"], os.listdir(folder)

@@ -1,24 +1,17 @@
 #!/usr/bin/env python3
 """Clears cards during a run, on a real disk and a real clock, with a million purchases remembered."""
 import concurrent.futures
-import fcntl
-import json
 import os
 import pathlib
 import re
 import subprocess
 import time
 
-PROGRAM = os.environ["PROGRAM"]
-EXAMPLES = pathlib.Path(__file__).parent.parent / "examples"
+from common import EXAMPLES, PROGRAM, purchase, slowest_ms, take_turn
+
 RUN = [PROGRAM, "run", "rules", "--facts", EXAMPLES / "facts.csv", "--state", "kept", "--review", "page"]
 COUNT = 1_000_000
 DEADLINE_MS = 500  # It's long, so that a busy test machine can meet it too.
-
-
-def purchase(id, amount, card):
-    return json.dumps(dict(id=id, card=card, at="2027-01-09T12:00:00Z", amount=amount, town="Ashby",
-                           merchant="cafe", device="till")) + "\n"
 
 
 def clear(card):
@@ -42,19 +35,18 @@ def expect_list(worker, expected):
 def ask(worker, amount, card):
     worker.stdin.write(purchase(f"new {time.monotonic_ns()}", amount, card))
     worker.stdin.flush()
-    return worker.stdout.readline()
+    return worker.stdout.readline().decode()
 
 
-# This keeps the machine busy, so it takes turns with deadline.py.
-fcntl.flock(os.open(pathlib.Path(__file__).parent, os.O_RDONLY), fcntl.LOCK_SH)
+take_turn()
 
 # Every purchase is flagged. Half are on the highest card, and the rest have a card each.
 pathlib.Path("rules").write_text(f'deadline {DEADLINE_MS}ms\nfallback review\nreview "Any" if amount > 1\n')
-sent = "".join(purchase(f"p{i}", 9, "ann") + purchase(f"q{i}", 5, f"{i}") for i in range(COUNT // 2))
-subprocess.run(RUN, input=sent, text=True, stdout=subprocess.DEVNULL, check=True)
+sent = b"".join(purchase(f"p{i}", 9, "ann") + purchase(f"q{i}", 5, f"{i}") for i in range(COUNT // 2))
+subprocess.run(RUN, input=sent, stdout=subprocess.DEVNULL, check=True)
 
 pipe = subprocess.PIPE
-with subprocess.Popen(RUN, stdin=pipe, stdout=pipe, stderr=pipe, text=True) as worker:
+with subprocess.Popen(RUN, stdin=pipe, stdout=pipe, stderr=pipe) as worker:
     ask(worker, 1, "small")
     with concurrent.futures.ThreadPoolExecutor(6) as pool:
         results = sorted(pool.map(clear, ["ann", "0", "1"] * 2))
@@ -63,10 +55,10 @@ with subprocess.Popen(RUN, stdin=pipe, stdout=pipe, stderr=pipe, text=True) as w
 
     ask(worker, 6, "ann")
     expect_list(worker, ["ann"] + [f"{i}" for i in range(2, 11)])
-    _, log = worker.communicate()
+    log = worker.communicate()[1].decode()
 
 print(log)
-assert worker.returncode == 0 and int(re.search(r"slowest answer (\d+)ms", log)[1]) < DEADLINE_MS
+assert worker.returncode == 0 and slowest_ms(log) < DEADLINE_MS
 assert "6.00 at cafe" in pathlib.Path("page").read_text()
 assert os.stat("kept/cleared").st_mode == os.stat("kept/decisions.0").st_mode
 

@@ -6,19 +6,14 @@ On a quiet machine, run it with --tight to try deadlines of 200 ms and 20 ms.
 slow/many_rules.sh runs it with --slow, for a load that takes too long for the gate. With --state
 as well, each run also saves its decisions in a new state folder.
 """
-import datetime
-import fcntl
-import json
-import os
 import pathlib
 import random
-import re
 import shutil
 import subprocess
 import sys
 import time
 
-PROGRAM = os.environ["PROGRAM"]
+from common import PROGRAM, purchase, slowest_ms, take_turn
 
 # The merchant's lookups are stuck.
 FACTS = """fact,subject,value,delay_ms
@@ -55,20 +50,14 @@ def draw_overlapping_rules(count):
     return rules
 
 
-def purchase(id, card="ann", amount=10, town="Ashby", seconds=0):
-    at = datetime.datetime(2027, 1, 9, 12) + datetime.timedelta(seconds=seconds)
-    return json.dumps(dict(id=f"p{id}", card=card, at=f"{at.isoformat()}Z", amount=amount,
-                           town=town, merchant="cafe", device="till")) + "\n"
-
-
 def on_different_cards(count):
-    return [purchase(i, card=f"card {i}", amount=1 + i % 300) for i in range(count)]
+    return [purchase(f"p{i}", card=f"card {i}", amount=1 + i % 300) for i in range(count)]
 
 
 def check(name, deadline_ms, rules, lines, decided_at_once=0):
     pathlib.Path("rules.txt").write_text(f"deadline {deadline_ms}ms\nfallback review\n{rules}")
     pathlib.Path("facts.csv").write_text(FACTS)
-    pathlib.Path("input").write_text("".join(lines))
+    pathlib.Path("input").write_bytes(b"".join(lines))
     start = time.monotonic()
     with open("input") as sent, open("answers", "w") as answers:
         run = [PROGRAM, "run", "rules.txt", "--facts", "facts.csv", "--review", "review.txt"]
@@ -82,34 +71,34 @@ def check(name, deadline_ms, rules, lines, decided_at_once=0):
     with open("answers") as answers:
         is_fallback = ['"basis":"fallback"' in line for line in answers]
     assert len(is_fallback) == len(lines) == sum(is_fallback) + decided_at_once, name
-    assert int(re.search(r"slowest answer (\d+)ms", summary)[1]) < deadline_ms, name
+    assert slowest_ms(summary) < deadline_ms, name
 
 
 def check_resends(deadline_ms, count):
-    check("resends", deadline_ms, RISKY, [purchase(0)] * count)
+    check("resends", deadline_ms, RISKY, [purchase("p0")] * count)
 
 
 def check_long_answers(deadline_ms, count):
     """Each answer names all of the rules."""
     rules = "".join(f'decline "The rule with number {i}" if merchant.risk > 50\n' for i in range(4000))
-    check("resends with long answers", deadline_ms, rules, [purchase(0)] * count)
+    check("resends with long answers", deadline_ms, rules, [purchase("p0")] * count)
 
 
 def check_towns(deadline_ms, count):
     rules = RISKY + 'decline "Everywhere" if towns 1h > 1000000\n'
-    check("towns", deadline_ms, rules, [purchase(i, town=f"town {i}") for i in range(count)])
+    check("towns", deadline_ms, rules, [purchase(f"p{i}", town=f"town {i}") for i in range(count)])
 
 
 def check_late_among_towns(deadline_ms, count):
     """Each purchase in two hours is in its own town, and one more is dated in the middle."""
-    lines = [purchase(i, town=f"town {i}", seconds=7200 * i / count) for i in range(count)]
+    lines = [purchase(f"p{i}", town=f"town {i}", seconds=7200 * i / count) for i in range(count)]
     rules = 'decline "Everywhere" if towns 1h > 1000000\n'
     check("late among towns", deadline_ms, rules, lines + [purchase("late", seconds=3600)], count + 1)
 
 
 def check_late_on_busy_card(deadline_ms, count):
     """The late purchase is in a different window with each purchase that's dated after it."""
-    lines = [purchase(i, seconds=7200 * i / count) for i in range(count)]
+    lines = [purchase(f"p{i}", seconds=7200 * i / count) for i in range(count)]
     rules = "".join(f'decline "{total} {minutes}" if {total} {minutes}m > 100000000\n'
                     for total in ["spend", "purchases", "towns"] for minutes in range(55, 60))
     check("late on a busy card", deadline_ms, rules, lines + [purchase("late", seconds=3600)], count + 1)
@@ -117,7 +106,8 @@ def check_late_on_busy_card(deadline_ms, count):
 
 def check_one_window_on_busy_card(deadline_ms, count):
     """The late purchase's rules match, so each has to find its own window among all of those."""
-    lines = [purchase(i, amount=1 + i % 7, town=f"town {i % 3}", seconds=7200 * i / count) for i in range(count)]
+    lines = [purchase(f"p{i}", amount=1 + i % 7, town=f"town {i % 3}", seconds=7200 * i / count)
+             for i in range(count)]
     rules = "".join(f'review "{m}" if amount > 9 and spend {m}m > 1 and purchases {m}m > 1 and towns {m}m > 1\n'
                     for m in range(57, 60))
     check("one window on a busy card", deadline_ms, rules, lines + [purchase("late", seconds=3600)], count + 1)
@@ -125,14 +115,14 @@ def check_one_window_on_busy_card(deadline_ms, count):
 
 def check_busy_card(deadline_ms, count):
     """Purchases that need no lookup pile up on a card, behind one that's stuck."""
-    small = [purchase(i, amount=1, seconds=i) for i in range(count)]
+    small = [purchase(f"p{i}", amount=1, seconds=i) for i in range(count)]
     rules = 'decline "Risky" if amount > 5 and merchant.risk > 50\n'
     check("a busy card", deadline_ms, rules, [purchase("stuck")] + small, count)
 
 
 def check_many_cards(deadline_ms, count):
     """Nothing that grows with the run may pause to make room. One purchase in 100 is stuck."""
-    lines = [purchase(i, card=f"card {i}", town=f"town {i}", amount=1 if i % 100 else 10)
+    lines = [purchase(f"p{i}", card=f"card {i}", town=f"town {i}", amount=1 if i % 100 else 10)
              for i in range(count)]
     rules = 'decline "Risky" if amount > 5 and merchant.risk > 50\n'
     check("many cards", deadline_ms, rules, lines, count - count // 100)
@@ -141,13 +131,11 @@ def check_many_cards(deadline_ms, count):
 def check_overlapping_rules(deadline_ms, count):
     """The easy purchases come first, so that many of the hard ones are read at once."""
     easy = [purchase(f"easy {i}", card=f"easy {i}", amount=1) for i in range(5000)]
-    hard = [purchase(i, card=f"hard {i}") for i in range(400)]
+    hard = [purchase(f"p{i}", card=f"hard {i}") for i in range(400)]
     check("overlapping rules", deadline_ms, draw_overlapping_rules(count), easy + hard, len(easy))
 
 
-# A fallback may leave only a tenth of the deadline, and heavy scripts beside this one can stall
-# the machine for that long. They share the lock on this folder, so they wait while it's held here.
-fcntl.flock(os.open(pathlib.Path(__file__).parent, os.O_RDONLY), fcntl.LOCK_EX)
+take_turn(alone=True)
 
 if "--tight" in sys.argv:
     check("600 rules", 200, draw_rules(600), on_different_cards(2000))

@@ -2,26 +2,24 @@
 """Runs the built program on real pipes and a real clock, at sizes that a simulation can't reach."""
 import collections
 import datetime
-import fcntl
 import json
-import os
 import pathlib
 import subprocess
 import threading
 import time
 
-PROGRAM = os.environ["PROGRAM"]
-EXAMPLES = pathlib.Path(__file__).parent.parent / "examples"
+from common import EXAMPLES, PROGRAM, made_up, purchase, take_turn
+
 FACTS = ["--facts", EXAMPLES / "facts.csv"]
 
 
 def check_made_up_purchases(count):
     """Every line is answered, a resend in the same words, and no card passes its hourly limit."""
-    made_up = subprocess.check_output([PROGRAM, "make-up", "--count", str(count), "--pause", "0s"])
+    burst = made_up(count)
     run = [PROGRAM, "run", EXAMPLES / "rules.txt", *FACTS, "--review", "review.txt"]
-    lines = subprocess.check_output(run, input=made_up).splitlines()
+    lines = subprocess.check_output(run, input=burst).splitlines()
 
-    sent = [json.loads(line) for line in made_up.splitlines()]
+    sent = [json.loads(line) for line in burst.splitlines()]
     answers = [json.loads(line) for line in lines]
     assert sorted(a["id"] for a in answers) == sorted(p["id"] for p in sent)
 
@@ -48,18 +46,16 @@ def check_burst_on_one_card(count):
         decline "Limit" if spend 1h > 1000
         decline "Risky" if merchant.risk > 80
     """)
-    purchase = dict(card="ann", at="2027-01-09T12:00:00Z", amount=10, town="Ashby", device="till",
-                    merchant="offshore-games")
-    burst = "".join(json.dumps(dict(purchase, id=f"p{i}")) + "\n" for i in range(count))
+    burst = b"".join(purchase(f"p{i}", merchant="offshore-games") for i in range(count))
 
     with subprocess.Popen([PROGRAM, "run", "rules.txt", *FACTS, "--review", "review.txt"],
-                          stdin=subprocess.PIPE, stdout=subprocess.PIPE, text=True) as worker:
+                          stdin=subprocess.PIPE, stdout=subprocess.PIPE) as worker:
         def send(text):
             worker.stdin.write(text)
             worker.stdin.flush()
 
-        send("hello\n")  # Its refusal shows that the worker is up.
-        assert "error" in worker.stdout.readline()
+        send(b"hello\n")  # Its refusal shows that the worker is up.
+        assert b"error" in worker.stdout.readline()
 
         start = time.monotonic()
         threading.Thread(target=send, args=[burst]).start()
@@ -71,8 +67,7 @@ def check_burst_on_one_card(count):
     assert decisions == {"approve": 100, "decline": count - 100}, decisions
 
 
-# This keeps the machine busy, so it takes turns with deadline.py.
-fcntl.flock(os.open(pathlib.Path(__file__).parent, os.O_RDONLY), fcntl.LOCK_SH)
+take_turn()
 
 check_made_up_purchases(200_000)
 check_burst_on_one_card(2000)

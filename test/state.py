@@ -1,16 +1,11 @@
 #!/usr/bin/env python3
 """Tries the state folder on a real disk and a real clock, with real kills and a million purchases."""
-import datetime
-import fcntl
 import json
-import os
 import pathlib
-import re
 import subprocess
 import time
 
-PROGRAM = os.environ["PROGRAM"]
-EXAMPLES = pathlib.Path(__file__).parent.parent / "examples"
+from common import EXAMPLES, PROGRAM, made_up, purchase, slowest_ms, take_turn
 
 
 def command(folder, rules):
@@ -28,22 +23,11 @@ def run(folder, rules, sent):
     took = time.monotonic() - start
 
     print(f"{folder}, {took:.2f}s in all: {log.splitlines()[-1]}")
-    slowest = int(re.search(r"slowest answer (\d+)ms", log)[1])
-    return pathlib.Path("answers").read_bytes().splitlines(), slowest, took
+    return pathlib.Path("answers").read_bytes().splitlines(), slowest_ms(log), took
 
 
 def listed(folder):
     return subprocess.check_output([PROGRAM, "list", "--state", folder])
-
-
-def made_up(count):
-    return subprocess.check_output([PROGRAM, "make-up", "--count", str(count), "--pause", "0s"])
-
-
-def purchase(id, amount, card=None, seconds=0, town="Ashby"):
-    at = datetime.datetime(2027, 1, 9, 12) + datetime.timedelta(seconds=seconds)
-    return json.dumps(dict(id=id, card=card or id, at=f"{at.isoformat()}Z", amount=amount, town=town,
-                           merchant="cafe", device="till")).encode() + b"\n"
 
 
 def write_rules(name, deadline_ms, rules):
@@ -60,7 +44,7 @@ def check_million():
     # The deadline is long, so that a busy test machine can meet it too.
     rules = write_rules("weekly", 1000, 'decline "Weekly" if spend 7d > 900 and towns 7d > 1\n')
     resent = sent.splitlines(keepends=True)[::1000]
-    again, slowest, starting = run("million", rules, b"".join(resent) + purchase("new", 1))
+    again, slowest, starting = run("million", rules, b"".join(resent) + purchase("new", 1, "new"))
     assert starting < screening and slowest < 1000
     assert len(again) == len(resent) + 1 and set(again[:-1]) <= set(answers)
     assert pathlib.Path("million.txt").read_bytes() == page == listed("million")
@@ -82,7 +66,7 @@ def check_late_burst(deadline_ms, count):
     rules = write_rules("spend", deadline_ms, 'decline "Limit" if spend 1h > 100000000\n')
     run("burst", rules, b"".join(purchase(f"p{i}", 1, "ann", 7200 * i / count) for i in range(count)))
 
-    easy = b"".join(purchase(f"easy {i}", 1) for i in range(100))
+    easy = b"".join(purchase(f"easy {i}", 1, f"easy {i}") for i in range(100))
     late = b"".join(purchase(f"late {i}", 1, "ann", i) for i in range(500))
     answers, slowest, _ = run("burst", rules, easy + late)
     assert len(answers) == 600 and slowest < deadline_ms
@@ -111,14 +95,13 @@ def check_long_answers(deadline_ms, count):
     many = "".join(f'decline "The rule with number {i}" if amount > 5\n' for i in range(24_000))
     run("long", write_rules("many", deadline_ms, many), purchase("long", 10))
 
-    easy = b"".join(purchase(f"easy {i}", 1) for i in range(5000))
+    easy = b"".join(purchase(f"easy {i}", 1, f"easy {i}") for i in range(5000))
     few = write_rules("few", deadline_ms, 'decline "Large" if amount > 5\n')
     answers, slowest, _ = run("long", few, easy + purchase("long", 10) * count)
     assert len(answers) == 5000 + count and slowest < deadline_ms
 
 
-# This keeps the machine busy, so it takes turns with deadline.py.
-fcntl.flock(os.open(pathlib.Path(__file__).parent, os.O_RDONLY), fcntl.LOCK_SH)
+take_turn()
 
 check_long_answers(400, 600)
 check_backward_card(500, 60_000)

@@ -1,7 +1,6 @@
 #!/usr/bin/env python3
 """Stops busy runs, with real signals, pipes and files."""
 import concurrent.futures
-import fcntl
 import json
 import os
 import pathlib
@@ -10,14 +9,10 @@ import signal
 import subprocess
 import time
 
-PROGRAM = os.environ["PROGRAM"]
-EXAMPLES = pathlib.Path(__file__).parent.parent / "examples"
+from common import EXAMPLES, PROGRAM, made_up, take_turn
+
 RUN = [PROGRAM, "run", EXAMPLES / "rules.txt", "--facts", EXAMPLES / "facts.csv"]
 PIPE = subprocess.PIPE
-
-
-def made_up(count):
-    return subprocess.check_output([PROGRAM, "make-up", "--count", str(count), "--pause", "0s"])
 
 
 def ids(lines):
@@ -119,8 +114,7 @@ def check_second_ctrl_c():
 # A run leaves Ctrl-C alone if it's started with that ignored, as it is in the background.
 signal.signal(signal.SIGINT, signal.default_int_handler)
 
-# This keeps the machine busy, so it takes turns with deadline.py.
-fcntl.flock(os.open(pathlib.Path(__file__).parent, os.O_RDONLY), fcntl.LOCK_SH)
+take_turn()
 
 purchases = made_up(100_000)
 pathlib.Path("input").write_bytes(purchases)
