@@ -64,22 +64,22 @@ pub fn Archive.first_time(self, base: Moment, gap: Duration) -> Moment? {
   @entries.get(@entries.partition_point(entry => entry.at - base < gap))?.at
 }
 
-// Returns the positions where the window starts and ends.
-fn Archive.span(self, window: Window) -> (Size, Size) {
-  claim result.0 <= result.1 <= @entries.size
-  claim every i in 0..@entries.size { window.has(@entries[i].at) == (result.0 <= i < result.1) }
+fn Archive.span(self, window: Window) -> Span {
+  claim result.start <= result.end <= @entries.size
+  claim every i in 0..@entries.size {
+    window.has(@entries[i].at) == (result.start <= i < result.end)
+  }
 
-  (
-    @entries.partition_point(entry => entry.at < window.from),
-    @entries.partition_point(entry => entry.at - window.from < window.length),
-  )
+  Span {
+    start: @entries.partition_point(entry => entry.at < window.from),
+    end: @entries.partition_point(entry => entry.at - window.from < window.length),
+  }
 }
 
 pub fn Archive.spend(self, window: Window) -> Int {
   claim result == @entries.sum(entry => if window.has(entry.at) { entry.amount.units } else { 0 })
 
-  (start, end) = @span(window)
-  @spent_before[end] - @spent_before[start]
+  @spend_in(@span(window))
 }
 
 pub fn Archive.spend_in(self, span: Span) -> Int {
@@ -93,7 +93,7 @@ pub fn Archive.spend_in(self, span: Span) -> Int {
 pub fn Archive.purchases(self, window: Window) -> Int {
   claim result == @entries.count(entry => window.has(entry.at))
 
-  (start, end) = @span(window)
+  Span { start, end } = @span(window)
   end - start
 }
 

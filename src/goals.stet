@@ -5,8 +5,9 @@
 import ./history { History }
 import ./measures { Total }
 import ./ranges { Range }
-import ./tallies { Tally, Totals }
+import ./tallies { Tally }
 import ./windows { Sliding, Window }
+import ./totals { Totals }
 
 pub data Floor { total: Total, least: Int }
 

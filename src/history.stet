@@ -9,8 +9,8 @@ import ./archive { Archive, Entry }
 import ./measures { Total }
 import ./purchases { Purchase }
 import ./ranges { Range }
-import ./tallies { Mark, Tally, Totals }
-import ./totals { total_of }
+import ./tallies { Mark, Tally }
+import ./totals { Totals, total_of }
 import ./towns { Towns, counts_each_once }
 import ./windows { Sliding, Window }
 
@@ -107,7 +107,7 @@ pub spec fn History.are_tallies(self, found: [Tally], sliding: Sliding) -> Bool 
 }
 
 // One of the purchase's windows has all the purchases that any of them does.
-pub spec fn History.has_one_window(self, sliding: Sliding) -> Bool {
+pub spec fn History.has_covering_window(self, sliding: Sliding) -> Bool {
   any from: Moment {
     sliding.can_start(from) and every other: Moment {
       if sliding.can_start(other) { is_within(self, sliding.window(other), sliding.window(from)) }
@@ -293,7 +293,11 @@ pub fn History.total(self, total: Total, sliding: Sliding) -> Range {
 pub fn History.tallies(self, sliding: Sliding) -> List<Tally>? {
   require @recent.first() is some(oldest) and oldest.number <= sliding.number
 
-  claim if result is some(found) { @are_tallies(found, sliding) } else { @has_one_window(sliding) }
+  claim if result is some(found) {
+    @are_tallies(found, sliding)
+  } else {
+    @has_covering_window(sliding)
+  }
 
   from = @start_for(sliding, sliding.at)
   next = @first_time(sliding.number, from, sliding.length)
@@ -328,10 +332,10 @@ fn History.marks(self, sliding: Sliding) -> List<Mark> {
   marks = merge_marks(recent, sliding.number, sure, all)
   prove are_marks(self, marks, sliding) by {
     prove every from: Moment {
-      if sliding.can_start(from) { has_totals(self, marks, sliding.window(from)) }
+      if sliding.can_start(from) { marks_add_up(self, marks, sliding.window(from)) }
     } by {
       if sliding.can_start(from) {
-        adding_marks(self, recent, sure, all, marks, sliding.window(from))
+        merging_adds_up(self, recent, sure, all, marks, sliding.window(from))
       }
     }
   }

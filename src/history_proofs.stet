@@ -230,7 +230,7 @@ spec fn is_merged(
 }
 
 // The archive and the marks add up to the window's totals.
-spec fn has_totals(past: History, marks: [Mark], window: Window) -> Bool {
+spec fn marks_add_up(past: History, marks: [Mark], window: Window) -> Bool {
   every total: Total {
     tallies.total_in(past.archive, marks, window, total, false) == past.least(total, window)
       and tallies.total_in(past.archive, marks, window, total, true) == past.most(total, window)
@@ -239,11 +239,11 @@ spec fn has_totals(past: History, marks: [Mark], window: Window) -> Bool {
 
 spec fn are_marks(past: History, marks: [Mark], sliding: Sliding) -> Bool {
   every from: Moment {
-    if sliding.can_start(from) { has_totals(past, marks, sliding.window(from)) }
+    if sliding.can_start(from) { marks_add_up(past, marks, sliding.window(from)) }
   }
 }
 
-proof fn adding_marks(
+proof fn merging_adds_up(
   past: History,
   recent: [Entry],
   sure: [Moment],
@@ -261,7 +261,7 @@ proof fn adding_marks(
   require sure.count(mark => window.has(mark)) == past.least(:towns, window)
   require all.count(mark => window.has(mark)) == past.most(:towns, window)
 
-  claim has_totals(past, marks, window)
+  claim marks_add_up(past, marks, window)
 
   prove every entry in past.archive.entries {
     entry.number < window.number and not entry.is_in_progress

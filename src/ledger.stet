@@ -146,7 +146,7 @@ spec fn has_totals(
 spec fn has_window(known: Range, goal: Goal, past: History, number: Int, at: Moment) -> Bool {
   sliding = Sliding { number, at, length: goal.length }
   goal.is_evidence(known, past, sliding)
-    or (known.low == 1 and known.high == 1 and past.has_one_window(sliding))
+    or (known.low == 1 and known.high == 1 and past.has_covering_window(sliding))
 }
 
 spec fn has_windows(
@@ -513,7 +513,7 @@ spec fn is_found(found: List<Tally>?, past: History, sliding: Sliding) -> Bool {
   if found is some(tallies) {
     past.are_tallies(tallies, sliding)
   } else {
-    past.has_one_window(sliding)
+    past.has_covering_window(sliding)
   }
 }
 

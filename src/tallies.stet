@@ -6,36 +6,7 @@ import ./archive { Archive }
 import ./measures { Total }
 import ./ranges { Range }
 import ./windows { Sliding, Span, Window }
-
-pub data Totals { spend: Int = 0, purchases: Int = 0, towns: Int = 0 }
-
-pub fn Totals.of(self, total: Total) -> Int {
-  match total {
-    :spend => @spend
-    :purchases => @purchases
-    :towns => @towns
-  }
-}
-
-fn Totals.plus(self, other: Totals) -> Totals {
-  Totals {
-    spend: @spend + other.spend,
-    purchases: @purchases + other.purchases,
-    towns: @towns + other.towns,
-  }
-}
-
-fn Totals.minus(self, other: Totals) -> Totals {
-  Totals {
-    spend: @spend - other.spend,
-    purchases: @purchases - other.purchases,
-    towns: @towns - other.towns,
-  }
-}
-
-pub fn Totals.covers(self, other: Totals) -> Bool {
-  @spend >= other.spend and @purchases >= other.purchases and @towns >= other.towns
-}
+import ./totals { Totals }
 
 // A window's totals if the purchases in progress are all declined, and if they all go through.
 pub data Tally { least: Totals = Totals {}, most: Totals = Totals {} }
@@ -173,7 +144,7 @@ pub fn busiest(archive: Archive, marks: [Mark], sliding: Sliding) -> List<Tally>
       }
     } by {
       if from <= start and (next is none or next is some(time) and time - start >= sliding.length) {
-        holding_less(tally, archive, marks, sliding.window(start), window)
+        bounding_inner_window(tally, archive, marks, sliding.window(start), window)
       }
     }
 

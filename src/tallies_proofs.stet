@@ -74,7 +74,13 @@ proof fn adding_marks(marks: [Mark], window: Window, span: Span, total: Total, w
 }
 
 // A window is no busier than one that has all that it has.
-proof fn holding_less(tally: Tally, archive: Archive, marks: [Mark], inner: Window, outer: Window) {
+proof fn bounding_inner_window(
+  tally: Tally,
+  archive: Archive,
+  marks: [Mark],
+  inner: Window,
+  outer: Window,
+) {
   require is_tally(tally, archive, marks, outer)
   require every entry in archive.entries {
     if inner.has(entry.at) { outer.has(entry.at) }

@@ -1,6 +1,36 @@
-// What a total means, for the claims about a card's history. None of this is built.
+// The three totals of a card's purchases, and what each means in the claims about its history.
 import ./archive { Entry }
 import ./measures { Total }
+
+pub data Totals { spend: Int = 0, purchases: Int = 0, towns: Int = 0 }
+
+pub fn Totals.of(self, total: Total) -> Int {
+  match total {
+    :spend => @spend
+    :purchases => @purchases
+    :towns => @towns
+  }
+}
+
+pub fn Totals.plus(self, other: Totals) -> Totals {
+  Totals {
+    spend: @spend + other.spend,
+    purchases: @purchases + other.purchases,
+    towns: @towns + other.towns,
+  }
+}
+
+pub fn Totals.minus(self, other: Totals) -> Totals {
+  Totals {
+    spend: @spend - other.spend,
+    purchases: @purchases - other.purchases,
+    towns: @towns - other.towns,
+  }
+}
+
+pub fn Totals.covers(self, other: Totals) -> Bool {
+  @spend >= other.spend and @purchases >= other.purchases and @towns >= other.towns
+}
 
 // The total of the entries that count.
 pub spec fn total_of(total: Total, entries: [Entry], counts: fn(Entry) -> Bool) -> Int {
