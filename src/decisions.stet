@@ -1,11 +1,11 @@
 // When a purchase can be decided, how, and with what reasons.
 import bytes { Bytes }
 import json { Json }
+import ./goals { MetGoals }
 import ./judge { Outcome, Outlook, Rule }
 import ./measures { Measure }
 import ./policy { Policy }
 import ./ranges { Range }
-import ./tallies { Tally }
 
 pub type Basis =
   | complete  // All the evidence was in.
@@ -26,10 +26,6 @@ pub Decision is Json {
 
 pub Decision is Bytes  // The score is saved, though it isn't sent.
 
-// The window that a reason gives, by the position of its `:one_window` measure. There are only any
-// for a purchase whose busiest totals may be in different windows.
-pub type Windows = Map<Size, Tally>
-
 pub spec fn is_in_doubt(rules: [Rule], evidence: [Range]) -> Bool {
   any one: Outcome {
     any other: Outcome {
@@ -45,7 +41,7 @@ pub fn decide(
   policy: Policy,
   evidence: [Range],
   is_time_up: Bool,
-  windows: Windows = Map(),
+  met_goals: MetGoals = Map(),
 ) -> Decision? {
   // Unless it's the fallback, no missing evidence could change it.
   claim every values: List<Int> {
@@ -103,12 +99,12 @@ pub fn decide(
   is_settled = outlook.mildest == outlook.strictest
   if not is_settled and not is_time_up { return none }
 
-  is_complete =
-    evidence.all(range => range.is_exact()) and windows.all((_, tally) => tally.least == tally.most)
+  is_complete = evidence.all(range => range.is_exact())
+    and met_goals.all((_, tally) => tally.least == tally.most)
   Decision {
     outcome: nearest_possible(policy.fallback, outlook),
     basis: if not is_settled { :fallback } else if is_complete { :complete } else { :early },
-    reasons: explain(policy, evidence, windows, outlook),
+    reasons: explain(policy, evidence, met_goals, outlook),
     score: policy.rules.sum(rule => if rule.must_match(evidence) { rule.score } else { 0 }),
   }
 }
@@ -120,12 +116,12 @@ fn nearest_possible(fallback: Outcome, outlook: Outlook) -> Outcome {
   if fallback.severity > outlook.strictest.severity { outlook.strictest } else { fallback }
 }
 
-fn explain(policy: Policy, evidence: [Range], windows: Windows, outlook: Outlook) -> List<Text> {
+fn explain(policy: Policy, evidence: [Range], met_goals: MetGoals, outlook: Outlook) -> List<Text> {
   if outlook.strictest is :approve { return ["no rule matches"] }
 
   matched =
     policy.rules.filter(rule => rule.must_match(evidence)).sorted_by(rule => -rule.outcome.severity)
-  var reasons = matched.map(rule => explain_match(policy, evidence, windows, rule))
+  var reasons = matched.map(rule => explain_match(policy, evidence, met_goals, rule))
 
   open = policy.rules.filter(rule => rule.may_match(evidence) and not rule.must_match(evidence))
   if outlook.mildest is not :approve and not matched.any(rule => rule.outcome == outlook.mildest) {
@@ -164,25 +160,18 @@ pub fn missing_measures(policy: Policy, evidence: [Range]) -> List<Measure> {
 
 fn names(rules: [Rule]) -> Text { rules.map(rule => rule.name).join(", ") }
 
-fn explain_match(policy: Policy, evidence: [Range], windows: Windows, rule: Rule) -> Text {
+fn explain_match(policy: Policy, evidence: [Range], met_goals: MetGoals, rule: Rule) -> Text {
   findings = rule.conditions.filter_map(condition => {
     (measure, known) = (policy.measures[condition.measure], evidence[condition.measure])
     match measure {
-      :one_window(_) => none
+      :goal(_) => none
       :total(total, length) =>
-        finding(measure, window_for(policy, windows, rule, length)?.range(total) else known)
+        finding(measure, goals.tally_for_reason(met_goals, rule, length)?.range(total) else known)
       :amount | :fact(_) => finding(measure, known)
     }
   })
 
   "{rule.name}: {findings.join(", ")}"
-}
-
-fn window_for(policy: Policy, windows: Windows, rule: Rule, length: Duration) -> Tally? {
-  condition = try rule.conditions.first_where(
-    other => policy.measures[other.measure] is :one_window(goal) and goal.length == length
-  )
-  windows.get(condition.measure)
 }
 
 fn finding(measure: Measure, known: Range) -> Text {

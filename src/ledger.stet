@@ -6,8 +6,8 @@
 part ledger_proofs
 
 import sorted { SortedMap }
-import ./decisions { Decision, Windows }
-import ./goals { Goal }
+import ./decisions { Decision }
+import ./goals { MetGoals }
 import ./history { History }
 import ./judge { Outcome, Rule }
 import ./limits
@@ -17,7 +17,6 @@ import ./purchases { Purchase }
 import ./ranges { Range }
 import ./register { Arrival, Register }
 import ./requests { Lookup }
-import ./tallies { Tally }
 import ./totals
 import ./windows { Sliding, Window }
 
@@ -26,7 +25,7 @@ pub data Case {
   purchase: Purchase,
   arrived: MonotonicTime,
   evidence: List<Range>,
-  windows: Windows = Map(),
+  met_goals: MetGoals = Map(),
 }
 
 // A case that was just decided, and how many resends were waiting for that.
@@ -115,7 +114,7 @@ pub spec fn has_own_facts(case: Case, measures: [Measure], found: [(Lookup, Int)
   case.evidence.size == measures.size and every position, known in case.evidence {
     match measures[position] {
       :amount => known.low == case.purchase.amount.units and known.high == known.low
-      :total(_, _) | :one_window(_) => true
+      :total(_, _) | :goal(_) => true
       :fact(fact) => (known.low == 0 and known.high == fact.highest)
         or any (lookup, value) in found {
           lookup.fact == fact
@@ -127,7 +126,7 @@ pub spec fn has_own_facts(case: Case, measures: [Measure], found: [(Lookup, Int)
   }
 }
 
-spec fn has_totals(
+pub spec fn has_totals(
   evidence: [Range],
   measures: [Measure],
   past: History,
@@ -141,33 +140,13 @@ spec fn has_totals(
   }
 }
 
-// A goal's measure says whether one window meets it. Or else it's 1, and so leaves the rule to its
-// other conditions, because the totals all come from one window anyway.
-spec fn has_window(known: Range, goal: Goal, past: History, number: Int, at: Moment) -> Bool {
-  sliding = Sliding { number, at, length: goal.length }
-  goal.is_evidence(known, past, sliding)
-    or (known.low == 1 and known.high == 1 and past.has_covering_window(sliding))
-}
-
-spec fn has_windows(
-  evidence: [Range],
-  measures: [Measure],
-  past: History,
-  number: Int,
-  at: Moment,
-) -> Bool {
-  evidence.size == measures.size and every position, known in evidence {
-    if measures[position] is :one_window(goal) { has_window(known, goal, past, number, at) }
-  }
-}
-
 // The case is this purchase's, with its own facts and with the totals that its card has now.
 pub spec fn Ledger.is_current(self, number: Int, case: Case) -> Bool {
   @admitted.get(number) == case.purchase
     and has_own_facts(case, @policy.measures, @found)
     and @cards.get(case.purchase.card) is some(card)
     and has_totals(case.evidence, @policy.measures, card.history, number, case.purchase.at)
-    and has_windows(case.evidence, @policy.measures, card.history, number, case.purchase.at)
+    and goals.are_checked(case.evidence, @policy.measures, card.history, number, case.purchase.at)
 }
 
 pub spec fn Ledger.is_declined(self, purchase: Purchase) -> Bool {
@@ -379,7 +358,7 @@ pub fn Ledger.consider(edit self, number: Int, is_time_up: Bool) -> Settled? {
   // The decision is the one for this purchase's current evidence, and it's recorded.
   claim if result is some(Settled { case, decision, .. }) {
     (old self).is_current(number, case)
-      and decisions.decide(@policy, case.evidence, is_time_up, case.windows) == decision
+      and decisions.decide(@policy, case.evidence, is_time_up, case.met_goals) == decision
   }
 
   claim if result is some(Settled { case, decision, .. }) {
@@ -408,7 +387,7 @@ pub fn Ledger.consider(edit self, number: Int, is_time_up: Bool) -> Settled? {
 
   @recount(number)
   case = @case(number)
-  decision = try decisions.decide(@policy, case.evidence, is_time_up, case.windows)
+  decision = try decisions.decide(@policy, case.evidence, is_time_up, case.met_goals)
 
   proof if is_time_up { oldest_has_exact_totals(self, number, case) }
   prove judge.fits(case.evidence.map(known => known.high), case.evidence)
@@ -432,8 +411,8 @@ fn Ledger.recount(edit self, number: Int) {
   edit case = @cases.get(number) else panic("the purchase is in progress")
   card = @cards.get(case.purchase.card) else panic("every purchase has its card")
   count_totals(edit case.evidence, @policy.measures, card.history, number, case.purchase.at)
-  case.windows =
-    find_windows(edit case.evidence, @policy.measures, card.history, number, case.purchase.at)
+  case.met_goals =
+    goals.check_all(edit case.evidence, @policy.measures, card.history, number, case.purchase.at)
 }
 
 fn count_totals(
@@ -454,75 +433,6 @@ fn count_totals(
     :total(total, length) = measure else continue
     evidence[position] = past.total(total, Sliding { number, at, length })
   }
-}
-
-// Works out whether one window meets each goal, once the totals have been counted.
-fn find_windows(
-  edit evidence: [Range],
-  measures: [Measure],
-  past: History,
-  number: Int,
-  at: Moment,
-) -> Windows {
-  proved require has_totals(evidence, measures, past, number, at)
-
-  claim has_windows(evidence, measures, past, number, at)
-  claim every position, measure in measures {
-    measure is :one_window(_) or evidence[position] == (old evidence)[position]
-  }
-
-  var windows = Map<Size, Tally>(), by_length = Map<Duration, List<Tally>?>()
-  for position, measure in measures {
-    invariant every length, found in by_length {
-      length > 0s and is_found(found, past, Sliding { number, at, length })
-    }
-
-    invariant every other, kind in measures {
-      if kind is :one_window(goal) {
-        other >= position or has_window(evidence[other], goal, past, number, at)
-      } else {
-        evidence[other] == (old evidence)[other]
-      }
-    }
-
-    :one_window(goal) = measure else continue
-    sliding = Sliding { number, at, length: goal.length }
-    if is_out_of_reach(goal, evidence, measures) {
-      proof out_of_reach(goal, past, sliding)
-      evidence[position] = Range.exactly(0)
-      continue
-    }
-
-    if not by_length.has(goal.length) { by_length[goal.length] = past.tallies(sliding) }
-
-    // If all the totals come from one window anyway, the rule's other conditions say all there is.
-    // Leaving this in doubt as well would hide what several rules settle between them.
-    tallies = by_length[goal.length] else {
-      evidence[position] = Range.exactly(1)
-      continue
-    }
-
-    evidence[position] = goal.evidence(tallies)
-    if goal.busiest(tallies) is some(tally) { windows[position] = tally }
-  }
-
-  windows
-}
-
-spec fn is_found(found: List<Tally>?, past: History, sliding: Sliding) -> Bool {
-  if found is some(tallies) {
-    past.are_tallies(tallies, sliding)
-  } else {
-    past.has_covering_window(sliding)
-  }
-}
-
-// Whether some total is too low even in its own busiest window, which saves looking at the others.
-fn is_out_of_reach(goal: Goal, evidence: [Range], measures: [Measure]) -> Bool {
-  goal.floors.any(floor => {
-    measures.find(:total(floor.total, goal.length)) is some(position)
-      and evidence[position].high < floor.least
-  })
 }
 
 fn Ledger.settle(edit self, number: Int, take decision: Decision) -> Settled {

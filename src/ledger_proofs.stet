@@ -4,7 +4,7 @@ part of ledger
 proof fn oldest_has_exact_totals(ledger: Ledger, number: Int, case: Case) {
   require ledger.is_current(number, case), ledger.is_oldest(number)
   claim every position, known in case.evidence {
-    if ledger.policy.measures[position] is :total(_, _) | :one_window(_) { known.low == known.high }
+    if ledger.policy.measures[position] is :total(_, _) | :goal(_) { known.low == known.high }
   }
 
   Card { history: past, .. } = ledger.cards.get(case.purchase.card) else return
@@ -23,20 +23,6 @@ proof fn oldest_has_exact_totals(ledger: Ledger, number: Int, case: Case) {
       entry => history.must_count(entry, window),
     )
   }
-}
-
-proof fn out_of_reach(goal: Goal, past: History, sliding: Sliding) {
-  require any floor in goal.floors {
-    every from: Moment {
-      window = sliding.window(from)
-      if sliding.can_start(from) {
-        past.least(floor.total, window) < floor.least
-          and past.most(floor.total, window) < floor.least
-      }
-    }
-  }
-
-  claim goal.is_evidence(Range { low: 0, high: 0 }, past, sliding)
 }
 
 // What's let through is under every limit, even at the top of its totals.

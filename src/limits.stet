@@ -12,7 +12,7 @@ pub spec fn is_limit(rule: Rule, measures: [Measure]) -> Bool {
   rule.outcome is :decline and every condition in rule.conditions {
     condition.allowed.high == Int.max_value() and match measures.get(condition.measure) {
       some(:total(_, _)) => true
-      some(:one_window(_)) => condition.allowed.low <= 1
+      some(:goal(_)) => condition.allowed.low <= 1
       else => false
     }
   }
@@ -45,7 +45,7 @@ pub spec fn is_under(
 spec fn length_of(measure: Measure) -> Duration {
   match measure {
     :total(_, length) => length
-    :one_window(goal) => goal.length
+    :goal(goal) => goal.length
     :amount | :fact(_) => 0s
   }
 }
@@ -54,7 +54,7 @@ spec fn length_of(measure: Measure) -> Duration {
 spec fn falls_short(condition: Condition, measure: Measure, value: fn(Total) -> Int) -> Bool {
   match measure {
     :total(total, _) => value(total) < condition.allowed.low
-    :one_window(goal) => any floor in goal.floors { value(floor.total) < floor.least }
+    :goal(goal) => any floor in goal.floors { value(floor.total) < floor.least }
     :amount | :fact(_) => false
   }
 }

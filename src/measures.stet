@@ -7,8 +7,7 @@ pub type Measure =
   | amount
   | total(Total, window: Duration)
   | fact(Fact)
-  // 1 if a single window meets this, for a rule with several totals of one length
-  | one_window(Goal)
+  | goal(Goal)  // 1 if it lets its rule match, and 0 if it doesn't (see goals.stet)
 
 // What's added up over a card's purchases in a window of time.
 pub type Total = spend | purchases | towns
@@ -40,7 +39,7 @@ pub fn Measure.domain(self) -> Range {
     :amount | :total(:spend, _) => Range { low: 0, high: Int.max_value() }
     :total(:purchases | :towns, _) => Range { low: 1, high: Int.max_value() }
     :fact(fact) => Range { low: 0, high: fact.highest }
-    :one_window(_) => Range { low: 0, high: 1 }
+    :goal(_) => Range { low: 0, high: 1 }
   }
 }
 
@@ -52,7 +51,7 @@ pub fn Measure.label(self) -> Text {
     :amount => "amount"
     :total(total, window) => "{total.name} {duration_text(window)}"
     :fact(fact) => fact.label
-    :one_window(goal) => "one window of {duration_text(goal.length)}"
+    :goal(goal) => "one window of {duration_text(goal.length)}"
   }
 }
 

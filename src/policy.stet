@@ -1,6 +1,6 @@
 // Reads the analyst's rule file. README.md describes its language.
 import scan { Scanner }
-import ./goals { Floor, Goal }
+import ./goals { Goal, lets_rule_match }
 import ./judge { Condition, Outcome, Rule, Score }
 import ./measures { Fact, Measure, TimeUnit, Total }
 import ./money { Money }
@@ -88,22 +88,17 @@ fn Parser.add_rule(edit self, outcome: Outcome) {
     if not @input.eat_keyword("and", word_bytes) { break }
   }
 
+  var goals = Map<Duration, Size>()
   for length, by_total in floors {
-    if by_total.size < 2 { continue }
-    goal = Goal { length, floors: by_total.map((total, least) => Floor { total, least }) }
-    conditions.push(@one_window(goal))
+    goal = Goal.of(length, by_total) else continue
+    measure = @position_of(:goal(goal))
+    goals[length] = measure
+    if goal.needs_condition() {
+      conditions.push(Condition { measure, allowed: lets_rule_match })
+    }
   }
 
-  @rules.push(Rule { name, outcome, conditions, score })
-}
-
-// With just one lower bound, that total's busiest window is enough. The condition then always
-// holds, and only serves to find the window for the rule's reason.
-fn Parser.one_window(edit self, goal: Goal) -> Condition {
-  bounds =
-    goal.floors.count(floor => floor.least > Measure.total(floor.total, goal.length).domain().low)
-  allowed = Range { low: if bounds > 1 { 1 } else { 0 }, high: Int.max_value() }
-  Condition { measure: @position_of(:one_window(goal)), allowed }
+  @rules.push(Rule { name, outcome, conditions, score, goals })
 }
 
 fn Parser.position_of(edit self, measure: Measure) -> Size {

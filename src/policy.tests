@@ -1,3 +1,5 @@
+import ./goals { Floor }
+
 const settings = "deadline 200ms\nfallback review\n"
 
 // Returns the message for a mistake in these rules, with its line and column.
@@ -25,7 +27,7 @@ test "a rule file is read, and its rules share their measures" {
   expect policy.measures == [
     :total(:spend, 1h),
     :total(:towns, 1h),
-    :one_window(Goal { length: 1h, floors }),
+    :goal(Goal { length: 1h, floors }),
     :fact(:merchant_risk),
   ]
   expect policy.rules.map(rule => "{rule.outcome.name} {rule.name}")
@@ -57,6 +59,13 @@ test "a lower bound on a total is read as a limit" {
 test "so are several, with a condition that one window meets them" {
   rule = parse(settings + `decline "r" if spend 1h > 5 and towns 1h >= 3`).rules[0]
   expect rule.conditions.last()?.allowed == Range { low: 1, high: Int.max_value() }
+}
+
+test "with one lower bound, a rule has its goal for the reason, and no condition on it" {
+  bound = each("towns 1h < 3", "towns 1h >= 1")
+  policy = parse(settings + "decline \"r\" if spend 1h > 5 and {bound}")
+  expect policy.rules[0].conditions.map(condition => condition.measure) == [0, 1]
+  expect policy.rules[0].goals.get(1h) == 2 and policy.measures[2] is :goal(_)
 }
 
 test "a mistake is reported where it is" {
