@@ -10,9 +10,9 @@
 // 2. Whenever a purchase is looked at, `check_all` finds each goal's verdict. That's the measure's
 //    evidence, so the judge treats it like any other.
 // 3. The reason gives the totals of the busiest window that met the goal, from `tally_for_reason`.
+import ./evidence { has_totals }
 import ./history { History }
 import ./judge { Rule }
-import ./ledger { has_totals }
 import ./measures { Measure, Total }
 import ./ranges { Range }
 import ./tallies { Tally }

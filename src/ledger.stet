@@ -7,26 +7,17 @@ part ledger_proofs
 
 import sorted { SortedMap }
 import ./decisions { Decision }
-import ./goals { MetGoals }
+import ./evidence { Case, has_own_facts }
 import ./history { History }
 import ./judge { Outcome, Rule }
 import ./limits
-import ./measures { Measure, Total }
+import ./measures { Total }
 import ./policy { Policy }
 import ./purchases { Purchase }
-import ./ranges { Range }
 import ./register { Arrival, Register }
 import ./requests { Lookup }
 import ./totals
-import ./windows { Sliding, Window }
-
-// A purchase that's in progress. Its evidence has a range for each of the policy's measures.
-pub data Case {
-  purchase: Purchase,
-  arrived: MonotonicTime,
-  evidence: List<Range>,
-  met_goals: MetGoals = Map(),
-}
+import ./windows { Window }
 
 // A case that was just decided, and how many resends were waiting for that.
 pub data Settled { case: Case, decision: Decision, resends: Size }
@@ -110,43 +101,12 @@ pub type Ledger {
     }
   }
 
-pub spec fn has_own_facts(case: Case, measures: [Measure], found: [(Lookup, Int)]) -> Bool {
-  case.evidence.size == measures.size and every position, known in case.evidence {
-    match measures[position] {
-      :amount => known.low == case.purchase.amount.units and known.high == known.low
-      :total(_, _) | :goal(_) => true
-      :fact(fact) => (known.low == 0 and known.high == fact.highest)
-        or any (lookup, value) in found {
-          lookup.fact == fact
-            and lookup.is_about(case.purchase)
-            and known.low == value
-            and known.high == value
-        }
-    }
-  }
-}
-
-pub spec fn has_totals(
-  evidence: [Range],
-  measures: [Measure],
-  past: History,
-  number: Int,
-  at: Moment,
-) -> Bool {
-  evidence.size == measures.size and every position, known in evidence {
-    if measures[position] is :total(total, length) {
-      length > 0s and past.is_total(known, total, Sliding { number, at, length })
-    }
-  }
-}
-
 // The case is this purchase's, with its own facts and with the totals that its card has now.
 pub spec fn Ledger.is_current(self, number: Int, case: Case) -> Bool {
   @admitted.get(number) == case.purchase
     and has_own_facts(case, @policy.measures, @found)
     and @cards.get(case.purchase.card) is some(card)
-    and has_totals(case.evidence, @policy.measures, card.history, number, case.purchase.at)
-    and goals.are_checked(case.evidence, @policy.measures, card.history, number, case.purchase.at)
+    and case.is_counted(@policy.measures, card.history, number)
 }
 
 pub spec fn Ledger.is_declined(self, purchase: Purchase) -> Bool {
@@ -260,8 +220,7 @@ pub fn Ledger.admit(
     cases name == purchase.card
   }
 
-  evidence = @policy.measures.map(measure => first_evidence(measure, purchase))
-  _ = @cases.put(number, Case { purchase, arrived, evidence })
+  _ = @cases.put(number, Case.new(purchase, arrived, @policy.measures))
   :first
 }
 
@@ -334,10 +293,6 @@ fn Ledger.archive_card(edit self, name: Text) {
   }
 }
 
-fn first_evidence(measure: Measure, purchase: Purchase) -> Range {
-  if measure is :amount { Range.exactly(purchase.amount.units) } else { measure.domain() }
-}
-
 // Adds what a lookup found to a purchase's evidence.
 pub fn Ledger.learn(edit self, number: Int, lookup: Lookup, value: Int) {
   proved require @admitted.get(number) is some(purchase) and lookup.is_about(purchase)
@@ -345,9 +300,8 @@ pub fn Ledger.learn(edit self, number: Int, lookup: Lookup, value: Int) {
   claim @found == old @found + [(lookup, value)]
 
   @found = proof_only(@found + [(lookup, value)])
-  position = @policy.measures.find(:fact(lookup.fact)) else panic("a rule asked for the fact")
   edit case = @cases.get(number) else panic("the purchase is in progress")
-  case.evidence[position] = Range.exactly(value)
+  case.learn(@policy.measures, lookup.fact, value)
 }
 
 // Recounts a purchase's totals, and then decides it if it can.
@@ -410,29 +364,7 @@ fn Ledger.recount(edit self, number: Int) {
 
   edit case = @cases.get(number) else panic("the purchase is in progress")
   card = @cards.get(case.purchase.card) else panic("every purchase has its card")
-  count_totals(edit case.evidence, @policy.measures, card.history, number, case.purchase.at)
-  case.met_goals =
-    goals.check_all(edit case.evidence, @policy.measures, card.history, number, case.purchase.at)
-}
-
-fn count_totals(
-  edit evidence: [Range],
-  measures: [Measure],
-  past: History,
-  number: Int,
-  at: Moment,
-) {
-  proved require evidence.size == measures.size
-
-  claim has_totals(evidence, measures, past, number, at)
-  claim every position, measure in measures {
-    measure is :total(_, _) or evidence[position] == (old evidence)[position]
-  }
-
-  for position, measure in measures {
-    :total(total, length) = measure else continue
-    evidence[position] = past.total(total, Sliding { number, at, length })
-  }
+  case.recount(@policy.measures, card.history, number)
 }
 
 fn Ledger.settle(edit self, number: Int, take decision: Decision) -> Settled {

@@ -2,8 +2,9 @@
 // clock, so the worker tells it what has happened and takes the answers that follow.
 import ./backlog { Backlog }
 import ./decisions { Decision }
+import ./evidence { Case }
 import ./judge
-import ./ledger { Case, Ledger, Settled }
+import ./ledger { Ledger, Settled }
 import ./policy { Policy }
 import ./purchases { Purchase }
 import ./requests { Lookup, Requests }
