@@ -103,7 +103,7 @@ pub fn State.remember(edit self, item: review.Item, place: Place) -> Bool {
     @queue.offers == (old @queue).offers
   }
 
-  if not @screener.remember(item.purchase, item.decision, Clock.monotonic()) { return false }
+  if not @screener.remember(item.purchase, item.decision) { return false }
   if review.deserves_review(item.decision) { @queue.offer(item, place) }
   @longest_guess = max(@longest_guess, backlog.time_to_resend(item.decision))
   true

@@ -6,11 +6,12 @@
 part ledger_proofs
 
 import sorted { SortedMap }
+import ./cards { Card, may_go_through }
 import ./decisions { Decision }
 import ./evidence { Case, has_own_facts }
 import ./history { History }
 import ./judge { Outcome, Rule }
-import ./limits
+import ./limits { keeps_limits }
 import ./measures { Total }
 import ./policy { Policy }
 import ./purchases { Purchase }
@@ -21,9 +22,6 @@ import ./windows { Window }
 
 // A case that was just decided, and how many resends were waiting for that.
 pub data Settled { case: Case, decision: Decision, resends: Size }
-
-// `in_progress` has the numbers of the card's cases, in order.
-data Card { history: History = History.new(), in_progress: List<Int> = [] }
 
 pub type Ledger {
   pub readonly policy: Policy,
@@ -127,12 +125,6 @@ pub spec fn Ledger.is_oldest(self, number: Int) -> Bool {
   }
 }
 
-spec fn keeps_limits(past: History, first: Int, policy: Policy) -> Bool {
-  every rule in policy.rules {
-    if limits.is_limit(rule, policy.measures) { limits.keeps(past, first, rule, policy.measures) }
-  }
-}
-
 // Purchases on one card never slip under a limit that they exceed together. The remembered ones may
 // exceed it by themselves, if they had other rules, and then no more go through with them.
 pub proof fn nothing_slips_under(
@@ -154,22 +146,14 @@ pub proof fn nothing_slips_under(
 }
 
 spec fn Ledger.is_under_limits(self, number: Int, purchase: Purchase) -> Bool {
-  @cards.get(purchase.card) is some(card) and every rule in @policy.rules {
-    if limits.is_limit(rule, @policy.measures) {
-      limits.is_under(card.history, rule, @policy.measures, number, purchase.at)
-    }
-  }
+  @cards.get(purchase.card) is some(card)
+    and limits.is_under_limits(card.history, @policy, number, purchase.at)
 }
 
 pub fn Ledger.new(take policy: Policy) -> Ledger { Ledger { policy } }
 
 // Takes in a purchase. If it's the first with its id, it gets the next number.
-pub fn Ledger.admit(
-  edit self,
-  purchase: Purchase,
-  arrived: MonotonicTime,
-  is_remembered: Bool = false,
-) -> Arrival {
+pub fn Ledger.admit(edit self, purchase: Purchase, arrived: MonotonicTime) -> Arrival {
   claim (result is :first) == not (old @register).records.has(purchase.id)
   claim if result is :first {
     @admitted == old @admitted + [purchase] and @cases.get(old @next_number)?.arrived == arrived
@@ -184,41 +168,10 @@ pub fn Ledger.admit(
   @next_number += 1
   @admitted = proof_only(@admitted + [purchase])
 
-  edit card = @cards.get_or_insert(purchase.card, Card {})
-  spec before = card.history
-
-  // This is done as purchases are read, which is paced by the time that it takes.
-  if not is_remembered { card.history.tidy() }
-  card.history.add(number, purchase)
-  prove every rule in @policy.rules {
-    if limits.is_limit(rule, @policy.measures) {
-      limits.keeps(card.history, @remembered, rule, @policy.measures)
-    }
-  } by {
-    if limits.is_limit(rule, @policy.measures) {
-      limits.adding_keeps(before, card.history, @remembered, number, rule, @policy.measures)
-    }
-  }
-
-  card.in_progress.push(number)
-
-  prove every entry in card.history.entries() {
-    before.entries().has(entry)
-      or (entry.number == number and entry.is_in_progress and history.is_entry_for(entry, purchase))
-  }
-
-  prove every entry in before.entries() {
-    (old @admitted).get(entry.number) is some(earlier) and earlier.card == purchase.card
-  }
-
+  edit card = @cards.get_or_insert(purchase.card, Card.new())
+  card.admit(number, purchase)
   spec after = card.history
   prove @has_changed_one_card(old self, purchase.card, after)
-  prove keeps_limits(after, @remembered, @policy)
-  prove every name: Text {
-    if @cards.get(name) is some(other) { keeps_limits(other.history, @remembered, @policy) }
-  } by {
-    cases name == purchase.card
-  }
 
   _ = @cases.put(number, Case.new(purchase, arrived, @policy.measures))
   :first
@@ -226,12 +179,7 @@ pub fn Ledger.admit(
 
 // Takes in a purchase that an earlier run decided, before any new one. Returns false if its id is
 // in use.
-pub fn Ledger.remember(
-  edit self,
-  purchase: Purchase,
-  decision: Decision,
-  now: MonotonicTime,
-) -> Bool {
+pub fn Ledger.remember(edit self, purchase: Purchase, decision: Decision) -> Bool {
   require @remembered == @next_number
 
   claim result == not (old @register).records.has(purchase.id)
@@ -247,10 +195,18 @@ pub fn Ledger.remember(
     id == purchase.id or @register.decision(id) == (old @register).decision(id)
   }
 
-  if @admit(purchase, now, is_remembered: true) is not :first { return false }
+  if @register.admit(purchase) is not :first { return false }
+  _ = @register.record(purchase.id, decision)
 
+  number = @next_number
+  @next_number += 1
   @remembered += 1
-  _ = @settle(@remembered - 1, decision)
+  @admitted = proof_only(@admitted + [purchase])
+
+  edit card = @cards.get_or_insert(purchase.card, Card.new())
+  card.remember(number, purchase, went_through: decision.outcome is not :decline)
+  spec after = card.history
+  prove @has_changed_one_card(old self, purchase.card, after)
   true
 }
 
@@ -269,28 +225,7 @@ fn Ledger.archive_card(edit self, name: Text) {
   claim identical(@register, old @register) and identical(@cases, old @cases)
 
   edit card = @cards.get(name) else panic("it's one of the keys")
-  spec before = card.history
-  card.history.archive_all()
-
-  spec after = card.history
-  prove keeps_limits(after, @remembered, @policy) by {
-    prove every rule in @policy.rules {
-      if limits.is_limit(rule, @policy.measures) {
-        limits.keeps(after, @remembered, rule, @policy.measures)
-      }
-    } by {
-      if limits.is_limit(rule, @policy.measures) {
-        limits.settling_keeps(before, after, @remembered, rule, @policy.measures)
-      }
-    }
-  }
-
-  prove @has_changed_one_card(old self, name, after)
-  prove every other: Text {
-    if @cards.get(other) is some(each_card) {
-      keeps_limits(each_card.history, @remembered, @policy)
-    }
-  }
+  card.finish_remembering()
 }
 
 // Adds what a lookup found to a purchase's evidence.
@@ -368,8 +303,7 @@ fn Ledger.recount(edit self, number: Int) {
 }
 
 fn Ledger.settle(edit self, number: Int, take decision: Decision) -> Settled {
-  proved require number < @remembered
-    or decision.outcome is :decline
+  proved require decision.outcome is :decline
     or (@admitted.get(number) is some(purchase) and @is_under_limits(number, purchase))
 
   claim (old @cases).get(number) is some(case)
@@ -385,46 +319,12 @@ fn Ledger.settle(edit self, number: Int, take decision: Decision) -> Settled {
   }
 
   case = @cases.remove(number) else panic("the purchase is in progress")
-  prove @admitted.get(number) == case.purchase
-  prove every other, purchase in @admitted {
-    (purchase.id == case.purchase.id) == (other == number)
-  }
-
   edit card = @cards.get(case.purchase.card) else panic("every purchase has its card")
-  spec before = card.history
-  card.history.settle(number, went_through: decision.outcome is not :decline)
-  card.in_progress.remove(card.in_progress.partition_point(other => other < number))
-  prove @cards.is_valid()
-
-  // Without these steps, the proof of the limits is too long to be found reliably.
-  prove every entry in card.history.entries() {
-    before.entries().has(entry)
-      or (entry.number == number
-        and entry.at == case.purchase.at
-        and decision.outcome is not :decline)
-  }
-
-  // The same for each limit.
-  prove every rule in @policy.rules {
-    if limits.is_limit(rule, @policy.measures) {
-      limits.keeps(card.history, @remembered, rule, @policy.measures)
-    }
-  } by {
-    limits.settling_keeps(before, card.history, @remembered, rule, @policy.measures)
-  }
-
+  prove decision.outcome is :decline or may_go_through(card.history, @policy, number)
+  card.settle(number, went_through: decision.outcome is not :decline)
   spec after = card.history
-  prove @has_changed_one_card(old self, case.purchase.card, after)
-  prove every other, purchase in @admitted {
-    if purchase.card == case.purchase.card and not (old self).is_declined(purchase) {
-      any entry in before.entries() { entry.number == other }
-    }
-  }
-
-  prove every entry in before.entries() {
-    (entry.number == number and decision.outcome is :decline)
-      or any kept in after.entries() { kept.number == entry.number }
-  }
+  prove keeps_limits(after, @remembered, @policy)
+  prove @cards.is_valid() and @has_changed_one_card(old self, case.purchase.card, after)
 
   resends = @register.record(case.purchase.id, decision)
   Settled { case, decision, resends }
@@ -432,6 +332,5 @@ fn Ledger.settle(edit self, number: Int, take decision: Decision) -> Settled {
 
 // Returns the card's first purchase after this one that's still in progress.
 pub fn Ledger.next_on_card(self, card: Str, number: Int) -> Int? {
-  line = (@cards.get(card) else panic("every purchase has its card")).in_progress
-  line.get(line.partition_point(other => other <= number))
+  (@cards.get(card) else panic("every purchase has its card")).next_after(number)
 }

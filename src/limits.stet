@@ -3,6 +3,7 @@ import ./archive { Entry }
 import ./history { History }
 import ./judge { Condition, Rule }
 import ./measures { Measure, Total }
+import ./policy { Policy }
 import ./totals { total_of }
 import ./windows { Window }
 
@@ -68,15 +69,21 @@ pub spec fn keeps(past: History, first: Int, rule: Rule, measures: [Measure]) ->
   }
 }
 
+pub spec fn keeps_limits(past: History, first: Int, policy: Policy) -> Bool {
+  every rule in policy.rules {
+    if is_limit(rule, policy.measures) { keeps(past, first, rule, policy.measures) }
+  }
+}
+
+pub spec fn is_under_limits(past: History, policy: Policy, number: Int, at: Moment) -> Bool {
+  every rule in policy.rules {
+    if is_limit(rule, policy.measures) { is_under(past, rule, policy.measures, number, at) }
+  }
+}
+
 // When a purchase is settled no total rises, so only that purchase has to be looked at.
-pub proof fn settling_keeps(
-  before: History,
-  after: History,
-  first: Int,
-  rule: Rule,
-  measures: [Measure],
-) {
-  require keeps(before, first, rule, measures)
+pub proof fn settling_keeps(before: History, after: History, first: Int, policy: Policy) {
+  require keeps_limits(before, first, policy)
   require every total: Total {
     every window: Window { after.most(total, window) <= before.most(total, window) }
   }
@@ -84,10 +91,10 @@ pub proof fn settling_keeps(
   require every entry in after.entries() {
     entry.number < first
       or before.entries().has(entry)
-      or is_under(before, rule, measures, entry.number, entry.at)
+      or is_under_limits(before, policy, entry.number, entry.at)
   }
 
-  claim keeps(after, first, rule, measures)
+  claim keeps_limits(after, first, policy)
 }
 
 // A new purchase is in progress, and doesn't count for those before it.
@@ -96,10 +103,9 @@ pub proof fn adding_keeps(
   after: History,
   first: Int,
   number: Int,
-  rule: Rule,
-  measures: [Measure],
+  policy: Policy,
 ) {
-  require keeps(before, first, rule, measures)
+  require keeps_limits(before, first, policy)
   require every total: Total {
     every window: Window {
       if window.number < number { after.most(total, window) == before.most(total, window) }
@@ -110,7 +116,7 @@ pub proof fn adding_keeps(
     entry.is_in_progress or (entry.number < number and before.entries().has(entry))
   }
 
-  claim keeps(after, first, rule, measures)
+  claim keeps_limits(after, first, policy)
 }
 
 spec fn went_through_in(entry: Entry, from: Moment, span: Duration) -> Bool {

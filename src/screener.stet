@@ -84,12 +84,7 @@ pub fn Screener.new(take policy: Policy) -> Screener {
 
 // Takes in a purchase that an earlier run decided, before any new one. Returns false if its id is
 // in use.
-pub fn Screener.remember(
-  edit self,
-  purchase: Purchase,
-  decision: Decision,
-  now: MonotonicTime,
-) -> Bool {
+pub fn Screener.remember(edit self, purchase: Purchase, decision: Decision) -> Bool {
   claim result == not (old @ledger).register.records.has(purchase.id)
   claim if result {
     @ledger.admitted == (old @ledger).admitted + [purchase]
@@ -102,7 +97,7 @@ pub fn Screener.remember(
     id == purchase.id or @ledger.register.decision(id) == (old @ledger).register.decision(id)
   }
 
-  @ledger.remember(purchase, decision, now)
+  @ledger.remember(purchase, decision)
 }
 
 pub fn Screener.finish_remembering(edit self) { @ledger.finish_remembering() }

@@ -137,9 +137,9 @@ test "remembered decisions stand and count, even over a limit, unless they're de
   var screener = Screener.new(policy.parse(rules)), now = Clock.monotonic()
   passed = Decision { outcome: :review, basis: :fallback, reasons: [] }
   declined = Decision { outcome: :decline, basis: :complete, reasons: [] }
-  expect screener.remember(purchase("over", 900), passed, now)
-  expect screener.remember(purchase("no", 490, card: "bob"), declined, now)
-  expect not screener.remember(purchase("over", 900), declined, now)
+  expect screener.remember(purchase("over", 900), passed)
+  expect screener.remember(purchase("no", 490, card: "bob"), declined)
+  expect not screener.remember(purchase("over", 900), declined)
 
   screener.receive(purchase("over", 900), now)
   screener.receive(purchase("more", 1, after: -59m), now)
@@ -276,7 +276,7 @@ fn Trial.restart(edit self) {
   @screener = Screener.new(policy.parse(@book.text()))
   for id, decision in @decided {
     earlier = @sent.first_where(other => other.id == id) else panic("it was sent")
-    expect @screener.remember(earlier, decision, @now)
+    expect @screener.remember(earlier, decision)
   }
 
   @screener.finish_remembering()
