@@ -76,6 +76,7 @@ pub fn Card.finish_remembering(edit self) {
   @history.archive_all()
 }
 
+// The purchase is under every limit, even if all before it go through.
 pub spec fn may_go_through(past: History, policy: Policy, number: Int) -> Bool {
   every entry in past.entries() {
     if entry.number == number { is_under_limits(past, policy, number, entry.at) }

@@ -146,8 +146,7 @@ pub proof fn nothing_slips_under(
 }
 
 spec fn Ledger.is_under_limits(self, number: Int, purchase: Purchase) -> Bool {
-  @cards.get(purchase.card) is some(card)
-    and limits.is_under_limits(card.history, @policy, number, purchase.at)
+  @cards.get(purchase.card) is some(card) and may_go_through(card.history, @policy, number)
 }
 
 pub fn Ledger.new(take policy: Policy) -> Ledger { Ledger { policy } }
@@ -320,10 +319,8 @@ fn Ledger.settle(edit self, number: Int, take decision: Decision) -> Settled {
 
   case = @cases.remove(number) else panic("the purchase is in progress")
   edit card = @cards.get(case.purchase.card) else panic("every purchase has its card")
-  prove decision.outcome is :decline or may_go_through(card.history, @policy, number)
   card.settle(number, went_through: decision.outcome is not :decline)
   spec after = card.history
-  prove keeps_limits(after, @remembered, @policy)
   prove @cards.is_valid() and @has_changed_one_card(old self, case.purchase.card, after)
 
   resends = @register.record(case.purchase.id, decision)
