@@ -32,11 +32,6 @@ pub fn time_if_late(policy: Policy, purchases: Size) -> Duration {
   time_per_line(policy) + 1us * (purchases / purchases_per_us) * passes
 }
 
-// A disk that has stalled is likely to again, so a slow save is allowed for until it's this old.
-const save_memory = 10s
-
-pub data Save { ended: MonotonicTime, took: Duration }
-
 // Purchases are known here by their numbers.
 pub type Backlog {
   time_per_resend: Duration,
@@ -44,7 +39,6 @@ pub type Backlog {
   resends_owed: Int = 0,
   efforts: Map<Int, Duration> = Map(),  // the longest that a look at each purchase has taken
   total_effort: Duration = 0s,
-  saves: Deque<Save> = Deque(),  // Each is later than the one before it, and was quicker.
 }
 
 pub fn Backlog.new(policy: Policy) -> Backlog { Backlog { time_per_resend: time_per_line(policy) } }
@@ -66,29 +60,6 @@ pub fn Backlog.clear(edit self, number: Int, resends: Int) {
   @answers_owed -= 1
   @resends_owed -= resends
   @total_effort -= @efforts.swap_remove(number) else 0s
-}
-
-pub fn Backlog.note_save(edit self, save: Save) {
-  while @saves.first() is some(oldest) and not oldest.counts_at(save.ended) { @saves.pop_front() }
-  while @saves.last() is some(newest) and newest.took <= save.took { @saves.pop_back() }
-  @saves.push_back(save)
-}
-
-fn Save.counts_at(self, now: MonotonicTime) -> Bool { now - @ended < save_memory }
-
-// An answer may have to wait for a save that has just begun, and then for its own.
-pub fn Backlog.time_for_saving(self, now: MonotonicTime) -> Duration {
-  for save in @saves {
-    if save.counts_at(now) { return save.took * 2 }
-  }
-
-  0s
-}
-
-// Whether a purchase is waiting, and could soon have no save to go by. If the disk is always slow,
-// its answer would then be late.
-pub fn Backlog.should_time_disk(self, now: MonotonicTime) -> Bool {
-  @answers_owed > 0 and @saves.last() is some(newest) and now - newest.ended >= save_memory / 2
 }
 
 pub fn Backlog.time_needed(self) -> Duration {

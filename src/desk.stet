@@ -4,6 +4,7 @@ import json { Json }
 import tasks
 import ./backlog
 import ./clearings { Clearing, Clearings, Place }
+import ./disk_times { Save }
 import ./policy { Policy }
 import ./purchases { Purchase }
 import ./requests { Lookup }
@@ -51,10 +52,12 @@ pub shared port Desk = State {
   is_overdue,
   has_work,
   step,
+  has_replies,
   take_replies,
-  should_time_disk,
+  is_finished,
+  timing_due,
   note_save,
-  note_empty_record,
+  note_timing,
   offer_for_review,
   note_sent,
   summary,
@@ -187,28 +190,32 @@ pub fn State.step(edit self, now: MonotonicTime) {
   changed.wake_all()
 }
 
-// Returns what's ready to save and send, or `:done` if there will never be any more. That may be
-// nothing, if the disk should be timed.
-pub fn State.take_replies(edit self) -> tasks.Next<Replies> {
-  now = Clock.monotonic()
-  answers = @screener.take_answers()
-  if not answers.is_empty() or not @refusals.is_empty() or @should_time_disk(now) {
-    return :ok(Replies { answers, refusals: replace(edit @refusals, []) })
-  }
+pub fn State.has_replies(self) -> Bool { @screener.has_answers() or not @refusals.is_empty() }
 
-  if @is_input_closed and @next_cutoff(now) is none { :done } else { :not_yet }
+// Returns what's ready to save and send.
+pub fn State.take_replies(edit self) -> Replies {
+  Replies { answers: @screener.take_answers(), refusals: replace(edit @refusals, []) }
 }
 
-pub fn State.should_time_disk(self, now: MonotonicTime) -> Bool { @screener.should_time_disk(now) }
+// Whether every line that will ever be read has had its reply taken.
+pub fn State.is_finished(self) -> Bool {
+  @is_input_closed and @screener.is_idle() and not @has_replies()
+}
+
+pub fn State.timing_due(self) -> MonotonicTime? { @screener.timing_due() }
 
 // Notes a save that has just ended.
 pub fn State.note_save(edit self, began: MonotonicTime) {
   ended = Clock.monotonic()
-  @screener.note_save(backlog.Save { ended, took: ended - began })
+  @screener.note_save(Save { ended, took: ended - began })
   changed.wake_all()
 }
 
-pub fn State.note_empty_record(edit self) { @last_place = @last_place.next_run() }
+// Notes that the disk has just been timed, which also put a record in the log.
+pub fn State.note_timing(edit self, began: MonotonicTime) {
+  @last_place = @last_place.next_run()
+  @note_save(began)
+}
 
 pub fn State.offer_for_review(edit self, replies: Replies) {
   // Each first answer is offered, unless it's a plain approval.

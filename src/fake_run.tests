@@ -44,7 +44,7 @@ pub fn screen(
 ) -> Summary {
   rules = policy.parse(model.usual_rules(fallback).text())
   with Desk = desk.State.new(rules, review_size: 1) {
-    worker.run(rules, max_lookups, save: _ => {}, alongside: () => {
+    worker.run(rules, max_lookups, save: _ => {}, time_disk: () => {}, alongside: () => {
       if stop < forever and tasks.sleep(stop) is :woke { Desk.stop() }
     })
 

@@ -96,7 +96,7 @@ fn run(rules_file: cli.File, options: RunOptions) -> u8 {
     ending = if options.state is some(folder) {
       run_remembering(rules, options, folder)
     } else {
-      run_to_end(rules, options, save: _ => {})
+      run_to_end(rules, options, save: _ => {}, time_disk: () => {})
     }
 
     if ending.signal is some(signal) { Signals.exit_with_signal(signal) }
@@ -115,7 +115,7 @@ fn run_remembering(rules: Policy, options: RunOptions, folder: cli.File) -> Endi
         return Ending { exit_code: report(3, e.message()), signal: none }
       }
 
-      run_to_end(rules, options, state_folder.save)
+      run_to_end(rules, options, state_folder.save, state_folder.time_disk)
     }, state_folder.keep_syncing)
   }
 }
@@ -124,6 +124,7 @@ fn run_to_end(
   rules: Policy,
   options: RunOptions,
   save: concurrent fn([Answer]) fails SaveFailed,
+  time_disk: concurrent fn() fails SaveFailed,
 ) -> Ending {
   // The list is saved now, so that a bad path is found before any purchase is screened.
   (review_path, state_path) = (options.review?.path(), options.state?.path())
@@ -133,7 +134,7 @@ fn run_to_end(
 
   (signal, is_whole) = tasks.race(stop_at_signal, () => {
     _ = tasks.sleep(0s)  // Nothing may be read until signals are being caught.
-    screen(rules, options.lookups, review_path, state_path, save)
+    screen(rules, options.lookups, review_path, state_path, save, time_disk)
   })
 
   knows_clearings = review_file.take_in_clearings(state_path)
@@ -193,8 +194,9 @@ fn screen(
   review_path: Path?,
   state_path: Path?,
   save: concurrent fn([Answer]) fails SaveFailed,
+  time_disk: concurrent fn() fails SaveFailed,
 ) -> Bool {
-  worker.run(rules, max_lookups, save, alongside: () => {
+  worker.run(rules, max_lookups, save, time_disk, alongside: () => {
     if review_path is some(path) { review_file.keep_current(path, state_path) }
   }) catch e {
     match e {

@@ -2,6 +2,7 @@
 // clock, so the worker tells it what has happened and takes the answers that follow.
 import ./backlog { Backlog }
 import ./decisions { Decision }
+import ./disk_times { DiskTimes, Save }
 import ./evidence { Case }
 import ./judge
 import ./ledger { Ledger, Settled }
@@ -21,6 +22,7 @@ pub type Screener {
   requests: Requests = Requests.new(),
   answers: List<Answer> = [],
   backlog: Backlog,
+  disk: DiskTimes = DiskTimes.new(),
   left_open: Int? = none,  // the case that was just looked at, unless that decided it
 }
   // A purchase only waits for facts about its own merchant and device, and so gets no others.
@@ -187,10 +189,13 @@ pub fn Screener.note_effort(edit self, took: Duration) {
   if @left_open.take() is some(number) { @backlog.note_effort(number, took) }
 }
 
-pub fn Screener.note_save(edit self, save: backlog.Save) { @backlog.note_save(save) }
+pub fn Screener.note_save(edit self, save: Save) { @disk.note_save(save) }
 
-pub fn Screener.should_time_disk(self, now: MonotonicTime) -> Bool {
-  @backlog.should_time_disk(now)
+// Returns when the disk has to be timed again. That's only needed while a purchase is waiting, and
+// not if a new decision is about to be saved.
+pub fn Screener.timing_due(self) -> MonotonicTime? {
+  if @is_idle() or @answers.any(answer => not answer.is_resend) { return none }
+  @disk.timing_due()
 }
 
 // Returns when the oldest purchase has to be decided, or none if nothing is in progress. The last
@@ -199,12 +204,14 @@ pub fn Screener.should_time_disk(self, now: MonotonicTime) -> Bool {
 pub fn Screener.next_cutoff(self, now: MonotonicTime) -> MonotonicTime? {
   oldest = try @ledger.cases.first()
   deadline = @ledger.policy.deadline
-  needed = max(deadline / 10, @backlog.time_needed()) + @backlog.time_for_saving(now)
+  needed = max(deadline / 10, @backlog.time_needed()) + @disk.time_for_saving(now)
   oldest.value.arrived + (deadline - max(deadline / 10, min(needed, deadline / 2)))
 }
 
 // Whether more input may be read. The backlog has to be answerable in the time that's kept for it.
 pub fn Screener.has_room(self) -> Bool { @backlog.time_needed() < @ledger.policy.deadline / 2 }
+
+pub fn Screener.is_idle(self) -> Bool { @ledger.cases.is_empty() }
 
 pub fn Screener.has_work(self, now: MonotonicTime) -> Bool {
   @is_overdue(now) or not @stale.is_empty()
@@ -247,6 +254,8 @@ pub fn Screener.step(edit self, now: MonotonicTime) {
   @mark_next_stale(copy case.purchase.card, number)
   @consider(number)
 }
+
+pub fn Screener.has_answers(self) -> Bool { not @answers.is_empty() }
 
 pub fn Screener.take_answers(edit self) -> List<Answer> { replace(edit @answers, []) }
 

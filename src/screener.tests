@@ -402,13 +402,13 @@ test "more time is kept for purchases that were slow to judge" {
 test "time is kept for two saves, up to half the deadline, and a stall counts for 10 s" {
   var screener = Screener.new(policy.parse(rules)), now = Clock.monotonic()
   screener.receive(purchase("a", 200), now)
-  screener.note_save(backlog.Save { ended: now, took: 5ms })
+  screener.note_save(Save { ended: now, took: 5ms })
   expect screener.next_cutoff(now) == now + 80ms
 
-  screener.note_save(backlog.Save { ended: now, took: 1s })
+  screener.note_save(Save { ended: now, took: 1s })
   expect screener.next_cutoff(now) == now + 50ms and screener.has_room()
 
-  screener.note_save(backlog.Save { ended: now + 9s, took: 5ms })
+  screener.note_save(Save { ended: now + 9s, took: 5ms })
   expect screener.next_cutoff(now + 9s) == now + 50ms
   expect screener.next_cutoff(now + 10s) == now + 80ms
   expect screener.next_cutoff(now + 19s) == now + 90ms
@@ -441,4 +441,22 @@ test "the time that's kept for resends is enough to write them at 50 MB a second
   resends = screener.take_answers().filter(answer => answer.is_resend)
   expect resends.size == 99
   expect resends.sum(answer => json.encode(answer.decision).size) <= 50 * kept.micros()
+}
+
+test "the disk is due to be timed 5 s after a save, if a purchase waits and nothing is to be saved" {
+  var screener = Screener.new(policy.parse(rules)), now = Clock.monotonic()
+  screener.receive(purchase("waits", 200), now)
+  expect screener.timing_due() is none
+
+  screener.note_save(Save { ended: now, took: 5ms })
+  expect screener.timing_due() == now + 5s
+
+  screener.receive(purchase("small", 5, card: "bob"), now)
+  expect screener.timing_due() is none
+  _ = screener.take_answers()
+
+  screener.receive(purchase("small", 5, card: "bob"), now)
+  expect screener.timing_due() == now + 5s
+  _ = screener.settled(now + 1s)
+  expect screener.timing_due() is none
 }

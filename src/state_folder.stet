@@ -201,15 +201,12 @@ pub fn save(answers: [Answer]) {
   claim if succeeds { wait_for_disk returned _ }
 
   start = Clock.monotonic()
-  has_news = answers.any(answer => not answer.is_resend)
-  if not has_news and Desk.should_time_disk(start) { return time_disk() }
-
   for answer in answers {
     if not answer.is_resend { write(record_of(answer)) }
   }
 
   wait_for_disk()
-  if has_news { Desk.note_save(start) }
+  if answers.any(answer => not answer.is_resend) { Desk.note_save(start) }
 }
 
 // Saves an empty record, so that even the first purchase, or the first in a while, has enough of
@@ -220,8 +217,7 @@ pub fn time_disk() {
   start = Clock.monotonic()
   write([])
   wait_for_disk()
-  Desk.note_empty_record()
-  Desk.note_save(start)
+  Desk.note_timing(start)
 }
 
 fn record_of(answer: Answer) -> List<u8> {

@@ -27,12 +27,13 @@ pub data AnswerLine { id: Text, decision: format.Flat<Decision> }
 pub AnswerLine is Json
 
 // Runs until the input ends or the desk is stopped, and then until all that was read is answered.
-// No answer is written until `save` has returned for it. `alongside` runs for the same time, and is
-// then canceled.
+// No answer is written until `save` has returned for it. `time_disk` is called when the desk says
+// that it's due. `alongside` runs for as long as the rest, and is then canceled.
 pub fn run(
   policy: Policy,
   max_lookups: Int,
   save: concurrent fn([Answer]) fails SaveFailed,
+  time_disk: concurrent fn() fails SaveFailed,
   alongside: concurrent fn(),
 ) {
   claim never uses Stdout except [send, save, alongside]
@@ -44,7 +45,7 @@ pub fn run(
     ),
     () => tasks.uncanceled(forever, () => {
       tasks.cancel_when(
-        () => send_replies(save),
+        () => send_replies(save, time_disk),
         () => {
           _ = tasks.all(make_decisions, () => run_lookups(policy.deadline, max_lookups), alongside)
         },
@@ -139,8 +140,10 @@ fn make_decisions() {
     }
 
     cutoff = Desk.next_cutoff(now)
-    time_left = if cutoff is some(time) { time - now } else { forever }
-    _ = changed.wait_until(time_left, () => Desk.has_work(now) or Desk.next_cutoff(now) != cutoff)
+    _ = changed.wait_until(
+      time_until(cutoff, now),
+      () => Desk.has_work(now) or Desk.next_cutoff(now) != cutoff,
+    )
   }
 }
 
@@ -155,8 +158,10 @@ fn next_lookup() -> tasks.Next<Lookup> {
     if Desk.has_asker() { return :ok(Desk.start_lookup() else continue) }
 
     retry = Desk.next_retry()
-    time_left = if retry is some(time) { time - now } else { forever }
-    _ = changed.wait_until(time_left, () => Desk.has_asker() or Desk.next_retry() != retry)
+    _ = changed.wait_until(
+      time_until(retry, now),
+      () => Desk.has_asker() or Desk.next_retry() != retry,
+    )
   }
 
   :done
@@ -185,26 +190,31 @@ fn ask_while_wanted(lookup: Lookup, deadline: Duration) -> Lookups.ask {
   )
 }
 
-fn send_replies(save: fn([Answer]) fails SaveFailed) {
+// The disk is timed here too, between saves, so that the desk learns of the log's records in order.
+fn send_replies(save: fn([Answer]) fails SaveFailed, time_disk: fn() fails SaveFailed) {
   output = Outlet.new()
-  loop {
-    var next: tasks.Next<Replies> = :not_yet
-
-    // Nothing wakes this when the last save gets old.
-    _ = changed.wait_until(1s, () => {
-      next = Desk.take_replies()
-      next is not :not_yet
-    })
-
-    if next is :not_yet and not tasks.is_canceled() { continue }
-    :ok(replies) = next else return
-
-    send(replies, save, output) catch ReaderStalled(stalled) {
-      // What was decided meanwhile still belongs on the list, and can be had by resending.
-      if Desk.take_replies() is :ok(unsent) { record(unsent, save) }
-      fail stalled
+  while not Desk.is_finished() {
+    (now, due) = (Clock.monotonic(), Desk.timing_due())
+    if due is some(time) and time <= now {
+      time_disk()
+    } else if Desk.has_replies() {
+      send(Desk.take_replies(), save, output) catch ReaderStalled(stalled) {
+        // What was decided meanwhile still belongs on the list, and can be had by resending.
+        if Desk.has_replies() { record(Desk.take_replies(), save) }
+        fail stalled
+      }
+    } else {
+      if tasks.is_canceled() { return }
+      _ = changed.wait_until(
+        time_until(due, now),
+        () => Desk.has_replies() or Desk.is_finished() or Desk.timing_due() != due,
+      )
     }
   }
+}
+
+fn time_until(time: MonotonicTime?, now: MonotonicTime) -> Duration {
+  (time else return forever) - now
 }
 
 fn send(replies: Replies, save: fn([Answer]) fails SaveFailed, output: Outlet) {
