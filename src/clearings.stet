@@ -1,15 +1,17 @@
 // Which decisions the analyst has dealt with.
 import bytes { Bytes }
 
-// Where a decision comes among all that a state folder has had: the count of runs so far, and of
-// decisions. A clearing may name a decision that a power cut then loses, so that the next run gives
-// its number to another. The run comes first, so that this one is still later. Runs are
-// counted by the log's empty records, so one that times the disk again counts again.
-pub data Place { run: Int = 0, decision: Int = 0 }
+// Where a decision comes in a state folder's log: how many timings of the disk there have been so
+// far, each of which is an empty record, and how many decisions. A clearing may name a decision
+// that a power cut then loses, so that the next run gives its number to another. That one is still
+// later, since every run starts with a timing, and the timings are compared first.
+pub data Place { timing: Int = 0, decision: Int = 0 }
 
 pub Place is Ordered
 
-pub fn Place.next_run(self) -> Place { Place { ..self, run: @run + 1 } }
+pub Place is Bytes { timing as "run" }  // That's its name in the files that have been saved.
+
+pub fn Place.next_timing(self) -> Place { Place { ..self, timing: @timing + 1 } }
 
 pub fn Place.next_decision(self) -> Place { Place { ..self, decision: @decision + 1 } }
 

@@ -213,7 +213,7 @@ pub fn State.note_save(edit self, began: MonotonicTime) {
 
 // Notes that the disk has just been timed, which also put a record in the log.
 pub fn State.note_timing(edit self, began: MonotonicTime) {
-  @last_place = @last_place.next_run()
+  @last_place = @last_place.next_timing()
   @note_save(began)
 }
 

@@ -7,7 +7,7 @@ type Few = Int where 1 <= it <= 4
 type Event = decide(card: Few, score: Few, cents: Few) | clear(card: Few, back: Lag)
 type Lag = Int where -2 <= it <= 6
 
-fn nth(decision: Int) -> Place { Place { run: 1, decision } }
+fn nth(decision: Int) -> Place { Place { timing: 1, decision } }
 
 // Sorts all the decisions that no clearing reaches, and takes the first of each card.
 fn expected_list(decided: [Item], cleared: [(Text, Int)], capacity: Int) -> List<Item> {
@@ -54,7 +54,7 @@ test "the list is the top of a full sort of what hasn't been cleared, whenever t
 
 test "a decision that took the number of a lost one isn't cleared with it" {
   var queue = Queue.clearable(10)
-  queue.clear([Clearing { card: "ann", through: Place { run: 1, decision: 7 } }])
-  queue.offer(item("p", "ann", 10, 5), Place { run: 2, decision: 6 })
+  queue.clear([Clearing { card: "ann", through: Place { timing: 1, decision: 7 } }])
+  queue.offer(item("p", "ann", 10, 5), Place { timing: 2, decision: 6 })
   expect queue.shortlist.items.size == 1
 }

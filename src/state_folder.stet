@@ -36,7 +36,7 @@ pub fn open(folder: Path, review_path: Path?) -> wal.Writer {
   }
 
   cleared = read_clearings(folder)
-  if not has_log(folder) { check_runs(cleared, Place {}) }  // Opening it would make a new one.
+  if not has_log(folder) { check_timings(cleared, Place {}) }  // Opening it would make a new one.
   Desk.clear(cleared.beyond(Clearings.new()))
 
   var last = Place {}
@@ -48,7 +48,7 @@ pub fn open(folder: Path, review_path: Path?) -> wal.Writer {
     fail unusable(e)
   }
 
-  check_runs(cleared, last)
+  check_timings(cleared, last)
   Desk.finish_remembering(last)
   catch_up(folder)           // A long log takes seconds to replay.
   log.disable_checkpoints()  // No record ever goes out of date.
@@ -142,16 +142,16 @@ fn read_flagged<T: Copy>(
       }
     }
 
-    check_runs(cleared, last)
+    check_timings(cleared, last)
     return found
   }
 }
 
-// A run syncs its start before it decides anything, so no crash loses one that a clearing names. If
-// that were let pass, the clearing would hide the next runs' decisions. The clearings have to have
-// been read before the log.
-fn check_runs(cleared: Clearings, last: Place) {
-  if cleared.by_card.any((_, through) => through.run > last.run) {
+// A timing is synced before any later decision is saved, so no crash loses one that a clearing
+// names. If that were let pass, the clearing would hide the next runs' decisions. The clearings
+// have to have been read before the log.
+fn check_timings(cleared: Clearings, last: Place) {
+  if cleared.by_card.any((_, through) => through.timing > last.timing) {
     fail Unusable { reason: damaged }
   }
 }
@@ -170,7 +170,7 @@ fn has_log(folder: Path) -> Bool {
 }
 
 fn replay(record: [u8], edit last: Place, remember: fn(Item, Place) -> Bool) -> Bool {
-  last = if record.is_empty() { last.next_run() } else { last.next_decision() }
+  last = if record.is_empty() { last.next_timing() } else { last.next_decision() }
   record.is_empty() or (bytes.try_decode<Item>(record) is some(item) and remember(item, last))
 }
 
