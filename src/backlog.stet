@@ -56,7 +56,7 @@ pub fn Backlog.note_effort(edit self, number: Int, took: Duration) {
 }
 
 // Notes that a purchase was answered, along with its resends.
-pub fn Backlog.clear(edit self, number: Int, resends: Int) {
+pub fn Backlog.note_answered(edit self, number: Int, resends: Int) {
   @answers_owed -= 1
   @resends_owed -= resends
   @total_effort -= @efforts.swap_remove(number) else 0s

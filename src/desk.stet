@@ -32,15 +32,24 @@ pub fn Replies.first(self, count: Size) -> Replies {
 }
 
 pub shared port Desk = State {
+  // Taking in what earlier runs decided, before anything else (state_folder.stet)
   remember,
   finish_remembering,
   slowest_line,
+
+  // Reading the input (intake.stet, and `read_purchases` in worker.stet)
+  has_room,
   receive,
   refuse,
   close_input,
-  stop,
-  is_stopping,
-  has_room,
+
+  // Deciding (`make_decisions`)
+  next_cutoff,
+  is_overdue,
+  has_work,
+  step,
+
+  // Looking up (`run_lookups`). Screener and Requests have these under the same names.
   has_asker,
   start_lookup,
   is_wanted,
@@ -48,33 +57,39 @@ pub shared port Desk = State {
   fail_lookup,
   next_retry,
   allow_retries,
-  next_cutoff,
-  is_overdue,
-  has_work,
-  step,
+
+  // Replying (`send_replies`)
   has_replies,
   take_replies,
+  offer_for_review,
+  note_sent,
   is_finished,
+
+  // Timing the disk (disk_times.stet)
   timing_due,
   note_save,
   note_timing,
-  offer_for_review,
-  note_sent,
-  summary,
+
+  // Keeping the review list (review_file.stet)
   clearings,
   clear,
   review_page,
+
+  // Ending the run (stopping.stet and session.stet)
+  stop,
+  is_stopping,
+  summary,
 }
 
 pub type State {
   screener: Screener,
   refusals: List<Refusal> = [],
   is_input_closed: Bool = false,
-  was_stopped: Bool = false,
-  totals: Summary = Summary {},
+  is_stopping: Bool = false,
+  summary: Summary = Summary {},
   queue: Queue,
   last_place: Place = Place {},  // that of the last record that was saved
-  longest_guess: Duration = 0s,  // the most time that what's remembered could make a line take
+  slowest_line: Duration = 0s,   // the most time that what's remembered could make a line take
 }
   // Nothing drops off the review list unless it's outranked or cleared.
   claim every method except [clear] {
@@ -108,7 +123,7 @@ pub fn State.remember(edit self, item: review.Item, place: Place) -> Bool {
 
   if not @screener.remember(item.purchase, item.decision) { return false }
   if review.deserves_review(item.decision) { @queue.offer(item, place) }
-  @longest_guess = max(@longest_guess, backlog.time_to_resend(item.decision))
+  @slowest_line = max(@slowest_line, backlog.time_to_resend(item.decision))
   true
 }
 
@@ -116,10 +131,12 @@ pub fn State.remember(edit self, item: review.Item, place: Place) -> Bool {
 pub fn State.finish_remembering(edit self, last: Place) {
   @last_place = last
   @screener.finish_remembering()
-  @longest_guess = max(@longest_guess, @screener.time_if_late())
+  @slowest_line = max(@slowest_line, @screener.time_if_late())
 }
 
-pub fn State.slowest_line(self) -> Duration { @longest_guess }
+pub fn State.slowest_line(self) -> Duration { @slowest_line }
+
+pub fn State.has_room(self) -> Bool { @screener.has_room() }
 
 pub fn State.receive(edit self, line: Int, purchase: Purchase, arrived: MonotonicTime) {
   start = Clock.monotonic()
@@ -141,15 +158,17 @@ pub fn State.close_input(edit self) {
   changed.wake_all()
 }
 
-// Asks the worker to take in no more, and to end once it has answered what it has.
-pub fn State.stop(edit self) {
-  @was_stopped = true
-  stopped.wake_all()
+pub fn State.next_cutoff(self, now: MonotonicTime) -> MonotonicTime? { @screener.next_cutoff(now) }
+
+pub fn State.is_overdue(self, now: MonotonicTime) -> Bool { @screener.is_overdue(now) }
+
+pub fn State.has_work(self, now: MonotonicTime) -> Bool { @screener.has_work(now) }
+
+pub fn State.step(edit self, now: MonotonicTime) {
+  @screener.step(now)
+  @screener.note_effort(Clock.monotonic() - now)
+  changed.wake_all()
 }
-
-pub fn State.is_stopping(self) -> Bool { @was_stopped }
-
-pub fn State.has_room(self) -> Bool { @screener.has_room() }
 
 pub fn State.has_asker(self) -> Bool { @screener.has_asker() }
 
@@ -178,43 +197,11 @@ pub fn State.next_retry(self) -> MonotonicTime? { @screener.next_retry() }
 // This wakes nobody, since it's only called by the task that starts lookups.
 pub fn State.allow_retries(edit self, now: MonotonicTime) { @screener.allow_retries(now) }
 
-pub fn State.next_cutoff(self, now: MonotonicTime) -> MonotonicTime? { @screener.next_cutoff(now) }
-
-pub fn State.is_overdue(self, now: MonotonicTime) -> Bool { @screener.is_overdue(now) }
-
-pub fn State.has_work(self, now: MonotonicTime) -> Bool { @screener.has_work(now) }
-
-pub fn State.step(edit self, now: MonotonicTime) {
-  @screener.step(now)
-  @screener.note_effort(Clock.monotonic() - now)
-  changed.wake_all()
-}
-
 pub fn State.has_replies(self) -> Bool { @screener.has_answers() or not @refusals.is_empty() }
 
 // Returns what's ready to save and send.
 pub fn State.take_replies(edit self) -> Replies {
   Replies { answers: @screener.take_answers(), refusals: replace(edit @refusals, []) }
-}
-
-// Whether every line that will ever be read has had its reply taken.
-pub fn State.is_finished(self) -> Bool {
-  @is_input_closed and @screener.is_idle() and not @has_replies()
-}
-
-pub fn State.timing_due(self) -> MonotonicTime? { @screener.timing_due() }
-
-// Notes a save that has just ended.
-pub fn State.note_save(edit self, began: MonotonicTime) {
-  ended = Clock.monotonic()
-  @screener.note_save(Save { ended, took: ended - began })
-  changed.wake_all()
-}
-
-// Notes that the disk has just been timed, which also put a record in the log.
-pub fn State.note_timing(edit self, began: MonotonicTime) {
-  @last_place = @last_place.next_timing()
-  @note_save(began)
 }
 
 pub fn State.offer_for_review(edit self, replies: Replies) {
@@ -249,11 +236,29 @@ pub fn State.offer_for_review(edit self, replies: Replies) {
 }
 
 pub fn State.note_sent(edit self, replies: Replies, now: MonotonicTime) {
-  @totals.refusals += replies.refusals.size
-  for answer in replies.answers { @totals.add(answer, now) }
+  @summary.refusals += replies.refusals.size
+  for answer in replies.answers { @summary.add(answer, now) }
 }
 
-pub fn State.summary(self) -> Summary { @totals }
+// Whether every line that will ever be read has had its reply taken.
+pub fn State.is_finished(self) -> Bool {
+  @is_input_closed and @screener.is_idle() and not @has_replies()
+}
+
+pub fn State.timing_due(self) -> MonotonicTime? { @screener.timing_due() }
+
+// Notes a save that has just ended.
+pub fn State.note_save(edit self, began: MonotonicTime) {
+  ended = Clock.monotonic()
+  @screener.note_save(Save { ended, took: ended - began })
+  changed.wake_all()
+}
+
+// Notes that the disk has just been timed, which also put a record in the log.
+pub fn State.note_timing(edit self, began: MonotonicTime) {
+  @last_place = @last_place.next_timing()
+  @note_save(began)
+}
 
 pub fn State.clearings(self) -> Frozen<Clearings> { @queue.clearings }
 
@@ -265,3 +270,13 @@ pub fn State.clear(edit self, news: [Clearing]) {
 }
 
 pub fn State.review_page(self) -> Text { @queue.shortlist.page() }
+
+// Asks the worker to take in no more, and to end once it has answered what it has.
+pub fn State.stop(edit self) {
+  @is_stopping = true
+  stopped.wake_all()
+}
+
+pub fn State.is_stopping(self) -> Bool { @is_stopping }
+
+pub fn State.summary(self) -> Summary { @summary }

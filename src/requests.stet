@@ -115,10 +115,12 @@ fn Requests.line_up(edit self, number: Int) {
 
 pub fn Requests.is_wanted(self, lookup: Lookup) -> Bool { @askers.has(lookup) }
 
+pub fn Requests.has_asker(self) -> Bool { @next_asker() is not none }
+
 pub fn Requests.next_asker(self) -> Int? { @turns.last()?.number }
 
 // Marks one of a purchase's lookups as running and returns it, if it's really that purchase's turn.
-pub fn Requests.start_for(edit self, number: Int) -> Lookup? {
+pub fn Requests.start_lookup(edit self, number: Int) -> Lookup? {
   claim if result is some(lookup) {
     @needs[number].has(lookup) and not (old @running).has(lookup)
   }
@@ -135,7 +137,7 @@ pub fn Requests.start_for(edit self, number: Int) -> Lookup? {
 
 // Ends a lookup that found its fact, and returns the purchases that were waiting for it, oldest
 // first. Unless their needs are then changed, it will be started again.
-pub fn Requests.finish(edit self, lookup: Lookup) -> List<Int> {
+pub fn Requests.finish_lookup(edit self, lookup: Lookup) -> List<Int> {
   claim every number in result { @is_needed_by(lookup, number) }
 
   @running.swap_remove(lookup)
@@ -145,7 +147,7 @@ pub fn Requests.finish(edit self, lookup: Lookup) -> List<Int> {
 }
 
 // Ends a lookup that brought nothing. If it's still wanted, it rests until this time.
-pub fn Requests.put_off(edit self, lookup: Lookup, until: MonotonicTime) {
+pub fn Requests.fail_lookup(edit self, lookup: Lookup, until: MonotonicTime) {
   @running.swap_remove(lookup)
 
   // One that was dropped as unwanted may have new askers, for whom it hasn't been tried.
@@ -157,7 +159,7 @@ pub fn Requests.put_off(edit self, lookup: Lookup, until: MonotonicTime) {
 
 pub fn Requests.next_retry(self) -> MonotonicTime? { @rests.peek()?.until }
 
-pub fn Requests.end_rests(edit self, now: MonotonicTime) {
+pub fn Requests.allow_retries(edit self, now: MonotonicTime) {
   while @next_retry() is some(time) and time <= now {
     Rest { lookup, until } = @rests.pop(ends_sooner) else panic("there's a next one")
     if @resting.get(lookup) != until { continue }

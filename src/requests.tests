@@ -4,7 +4,7 @@ const till = Lookup { fact: :device_age, subject: "till" }
 fn Requests.start_all(edit self) -> List<Lookup> {
   var started = List<Lookup>()
   while @next_asker() is some(number) {
-    if @start_for(number) is some(lookup) { started.push(lookup) }
+    if @start_lookup(number) is some(lookup) { started.push(lookup) }
   }
 
   started
@@ -18,7 +18,7 @@ test "a lookup is shared, and the newest purchase is served first" {
 
   requests.set_needs(3, [till])
   expect requests.start_all().is_empty()
-  expect requests.finish(till) == [1, 2, 3]
+  expect requests.finish_lookup(till) == [1, 2, 3]
 }
 
 test "a lookup is wanted until its last asker has no use for it" {
@@ -37,25 +37,25 @@ test "a lookup that brought nothing is started again after its rest, and after f
   var requests = Requests.new(), now = Clock.monotonic()
   requests.set_needs(2, [cafe])
   expect requests.start_all() == [cafe]
-  requests.put_off(cafe, until: now + 1s)
+  requests.fail_lookup(cafe, until: now + 1s)
 
   // Neither a new look at the purchase nor a new asker cuts the rest short.
   requests.set_needs(2, [cafe])
   requests.set_needs(3, [cafe])
-  requests.end_rests(now + 999ms)
+  requests.allow_retries(now + 999ms)
   expect requests.start_all().is_empty()
 
   requests.set_needs(1, [cafe, till])
-  requests.end_rests(now + 1s)
+  requests.allow_retries(now + 1s)
   expect requests.start_all() == [till, cafe]
 }
 
 test "a purchase that shared a failed try doesn't keep its turn for a first one" {
   var requests = Requests.new(), now = Clock.monotonic()
   for (number, lookup) in [(1, till), (2, cafe), (3, cafe)] { requests.set_needs(number, [lookup]) }
-  expect requests.start_for(3) == cafe
-  requests.put_off(cafe, until: now)
-  requests.end_rests(now)
+  expect requests.start_lookup(3) == cafe
+  requests.fail_lookup(cafe, until: now)
+  requests.allow_retries(now)
   expect requests.start_all() == [till, cafe]
 }
 
@@ -65,14 +65,14 @@ test "a failure is forgotten once nobody wants the lookup" {
   expect requests.start_all() == [cafe]
 
   has_failed_by_then = each(false, true)
-  if has_failed_by_then { requests.put_off(cafe, until: now + 1s) }
+  if has_failed_by_then { requests.fail_lookup(cafe, until: now + 1s) }
   requests.set_needs(1, [])
   requests.set_needs(2, [cafe])
-  if not has_failed_by_then { requests.put_off(cafe, until: now + 1s) }
+  if not has_failed_by_then { requests.fail_lookup(cafe, until: now + 1s) }
   expect requests.start_all() == [cafe]
 
   // The old rest's end doesn't cut a new one short.
-  requests.put_off(cafe, until: now + 2s)
-  requests.end_rests(now + 1s)
+  requests.fail_lookup(cafe, until: now + 2s)
+  requests.allow_retries(now + 1s)
   expect requests.start_all().is_empty()
 }

@@ -146,7 +146,7 @@ pub fn Screener.receive(edit self, take purchase: Purchase, arrived: MonotonicTi
   }
 }
 
-pub fn Screener.has_asker(self) -> Bool { @requests.next_asker() is not none }
+pub fn Screener.has_asker(self) -> Bool { @requests.has_asker() }
 
 // Turns to the next purchase that has asked for a lookup, and returns one to start if it still
 // needs it. The lookup's end has to be reported to `finish_lookup` or `fail_lookup`.
@@ -157,7 +157,7 @@ pub fn Screener.start_lookup(edit self) -> Lookup? {
 
   number = try @requests.next_asker()
   @consider(number)  // What's been learned since it asked may have made the lookup needless.
-  @requests.start_for(number)
+  @requests.start_lookup(number)
 }
 
 pub fn Screener.is_wanted(self, lookup: Lookup) -> Bool { @requests.is_wanted(lookup) }
@@ -168,7 +168,7 @@ pub fn Screener.finish_lookup(edit self, lookup: Lookup, value: Int) {
     (old @ledger).found.has(fact) or (fact.0 == lookup and value == fact.1)
   }
 
-  for number in @requests.finish(lookup) {
+  for number in @requests.finish_lookup(lookup) {
     @ledger.learn(number, lookup, value)
     @mark_stale(number)
   }
@@ -176,12 +176,12 @@ pub fn Screener.finish_lookup(edit self, lookup: Lookup, value: Int) {
 
 // If it's still wanted, it can be started again once `allow_retries` has been given this time.
 pub fn Screener.fail_lookup(edit self, lookup: Lookup, retry_at: MonotonicTime) {
-  @requests.put_off(lookup, retry_at)
+  @requests.fail_lookup(lookup, retry_at)
 }
 
 pub fn Screener.next_retry(self) -> MonotonicTime? { @requests.next_retry() }
 
-pub fn Screener.allow_retries(edit self, now: MonotonicTime) { @requests.end_rests(now) }
+pub fn Screener.allow_retries(edit self, now: MonotonicTime) { @requests.allow_retries(now) }
 
 // Notes how long the last call of `receive`, `start_lookup` or `step` took. That depends on the
 // rules, the card and the machine, and shows how much time to keep for the purchase's last look.
@@ -281,7 +281,7 @@ fn Screener.consider(edit self, number: Int, is_time_up: Bool = false) {
 
   @requests.set_needs(number, [])
   @left_open = none
-  @backlog.clear(number, settled.resends)
+  @backlog.note_answered(number, settled.resends)
   add_answers(edit @answers, settled)
   @mark_next_stale(settled.case.purchase.card, number)
 }
