@@ -4,6 +4,7 @@ import io
 import system
 import tasks
 import ./backlog
+import ./desk { Desk, changed }
 import ./policy { Policy }
 
 // About the size of the shortest purchase.
@@ -20,10 +21,14 @@ const time_for_byte = 5ms
 // The run was stopped in the middle of a line, and the rest of it didn't come in time.
 pub data LineCutOff {}
 
+// A piece with no line to hand in, such as a blank one, says nothing of the pace.
+data Piece { bytes: Int, arrived: MonotonicTime, has_handed_in: Bool = false }
+
 pub type Intake {
   deadline: Duration,
   largest: Int,                              // the most bytes to read at once, going by guesses
   pub readonly next_size: Int = line_bytes,  // and going by how long the last piece took
+  last_piece: Piece? = none,
   is_mid_line: Bool = false,
 }
 
@@ -35,7 +40,7 @@ pub fn Intake.new(policy: Policy, slowest_line: Duration = 0s) -> Intake {
 
 // Notes how long it took to hand in a piece. The next one gets an eighth of the deadline, so
 // that deciding its purchases fits in the half that can be kept for that.
-pub fn Intake.note_pace(edit self, bytes: Int, took: Duration) {
+fn Intake.note_pace(edit self, bytes: Int, took: Duration) {
   @next_size = min(scaled(bytes, @deadline / 8, took), @largest)
 }
 
@@ -46,16 +51,30 @@ fn scaled(bytes: Int, time: Duration, took: Duration) -> Int {
   max(bytes.mul_div(time.micros(), took.micros(), :floor) else Int.max_value(), line_bytes)
 }
 
-// Returns the next piece, or none at the end of the input. If this task is canceled, it first
-// finishes any line that it has begun, and then fails.
+// Waits until the backlog leaves room, and returns the next piece, or none at the end of the input.
+// If this task is canceled, it first finishes any line that it has begun, and then fails.
 pub fn Intake.read(edit self) -> List<u8>? {
-  piece = try (read_up_to(@next_size) catch e {
+  if @last_piece.take() is some(last) and last.has_handed_in {
+    @note_pace(last.bytes, took: Clock.monotonic() - last.arrived)
+  }
+
+  _ = changed.wait_until(forever, () => Desk.has_room())  // The read notices a cancel too.
+  piece = read_up_to(@next_size) catch e {
     if e.reason is not :canceled or not @is_mid_line { fail e }
     tasks.uncanceled(forever, read_rest_of_line)
-  })
+  }
 
-  @is_mid_line = piece.last() != '\n'
+  @last_piece = Piece { bytes: piece?.size else 0, arrived: Clock.monotonic() }
+  if piece is some(bytes) { @is_mid_line = bytes.last() != '\n' }
   piece
+}
+
+// Notes that a line of the last piece is being handed in, and returns when that was read. Its
+// deadline runs from then, and not from when its turn came.
+pub fn Intake.note_line(edit self) -> MonotonicTime {
+  edit piece = @last_piece else panic("a line comes from a piece")
+  piece.has_handed_in = true
+  piece.arrived
 }
 
 // It reads a byte at a time, since the next line is for whoever reads the input next. That's slow

@@ -66,21 +66,8 @@ fn read_purchases(policy: Policy) {
 
 fn read_lines(policy: Policy) {
   var intake = Intake.new(policy, Desk.slowest_line()), lines = LineReader.new(max_line_bytes)
-
-  // A line's deadline runs from when it was read, and not from when its turn came.
-  var arrived = Clock.monotonic(), bytes_read = 0, has_handed_in = false
   loop {
-    has_line = lines.next(() => {
-      if replace(edit has_handed_in, false) {
-        intake.note_pace(bytes_read, took: Clock.monotonic() - arrived)
-      }
-
-      _ = changed.wait_until(forever, () => Desk.has_room())  // The read notices a cancel too.
-      piece = intake.read()
-      arrived = Clock.monotonic()
-      bytes_read = piece?.size else 0
-      piece
-    }) catch e {
+    has_line = lines.next(() => intake.read()) catch e {
       match e {
         streams.LineTooLong(long) => {
           refuse_line(long.number, "a line can be at most {max_line_bytes} bytes")
@@ -98,11 +85,7 @@ fn read_lines(policy: Policy) {
     if not has_line { return }
 
     line = if lines.number == 1 { without_mark(lines.line()) } else { lines.line() }
-    if not line.trim().is_empty() {
-      hand_in(line, lines.number, arrived)
-      has_handed_in = true
-    }
-
+    if not line.trim().is_empty() { hand_in(line, lines.number, arrived: intake.note_line()) }
     catch_up()
   }
 }
