@@ -1,29 +1,22 @@
-// The command line. README.md shows how to use it.
+// The command line. README.md shows how to use it, and session.stet has the life of a run.
 import cli
 import io
 import json
-import sockets
 import system
 import tasks
-import unix
-import server/wal
-import ./desk { Desk }
-import ./lookups { Directory, Lookups }
 import ./made_up
 import ./measures
-import ./outlet
 import ./policy { Policy }
 import ./review
-import ./review_file
-import ./screener { Answer }
-import ./state_folder { SaveFailed }
-import ./worker
+import ./session { Settings }
+import ./setup
+import ./state_folder
 
 // Screens card purchases against an analyst's rules.
 type Command =
   | run(rules: cli.File, RunOptions)  // screen the purchases on standard input
   | list(ListOptions)                 // print the review list that a state folder remembers
-  | clear(card: Text, ClearOptions)   // take a card off that list, until its next flagged purchase
+  | clear(card: Text, ClearOptions)   // take a card off the review list, until it's flagged again
   | check(rules: cli.File)            // look for mistakes in a rule file
   | make_up(MakeUpOptions)            // print made-up purchases, in bursts
 
@@ -64,156 +57,9 @@ RunOptions is cli.Cli {
   facts as "--facts FILE", review as "--review FILE", state as "--state DIR"
 }
 
-// The command couldn't start, because of a file that it was given.
-data BadSetup { message: Text }
-
-fn read_text(file: cli.File) -> Text {
-  io.read_text(file.path()) catch e { fail BadSetup { message: "{e.unquoted()}" } }
-}
-
-fn read_policy(file: cli.File) -> Policy {
-  text = read_text(file)
-  policy.parse(text) catch e {
-    fail BadSetup { message: "{file}:{e.line}:{e.column}: {e.message}" }
-  }
-}
-
-fn read_directory(file: cli.File) -> Directory {
-  text = read_text(file)
-  Directory.parse(text) catch e { fail BadSetup { message: "{file}: {e}" } }
-}
-
-// A run that was stopped by a signal ends with that signal.
-data Ending { exit_code: u8, signal: unix.SignalKind? }
-
-fn run(rules_file: cli.File, options: RunOptions) -> u8 {
-  rules = read_policy(rules_file)
-  is_clearable = options.state is not none
-  with Lookups = read_directory(options.facts),
-      Desk = desk.State.new(rules, options.top, is_clearable) {
-    if options.review is some(file) { check_review_path(file.path(), [rules_file, options.facts]) }
-
-    ending = if options.state is some(folder) {
-      run_remembering(rules, options, folder)
-    } else {
-      run_to_end(rules, options, save: _ => {}, time_disk: () => {})
-    }
-
-    if ending.signal is some(signal) { Signals.exit_with_signal(signal) }
-    ending.exit_code
-  }
-}
-
-fn run_remembering(rules: Policy, options: RunOptions, folder: cli.File) -> Ending {
-  var log = state_folder.open(folder.path(), options.review?.path()) catch e {
-    fail BadSetup { message: "{folder}: {e.reason}" }
-  }
-
-  with wal.Wal = edit log {
-    tasks.cancel_when(() => {
-      state_folder.time_disk() catch e {
-        return Ending { exit_code: report(3, e.message()), signal: none }
-      }
-
-      run_to_end(rules, options, state_folder.save, state_folder.time_disk)
-    }, state_folder.keep_syncing)
-  }
-}
-
-fn run_to_end(
-  rules: Policy,
-  options: RunOptions,
-  save: concurrent fn([Answer]) fails SaveFailed,
-  time_disk: concurrent fn() fails SaveFailed,
-) -> Ending {
-  // The list is saved now, so that a bad path is found before any purchase is screened.
-  (review_path, state_path) = (options.review?.path(), options.state?.path())
-  if review_path is some(path) {
-    io.save(path, Desk.review_page()) catch e { fail BadSetup { message: "{e.unquoted()}" } }
-  }
-
-  (signal, is_whole) = tasks.race(stop_at_signal, () => {
-    _ = tasks.sleep(0s)  // Nothing may be read until signals are being caught.
-    screen(rules, options.lookups, review_path, state_path, save, time_disk)
-  })
-
-  knows_clearings = review_file.take_in_clearings(state_path)
-  is_saved = review_file.hand_over(review_path)
-  summary = Desk.summary()
-  Log.line("screen: {system.unquoted_line(summary.line())}")
-
-  exit_code: u8 = if not is_whole or not knows_clearings or not is_saved {
-    3
-  } else if summary.refusals > 0 {
-    1
-  } else {
-    0
-  }
-
-  Ending { exit_code, signal }
-}
-
-// Stops the worker at a signal, and returns that once this task is canceled. A second Ctrl-C ends
-// the program. The worker doesn't run inside `until_signal`, where each read after a signal takes a
-// millisecond.
-fn stop_at_signal() -> unix.SignalKind? {
-  (_, signal) = sockets.until_signal([:int, :term, :hup], forever, () => tasks.sleep(forever))
-  if signal is not none {
-    Desk.stop()
-    _ = sockets.ignore_signals([:term, :hup], () => tasks.sleep(forever))
-  }
-
-  signal
-}
-
-fn check_review_path(path: Path, inputs: [cli.File]) {
-  {
-    if inputs.any(input => io.is_same_file(input.path(), path)) {
-      fail BadSetup { message: "--review names one of the inputs" }
-    }
-
-    if is_standard_stream(path) {
-      fail BadSetup { message: "--review names the file of a standard stream" }
-    }
-  } catch io.Error(e) {
-    fail BadSetup { message: "{e.unquoted()}" }
-  }
-}
-
-// Saving replaces a file, so what was in it would be lost, along with all that's written to it
-// later.
-fn is_standard_stream(path: Path) -> Bool {
-  streams: List<Path> = ["/dev/stdin", "/dev/stdout", "/dev/stderr"]
-  io.stat(path)?.kind is some(:file) and streams.any(stream => io.is_same_file(stream, path))
-}
-
-// Returns false if the input, the output or the saving broke.
-fn screen(
-  rules: Policy,
-  max_lookups: Int,
-  review_path: Path?,
-  state_path: Path?,
-  save: concurrent fn([Answer]) fails SaveFailed,
-  time_disk: concurrent fn() fails SaveFailed,
-) -> Bool {
-  worker.run(rules, max_lookups, save, time_disk, alongside: () => {
-    if review_path is some(path) { review_file.keep_current(path, state_path) }
-  }) catch e {
-    match e {
-      worker.InputLost(lost) => Log.line("screen: can't read the purchases: {lost.cause}")
-      worker.OutputLost(lost) => Log.line("screen: can't send the answers: {lost.cause}")
-
-      // A log line would be dropped if standard error had the same reader.
-      worker.ReaderStalled(_) => io.print_error(
-        "screen: answers were lost, since nobody read them for {outlet.patience} of the stop"
-      )
-      SaveFailed(failed) => Log.line("screen: {system.unquoted_line(failed.message())}")
-    }
-
-    return false
-  }
-
-  true
+fn run(rules: cli.File, options: RunOptions) -> u8 {
+  RunOptions { facts, review: review_file, state, top, lookups } = options
+  session.run(rules, facts, Settings { review: review_file, state, top, max_lookups: lookups })
 }
 
 fn list(options: ListOptions) -> u8 {
@@ -241,7 +87,7 @@ fn clear(card: Str, options: ClearOptions) -> u8 {
 }
 
 fn check(file: cli.File) -> u8 {
-  Policy { deadline, fallback, rules, .. } = read_policy(file)
+  Policy { deadline, fallback, rules, .. } = setup.read_policy(file)
   time = measures.duration_text(deadline)
   Console.print(
     "{rules.size.with_noun("rule", "rules")}, deadline {time}, fallback {fallback.name}"

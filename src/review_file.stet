@@ -1,12 +1,41 @@
 // Gets the review list to the analyst.
+import cli
 import cores
 import io
 import system
 import tasks
 import ./desk { Desk }
+import ./setup { BadSetup }
 import ./state_folder
 
 const save_interval = 1s
+
+// Refuses a file that the run is using for something else.
+pub fn check_path(path: Path, inputs: [cli.File]) {
+  {
+    if inputs.any(input => io.is_same_file(input.path(), path)) {
+      fail BadSetup { message: "--review names one of the inputs" }
+    }
+
+    if is_standard_stream(path) {
+      fail BadSetup { message: "--review names the file of a standard stream" }
+    }
+  } catch io.Error(e) {
+    fail BadSetup { message: "{e.unquoted()}" }
+  }
+}
+
+// Saving replaces a file, so what was in it would be lost, along with all that's written to it
+// later.
+fn is_standard_stream(path: Path) -> Bool {
+  streams: List<Path> = ["/dev/stdin", "/dev/stdout", "/dev/stderr"]
+  io.stat(path)?.kind is some(:file) and streams.any(stream => io.is_same_file(stream, path))
+}
+
+// Saves the list as a run starts, so that a bad path is found before any purchase is screened.
+pub fn save_first(path: Path) {
+  io.save(path, Desk.review_page()) catch e { fail BadSetup { message: "{e.unquoted()}" } }
+}
 
 // Saves the list whenever it has changed, until this task is canceled. A slow or full disk holds up
 // no purchase.
