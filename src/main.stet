@@ -58,8 +58,23 @@ RunOptions is cli.Cli {
 }
 
 fn run(rules: cli.File, options: RunOptions) -> u8 {
-  RunOptions { facts, review: review_file, state, top, lookups } = options
-  session.run(rules, facts, Settings { review: review_file, state, top, max_lookups: lookups })
+  // Taking the paths here lets the compiler see that only these two options name what's edited.
+  settings = Settings {
+    review: options.review?.path(),
+    state: options.state?.path(),
+    top: options.top,
+    max_lookups: options.lookups,
+  }
+
+  session.run(rules, options.facts, settings) catch e {
+    match e {
+      setup.BadSetup(cause) => report(2, cause.message)
+      state_folder.Unusable(cause) => {
+        folder = options.state else panic("only a run with --state has a folder")
+        report(2, "{folder}: {cause.reason}")
+      }
+    }
+  }
 }
 
 fn list(options: ListOptions) -> u8 {
@@ -113,7 +128,7 @@ fn report(exit_code: u8, message: Str) -> u8 {
 fn main() -> u8 {
   command = cli.read<Command>("screen") catch e { return cli.report(e) }
   match command {
-    :run(rules, options) => run(rules, options) catch e { report(2, e.message) }
+    :run(rules, options) => run(rules, options)
     :list(options) => list(options)
     :clear(card, options) => clear(card, options)
     :make_up(options) => make_up(options)

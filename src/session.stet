@@ -17,12 +17,12 @@ import ./policy { Policy }
 import ./review
 import ./review_file
 import ./screener { Answer }
-import ./setup { BadSetup }
+import ./setup
 import ./state_folder { SaveFailed }
 import ./stopping
 import ./worker
 
-pub data Settings { review: cli.File?, state: cli.File?, top: review.Capacity, max_lookups: Int }
+pub data Settings { review: Path?, state: Path?, top: review.Capacity, max_lookups: Int }
 
 // A run that was stopped by a signal ends with that signal.
 data Ending { exit_code: u8, signal: unix.SignalKind? }
@@ -32,9 +32,7 @@ pub fn run(rules_file: cli.File, facts_file: cli.File, settings: Settings) -> u8
   rules = setup.read_policy(rules_file)
   with Lookups = setup.read_directory(facts_file),
       Desk = desk.State.new(rules, settings.top, is_clearable: settings.state is not none) {
-    if settings.review is some(file) {
-      review_file.check_path(file.path(), [rules_file, facts_file])
-    }
+    if settings.review is some(path) { review_file.check_path(path, [rules_file, facts_file]) }
 
     ending = if settings.state is some(folder) {
       open_folder_and_screen(folder, rules, settings)
@@ -47,11 +45,8 @@ pub fn run(rules_file: cli.File, facts_file: cli.File, settings: Settings) -> u8
   }
 }
 
-fn open_folder_and_screen(folder: cli.File, rules: Policy, settings: Settings) -> Ending {
-  var log = state_folder.open(folder.path(), settings.review?.path()) catch e {
-    fail BadSetup { message: "{folder}: {e.reason}" }
-  }
-
+fn open_folder_and_screen(folder: Path, rules: Policy, settings: Settings) -> Ending {
+  var log = state_folder.open(folder, settings.review)
   with wal.Wal = edit log {
     tasks.cancel_when(() => {
       state_folder.time_disk() catch e {
@@ -71,17 +66,16 @@ fn screen(
   save: concurrent fn([Answer]) fails SaveFailed,
   time_disk: concurrent fn() fails SaveFailed,
 ) -> Ending {
-  (review_path, state_path) = (settings.review?.path(), settings.state?.path())
-  if review_path is some(path) { review_file.save_first(path) }
+  if settings.review is some(path) { review_file.save_first(path) }
 
   (signal, is_whole) = tasks.race(stopping.stop_at_signal, () => {
     _ = tasks.sleep(0s)  // Nothing may be read until signals are being caught.
     ends_well(() => worker.run(rules, settings.max_lookups, save, time_disk, alongside: () => {
-      if review_path is some(path) { review_file.keep_current(path, state_path) }
+      if settings.review is some(path) { review_file.keep_current(path, settings.state) }
     }))
   })
 
-  Ending { exit_code: report_results(review_path, state_path, is_whole), signal }
+  Ending { exit_code: report_results(settings, is_whole), signal }
 }
 
 // Says why and returns false if the input, the output or the saving broke.
@@ -107,9 +101,9 @@ fn ends_well(
 }
 
 // Gives the final review list and the summary, and returns the exit code.
-fn report_results(review_path: Path?, state_path: Path?, is_whole: Bool) -> u8 {
-  knows_clearings = review_file.take_in_clearings(state_path)
-  is_saved = review_file.hand_over(review_path)
+fn report_results(settings: Settings, is_whole: Bool) -> u8 {
+  knows_clearings = review_file.take_in_clearings(settings.state)
+  is_saved = review_file.hand_over(settings.review)
   summary = Desk.summary()
   Log.line("screen: {system.unquoted_line(summary.line())}")
 
