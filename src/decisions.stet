@@ -165,8 +165,10 @@ fn explain_match(policy: Policy, evidence: [Range], met_goals: MetGoals, rule: R
     (measure, known) = (policy.measures[condition.measure], evidence[condition.measure])
     match measure {
       :goal(_) => none
-      :total(total, length) =>
-        finding(measure, goals.tally_for_reason(met_goals, rule, length)?.range(total) else known)
+      :total(total, length) => {
+        tally = goals.tally_for_reason(met_goals, policy.goals, rule, length)
+        finding(measure, tally?.range(total) else known)
+      }
       :amount | :fact(_) => finding(measure, known)
     }
   })

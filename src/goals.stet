@@ -31,6 +31,9 @@ type Verdict =
   | missed      // None can meet it.
   | moot        // One window covers the others, so the totals all come from that one anyway.
 
+// The position of each goal's measure, by its rule's name and then by its length.
+pub type RuleGoals = Map<Text, Map<Duration, Size>>
+
 // The tally of each goal that was met, by the position of its measure.
 pub type MetGoals = Map<Size, Tally>
 
@@ -137,8 +140,9 @@ pub fn check_all(
 
 // Returns the tally whose totals of this length the rule's reason gives. If there's none, each
 // total's own will do.
-pub fn tally_for_reason(met: MetGoals, rule: Rule, length: Duration) -> Tally? {
-  met.get(try rule.goals.get(length))
+pub fn tally_for_reason(met: MetGoals, goals: RuleGoals, rule: Rule, length: Duration) -> Tally? {
+  if met.is_empty() { return none }  // It only has any for a late purchase.
+  met.get(try (try goals.get(rule.name)).get(length))
 }
 
 // A moot goal leaves the rule to its other conditions. If it were in doubt whenever those are, that

@@ -19,13 +19,7 @@ pub data Condition { measure: Size, allowed: Range }
 pub type Score = Int where 0 <= it <= 100
 
 // A rule matches when all of its conditions hold. It has at most one for each measure.
-pub data Rule {
-  name: Text,
-  outcome: Outcome,
-  conditions: List<Condition>,
-  score: Score = 0,
-  goals: Map<Duration, Size> = Map(),  // the position of its goal for each length that has one
-}
+pub data Rule { name: Text, outcome: Outcome, conditions: List<Condition>, score: Score = 0 }
   where every i in 0..conditions.size {
     every j in 0..i { conditions[i].measure != conditions[j].measure }
   }

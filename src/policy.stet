@@ -1,6 +1,6 @@
 // Reads the analyst's rule file. README.md describes its language.
 import scan { Scanner }
-import ./goals { Goal, lets_rule_match }
+import ./goals { Goal, RuleGoals, lets_rule_match }
 import ./judge { Condition, Outcome, Rule, Score }
 import ./measures { Fact, Measure, TimeUnit, Total }
 import ./money { Money }
@@ -11,6 +11,7 @@ pub data Policy {
   fallback: Outcome,
   measures: List<Measure>,  // A condition names its measure by its position here.
   rules: List<Rule>,
+  goals: RuleGoals,  // The judge has no use for these, and goes through smaller rules faster.
 } where deadline > 0s
 
 // A word is a keyword, a measure, a number or a duration.
@@ -19,7 +20,12 @@ const digits = ascii_set("0123456789")
 const sign_bytes = ascii_set("<>=!")
 const name_ends = ascii_set("\"\n")
 
-type Parser { input: Scanner, measures: List<Measure> = [], rules: List<Rule> = [] }
+type Parser {
+  input: Scanner,
+  measures: List<Measure> = [],
+  rules: List<Rule> = [],
+  goals: RuleGoals = Map(),
+}
 
 // Fails with a scan.ParseError at the first mistake.
 pub fn parse(text: Str) -> Policy {
@@ -44,6 +50,7 @@ pub fn parse(text: Str) -> Policy {
     fallback: fallback else fail parser.input.error("add a fallback, such as 'fallback review'"),
     measures: parser.measures,
     rules: parser.rules,
+    goals: parser.goals,
   }
 }
 
@@ -88,17 +95,16 @@ fn Parser.add_rule(edit self, outcome: Outcome) {
     if not @input.eat_keyword("and", word_bytes) { break }
   }
 
-  var goals = Map<Duration, Size>()
   for length, by_total in floors {
     goal = Goal.of(length, by_total) else continue
     measure = @position_of(:goal(goal))
-    goals[length] = measure
+    @goals.get_or_insert(name, Map()).put(length, measure)
     if goal.needs_condition() {
       conditions.push(Condition { measure, allowed: lets_rule_match })
     }
   }
 
-  @rules.push(Rule { name, outcome, conditions, score, goals })
+  @rules.push(Rule { name, outcome, conditions, score })
 }
 
 fn Parser.position_of(edit self, measure: Measure) -> Size {

@@ -65,7 +65,7 @@ test "with one lower bound, a rule has its goal for the reason, and no condition
   bound = each("towns 1h < 3", "towns 1h >= 1")
   policy = parse(settings + "decline \"r\" if spend 1h > 5 and {bound}")
   expect policy.rules[0].conditions.map(condition => condition.measure) == [0, 1]
-  expect policy.rules[0].goals.get(1h) == 2 and policy.measures[2] is :goal(_)
+  expect policy.goals["r"][1h] == 2 and policy.measures[2] is :goal(_)
 }
 
 test "a mistake is reported where it is" {
